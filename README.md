@@ -1,0 +1,3 @@
+# Interview relay
+
+A TCP server that passes candidates through their interviews as people come free.

@@ -1,0 +1,77 @@
+// Handles one connection. A change gets its reply only once it's safely on disk.
+import error
+import net
+import server/auth_throttle
+import server/config
+import server/listener
+import server/rules
+import ./commands
+import ./protocol
+import ./refusal { Refusal }
+import ./state { database, State }
+
+const max_line_size = 4_096
+
+pub const options: listener.Options = listener.Options {
+  request_read_timeout: 30s,
+  shutdown_timeout: 4s,
+}
+
+pub fn handle_connection(edit connection: listener.Connection, tokens: config.Tokens) {
+  connection.mark_idle()  // A shutdown doesn't wait for a connection that is between requests.
+  greeting = connection.read_line(max_line_size)
+
+  // A stranger may be speaking some other protocol, so its later lines mustn't run as commands.
+  sign_in(connection, greeting, tokens) catch reason {
+    return connection.send("{refusal_line(reason)}\n")
+  }
+
+  connection.send("OK recruiter\n")
+  loop {
+    connection.mark_idle()
+    line = connection.read_line(max_line_size)
+    reply = answer_recruiter(line) catch reason { refusal_line(reason) }
+    connection.send("{reply}\n")
+  }
+}
+
+// The listener calls this whenever a connection ends, unless handle_connection returned normally.
+pub fn send_goodbye(socket: net.Conn, reason: listener.EndReason) {
+  match reason {
+    :full => _ = Net.write(socket, "* BYE the relay is full\n")
+    :draining => _ = Net.write(socket, "* BYE the relay is stopping\n")
+    :too_long => _ = Net.write(socket, "* BYE that line is too long\n")
+    :idle | :stopped(_) | :closed | :aborted => {}
+  }
+}
+
+fn sign_in(connection: listener.Connection, greeting: [u8], tokens: config.Tokens) {
+  :recruiter(token) = protocol.parse_greeting(greeting)
+  match auth_throttle.verify_token_text(connection.socket, token, tokens) {
+    :valid(_) => {}
+    :invalid => fail Refusal.denied
+    :try_later => fail Refusal.try_later
+  }
+}
+
+fn answer_recruiter(line: [u8]) -> Text {
+  match protocol.parse_recruiter_request(line) {
+    :order(order) => save((state, moment) => commands.run_order(edit state, order, moment))
+    :help => listing(protocol.recruiter_help)
+  }
+}
+
+// Runs `apply` on a draft of the State, and waits until its edits are on disk.
+fn save(apply: pure fn(edit State, Moment) -> Text fails Refusal uses nothing) -> Text {
+  database.change(
+    rules.no_caller(),
+    (state, tx) => apply(edit state, tx.now),
+  ) catch error.Error(e) {
+    Log.line("can't save a change: {e}")
+    fail if e.had_no_effect() { Refusal.try_later } else { Refusal.unconfirmed }
+  }
+}
+
+fn listing(rows: [Text]) -> Text { rows.map(row => "- {row}\n").join("") + "OK" }
+
+fn refusal_line(reason: Refusal) -> Text { "ERR {reason.name} {reason.explanation}" }
