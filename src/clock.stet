@@ -10,6 +10,9 @@ pub type Time = Int
 // A time that someone may name. As in a timetable, 25:00 is one o'clock on the next morning.
 pub type TimeOfDay = Int where 0 <= it < 48 * hour
 
+// How long something lasts, in seconds.
+pub type Length = Int where minute <= it <= 8 * hour
+
 // How far the day's clock is ahead of UTC, in seconds.
 pub type Offset = Int where -24 * hour < it < 24 * hour
 

@@ -1,6 +1,7 @@
 // The commands that write. Each edits a draft of the State, which is discarded if it's refused.
 import ./clock { DayClock, Time, TimeOfDay, When }
 import ./day { Day }
+import ./people { Person }
 import ./protocol { Order }
 import ./refusal { Refusal }
 import ./state { State }
@@ -14,7 +15,25 @@ pub fn run_order(edit state: State, order: Order, moment: Moment) -> Text {
       state.begin_day(Day(day_clock, opening_time))
       "OK {day_clock.date} opens {clock.format(opening_time)}"
     }
+    :add_person(name, part, arrives, leaves) => update(edit state, moment, (day, now) => {
+      day.add_person(name, Person {
+        part,
+        arrives: resolve(arrives, now),
+        leaves: resolve(leaves, now),
+      })
+    })
+    :add_interview(role, interview) =>
+      update(edit state, moment, (day, _) => day.add_interview(role, interview))
+    :allow(role, interview, interviewer) =>
+      update(edit state, moment, (day, _) => day.allow(role, interview, interviewer))
   }
+}
+
+fn update(edit state: State, moment: Moment, make_edit: fn(edit Day, Time) fails Refusal) -> Text {
+  edit day = state.day_to_edit()
+  now = day.clock.time_at(moment)
+  make_edit(edit day, now)
+  "OK"
 }
 
 fn resolve(when: When, now: Time) -> TimeOfDay { when.resolve(now) else fail Refusal.bad_time }

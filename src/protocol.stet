@@ -1,8 +1,10 @@
 // Parses the lines that clients send. Only a token and what's said in a conversation keep their
 // upper-case letters.
 import time
-import ./clock { Offset, When }
+import ./clock { Length, Offset, When, minute }
+import ./people { Name, Part }
 import ./refusal { Refusal }
+import ./roles { Interview }
 
 pub type Greeting = recruiter(token: Text)
 
@@ -11,8 +13,18 @@ pub type RecruiterRequest = order(Order) | help
 // A change that the recruiter asks for.
 pub type Order =
   | begin_day(date: time.Date?, offset: Offset, opens: When)  // With no date, it's today.
+  | add_person(name: Name, part: Part, arrives: When, leaves: When)
+  | add_interview(role: Name, interview: Interview)
+  | allow(role: Name, interview: Name, interviewer: Name)
 
-pub const recruiter_help: List<Text> = ["DAY date utc-offset opening-time", "HELP"]
+pub const recruiter_help: List<Text> = [
+  "DAY date utc-offset opening-time",
+  "INTERVIEWER name arrives leaves",
+  "INTERVIEW role name minutes BY interviewer,... [AFTER interview,...]",
+  "CANDIDATE name role arrives leaves",
+  "ALLOW role interview interviewer",
+  "HELP",
+]
 
 pub fn parse_greeting(line: [u8]) -> Greeting {
   text = line.utf8() else fail Refusal.not_signed_in
@@ -28,6 +40,16 @@ pub fn parse_recruiter_request(line: [u8]) -> RecruiterRequest {
     ["help"] => :help
     ["day", date, offset, opens] =>
       :order(:begin_day(parse_date(date), parse_offset(offset), parse_when(opens)))
+    ["interviewer", name, arrives, leaves] =>
+      :order(parse_person(name, :interviewer, arrives, leaves))
+    ["candidate", name, role, arrives, leaves] =>
+      :order(parse_person(name, :candidate(parse_name(role)), arrives, leaves))
+    ["interview", role, name, minutes, "by", interviewers] =>
+      :order(parse_interview(role, name, minutes, interviewers, []))
+    ["interview", role, name, minutes, "by", interviewers, "after", earlier] =>
+      :order(parse_interview(role, name, minutes, interviewers, parse_names(earlier)))
+    ["allow", role, interview, interviewer] =>
+      :order(:allow(parse_name(role), parse_name(interview), parse_name(interviewer)))
     [verb, ..] if is_listed(verb, recruiter_help) => fail Refusal.bad_arguments
     else => fail Refusal.unknown_command
   }
@@ -35,6 +57,37 @@ pub fn parse_recruiter_request(line: [u8]) -> RecruiterRequest {
 
 fn is_listed(verb: Str, help: [Text]) -> Bool {
   help.any(form => form.cut(' ').0.equals_no_case_ascii(verb))
+}
+
+fn parse_person(name: Str, take part: Part, arrives: Str, leaves: Str) -> Order {
+  :add_person(parse_name(name), part, parse_when(arrives), parse_when(leaves))
+}
+
+fn parse_interview(
+  role: Str,
+  name: Str,
+  minutes: Str,
+  interviewers: Str,
+  take prerequisites: List<Name>,
+) -> Order {
+  interview = Interview {
+    name: parse_name(name),
+    length: parse_length(minutes),
+    interviewers: parse_names(interviewers),
+    prerequisites,
+  }
+
+  :add_interview(parse_name(role), interview)
+}
+
+fn parse_name(word: Str) -> Name { Name.of(word) else fail Refusal.bad_name }
+
+// Reads names with commas between them, and drops any repeats.
+fn parse_names(word: Str) -> List<Name> { Set.of(word.split(',').map(parse_name)).keys() }
+
+fn parse_length(word: Str) -> Length {
+  seconds = word.parse_digits(10)?.checked_mul(minute) else fail Refusal.bad_minutes
+  Length.of(seconds) else fail Refusal.bad_minutes
 }
 
 fn parse_date(word: Str) -> time.Date? {

@@ -1,13 +1,21 @@
 // Why a request was refused. The client gets "ERR", the case's name and its explanation.
-pub table Refusal | explanation: Str {
-  unknown_command | "there is no such command for you, and HELP lists yours"
-  bad_arguments   | "the words don't fit the command, and HELP shows its form"
-  bad_time        | "a time is HH:MM, +MINUTES or now, from 00:00 to 47:59 on the day's clock"
-  bad_date        | "a date is YYYY-MM-DD or today, and an offset from UTC is +HH:MM or -HH:MM"
-  not_signed_in   | "begin with RECRUITER token"
-  denied          | "that token isn't valid"
-  no_day          | "there is no day yet, and DAY begins one"
-  day_exists      | "there is a day already"
-  try_later       | "nothing was done, so try again"
-  unconfirmed     | "that may or may not have been saved, so check before you repeat it"
+pub table Refusal     | explanation: Str {
+  unknown_command     | "there is no such command for you, and HELP lists yours"
+  bad_arguments       | "the words don't fit the command, and HELP shows its form"
+  bad_time            | "a time is HH:MM, +MINUTES or now, from 00:00 to 47:59 on the day's clock"
+  bad_date            | "a date is YYYY-MM-DD or today, and an offset from UTC is +HH:MM or -HH:MM"
+  bad_minutes         | "a length is from 1 to 480 minutes"
+  bad_name            | "a name is up to 32 letters, digits and hyphens"
+  hours_reversed      | "they would leave before they arrive"
+  not_signed_in       | "begin with RECRUITER token"
+  denied              | "that token isn't valid"
+  no_day              | "there is no day yet, and DAY begins one"
+  day_exists          | "there is a day already"
+  name_taken          | "that name is in use"
+  no_such_role        | "there is no such role, and INTERVIEW begins one"
+  no_such_interview   | "the role has no such interview, and a prerequisite has to be added first"
+  no_such_interviewer | "there is no such interviewer"
+  too_many            | "there is no room for another"
+  try_later           | "nothing was done, so try again"
+  unconfirmed         | "that may or may not have been saved, so check before you repeat it"
 }

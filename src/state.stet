@@ -15,7 +15,14 @@ pub State is saved_state.Stored {
 
 pub const database = saved_state.Database<State>.new()
 
+pub fn State.new() -> State { State {} }
+
 pub fn State.begin_day(edit self, take day: Day) {
   if @day is not none { fail Refusal.day_exists }
   @day = day
+}
+
+pub fn State.day_to_edit(edit self) -> edit Day fails Refusal {
+  edit day = @day else fail Refusal.no_day
+  day
 }

@@ -1,0 +1,16 @@
+// The candidates and interviewers. They share one set of names.
+import ./clock { TimeOfDay }
+
+pub type Name = Text where is_name(it)
+
+fn is_name(text: Str) -> Bool {
+  1 <= text.size <= 32 and text.bytes.all(c => c is 'a'..='z' | '0'..='9' | '-')
+}
+
+pub type Part = interviewer | candidate(role: Name)
+
+pub data Person {
+  part: Part,
+  arrives: TimeOfDay,  // when the recruiter expects them
+  leaves: TimeOfDay,   // the recruiter's guess, until they dial in with their own
+}
