@@ -16,6 +16,13 @@ pub type Length = Int where minute <= it <= 8 * hour
 // How far the day's clock is ahead of UTC, in seconds.
 pub type Offset = Int where -24 * hour < it < 24 * hour
 
+// The time from `start` up to but not including `end`.
+pub data Span { start: Time, end: Time } where start < end
+
+pub fn Span.lasting(start: Time, length: Int) -> Span { Span { start, end: start + length } }
+
+pub fn Span.overlaps(self, other: Span) -> Bool { @start < other.end and other.start < @end }
+
 // A time as it was typed, which is `14:30`, or `+90` for that many minutes from now, or `now`.
 pub type When = at(TimeOfDay) | after(seconds: TimeOfDay)
 

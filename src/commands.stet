@@ -1,5 +1,5 @@
 // The commands that write. Each edits a draft of the State, which is discarded if it's refused.
-import ./clock { DayClock, Time, TimeOfDay, When }
+import ./clock { DayClock, Span, Time, TimeOfDay, When }
 import ./day { Day }
 import ./people { Person }
 import ./protocol { Order }
@@ -15,17 +15,21 @@ pub fn run_order(edit state: State, order: Order, moment: Moment) -> Text {
       state.begin_day(Day(day_clock, opening_time))
       "OK {day_clock.date} opens {clock.format(opening_time)}"
     }
-    :add_person(name, part, arrives, leaves) => update(edit state, moment, (day, now) => {
+    :add_person(name, part, arrives, leaves, rest) => update(edit state, moment, (day, now) => {
       day.add_person(name, Person {
         part,
         arrives: resolve(arrives, now),
         leaves: resolve(leaves, now),
+        rest,
       })
     })
     :add_interview(role, interview) =>
       update(edit state, moment, (day, _) => day.add_interview(role, interview))
     :allow(role, interview, interviewer) =>
       update(edit state, moment, (day, _) => day.allow(role, interview, interviewer))
+    :promise_break(name, start, length) => update(edit state, moment, (day, now) => {
+      day.promise_break(name, Span.lasting(resolve(start, now), length), now)
+    })
   }
 }
 

@@ -56,6 +56,20 @@ test "an interview's length is checked" {
   expect after_setup(["INTERVIEW dev code {minutes} BY ann"]) == "bad_minutes"
 }
 
+test "a rest is optional, and may be 0" {
+  expect after_setup(["INTERVIEWER bob 13:00 17:00 REST {each(0, 480)}"]) == "OK"
+  expect after_setup(["INTERVIEWER bob 13:00 17:00 REST 481"]) == "bad_minutes"
+  expect after_setup(["INTERVIEWER bob 13:00 17:00 REST"]) == "bad_arguments"
+}
+
+test "a break is for someone who's listed, at a time when they have no other" {
+  expect after_setup(["BREAK ann 15:00 15", "BREAK cara 15:00 15"]) == "OK"
+  expect after_setup(["BREAK ann 15:00 15", "BREAK ann 15:10 15"]) == "clash"
+  expect after_setup(["BREAK bob 15:00 15"]) == "no_such_person"
+  expect run_lines(["DAY today +02:00 now", "INTERVIEWER ann now +60", "BREAK ann 01:59 5"])
+    == "past"
+}
+
 test "a day has room for 100 people and 50 roles of 12 interviews" {
   people = List.filled_by(99, i => "CANDIDATE c{i} dev 13:00 17:00")
   expect after_setup(people[..98]).starts_with("OK") and after_setup(people) == "too_many"

@@ -1,6 +1,6 @@
 // One interview day, and the rules for changing it. Other modules can't write its fields.
 import bytes { Bytes }
-import ./clock { DayClock, TimeOfDay }
+import ./clock { DayClock, Span, Time, TimeOfDay }
 import ./people { Name, Person }
 import ./refusal { Refusal }
 import ./roles { Interview, Roles }
@@ -36,6 +36,12 @@ pub fn Day.add_interview(edit self, role: Name, take interview: Interview) {
 pub fn Day.allow(edit self, role: Name, interview: Name, interviewer: Name) {
   @check_is_interviewer(interviewer)
   @roles.allow(role, interview, interviewer)
+}
+
+pub fn Day.promise_break(edit self, name: Name, span: Span, now: Time) {
+  edit person = @people.get(name) else fail Refusal.no_such_person
+  if span.start < now { fail Refusal.past }
+  person.breaks.add(span)
 }
 
 fn Day.check_is_interviewer(self, name: Name) {

@@ -1,5 +1,6 @@
 // The candidates and interviewers. They share one set of names.
-import ./clock { TimeOfDay }
+import ./breaks { Breaks }
+import ./clock { TimeOfDay, hour, minute }
 
 pub type Name = Text where is_name(it)
 
@@ -9,8 +10,15 @@ fn is_name(text: Str) -> Bool {
 
 pub type Part = interviewer | candidate(role: Name)
 
+// The break that someone gets after each of their conversations, in seconds.
+pub type Rest = Int where 0 <= it <= 8 * hour
+
+pub const default_rest = 5 * minute
+
 pub data Person {
   part: Part,
   arrives: TimeOfDay,  // when the recruiter expects them
   leaves: TimeOfDay,   // the recruiter's guess, until they dial in with their own
+  rest: Rest,
+  breaks: Breaks = Breaks.new(),
 }

@@ -2,7 +2,7 @@
 // upper-case letters.
 import time
 import ./clock { Length, Offset, When, minute }
-import ./people { Name, Part }
+import ./people { Name, Part, Rest }
 import ./refusal { Refusal }
 import ./roles { Interview }
 
@@ -13,16 +13,18 @@ pub type RecruiterRequest = order(Order) | help
 // A change that the recruiter asks for.
 pub type Order =
   | begin_day(date: time.Date?, offset: Offset, opens: When)  // With no date, it's today.
-  | add_person(name: Name, part: Part, arrives: When, leaves: When)
+  | add_person(name: Name, part: Part, arrives: When, leaves: When, rest: Rest)
   | add_interview(role: Name, interview: Interview)
   | allow(role: Name, interview: Name, interviewer: Name)
+  | promise_break(name: Name, start: When, length: Length)
 
 pub const recruiter_help: List<Text> = [
   "DAY date utc-offset opening-time",
-  "INTERVIEWER name arrives leaves",
+  "INTERVIEWER name arrives leaves [REST minutes]",
   "INTERVIEW role name minutes BY interviewer,... [AFTER interview,...]",
-  "CANDIDATE name role arrives leaves",
+  "CANDIDATE name role arrives leaves [REST minutes]",
   "ALLOW role interview interviewer",
+  "BREAK name time minutes",
   "HELP",
 ]
 
@@ -36,20 +38,22 @@ pub fn parse_greeting(line: [u8]) -> Greeting {
 
 pub fn parse_recruiter_request(line: [u8]) -> RecruiterRequest {
   text = line.utf8_lossy().lower_ascii()
-  match text.words().list() {
+  words = text.words().list()
+  match words {
     ["help"] => :help
     ["day", date, offset, opens] =>
       :order(:begin_day(parse_date(date), parse_offset(offset), parse_when(opens)))
-    ["interviewer", name, arrives, leaves] =>
-      :order(parse_person(name, :interviewer, arrives, leaves))
-    ["candidate", name, role, arrives, leaves] =>
-      :order(parse_person(name, :candidate(parse_name(role)), arrives, leaves))
+    ["interviewer", name, ..] => :order(parse_person(name, :interviewer, words[2..]))
+    ["candidate", name, role, ..] =>
+      :order(parse_person(name, :candidate(parse_name(role)), words[3..]))
     ["interview", role, name, minutes, "by", interviewers] =>
       :order(parse_interview(role, name, minutes, interviewers, []))
     ["interview", role, name, minutes, "by", interviewers, "after", earlier] =>
       :order(parse_interview(role, name, minutes, interviewers, parse_names(earlier)))
     ["allow", role, interview, interviewer] =>
       :order(:allow(parse_name(role), parse_name(interview), parse_name(interviewer)))
+    ["break", name, start, minutes] =>
+      :order(:promise_break(parse_name(name), parse_when(start), parse_length(minutes)))
     [verb, ..] if is_listed(verb, recruiter_help) => fail Refusal.bad_arguments
     else => fail Refusal.unknown_command
   }
@@ -59,8 +63,14 @@ fn is_listed(verb: Str, help: [Text]) -> Bool {
   help.any(form => form.cut(' ').0.equals_no_case_ascii(verb))
 }
 
-fn parse_person(name: Str, take part: Part, arrives: Str, leaves: Str) -> Order {
-  :add_person(parse_name(name), part, parse_when(arrives), parse_when(leaves))
+fn parse_person(name: Str, take part: Part, details: [Str]) -> Order {
+  rest: Rest = match details {
+    [_, _] => people.default_rest
+    [_, _, "rest", minutes] => Rest.of(parse_minutes(minutes)) else fail Refusal.bad_minutes
+    else => fail Refusal.bad_arguments
+  }
+
+  :add_person(parse_name(name), part, parse_when(details[0]), parse_when(details[1]), rest)
 }
 
 fn parse_interview(
@@ -86,8 +96,12 @@ fn parse_name(word: Str) -> Name { Name.of(word) else fail Refusal.bad_name }
 fn parse_names(word: Str) -> List<Name> { Set.of(word.split(',').map(parse_name)).keys() }
 
 fn parse_length(word: Str) -> Length {
-  seconds = word.parse_digits(10)?.checked_mul(minute) else fail Refusal.bad_minutes
-  Length.of(seconds) else fail Refusal.bad_minutes
+  Length.of(parse_minutes(word)) else fail Refusal.bad_minutes
+}
+
+// Returns seconds.
+fn parse_minutes(word: Str) -> Int {
+  word.parse_digits(10)?.checked_mul(minute) else fail Refusal.bad_minutes
 }
 
 fn parse_date(word: Str) -> time.Date? {

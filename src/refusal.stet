@@ -4,7 +4,7 @@ pub table Refusal     | explanation: Str {
   bad_arguments       | "the words don't fit the command, and HELP shows its form"
   bad_time            | "a time is HH:MM, +MINUTES or now, from 00:00 to 47:59 on the day's clock"
   bad_date            | "a date is YYYY-MM-DD or today, and an offset from UTC is +HH:MM or -HH:MM"
-  bad_minutes         | "a length is from 1 to 480 minutes"
+  bad_minutes         | "a length is from 1 to 480 minutes, and a rest may be 0"
   bad_name            | "a name is up to 32 letters, digits and hyphens"
   hours_reversed      | "they would leave before they arrive"
   not_signed_in       | "begin with RECRUITER token"
@@ -15,6 +15,9 @@ pub table Refusal     | explanation: Str {
   no_such_role        | "there is no such role, and INTERVIEW begins one"
   no_such_interview   | "the role has no such interview, and a prerequisite has to be added first"
   no_such_interviewer | "there is no such interviewer"
+  no_such_person      | "there is nobody with that name"
+  past                | "that time has passed"
+  clash               | "that overlaps another break, or a conversation"
   too_many            | "there is no room for another"
   try_later           | "nothing was done, so try again"
   unconfirmed         | "that may or may not have been saved, so check before you repeat it"
