@@ -1,6 +1,7 @@
 // One interview day, and the rules for changing it. Other modules can't write its fields.
 import bytes { Bytes }
 import ./clock { DayClock, Span, Time, TimeOfDay }
+import ./conversations { Conversation, Ending, Outcome, Pairing }
 import ./people { Name, Person }
 import ./refusal { Refusal }
 import ./roles { Interview, Roles }
@@ -12,11 +13,74 @@ pub type Day {
   pub readonly opens: TimeOfDay,  // No interview starts before this.
   pub readonly people: Map<Name, Person> = Map(),
   pub readonly roles: Roles = Roles.new(),
+  pub readonly conversations: List<Conversation> = [],  // in the order that they started
 }
+  // **Meeting once.** No candidate meets the same interviewer twice.
+  // allow(slow-guard): a day has a few hundred conversations, and it's only read at startup.
+  claim every i in 0..@conversations.size {
+    every j in 0..i {
+      @conversations[i].pairing.candidate != @conversations[j].pairing.candidate
+        or @conversations[i].pairing.interviewer != @conversations[j].pairing.interviewer
+    }
+  }
+  // **Rests.** Everyone's conversation has ended, and their rest is over, before their next starts.
+  // allow(slow-guard): as above
+  claim every name, person in @people {
+    every i in 0..@conversations.size {
+      if @conversations[i].pairing.involves(name) {
+        every j in 0..i {
+          if @conversations[j].pairing.involves(name) {
+            @conversations[j].ending is some(ending)
+              and i128(ending.at) + person.rest <= @conversations[i].planned.start
+          }
+        }
+      }
+    }
+  }
+  // **Breaks.** No part of anyone's break is spent in a conversation that has ended, or is planned
+  // to be spent in one that's going on.
+  // allow(slow-guard): as above
+  claim every name, person in @people {
+    every each in @conversations {
+      if each.pairing.involves(name) {
+        every span in person.breaks.spans {
+          span.end <= each.planned.start or span.start >= each.end()
+        }
+      }
+    }
+  }
+  claim every each in @conversations {
+    @people.has(each.pairing.candidate)
+      and @people.has(each.pairing.interviewer)
+      and each.planned.start <= each.end()
+  }
+  claim every method { @remembers(old self) }
+  claim every method except [promise_break] { @keeps_promises(old self) }
 
 pub Day is Bytes
 
 pub fn Day.new(clock: DayClock, opens: TimeOfDay) -> Day { Day { clock, opens } }
+
+// No conversation is forgotten, and one that has ended stays as it is.
+spec fn Day.remembers(self, before: Day) -> Bool {
+  @conversations.size >= before.conversations.size and every i, was in before.conversations {
+    @conversations[i].pairing == was.pairing
+      and @conversations[i].planned == was.planned
+      and (was.ending is none or @conversations[i].ending == was.ending)
+  }
+}
+
+// Everyone keeps their rest, and every one of their breaks at its whole length.
+spec fn Day.keeps_promises(self, before: Day) -> Bool {
+  every name, was in before.people {
+    @people.get(name) is some(person)
+      and person.rest == was.rest
+      and person.breaks.spans.size == was.breaks.spans.size
+      and every i, span in was.breaks.spans {
+        person.breaks.spans[i].end - person.breaks.spans[i].start == span.end - span.start
+      }
+  }
+}
 
 // ## Setting up
 
@@ -39,11 +103,145 @@ pub fn Day.allow(edit self, role: Name, interview: Name, interviewer: Name) {
 }
 
 pub fn Day.promise_break(edit self, name: Name, span: Span, now: Time) {
-  edit person = @people.get(name) else fail Refusal.no_such_person
   if span.start < now { fail Refusal.past }
+  for each in @conversations {
+    overlaps = each.planned.start < span.end and span.start < each.end()
+    if each.pairing.involves(name) and overlaps { fail Refusal.clash }
+  }
+
+  edit person = @people.get(name) else fail Refusal.no_such_person
   person.breaks.add(span)
 }
 
 fn Day.check_is_interviewer(self, name: Name) {
   if @people.get(name)?.part is not some(:interviewer) { fail Refusal.no_such_interviewer }
+}
+
+pub fn Day.dial_in(edit self, name: Name, leaves: TimeOfDay) {
+  edit person = @people.get(name) else fail Refusal.no_such_person
+  person.has_dialed_in = true
+  person.leaves = leaves
+}
+
+// ## What has happened
+
+pub fn Day.have_met(self, candidate: Name, interviewer: Name) -> Bool {
+  @conversations.any(
+    each => each.pairing.candidate == candidate and each.pairing.interviewer == interviewer
+  )
+}
+
+pub fn Day.has_completed(self, candidate: Name, interview: Name) -> Bool {
+  @conversations.any(each => each.completes(candidate, interview))
+}
+
+// ## Starting a conversation
+
+// The claims about `start` are written in these terms, which share no code with its checks.
+spec fn Day.is_due(self, pairing: Pairing, interview: Interview) -> Bool {
+  interview.interviewers.has(pairing.interviewer)
+    and every each in @conversations {
+      each.pairing.candidate != pairing.candidate or each.pairing.interviewer != pairing.interviewer
+    }
+    and not @is_done(pairing.candidate, pairing.interview)
+    and every earlier in interview.prerequisites { @is_done(pairing.candidate, earlier) }
+}
+
+spec fn Day.is_done(self, candidate: Name, interview: Name) -> Bool {
+  any each in @conversations {
+    each.pairing.candidate == candidate
+      and each.pairing.interview == interview
+      and each.ending is some(ending)
+      and ending.outcome is :done
+  }
+}
+
+spec fn Day.has_time(self, name: Name, start: Int, end: Int) -> Bool {
+  person = @people.get(name) else return false
+  person.has_dialed_in
+    and end <= person.leaves
+    and every span in person.breaks.spans { span.end <= start or end <= span.start }
+    and every each in @conversations {
+      if each.pairing.candidate == name or each.pairing.interviewer == name {
+        each.ending is some(ending) and ending.at + person.rest <= start
+      }
+    }
+}
+
+// Starts an interview now, or returns false if a rule forbids it. The planner only proposes, and
+// this decides.
+pub fn Day.start(edit self, pairing: Pairing, now: Time) -> Bool {
+  // **Starting.** It starts exactly when the day has opened, the candidate is due that interview
+  // from that interviewer, and both have time for its whole planned length.
+  claim result
+    == (now >= old @opens
+      and old @interview_for(pairing) is some(interview)
+      and old @is_due(pairing, interview)
+      and old @has_time(pairing.candidate, now, now + interview.length)
+      and old @has_time(pairing.interviewer, now, now + interview.length))
+  claim if result {
+    old @interview_for(pairing) is some(interview)
+      and @conversations.size == old @conversations.size + 1
+      and @conversations.last() is some(started)
+      and started.pairing == pairing
+      and started.ending is none
+      and started.planned.start == now
+      and started.planned.end == now + interview.length
+  } else {
+    identical(self, old self)
+  }
+
+  interview = @interview_for(pairing) else return false
+  planned = Span.lasting(now, interview.length)
+  if now < @opens or not @may_take(pairing, interview) { return false }
+  if not @is_free(pairing.candidate, planned) or not @is_free(pairing.interviewer, planned) {
+    return false
+  }
+
+  @conversations.push(Conversation { pairing, planned, expected_end: planned.end })
+  true
+}
+
+fn Day.interview_for(self, pairing: Pairing) -> Interview? {
+  :candidate(role) = (try @people.get(pairing.candidate)).part else return none
+  @roles.find(role, pairing.interview)
+}
+
+fn Day.may_take(self, pairing: Pairing, interview: Interview) -> Bool {
+  interview.interviewers.has(pairing.interviewer)
+    and not @have_met(pairing.candidate, pairing.interviewer)
+    and not @has_completed(pairing.candidate, pairing.interview)
+    and interview.prerequisites.all(earlier => @has_completed(pairing.candidate, earlier))
+}
+
+fn Day.is_free(self, name: Name, span: Span) -> Bool {
+  person = @people.get(name) else return false
+  person.has_dialed_in
+    and span.end <= person.leaves
+    and person.breaks.avoid(span)
+    and @conversations.all(
+      each => not each.pairing.involves(name)
+        or (not each.is_open() and each.end() + person.rest <= span.start)
+    )
+}
+
+// ## Ending a conversation
+
+pub fn Day.end(edit self, candidate: Name, interviewer: Name, outcome: Outcome, now: Time) {
+  index = @find_open(candidate, interviewer)
+  started = @conversations[index].planned.start
+  ended = max(now, started)  // The machine's clock may have been set back.
+  @conversations[index].ending = Ending { at: ended, outcome }
+  for name in [candidate, interviewer] {
+    edit person = @people.get(name) else panic("nobody is removed from a day")
+    person.breaks = person.breaks.after_conversation(started, ended)
+  }
+}
+
+fn Day.find_open(self, candidate: Name, interviewer: Name) -> Size {
+  @conversations.find_where(
+    each => each.is_open()
+      and each.pairing.candidate == candidate
+      and each.pairing.interviewer == interviewer
+  ) else fail Refusal.no_conversation
 }

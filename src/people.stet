@@ -19,6 +19,7 @@ pub data Person {
   part: Part,
   arrives: TimeOfDay,  // when the recruiter expects them
   leaves: TimeOfDay,   // the recruiter's guess, until they dial in with their own
+  has_dialed_in: Bool = false,
   rest: Rest,
   breaks: Breaks = Breaks.new(),
 }

@@ -18,6 +18,7 @@ pub table Refusal     | explanation: Str {
   no_such_person      | "there is nobody with that name"
   past                | "that time has passed"
   clash               | "that overlaps another break, or a conversation"
+  no_conversation     | "there is no such conversation going on"
   too_many            | "there is no room for another"
   try_later           | "nothing was done, so try again"
   unconfirmed         | "that may or may not have been saved, so check before you repeat it"

@@ -26,6 +26,13 @@ pub fn Roles.has(self, role: Name) -> Bool { @interviews.has(role) }
 
 pub fn Roles.interviews_of(self, role: Name) -> [Interview] { @interviews.get(role) else [] }
 
+pub fn Roles.find(self, role: Name, name: Name) -> Interview? {
+  claim if result is some(found) { found.name == name and @interviews_of(role).has(found) }
+  claim (result is none) == @interviews_of(role).all(each => each.name != name)
+
+  @interviews_of(role).first_where(each => each.name == name)
+}
+
 pub fn Roles.add(edit self, role: Name, take interview: Interview) {
   earlier = @interviews_of(role).map(each => each.name)
   if earlier.has(interview.name) { fail Refusal.name_taken }
