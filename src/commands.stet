@@ -1,13 +1,14 @@
 // The commands that write. Each edits a draft of the State, which is discarded if it's refused.
 import ./clock { DayClock, Span, Time, TimeOfDay, When }
 import ./day { Day }
-import ./people { Person }
-import ./protocol { Order }
+import ./passes { PassHash }
+import ./people { Name, Person }
+import ./protocol { Action, Order }
 import ./refusal { Refusal }
 import ./state { State }
 
-// Returns the reply.
-pub fn run_order(edit state: State, order: Order, moment: Moment) -> Text {
+// Returns the reply. `new_pass` is used if the order gives someone a pass.
+pub fn run_order(edit state: State, order: Order, moment: Moment, new_pass: Str) -> Text {
   match order {
     :begin_day(date, offset, opens) => {
       day_clock = DayClock { date: date else DayClock.today(offset, moment).date, offset }
@@ -15,14 +16,18 @@ pub fn run_order(edit state: State, order: Order, moment: Moment) -> Text {
       state.begin_day(Day(day_clock, opening_time))
       "OK {day_clock.date} opens {clock.format(opening_time)}"
     }
-    :add_person(name, part, arrives, leaves, rest) => update(edit state, moment, (day, now) => {
-      day.add_person(name, Person {
-        part,
-        arrives: resolve(arrives, now),
-        leaves: resolve(leaves, now),
-        rest,
+    :add_person(name, part, arrives, leaves, rest) => {
+      _ = update(edit state, moment, (day, now) => {
+        day.add_person(name, Person {
+          part,
+          arrives: resolve(arrives, now),
+          leaves: resolve(leaves, now),
+          rest,
+        })
       })
-    })
+
+      give_pass(edit state, name, new_pass)
+    }
     :add_interview(role, interview) =>
       update(edit state, moment, (day, _) => day.add_interview(role, interview))
     :allow(role, interview, interviewer) =>
@@ -30,7 +35,34 @@ pub fn run_order(edit state: State, order: Order, moment: Moment) -> Text {
     :promise_break(name, start, length) => update(edit state, moment, (day, now) => {
       day.promise_break(name, Span.lasting(resolve(start, now), length), now)
     })
+    :set_expected_hours(name, arrives, leaves) => update(edit state, moment, (day, now) => {
+      day.set_expected_hours(name, resolve(arrives, now), resolve(leaves, now))
+    })
+    :replace_pass(name) => give_pass(edit state, name, new_pass)
+    :close_day => {
+      state.close_day()
+      "OK"
+    }
   }
+}
+
+// Returns the reply. The pass is checked each time, since it can be replaced during a connection.
+pub fn run_action(edit state: State, pass: PassHash, action: Action, moment: Moment) -> Text {
+  name = state.holder_of(pass) else fail Refusal.denied
+  update(edit state, moment, (day, now) => match action {
+    :set_leaving_time(when) => {
+      leaves = resolve(when, now)
+      if leaves < now { fail Refusal.past }
+      day.dial_in(name, leaves)
+    }
+    :take_break(start, length) =>
+      day.promise_break(name, Span.lasting(resolve(start, now), length), now)
+  })
+}
+
+fn give_pass(edit state: State, name: Name, pass: Str) -> Text {
+  state.give_pass(name, passes.hash(pass))
+  "OK {pass}"
 }
 
 fn update(edit state: State, moment: Moment, make_edit: fn(edit Day, Time) fails Refusal) -> Text {

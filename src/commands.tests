@@ -4,10 +4,10 @@ import ./state { State }
 // Runs the recruiter's lines at midnight, and returns the last reply, or the first refusal's name.
 fn run_lines(lines: [Str]) -> Text {
   var state = State.new(), reply = ""
-  for line in lines {
+  for number, line in lines {
     reply = {
       :order(order) = protocol.parse_recruiter_request(line) else return "not an order"
-      run_order(edit state, order, Moment.epoch())
+      run_order(edit state, order, Moment.epoch(), "pass-{number}")
     } catch reason {
       return reason.name
     }
@@ -57,7 +57,7 @@ test "an interview's length is checked" {
 }
 
 test "a rest is optional, and may be 0" {
-  expect after_setup(["INTERVIEWER bob 13:00 17:00 REST {each(0, 480)}"]) == "OK"
+  expect after_setup(["INTERVIEWER bob 13:00 17:00 REST {each(0, 480)}"]) == "OK pass-4"
   expect after_setup(["INTERVIEWER bob 13:00 17:00 REST 481"]) == "bad_minutes"
   expect after_setup(["INTERVIEWER bob 13:00 17:00 REST"]) == "bad_arguments"
 }

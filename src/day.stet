@@ -117,6 +117,15 @@ fn Day.check_is_interviewer(self, name: Name) {
   if @people.get(name)?.part is not some(:interviewer) { fail Refusal.no_such_interviewer }
 }
 
+pub fn Day.set_expected_hours(edit self, name: Name, arrives: TimeOfDay, leaves: TimeOfDay) {
+  edit person = @people.get(name) else fail Refusal.no_such_person
+  if person.has_dialed_in { fail Refusal.dialed_in }
+  if leaves < arrives { fail Refusal.hours_reversed }
+  person.arrives = arrives
+  person.leaves = leaves
+}
+
+// Records the leaving time that a person gives, when they dial in or later.
 pub fn Day.dial_in(edit self, name: Name, leaves: TimeOfDay) {
   edit person = @people.get(name) else fail Refusal.no_such_person
   person.has_dialed_in = true

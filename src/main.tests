@@ -30,6 +30,33 @@ fn sign_in_recruiter() {
   expect ask("recruiter", "RECRUITER {token}") == "OK recruiter"
 }
 
+// Sends the recruiter's lines, and returns the passes that they gave out.
+fn set_up(lines: Str) -> Map<Text, Text> {
+  sign_in_recruiter()
+  var passes = Map<Text, Text>()
+  for line in lines.lines() {
+    reply = ask("recruiter", line)
+    expect reply.starts_with("OK")
+    if line.words().list() is ["INTERVIEWER" | "CANDIDATE", name, ..] { passes[name] = reply[3..] }
+  }
+
+  passes
+}
+
+// Dials in on a connection that's named after the guest.
+fn join(passes: Map<Text, Text>, name: Str, leaves: Str = "17:00") {
+  expect ask(name, "JOIN {passes[name]} {leaves}") == "OK {name}"
+}
+
+const small_day = """
+  DAY today +00:00 13:00
+  INTERVIEWER ann 13:00 17:00
+  INTERVIEWER bob 13:00 17:00
+  INTERVIEW dev screen 30 BY ann
+  INTERVIEW dev code 45 BY bob AFTER screen
+  CANDIDATE cara dev 13:00 17:00
+  """
+
 test "the recruiter begins a day, which survives a power failure" {
   with_server(() => {
     sign_in_recruiter()
@@ -44,7 +71,7 @@ test "the recruiter begins a day, which survives a power failure" {
 
 test "a stranger is disconnected, and the lines that follow aren't run" {
   with_server(() => {
-    greeting = each("RECRUITER wrong", "DAY today +00:00 now", "")
+    greeting = each("RECRUITER wrong", "JOIN {token} 17:00", "DAY today +00:00 now", "")
     reply = write_bytes("stranger", "{greeting}\nDAY today +00:00 now\n", 1s)
     expect reply.bytes().starts_with("ERR ") and reply.is_closed()
 
@@ -71,5 +98,40 @@ test "a shutdown doesn't wait for an idle client" {
     send_sigterm()
     expect since.exit_codes() == [0]
     expect checkpoint().at - since.at < 1000
+  })
+}
+
+test "a guest dials in with a leaving time, which only they can change" {
+  with_server(() => {
+    passes = set_up(small_day)
+    expect ask("recruiter", "EXPECT cara 14:00 18:00") == "OK"
+    expect ask("early", "JOIN {passes["cara"]} 12:59") == "ERR past"
+    join(passes, "cara")
+    expect ask("recruiter", "EXPECT cara 14:00 19:00") == "ERR dialed_in"
+    expect ask("cara", "LEAVING +90") == "OK"
+    expect ask("cara", "BREAK 14:00 10") == "OK"
+  })
+}
+
+test "a guest can't give the recruiter's orders" {
+  with_server(() => {
+    join(set_up(small_day), "cara")
+    expect ask("cara", each("CLOSE", "PASS ann", "ALLOW dev code ann")) == "ERR unknown_command"
+    expect ask("cara", "BREAK ann 14:00 10") == "ERR bad_arguments"
+  })
+}
+
+test "a pass stops working once it's replaced or its day is closed" {
+  with_server(() => {
+    passes = set_up(small_day)
+    join(passes, "cara")
+    new_pass = ask("recruiter", "PASS cara")[3..]
+    expect ask("cara", "LEAVING 15:00") == "ERR denied"
+    expect ask("old", "JOIN {passes["cara"]} 17:00") == "ERR denied"
+    expect ask("new", "JOIN {new_pass} 17:00") == "OK cara"
+
+    expect ask("recruiter", "CLOSE") == "OK"
+    for line in small_day.lines() { expect ask("recruiter", line).starts_with("OK") }
+    expect ask("next-day", "JOIN {new_pass} 17:00") == "ERR denied"
   })
 }

@@ -2,11 +2,12 @@
 // upper-case letters.
 import time
 import ./clock { Length, Offset, When, minute }
+import ./passes { PassHash }
 import ./people { Name, Part, Rest }
 import ./refusal { Refusal }
 import ./roles { Interview }
 
-pub type Greeting = recruiter(token: Text)
+pub type Greeting = recruiter(token: Text) | guest(pass: PassHash, leaves: When)
 
 pub type RecruiterRequest = order(Order) | help
 
@@ -17,6 +18,14 @@ pub type Order =
   | add_interview(role: Name, interview: Interview)
   | allow(role: Name, interview: Name, interviewer: Name)
   | promise_break(name: Name, start: When, length: Length)
+  | set_expected_hours(name: Name, arrives: When, leaves: When)
+  | replace_pass(name: Name)
+  | close_day
+
+pub type GuestRequest = action(Action) | help
+
+// A change that a guest makes for themselves.
+pub type Action = set_leaving_time(leaves: When) | take_break(start: When, length: Length)
 
 pub const recruiter_help: List<Text> = [
   "DAY date utc-offset opening-time",
@@ -25,6 +34,15 @@ pub const recruiter_help: List<Text> = [
   "CANDIDATE name role arrives leaves [REST minutes]",
   "ALLOW role interview interviewer",
   "BREAK name time minutes",
+  "EXPECT name arrives leaves",
+  "PASS name",
+  "CLOSE",
+  "HELP",
+]
+
+pub const guest_help: List<Text> = [
+  "LEAVING time",
+  "BREAK time minutes",
   "HELP",
 ]
 
@@ -32,6 +50,8 @@ pub fn parse_greeting(line: [u8]) -> Greeting {
   text = line.utf8() else fail Refusal.not_signed_in
   match text.words().list() {
     [verb, token] if verb.equals_no_case_ascii("recruiter") => :recruiter(token)
+    [verb, pass, leaves] if verb.equals_no_case_ascii("join") =>
+      :guest(passes.hash(pass.lower_ascii()), parse_when(leaves.lower_ascii()))
     else => fail Refusal.not_signed_in
   }
 }
@@ -54,7 +74,22 @@ pub fn parse_recruiter_request(line: [u8]) -> RecruiterRequest {
       :order(:allow(parse_name(role), parse_name(interview), parse_name(interviewer)))
     ["break", name, start, minutes] =>
       :order(:promise_break(parse_name(name), parse_when(start), parse_length(minutes)))
+    ["expect", name, arrives, leaves] =>
+      :order(:set_expected_hours(parse_name(name), parse_when(arrives), parse_when(leaves)))
+    ["pass", name] => :order(:replace_pass(parse_name(name)))
+    ["close"] => :order(:close_day)
     [verb, ..] if is_listed(verb, recruiter_help) => fail Refusal.bad_arguments
+    else => fail Refusal.unknown_command
+  }
+}
+
+pub fn parse_guest_request(line: [u8]) -> GuestRequest {
+  text = line.utf8_lossy().lower_ascii()
+  match text.words().list() {
+    ["help"] => :help
+    ["leaving", leaves] => :action(:set_leaving_time(parse_when(leaves)))
+    ["break", start, minutes] => :action(:take_break(parse_when(start), parse_length(minutes)))
+    [verb, ..] if is_listed(verb, guest_help) => fail Refusal.bad_arguments
     else => fail Refusal.unknown_command
   }
 }

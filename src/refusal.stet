@@ -7,10 +7,10 @@ pub table Refusal     | explanation: Str {
   bad_minutes         | "a length is from 1 to 480 minutes, and a rest may be 0"
   bad_name            | "a name is up to 32 letters, digits and hyphens"
   hours_reversed      | "they would leave before they arrive"
-  not_signed_in       | "begin with RECRUITER token"
-  denied              | "that token isn't valid"
+  not_signed_in       | "begin with JOIN pass leaving-time, or RECRUITER token"
+  denied              | "that pass or token isn't valid"
   no_day              | "there is no day yet, and DAY begins one"
-  day_exists          | "there is a day already"
+  day_exists          | "there is a day already, and CLOSE erases it"
   name_taken          | "that name is in use"
   no_such_role        | "there is no such role, and INTERVIEW begins one"
   no_such_interview   | "the role has no such interview, and a prerequisite has to be added first"
@@ -19,6 +19,8 @@ pub table Refusal     | explanation: Str {
   past                | "that time has passed"
   clash               | "that overlaps another break, or a conversation"
   no_conversation     | "there is no such conversation going on"
+  dialed_in           | "they have dialed in, and their own leaving time stands"
+  still_talking       | "a conversation is going on"
   too_many            | "there is no room for another"
   try_later           | "nothing was done, so try again"
   unconfirmed         | "that may or may not have been saved, so check before you repeat it"

@@ -16,9 +16,9 @@ pub fn pairing(candidate: Name, interviewer: Name, interview: Name) -> Pairing {
 // Returns a day that opens at 13:00, where nobody has dialed in.
 pub fn listed_day(lines: Str) -> Day {
   var state = State.new()
-  for line in "DAY today +00:00 13:00\n{lines}".lines() {
+  for number, line in "DAY today +00:00 13:00\n{lines}".lines() {
     :order(order) = protocol.parse_recruiter_request(line) else panic("not an order")
-    _ = commands.run_order(edit state, order, Moment.epoch())
+    _ = commands.run_order(edit state, order, Moment.epoch(), "pass-{number}")
   }
 
   state.day else panic("the first line begins a day")

@@ -2,9 +2,16 @@
 import server/saved_state
 import server/store
 import ./day { Day }
+import ./passes { PassHash }
+import ./people { Name }
 import ./refusal { Refusal }
 
-pub type State { pub readonly day: Day? = none }
+data PassHolder { name: Name }
+
+pub type State {
+  pub readonly day: Day? = none,
+  passes: store.Table<PassHash, PassHolder> = store.Table(),
+}
 
 pub State is store.Tables
 
@@ -26,3 +33,24 @@ pub fn State.day_to_edit(edit self) -> edit Day fails Refusal {
   edit day = @day else fail Refusal.no_day
   day
 }
+
+// Erases the day, and its passes with it.
+pub fn State.close_day(edit self) {
+  day = @day else fail Refusal.no_day
+  if day.conversations.any(each => each.is_open()) { fail Refusal.still_talking }
+  @day = none
+  @passes.clear()
+}
+
+// Any pass that the person had before stops working.
+pub fn State.give_pass(edit self, name: Name, pass: PassHash) {
+  day = @day else fail Refusal.no_day
+  if not day.people.has(name) { fail Refusal.no_such_person }
+  for earlier in @passes.all().keys() {
+    if @holder_of(earlier) == name { @passes.remove(earlier) }
+  }
+
+  @passes.insert(pass, PassHolder { name })
+}
+
+pub fn State.holder_of(self, pass: PassHash) -> Name? { @passes.get(pass)?.name }

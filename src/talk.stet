@@ -6,7 +6,9 @@ import server/config
 import server/listener
 import server/rules
 import ./commands
-import ./protocol
+import ./passes { PassHash }
+import ./people { Name }
+import ./protocol { Action }
 import ./refusal { Refusal }
 import ./state { database, State }
 
@@ -17,20 +19,22 @@ pub const options: listener.Options = listener.Options {
   shutdown_timeout: 4s,
 }
 
+type Caller = recruiter | guest(name: Name, pass: PassHash)
+
 pub fn handle_connection(edit connection: listener.Connection, tokens: config.Tokens) {
   connection.mark_idle()  // A shutdown doesn't wait for a connection that is between requests.
   greeting = connection.read_line(max_line_size)
 
   // A stranger may be speaking some other protocol, so its later lines mustn't run as commands.
-  sign_in(connection, greeting, tokens) catch reason {
+  caller = sign_in(connection, greeting, tokens) catch reason {
     return connection.send("{refusal_line(reason)}\n")
   }
 
-  connection.send("OK recruiter\n")
+  connection.send("OK {if caller is :guest(name, _) { name } else { "recruiter" }}\n")
   loop {
     connection.mark_idle()
     line = connection.read_line(max_line_size)
-    reply = answer_recruiter(line) catch reason { refusal_line(reason) }
+    reply = answer(caller, line) catch reason { refusal_line(reason) }
     connection.send("{reply}\n")
   }
 }
@@ -45,20 +49,39 @@ pub fn send_goodbye(socket: net.Conn, reason: listener.EndReason) {
   }
 }
 
-fn sign_in(connection: listener.Connection, greeting: [u8], tokens: config.Tokens) {
-  :recruiter(token) = protocol.parse_greeting(greeting)
-  match auth_throttle.verify_token_text(connection.socket, token, tokens) {
-    :valid(_) => {}
-    :invalid => fail Refusal.denied
-    :try_later => fail Refusal.try_later
+fn sign_in(connection: listener.Connection, greeting: [u8], tokens: config.Tokens) -> Caller {
+  match protocol.parse_greeting(greeting) {
+    :recruiter(token) => match auth_throttle.verify_token_text(connection.socket, token, tokens) {
+      :valid(_) => :recruiter
+      :invalid => fail Refusal.denied
+      :try_later => fail Refusal.try_later
+    }
+    :guest(pass, leaves) => {
+      name = database.state().holder_of(pass) else fail Refusal.denied
+      _ = act(pass, :set_leaving_time(leaves))
+      :guest(name, pass)
+    }
   }
 }
 
-fn answer_recruiter(line: [u8]) -> Text {
-  match protocol.parse_recruiter_request(line) {
-    :order(order) => save((state, moment) => commands.run_order(edit state, order, moment))
-    :help => listing(protocol.recruiter_help)
+fn answer(caller: Caller, line: [u8]) -> Text {
+  match caller {
+    :recruiter => match protocol.parse_recruiter_request(line) {
+      :order(order) => {
+        new_pass = passes.new_pass()
+        save((state, moment) => commands.run_order(edit state, order, moment, new_pass))
+      }
+      :help => listing(protocol.recruiter_help)
+    }
+    :guest(_, pass) => match protocol.parse_guest_request(line) {
+      :action(action) => act(pass, action)
+      :help => listing(protocol.guest_help)
+    }
   }
+}
+
+fn act(pass: PassHash, action: Action) -> Text {
+  save((state, moment) => commands.run_action(edit state, pass, action, moment))
 }
 
 // Runs `apply` on a draft of the State, and waits until its edits are on disk.
