@@ -144,6 +144,11 @@ pub fn Day.has_completed(self, candidate: Name, interview: Name) -> Bool {
   @conversations.any(each => each.completes(candidate, interview))
 }
 
+// If the person is in a conversation, it's this one.
+pub fn Day.latest_conversation(self, name: Name) -> read Conversation? {
+  @conversations.last_where(each => each.pairing.involves(name))
+}
+
 // ## Starting a conversation
 
 // The claims about `start` are written in these terms, which share no code with its checks.
