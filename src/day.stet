@@ -144,6 +144,15 @@ pub fn Day.has_completed(self, candidate: Name, interview: Name) -> Bool {
   @conversations.any(each => each.completes(candidate, interview))
 }
 
+// The interviews that a person has neither completed nor is having. An interviewer has none.
+pub fn Day.interviews_to_start(self, name: Name) -> List<Interview> {
+  :candidate(role) = @people[name].part else return []
+  current = @conversations.first_where(each => each.is_open() and each.pairing.candidate == name)
+  @roles.interviews_of(role).filter(interview => {
+    not @has_completed(name, interview.name) and current?.pairing.interview != interview.name
+  })
+}
+
 // If the person is in a conversation, it's this one.
 pub fn Day.latest_conversation(self, name: Name) -> read Conversation? {
   @conversations.last_where(each => each.pairing.involves(name))

@@ -1,4 +1,5 @@
 // Builds days for the tests, from the lines that a recruiter would send.
+import ./attendance { Attendance }
 import ./clock { Time }
 import ./commands
 import ./conversations { Pairing }
@@ -29,4 +30,8 @@ pub fn dialed_day(lines: Str) -> Day {
   var day = listed_day(lines)
   for entry in day.people.entry_list() { day.dial_in(entry.key, entry.value.leaves) }
   day
+}
+
+pub fn all_online(day: Day) -> Attendance {
+  Attendance { online: Set.of(day.people.keys()), relay_started: 0 }
 }

@@ -1,0 +1,79 @@
+// What's left of the day, with numbers in place of names, for the planner to search.
+import ./attendance { Attendance }
+import ./calendar { Calendar }
+import ./clock { Length, Time }
+import ./conversations { Pairing }
+import ./day { Day }
+import ./matching
+import ./people { Name }
+import ./roles { Interview }
+
+// One interview that a candidate has yet to start.
+pub data Task {
+  candidate: Size,
+  interview: Name,
+  length: Length,
+  interviewers: List<Size>,   // those worth considering, whether or not they're here
+  prerequisites: List<Size>,  // earlier tasks
+}
+
+// People are numbered by their place in `names` and `calendars`. Each candidate's tasks are
+// together.
+pub data Workload {
+  now: Time,
+  names: List<Name>,
+  calendars: List<Calendar>,
+  tasks: List<Task> = [],
+}
+
+pub fn Workload.new(day: Day, attendance: Attendance, now: Time) -> Workload {
+  names = day.people.keys()
+  calendars = names.map(name => attendance.calendar_of(day, name, now))
+  var workload = Workload { now, names, calendars }
+  for candidate, name in names {
+    workload.add_tasks(day, candidate, day.interviews_to_start(name))
+  }
+
+  workload
+}
+
+fn Workload.add_tasks(edit self, day: Day, candidate: Size, interviews: [Interview]) {
+  first_task = @tasks.size
+  options =
+    matching.safe_options(interviews.map(each => @possible_interviewers(day, candidate, each)))
+  for index, interview in interviews {
+    // A prerequisite that isn't in the list is done or is going on.
+    prerequisites = interview.prerequisites.filter_map(name => {
+      Size(first_task + (try interviews.find_where(each => each.name == name)))
+    })
+
+    @tasks.push(Task {
+      candidate,
+      interview: interview.name,
+      length: interview.length,
+      interviewers: options[index],
+      prerequisites,
+    })
+  }
+}
+
+// Those whom the candidate hasn't met, and who aren't about to leave.
+fn Workload.possible_interviewers(
+  self,
+  day: Day,
+  candidate: Size,
+  interview: Interview,
+) -> List<Size> {
+  interview.interviewers
+    .filter(name => not day.have_met(@names[candidate], name))
+    .filter(name => max(@now, day.opens) + interview.length <= day.people[name].leaves)
+    .map(name => @names.find(name) else panic("a role only names people who are listed"))
+}
+
+pub fn Workload.pairing(self, task: Size, interviewer: Size) -> Pairing {
+  Pairing {
+    candidate: @names[@tasks[task].candidate],
+    interviewer: @names[interviewer],
+    interview: @tasks[task].interview,
+  }
+}
