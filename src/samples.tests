@@ -35,3 +35,31 @@ pub fn dialed_day(lines: Str) -> Day {
 pub fn all_online(day: Day) -> Attendance {
   Attendance { online: Set.of(day.people.keys()), relay_started: 0 }
 }
+
+// The brief's afternoon: eight candidates for two roles, and one founder who leaves early.
+pub const startup = """
+  INTERVIEWER founder 13:00 16:30
+  INTERVIEWER cto 14:00 18:00
+  INTERVIEWER ann 13:00 18:00
+  INTERVIEWER bob 13:00 17:00
+  INTERVIEWER cyd 13:00 18:00
+  INTERVIEWER dee 13:00 18:00
+  BREAK ann 15:00 15
+  BREAK cyd 15:30 15
+  BREAK founder 14:30 10
+  INTERVIEW dev screen 20 BY ann,bob,cyd,dee
+  INTERVIEW dev code 45 BY ann,bob,cto AFTER screen
+  INTERVIEW dev design 40 BY cto,cyd AFTER code
+  INTERVIEW dev values 15 BY founder
+  INTERVIEW sales screen 20 BY cyd,dee
+  INTERVIEW sales pitch 30 BY dee,founder AFTER screen
+  INTERVIEW sales values 15 BY founder,cto
+  CANDIDATE c1 dev 13:00 16:00
+  CANDIDATE c2 dev 13:00 17:00
+  CANDIDATE c3 dev 13:00 18:00
+  CANDIDATE c4 dev 13:00 18:00
+  CANDIDATE c5 dev 13:00 17:30
+  CANDIDATE c6 sales 13:00 15:00
+  CANDIDATE c7 sales 13:00 16:00
+  CANDIDATE c8 sales 13:00 18:00
+  """

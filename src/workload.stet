@@ -77,3 +77,8 @@ pub fn Workload.pairing(self, task: Size, interviewer: Size) -> Pairing {
     interview: @tasks[task].interview,
   }
 }
+
+// Whether a pairing is for this task, with any interviewer.
+pub fn Workload.is_for(self, task: Task, pairing: Pairing) -> Bool {
+  task.interview == pairing.interview and @names[task.candidate] == pairing.candidate
+}

@@ -1,0 +1,215 @@
+// Looks ahead over the rest of the day. It searches among orders of priority for the one whose
+// timetable costs least, starting from the last plan, so a plan only changes for a reason.
+import random
+import ./clock { Span }
+import ./conversations { Pairing }
+import ./timetable { Priorities, Timetable, lay_out }
+import ./workload { Workload }
+
+// The effort is counted in tries and not in time, so that a plan can be repeated. A large day gets
+// fewer, to keep the slots that they consider near `max_work`.
+const tries_per_task = 100
+const max_work = 1_000_000
+
+// How likely `fit_more` is to keep a try that's worse by one.
+const step_back_chance = 0.1
+
+pub data Booking { pairing: Pairing, span: Span }
+
+// These are compared in order, so no amount of a later one makes up for an earlier one.
+data Cost {
+  unfinished: Int,  // candidates who won't finish
+  let_down: Int,    // those of them whom the last plan got through
+  tight: Int,       // candidates who wouldn't finish at a slow pace
+  left_out: Int,    // interviews that don't fit
+  waiting: Int,     // the total time until each interview starts
+}
+
+Cost is Ordered
+
+pub data Solution {
+  priorities: Priorities,
+  timetable: Timetable,
+  slow_timetable: Timetable,
+  cost: Cost,
+}
+
+// Returns the interviews in the order of their starts.
+pub fn Solution.bookings(self, workload: Workload) -> List<Booking> {
+  var bookings = List<Booking>()
+  for task, found in @timetable {
+    slot = found else continue
+    bookings.push(Booking { pairing: workload.pairing(task, slot.interviewer), span: slot.span })
+  }
+
+  bookings.sorted_by(booking => booking.span.start)
+}
+
+// `last_plan` is in the order of its starts.
+pub fn search(workload: Workload, last_plan: [Booking]) -> Solution {
+  resumed = resume(workload, last_plan)
+  was_left_out = left_out_of(workload, last_plan)
+  starts = [
+    resumed,
+    Priorities { order: resumed.order, preferred: no_preferences(workload) },
+    most_urgent_first(workload),
+  ]
+  first = starts.map(start => evaluate(workload, start, was_left_out)).min_by(each => each.cost)
+    else panic("there are three starts")
+
+  var rng = random.new(workload.now)
+  polish(workload, fit_more(workload, first, was_left_out, edit rng), was_left_out, edit rng)
+}
+
+// Tries to get more candidates through, with no thought for waiting or slack. It sometimes takes a
+// step back, since one candidate's place can be in the way of two others.
+fn fit_more(
+  workload: Workload,
+  take start: Solution,
+  was_left_out: [Bool],
+  edit rng: random.Rng,
+) -> Solution {
+  var best = start
+  var current = copy best.priorities
+  var shortfall = best.cost.unfinished + best.cost.left_out
+  for _ in 0..2 * try_count(workload) {
+    if best.cost.unfinished == 0 { break }
+    tried = vary(workload, current, edit rng)
+    timetable = lay_out(workload, tried, :as_planned)
+    unfinished = unfinished_candidates(workload, timetable).size
+    if unfinished < best.cost.unfinished { best = evaluate(workload, tried, was_left_out) }
+
+    tried_shortfall = unfinished + timetable.count(slot => slot is none)
+    if tried_shortfall <= shortfall
+        or rng.chance(step_back_chance.pow(F64(tried_shortfall - shortfall))) {
+      current = tried
+      shortfall = tried_shortfall
+    }
+  }
+
+  best
+}
+
+// Lowers the whole cost. It moves freely among solutions that cost the same, but only returns one
+// that's better than the start.
+fn polish(
+  workload: Workload,
+  take start: Solution,
+  was_left_out: [Bool],
+  edit rng: random.Rng,
+) -> Solution {
+  var best = start, current = copy best.priorities
+  for _ in 0..try_count(workload) {
+    tried = evaluate(workload, vary(workload, current, edit rng), was_left_out)
+    if tried.cost <= best.cost { current = tried.priorities }
+    if tried.cost < best.cost { best = tried }
+  }
+
+  best
+}
+
+fn try_count(workload: Workload) -> Int {
+  tasks = workload.tasks
+  if tasks.is_empty() { return 0 }
+  min(tries_per_task * tasks.size, max_work / tasks.sum(task => task.interviewers.size + 4))
+}
+
+// ## Where a search starts
+
+fn no_preferences(workload: Workload) -> List<Size?> { List.filled(workload.tasks.size, none) }
+
+// The tasks whose people leave soonest come first, and then those with the fewest interviewers.
+fn most_urgent_first(workload: Workload) -> Priorities {
+  order = List.filled_by(workload.tasks.size, index => Size(index)).sorted_by(index => {
+    task = workload.tasks[index]
+    last_interviewer_leaves =
+      task.interviewers.map(each => workload.calendars[each].until).max() else 0
+    (min(workload.calendars[task.candidate].until, last_interviewer_leaves), task.interviewers.size)
+  })
+
+  Priorities { order, preferred: no_preferences(workload) }
+}
+
+// If nothing has gone wrong since the last plan, these give each of its tasks a start that's no
+// later.
+fn resume(workload: Workload, last_plan: [Booking]) -> Priorities {
+  var order = List<Size>(), preferred = no_preferences(workload)
+  for booking in last_plan {
+    index = workload.tasks.find_where(task => workload.is_for(task, booking.pairing)) else continue
+    order.push(index)
+    preferred[index] = workload.tasks[index].interviewers.first_where(
+      each => workload.names[each] == booking.pairing.interviewer
+    )
+  }
+
+  for index in most_urgent_first(workload).order { _ = order.push_unique(index) }
+  Priorities { order, preferred }
+}
+
+// For each person, whether the plan lacks one of their tasks.
+fn left_out_of(workload: Workload, plan: [Booking]) -> List<Bool> {
+  var is_left_out = List.filled(workload.names.size, false)
+  for task in workload.tasks {
+    if not plan.any(booking => workload.is_for(task, booking.pairing)) {
+      is_left_out[task.candidate] = true
+    }
+  }
+
+  is_left_out
+}
+
+// ## One try
+
+fn evaluate(workload: Workload, take priorities: Priorities, was_left_out: [Bool]) -> Solution {
+  timetable = lay_out(workload, priorities, :as_planned)
+  slow_timetable = lay_out(workload, priorities, :slow)
+  unfinished = unfinished_candidates(workload, timetable)
+  cost = Cost {
+    unfinished: unfinished.size,
+    let_down: unfinished.count(candidate => not was_left_out[candidate]),
+    tight: unfinished_candidates(workload, slow_timetable).size,
+    left_out: timetable.count(slot => slot is none),
+    waiting: timetable.sum(slot => if slot is some(found) {
+      found.span.start - workload.now
+    } else {
+      0
+    }),
+  }
+
+  Solution { priorities, timetable, slow_timetable, cost }
+}
+
+fn unfinished_candidates(workload: Workload, timetable: Timetable) -> List<Size> {
+  var candidates = List<Size>()
+  for index, task in workload.tasks {
+    if timetable[index] is none and candidates.last() != task.candidate {
+      candidates.push(task.candidate)
+    }
+  }
+
+  candidates
+}
+
+// Returns the priorities with one random change.
+fn vary(workload: Workload, priorities: Priorities, edit rng: random.Rng) -> Priorities {
+  var varied = copy priorities
+  size = varied.order.size
+  position = rng.below(size)
+  index = varied.order[position]
+  task = workload.tasks[index]
+  match rng.below(8) {
+    // A whole candidate goes first or last, which can trade one who finishes for another.
+    0 => {
+      is_first = rng.chance(0.5)
+      varied.order.sort_by(each => (workload.tasks[each].candidate == task.candidate) != is_first)
+    }
+    1 | 2 => varied.preferred[index] = rng.choice(task.interviewers)
+    else => {
+      _ = varied.order.remove(position)
+      varied.order.insert(rng.below(size), index)
+      if rng.chance(0.5) { varied.preferred[index] = none }
+    }
+  }
+
+  varied
+}

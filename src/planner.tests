@@ -1,0 +1,158 @@
+import ./clock { Time }
+import ./day { Day }
+import ./samples { all_online, at, dialed_day, pairing }
+
+fn plan_for(day: Day, last_plan: [Booking] = []) -> List<Booking> {
+  workload = Workload(day, all_online(day), at("13:00"))
+  search(workload, last_plan).bookings(workload)
+}
+
+// Follows a plan under the day's own rules, and returns how many candidates finish.
+fn finishers(take day: Day, plan: [Booking]) -> Int {
+  for booking in plan {
+    expect day.start(booking.pairing, booking.span.start)
+    day.end(booking.pairing.candidate, booking.pairing.interviewer, :done, booking.span.end)
+  }
+
+  finished_count(day)
+}
+
+fn finished_count(day: Day) -> Int {
+  day.people.count(
+    (name, person) => person.part is :candidate(_) and day.interviews_to_start(name).is_empty()
+  )
+}
+
+test "a scarce interviewer isn't spent on an interview that somebody else can give" {
+  day = dialed_day("""
+    INTERVIEWER founder 13:00 13:45
+    INTERVIEWER ann 13:00 17:00
+    INTERVIEW dev screen 30 BY founder,ann
+    INTERVIEW lead vision 30 BY founder
+    CANDIDATE cara dev 13:00 13:40
+    CANDIDATE dan lead 13:00 17:00
+    """)
+  expect plan_for(day).map(booking => booking.pairing)
+    == [pairing("cara", "ann", "screen"), pairing("dan", "founder", "vision")]
+}
+
+test "a free interviewer is held for a candidate who has one chance to see them" {
+  day = dialed_day("""
+    INTERVIEWER founder 13:00 17:00
+    INTERVIEWER ann 13:00 17:00
+    INTERVIEW lead vision 60 BY founder
+    INTERVIEW dev screen 10 BY ann
+    INTERVIEW dev values 30 BY founder AFTER screen
+    CANDIDATE dan lead 13:00 17:00
+    CANDIDATE cara dev 13:00 14:00
+    """)
+  expect plan_for(day).map(booking => (booking.pairing.interview, booking.span.start))
+    == [("screen", at("13:00")), ("values", at("13:15")), ("vision", at("13:50"))]
+}
+
+test "when only one of two can finish, it stays the one that it was" {
+  day = dialed_day("""
+    INTERVIEWER ann 13:00 13:40
+    INTERVIEW dev screen 30 BY ann
+    CANDIDATE cara dev 13:00 17:00
+    CANDIDATE dan dev 13:00 17:00
+    """)
+  last_plan = [
+    Booking {
+      pairing: pairing(each("cara", "dan"), "ann", "screen"),
+      span: Span.lasting(at("13:00"), 1800),
+    },
+  ]
+  expect plan_for(day, last_plan) == last_plan
+}
+
+test "all eight candidates get through the startup's afternoon" {
+  day = dialed_day(samples.startup)
+  expect finishers(day, plan_for(day)) == 8
+}
+
+// The most candidates who can finish, found by trying every next start that the rules allow. All of
+// these days' times are multiples of ten minutes.
+fn most_finishers(day: Day, from: Time) -> Int {
+  var most = finished_count(day)
+  for candidate in day.people.keys() {
+    for interview in day.interviews_to_start(candidate) {
+      for interviewer in interview.interviewers {
+        for start in from..at("15:00") by 600 {
+          var next = copy day
+          if not next.start(pairing(candidate, interviewer, interview.name), start) { continue }
+          next.end(candidate, interviewer, :done, start + interview.length)
+          most = max(most, most_finishers(next, start))
+          break
+        }
+      }
+    }
+  }
+
+  most
+}
+
+fn small_random_day(edit rng: random.Rng) -> Day {
+  var lines = List<Text>()
+  for name in ["a", "b", "c"] {
+    lines.push("INTERVIEWER {name} 13:00 14:{rng.below(6)}0 REST {rng.below(2) * 10}")
+    if rng.chance(0.4) { lines.push("BREAK {name} 13:{rng.below(6)}0 10") }
+  }
+
+  for name in ["x", "y", "z"] {
+    for round in 0..2 {
+      interviewers = rng.sample(["a", "b", "c"], Size(1 + rng.below(2))).join(",")
+      after = if round == 1 and rng.chance(0.5) { "AFTER round0" } else { "" }
+      lines.push("INTERVIEW {name} round{round} {10 + rng.below(4) * 10} BY {interviewers} {after}")
+    }
+
+    lines.push("CANDIDATE {name} {name} 13:00 14:{rng.below(6)}0 REST {rng.below(2) * 10}")
+  }
+
+  dialed_day(lines.join("\n"))
+}
+
+test "on small days, as many finish as under the best of all schedules" {
+  set_time_limit(120s)
+  for seed in 0..300 {
+    var rng = random.new(seed)
+    day = small_random_day(edit rng)
+    expect (seed, finishers(day, plan_for(day))) == (seed, most_finishers(day, at("13:00")))
+  }
+}
+
+// Makes up a schedule for eight candidates and six interviewers, and returns a day where everyone
+// leaves ten minutes after their part in it. So all eight can finish, but only just.
+fn day_around_a_schedule(edit rng: random.Rng) -> Day {
+  everyone = ["i0", "i1", "i2", "i3", "i4", "i5"]
+  panels = List.filled_by(8, _ => rng.sample(everyone, 4))
+  var free_at = Map<Text, Time>(), interviews = List<Text>()
+  for round in 0..4 {
+    for number, panel in panels {
+      minutes = 15 * rng.between(1, 3)
+      start =
+        max(free_at.get("c{number}") else at("13:00"), free_at.get(panel[round]) else at("13:00"))
+      for name in ["c{number}", "{panel[round]}"] { free_at[name] = start + (minutes + 5) * 60 }
+      after = if round > 0 and rng.chance(0.5) { "AFTER r{rng.below(round)}" } else { "" }
+      interviews.push(
+        "INTERVIEW c{number} r{round} {minutes} BY {everyone[rng.below(6)]},{panel[round]} {after}"
+      )
+    }
+  }
+
+  hours = Map.of(free_at.keys(), name => (name, "13:00 {clock.format(free_at[name] + 300)}"))
+  interviewers = everyone.map(name => "INTERVIEWER {name} {hours.get(name) else "13:00 13:00"}")
+  candidates = List.filled_by(8, number => "CANDIDATE c{number} c{number} {hours["c{number}"]}")
+  dialed_day((interviewers + interviews + candidates).join("\n"))
+}
+
+test "on full days that barely fit, all eight finish" {
+  set_time_limit(120s)
+  counts = List.filled_by(100, seed => {
+    var rng = random.new(seed)
+    day = day_around_a_schedule(edit rng)
+    finishers(day, plan_for(day))
+  })
+
+  expect counts == List.filled(100, 8)
+}
