@@ -23,9 +23,10 @@ pub fn likely_end(conversation: Conversation, now: Time) -> Time {
   now + (now - conversation.expected_end).clamp(any_moment, patience)
 }
 
-// The calendar is closed if the person has left, or is no longer waited for.
 pub fn Attendance.calendar_of(self, day: Day, name: Name, now: Time) -> Calendar {
   person = day.people[name]
+  if now >= person.leaves { return Calendar.absent() }
+
   var rested = Int(day.opens), breaks = copy person.breaks
   if day.latest_conversation(name) is some(latest) {
     end = likely_end(latest, now)
@@ -39,7 +40,7 @@ pub fn Attendance.calendar_of(self, day: Day, name: Name, now: Time) -> Calendar
     max(now, rested)
   } else {
     due = @due_back(day, name, rested)
-    if now >= due + patience { return Calendar.closed() }
+    if now >= due + patience { return Calendar.absent() }
     if now < due { due } else { now + any_moment }
   }
 

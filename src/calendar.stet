@@ -4,6 +4,7 @@ import ./clock { Span, Time }
 pub type Calendar {
   pub readonly from: Time,
   pub readonly until: Time,
+  pub readonly is_absent: Bool = false,
   rest: Int,
   blocked: List<Span>,  // In order of their starts. They may overlap.
 }
@@ -13,10 +14,8 @@ pub fn Calendar.new(from: Time, until: Time, rest: Int, breaks: [Span]) -> Calen
   Calendar { from, until, rest, blocked: breaks.filter(span => span.end > from) }
 }
 
-// A calendar that has room for nothing.
-pub fn Calendar.closed() -> Calendar { Calendar(0, 0, 0, []) }
-
-pub fn Calendar.is_closed(self) -> Bool { @until <= @from }
+// For someone who has left or is no longer waited for. It has room for nothing.
+pub fn Calendar.absent() -> Calendar { Calendar { ..Calendar(0, 0, 0, []), is_absent: true } }
 
 // The rest goes on both sides, since an interview that's fitted in before this one needs it too.
 pub fn Calendar.book(edit self, span: Span) {

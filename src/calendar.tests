@@ -8,7 +8,7 @@ test "an interview is fitted in only with a rest on both sides" {
   expect first_shared_start(busy, free, 0, 30) == 0
   expect first_shared_start(busy, free, 0, 31) == 65
   expect first_shared_start(busy, free, 0, 36) is none
-  expect first_shared_start(Calendar.closed(), free, -50, 1) is none
+  expect first_shared_start(Calendar.absent(), free, -50, 1) is none
 }
 
 test "it finds the same start as trying every second" (

@@ -7,9 +7,9 @@ import ./timetable { Priorities, Timetable, lay_out }
 import ./workload { Workload }
 
 // The effort is counted in tries and not in time, so that a plan can be repeated. A large day gets
-// fewer, to keep the slots that they consider near `max_work`.
+// fewer, to keep the slots that they consider near a limit.
 const tries_per_task = 100
-const max_work = 1_000_000
+pub const usual_work = 1_000_000
 
 // How likely `fit_more` is to keep a try that's worse by one.
 const step_back_chance = 0.1
@@ -17,7 +17,7 @@ const step_back_chance = 0.1
 pub data Booking { pairing: Pairing, span: Span }
 
 // These are compared in order, so no amount of a later one makes up for an earlier one.
-data Cost {
+pub data Cost {
   unfinished: Int,  // candidates who won't finish
   let_down: Int,    // those of them whom the last plan got through
   tight: Int,       // candidates who wouldn't finish at a slow pace
@@ -25,7 +25,7 @@ data Cost {
   waiting: Int,     // the total time until each interview starts
 }
 
-Cost is Ordered
+pub Cost is Ordered
 
 pub data Solution {
   priorities: Priorities,
@@ -46,7 +46,7 @@ pub fn Solution.bookings(self, workload: Workload) -> List<Booking> {
 }
 
 // `last_plan` is in the order of its starts.
-pub fn search(workload: Workload, last_plan: [Booking]) -> Solution {
+pub fn search(workload: Workload, last_plan: [Booking], max_work: Int = usual_work) -> Solution {
   resumed = resume(workload, last_plan)
   was_left_out = left_out_of(workload, last_plan)
   starts = [
@@ -58,7 +58,9 @@ pub fn search(workload: Workload, last_plan: [Booking]) -> Solution {
     else panic("there are three starts")
 
   var rng = random.new(workload.now)
-  polish(workload, fit_more(workload, first, was_left_out, edit rng), was_left_out, edit rng)
+  tries = try_count(workload, max_work)
+  fitted = fit_more(workload, first, was_left_out, 2 * tries, edit rng)
+  polish(workload, fitted, was_left_out, tries, edit rng)
 }
 
 // Tries to get more candidates through, with no thought for waiting or slack. It sometimes takes a
@@ -67,12 +69,13 @@ fn fit_more(
   workload: Workload,
   take start: Solution,
   was_left_out: [Bool],
+  tries: Int,
   edit rng: random.Rng,
 ) -> Solution {
   var best = start
   var current = copy best.priorities
   var shortfall = best.cost.unfinished + best.cost.left_out
-  for _ in 0..2 * try_count(workload) {
+  for _ in 0..tries {
     if best.cost.unfinished == 0 { break }
     tried = vary(workload, current, edit rng)
     timetable = lay_out(workload, tried, :as_planned)
@@ -96,10 +99,11 @@ fn polish(
   workload: Workload,
   take start: Solution,
   was_left_out: [Bool],
+  tries: Int,
   edit rng: random.Rng,
 ) -> Solution {
   var best = start, current = copy best.priorities
-  for _ in 0..try_count(workload) {
+  for _ in 0..tries {
     tried = evaluate(workload, vary(workload, current, edit rng), was_left_out)
     if tried.cost <= best.cost { current = tried.priorities }
     if tried.cost < best.cost { best = tried }
@@ -108,10 +112,10 @@ fn polish(
   best
 }
 
-fn try_count(workload: Workload) -> Int {
+fn try_count(workload: Workload, max_work: Int) -> Int {
   tasks = workload.tasks
-  if tasks.is_empty() { return 0 }
-  min(tries_per_task * tasks.size, max_work / tasks.sum(task => task.interviewers.size + 4))
+  work_per_try = 1 + workload.names.size + tasks.sum(task => task.interviewers.size + 4)
+  min(tries_per_task * tasks.size, max_work / work_per_try)
 }
 
 // ## Where a search starts

@@ -82,3 +82,20 @@ pub fn Workload.pairing(self, task: Size, interviewer: Size) -> Pairing {
 pub fn Workload.is_for(self, task: Task, pairing: Pairing) -> Bool {
   task.interview == pairing.interview and @names[task.candidate] == pairing.candidate
 }
+
+pub fn Workload.tasks_of(self, candidate: Size) -> List<Size> {
+  List
+    .filled_by(@tasks.size, index => Size(index))
+    .filter(index => @tasks[index].candidate == candidate)
+}
+
+// The same day, as if there were no other candidates.
+pub fn Workload.for_only(self, candidate: Size) -> Workload {
+  indexes = @tasks_of(candidate)
+  tasks = indexes.map(index => Task {
+    ..@tasks[index],
+    prerequisites: @tasks[index].prerequisites.map(earlier => Size(earlier - indexes[0])),
+  })
+
+  Workload { ..self, tasks }
+}

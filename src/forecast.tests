@@ -1,0 +1,51 @@
+import ./samples { all_online, at, dialed_day, listed_day }
+
+fn outlooks(setup: Str) -> List<Outlook> {
+  day = dialed_day(setup)
+  replan(day, all_online(day), at("13:00"), []).outlooks.values()
+}
+
+const role = """
+  INTERVIEWER ann 13:00 17:00
+  INTERVIEWER bob 13:00 17:00
+  INTERVIEWER founder 13:00 14:45
+  INTERVIEW dev screen 30 BY ann
+  INTERVIEW dev vision 40 BY founder AFTER screen
+  INTERVIEW dev offer 10 BY bob AFTER vision
+  """
+
+test "a candidate is on track, tight or unlikely as their time gets shorter" {
+  expect outlooks("{role}\nCANDIDATE cara dev 13:00 14:44") == [:on_track]
+  expect outlooks("{role}\nCANDIDATE cara dev 13:00 14:30") == [:tight("offer")]
+  expect outlooks("{role}\nCANDIDATE cara dev 13:00 14:29") == [:unlikely("offer", :no_time)]
+}
+
+test "the obstacle is the interview that doesn't fit, and not one that waits for it" {
+  expect outlooks("{role}\nCANDIDATE cara dev 13:00 14:00") == [:unlikely("vision", :no_time)]
+}
+
+test "a crowd for one interviewer is named as the cause" {
+  found = outlooks("{role}\nCANDIDATE cara dev 13:00 17:00\nCANDIDATE dan dev 13:00 17:00")
+  expect found.has(:on_track) and found.has(:unlikely("vision", :interviewers_busy))
+}
+
+test "two interviews that need the same person can't both be had" {
+  setup = "{role}\nINTERVIEW dev code 30 BY ann AFTER screen\nCANDIDATE cara dev 13:00 17:00"
+  expect outlooks(setup) == [:unlikely("code", :no_interviewer)]
+  expect outlooks("{setup}\nINTERVIEWER cyd 13:00 17:00\nALLOW dev code cyd") == [:on_track]
+}
+
+test "someone who hasn't come is counted on for 15 minutes, and then named as the cause" {
+  day = listed_day("{role}\nCANDIDATE cara dev 13:00 17:00")
+  (missing, expected) = each(
+    ("cara", Outlook.unlikely("screen", :candidate_absent)),
+    ("founder", Outlook.unlikely("vision", :interviewers_absent)),
+  )
+  attendance = Attendance {
+    online: Set.of(day.people.keys().filter(name => name != missing)),
+    relay_started: 0,
+  }
+
+  expect replan(day, attendance, at("13:14"), []).outlooks["cara"] == :on_track
+  expect replan(day, attendance, at("13:15"), []).outlooks["cara"] == expected
+}
