@@ -82,3 +82,15 @@ test "a day has room for 100 people and 50 roles of 12 interviews" {
 }
 
 test "no line makes the relay panic" (line: Text) { _ = after_setup([line]) }
+
+test "a guest's change is refused if their pass was replaced while it waited its turn" {
+  var state = State.new()
+  for number, line in setup + ["PASS ann"] {
+    :order(order) = protocol.parse_recruiter_request(line) else panic("not an order")
+    _ = run_order(edit state, order, Moment.epoch(), "pass-{number}")
+  }
+
+  leave: Action = :set_leaving_time(:after(0))
+  expect run_action(edit state, passes.hash("pass-1"), leave, Moment.epoch()) fails :denied
+  expect run_action(edit state, passes.hash("pass-4"), leave, Moment.epoch()) == "OK"
+}

@@ -7,6 +7,12 @@ pub data Pairing { candidate: Name, interviewer: Name, interview: Name }
 
 pub fn Pairing.involves(self, name: Name) -> Bool { @candidate == name or @interviewer == name }
 
+pub fn Pairing.partner_of(self, name: Name) -> Name {
+  if @candidate == name { @interviewer } else { @candidate }
+}
+
+pub fn Pairing.describe(self) -> Text { "{@candidate} {@interviewer} {@interview}" }
+
 // An interview that was aborted is still owed, but its two people have met.
 pub type Outcome = done | aborted
 

@@ -147,7 +147,7 @@ pub fn Day.has_completed(self, candidate: Name, interview: Name) -> Bool {
 // The interviews that a person has neither completed nor is having. An interviewer has none.
 pub fn Day.interviews_to_start(self, name: Name) -> List<Interview> {
   :candidate(role) = @people[name].part else return []
-  current = @conversations.first_where(each => each.is_open() and each.pairing.candidate == name)
+  current = @open_conversation(name)
   @roles.interviews_of(role).filter(interview => {
     not @has_completed(name, interview.name) and current?.pairing.interview != interview.name
   })
@@ -156,6 +156,17 @@ pub fn Day.interviews_to_start(self, name: Name) -> List<Interview> {
 // If the person is in a conversation, it's this one.
 pub fn Day.latest_conversation(self, name: Name) -> read Conversation? {
   @conversations.last_where(each => each.pairing.involves(name))
+}
+
+pub fn Day.open_conversation(self, name: Name) -> read Conversation? {
+  @conversations.last_where(each => each.is_open() and each.pairing.involves(name))
+}
+
+// When someone who isn't in a conversation will be done with their rest and any break.
+pub fn Day.free_from(self, name: Name, now: Time) -> Time {
+  person = @people[name]
+  rested = @latest_conversation(name).map(latest => latest.end() + person.rest) else now
+  person.breaks.free_from(max(now, rested))
 }
 
 // ## Starting a conversation

@@ -10,6 +10,7 @@ import server/config
 import server/listener
 import server/saved_state
 import ./state { database }
+import ./switchboard { Switchboard }
 import ./talk
 
 data Options is cli.Cli {
@@ -24,7 +25,7 @@ fn main() {
   options = cli.read<Options>("relay")
   tokens = config.token_from_env("RECRUITER_TOKEN", "recruiter")
   folder: Path = options.data?.path() else "data"
-  with saved_state.Store = database.open_in(folder) {
+  with saved_state.Store = database.open_in(folder), Switchboard = switchboard.new() {
     database.upkeep().run(() => serve(options.listen, tokens))
   }
 }

@@ -1,5 +1,7 @@
 // These tests run the real main on a simulated network, disk and clock.
-import server/scenarios { checkpoint, move_clock, power_loss, send_sigterm, start, write_bytes }
+import server/scenarios {
+  checkpoint, close, move_clock, power_loss, send_sigterm, start, write_bytes,
+}
 
 with scenarios
 
@@ -16,6 +18,11 @@ fn with_server(scenario: fn()) {
 // Sends a line on the named connection, which stays open, and returns the lines that come back.
 fn send(connection: Str, line: Str) -> List<Text> {
   write_bytes(connection, "{line}\n", 10s).bytes().utf8_lossy().lines().map(each => copy each)
+}
+
+// Returns the lines that have arrived on a connection since it was last read.
+fn receive(connection: Str) -> List<Text> {
+  write_bytes(connection, "", 200ms).bytes().utf8_lossy().lines().map(each => copy each)
 }
 
 // Returns the reply to a request. Of a refusal, that's just the first two words.
@@ -126,12 +133,35 @@ test "a pass stops working once it's replaced or its day is closed" {
     passes = set_up(small_day)
     join(passes, "cara")
     new_pass = ask("recruiter", "PASS cara")[3..]
-    expect ask("cara", "LEAVING 15:00") == "ERR denied"
+    expect receive("cara") == ["* BYE your pass is no longer valid"]
     expect ask("old", "JOIN {passes["cara"]} 17:00") == "ERR denied"
     expect ask("new", "JOIN {new_pass} 17:00") == "OK cara"
 
     expect ask("recruiter", "CLOSE") == "OK"
     for line in small_day.lines() { expect ask("recruiter", line).starts_with("OK") }
     expect ask("next-day", "JOIN {new_pass} 17:00") == "ERR denied"
+  })
+}
+
+test "the recruiter hears of people as they come, take a break and go" {
+  with_server(() => {
+    join(set_up(small_day), "cara", "16:00")
+    expect receive("recruiter").has("* PERSON cara online leaves 16:00 WAITING")
+    expect send("cara", "BREAK now 10").has("* BREAK until 13:10")
+    expect receive("recruiter").has("* PERSON cara online leaves 16:00 BREAK until 13:10")
+
+    close("cara")
+    expect receive("recruiter").has("* PERSON cara offline leaves 16:00 BREAK until 13:10")
+    expect send("recruiter", "STATUS").has("- PERSON ann offline leaves 17:00 EXPECTED at 13:00")
+  })
+}
+
+test "dialing in again takes over from the earlier connection" {
+  with_server(() => {
+    passes = set_up(small_day)
+    join(passes, "cara")
+    expect send("phone", "JOIN {passes["cara"]} 17:00").starts_with(["OK cara", "* WAITING"])
+    expect receive("cara") == ["* BYE you have dialed in somewhere else"]
+    expect send("recruiter", "STATUS").has("- PERSON cara online leaves 17:00 WAITING")
   })
 }

@@ -9,7 +9,9 @@ import ./roles { Interview }
 
 pub type Greeting = recruiter(token: Text) | guest(pass: PassHash, leaves: When)
 
-pub type RecruiterRequest = order(Order) | help
+pub type RecruiterRequest = order(Order) | query(Query)
+
+pub type Query = status | help
 
 // A change that the recruiter asks for.
 pub type Order =
@@ -22,7 +24,7 @@ pub type Order =
   | replace_pass(name: Name)
   | close_day
 
-pub type GuestRequest = action(Action) | help
+pub type GuestRequest = action(Action) | query(Query)
 
 // A change that a guest makes for themselves.
 pub type Action = set_leaving_time(leaves: When) | take_break(start: When, length: Length)
@@ -37,12 +39,14 @@ pub const recruiter_help: List<Text> = [
   "EXPECT name arrives leaves",
   "PASS name",
   "CLOSE",
+  "STATUS",
   "HELP",
 ]
 
 pub const guest_help: List<Text> = [
   "LEAVING time",
   "BREAK time minutes",
+  "STATUS",
   "HELP",
 ]
 
@@ -60,7 +64,7 @@ pub fn parse_recruiter_request(line: [u8]) -> RecruiterRequest {
   text = line.utf8_lossy().lower_ascii()
   words = text.words().list()
   match words {
-    ["help"] => :help
+    [word] if Query.from_name(word) is some(query) => :query(query)
     ["day", date, offset, opens] =>
       :order(:begin_day(parse_date(date), parse_offset(offset), parse_when(opens)))
     ["interviewer", name, ..] => :order(parse_person(name, :interviewer, words[2..]))
@@ -86,7 +90,7 @@ pub fn parse_recruiter_request(line: [u8]) -> RecruiterRequest {
 pub fn parse_guest_request(line: [u8]) -> GuestRequest {
   text = line.utf8_lossy().lower_ascii()
   match text.words().list() {
-    ["help"] => :help
+    [word] if Query.from_name(word) is some(query) => :query(query)
     ["leaving", leaves] => :action(:set_leaving_time(parse_when(leaves)))
     ["break", start, minutes] => :action(:take_break(parse_when(start), parse_length(minutes)))
     [verb, ..] if is_listed(verb, guest_help) => fail Refusal.bad_arguments

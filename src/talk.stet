@@ -7,19 +7,17 @@ import server/listener
 import server/rules
 import ./commands
 import ./passes { PassHash }
-import ./people { Name }
-import ./protocol { Action }
+import ./protocol { Action, Query }
 import ./refusal { Refusal }
 import ./state { database, State }
+import ./switchboard { Caller }
 
 const max_line_size = 4_096
 
 pub const options: listener.Options = listener.Options {
-  request_read_timeout: 30s,
+  request_read_timeout: 5m,  // Someone may be typing by hand.
   shutdown_timeout: 4s,
 }
-
-type Caller = recruiter | guest(name: Name, pass: PassHash)
 
 pub fn handle_connection(edit connection: listener.Connection, tokens: config.Tokens) {
   connection.mark_idle()  // A shutdown doesn't wait for a connection that is between requests.
@@ -31,9 +29,17 @@ pub fn handle_connection(edit connection: listener.Connection, tokens: config.To
   }
 
   connection.send("OK {if caller is :guest(name, _) { name } else { "recruiter" }}\n")
+  connection.idle_timeout = forever  // A caller may only listen. TCP keepalive drops a dead one.
+  plug = switchboard.plug_in(caller)
   loop {
+    output = plug.take_output()
+    connection.send(output.text)
+    if output.is_last { return }
+
     connection.mark_idle()
-    line = connection.read_line(max_line_size)
+    line =
+      connection.read_line_or(max_line_size, plug.wake_key(), () => plug.has_output()) else continue
+    if line.trim().is_empty() { continue }
     reply = answer(caller, line) catch reason { refusal_line(reason) }
     connection.send("{reply}\n")
   }
@@ -71,12 +77,19 @@ fn answer(caller: Caller, line: [u8]) -> Text {
         new_pass = passes.new_pass()
         save((state, moment) => commands.run_order(edit state, order, moment, new_pass))
       }
-      :help => listing(protocol.recruiter_help)
+      :query(query) => listing(look_up(caller, query))
     }
     :guest(_, pass) => match protocol.parse_guest_request(line) {
       :action(action) => act(pass, action)
-      :help => listing(protocol.guest_help)
+      :query(query) => listing(look_up(caller, query))
     }
+  }
+}
+
+fn look_up(caller: Caller, query: Query) -> List<Text> {
+  match query {
+    :status => switchboard.current_notices(caller)
+    :help => if caller is :recruiter { protocol.recruiter_help } else { protocol.guest_help }
   }
 }
 
@@ -84,15 +97,18 @@ fn act(pass: PassHash, action: Action) -> Text {
   save((state, moment) => commands.run_action(edit state, pass, action, moment))
 }
 
-// Runs `apply` on a draft of the State, and waits until its edits are on disk.
+// Runs `apply` on a draft of the State, waits until its edits are on disk, and announces them.
 fn save(apply: pure fn(edit State, Moment) -> Text fails Refusal uses nothing) -> Text {
-  database.change(
+  reply = database.change(
     rules.no_caller(),
     (state, tx) => apply(edit state, tx.now),
   ) catch error.Error(e) {
     Log.line("can't save a change: {e}")
     fail if e.had_no_effect() { Refusal.try_later } else { Refusal.unconfirmed }
   }
+
+  switchboard.announce()
+  reply
 }
 
 fn listing(rows: [Text]) -> Text { rows.map(row => "- {row}\n").join("") + "OK" }

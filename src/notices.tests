@@ -1,0 +1,28 @@
+import ./samples { at, dialed_day, pairing }
+
+const setup = """
+  INTERVIEWER ann 13:00 15:00
+  INTERVIEW dev screen 30 BY ann
+  CANDIDATE cara dev 13:00 17:00
+  CANDIDATE dan dev 13:00 17:00
+  BREAK ann 13:30 15
+  """
+
+fn told(day: Day, name: Name, now: Str) -> List<Text> {
+  Situation { day, online: Set.of(["ann"]), now: at(now) }.for_guest(name)
+}
+
+test "a guest hears of their own conversation, its overrun, its end and their break" {
+  var day = dialed_day(setup)
+  expect day.start(pairing("cara", "ann", "screen"), at("13:00"))
+  expect told(day, "ann", "13:30") == ["CONNECTED cara screen until 13:30", "PARTNER cara offline"]
+  expect told(day, "cara", "13:31") == ["OVERRUN ann screen since 13:30", "PARTNER ann online"]
+
+  day.end("cara", "ann", :done, at("13:40"))
+  ended = "ENDED cara ann screen done at 13:40"
+  expect told(day, "cara", "13:40") == [ended, "FINISHED"]
+  expect told(day, "ann", "13:40") == [ended, "BREAK until 13:55"]
+  expect told(day, "ann", "13:55") == [ended, "WAITING"]
+  expect told(day, "ann", "15:00") == [ended, "LEFT"]
+  expect told(day, "dan", "13:40") == ["WAITING"]
+}

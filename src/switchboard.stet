@@ -1,0 +1,142 @@
+// Who is connected, and what each has yet to be sent. None of this is saved. Only a connection's
+// own task writes to its socket, so a slow client holds up nobody else.
+import shared_state { SharedState, Table, Tx, Visitor }
+import tasks
+import ./notices { Situation }
+import ./passes { PassHash }
+import ./people { Name }
+import ./state { database, State }
+
+const max_outbox_size = 1 << 20  // A client that falls further behind than this is disconnected.
+const output_added = tasks.Notify.new()
+
+pub type Caller = recruiter | guest(name: Name, pass: PassHash)
+
+// If `is_last` is set, the connection ends after this text.
+pub data Outbox { text: Text = "", is_last: Bool = false }
+
+// A caller is sent each notice that wasn't among the `told`, which are those that held last time.
+data Line { caller: Caller, told: Frozen<Set<Text>> = Frozen.of(Set()), outbox: Outbox = Outbox {} }
+
+pub shared port Switchboard = SharedState<Board>
+
+pub type Board { lines: Table<Int, Line> = Table(), lines_opened: Int = 0 }
+
+fn Board.visit_tables(edit self, edit visitor: Visitor) { @lines.visit(edit visitor) }
+
+pub fn new() -> SharedState<Board> { shared_state.new(Board {}, Board.visit_tables) }
+
+// ## Connections
+
+// However a connection ends, even in a panic, its Plug is dropped, and that frees its line.
+pub unique type Plug { id: Int } cleanup unplug(id)
+
+// A guest has one line, so dialing in again takes over from a connection that has gone dead.
+pub fn plug_in(caller: Caller) -> Plug {
+  id = shared_state.change(Switchboard, (board, tx) => {
+    if caller is :guest(name, _) and board.line_of(name) is some(earlier) {
+      board.end_line(edit tx, earlier, "you have dialed in somewhere else")
+    }
+
+    board.lines_opened += 1
+    board.lines.put(board.lines_opened, Line { caller })
+    board.lines_opened
+  })
+
+  plug = Plug { id }
+  announce()
+  plug
+}
+
+fn unplug(id: Int) {
+  shared_state.change(Switchboard, (board, _) => board.lines.remove(id))
+  announce()
+}
+
+pub fn Plug.wake_key(self) -> tasks.Notify { output_added.derive(@id) }
+
+pub fn Plug.has_output(self) -> Bool {
+  shared_state.read(Switchboard, board => board.lines.at(@id).outbox.text != "")
+}
+
+// The line stays ended if it was.
+pub fn Plug.take_output(self) -> Outbox {
+  shared_state.change(Switchboard, (board, _) => {
+    edit outbox = board.lines.at_to_edit(@id).outbox
+    Outbox { text: replace(edit outbox.text, ""), is_last: outbox.is_last }
+  })
+}
+
+fn Line.guest(self) -> Name? {
+  if not @outbox.is_last and @caller is :guest(name, _) { name } else { none }
+}
+
+fn Board.line_of(self, name: Name) -> Int? {
+  @lines.keys_where((_, line) => line.guest() == name).first()
+}
+
+fn Board.online(self) -> Set<Name> {
+  Set.of(@lines.keys().filter_map(id => @lines.at(id).guest()))
+}
+
+fn Board.tell(edit self, edit tx: Tx, id: Int, text: Str) {
+  edit outbox = @lines.at_to_edit(id).outbox
+  if outbox.is_last { return }
+  outbox.is_last = outbox.text.size + text.size > max_outbox_size
+  outbox.text.add(if outbox.is_last { "* BYE you fell too far behind\n" } else { "* {text}\n" })
+  tx.wake_all(output_added.derive(id))
+}
+
+fn Board.end_line(edit self, edit tx: Tx, id: Int, reason: Str) {
+  @tell(edit tx, id, "BYE {reason}")
+  @lines.at_to_edit(id).outbox.is_last = true
+}
+
+// ## Notices
+
+// Tells everyone what's new for them. Call it after anything changes.
+pub fn announce() {
+  state = database.state()
+  shared_state.change(Switchboard, (board, tx) => board.announce(edit tx, state, Clock.now()))
+}
+
+// All the notices that hold for a caller now.
+pub fn current_notices(caller: Caller) -> List<Text> {
+  state = database.state()
+  moment = Clock.now()
+  shared_state.read(Switchboard, board => board.notices_for(caller, state, moment))
+}
+
+fn Board.announce(edit self, edit tx: Tx, state: State, moment: Moment) {
+  for id in @lines.keys_where((_, line) => not is_valid(line.caller, state)) {
+    @end_line(edit tx, id, "your pass is no longer valid")
+  }
+
+  for id in @lines.keys() { @bring_up_to_date(edit tx, id, state, moment) }
+}
+
+fn Board.bring_up_to_date(edit self, edit tx: Tx, id: Int, state: State, moment: Moment) {
+  notices = @notices_for(@lines.at(id).caller, state, moment)
+  told = replace(edit @lines.at_to_edit(id).told, Frozen.of(Set.of(notices)))
+  for notice in notices {
+    if not told.has(notice) { @tell(edit tx, id, notice) }
+  }
+}
+
+fn Board.notices_for(self, caller: Caller, state: State, moment: Moment) -> List<Text> {
+  day = state.day else return []
+  if not is_valid(caller, state) { return [] }
+
+  situation = Situation { day, online: @online(), now: day.clock.time_at(moment) }
+  match caller {
+    :recruiter => situation.for_recruiter()
+    :guest(name, _) => situation.for_guest(name)
+  }
+}
+
+fn is_valid(caller: Caller, state: State) -> Bool {
+  match caller {
+    :recruiter => true
+    :guest(name, pass) => state.holder_of(pass) == name
+  }
+}
