@@ -44,6 +44,8 @@ pub fn DayClock.time_at(self, moment: Moment) -> Time {
   moment.seconds() - @date.start_of_day().seconds() + @offset
 }
 
+pub fn DayClock.moment_at(self, at: Time) -> Moment { @date.start_of_day() + (at - @offset) * 1s }
+
 pub fn parse_when(word: Str) -> When? {
   if word == "now" { return :after(0) }
   if word.strip_prefix("+") is some(digits) {

@@ -26,4 +26,5 @@ test "the day's clock follows its offset, even across the date in UTC" {
   pacific = DayClock.today(-8 * hour, moment)
   expect "{pacific.date}" == "2027-01-08"
   expect pacific.time_at(moment) == 16 * hour + 30 * minute
+  expect pacific.moment_at(16 * hour + 30 * minute) == moment - 900ms
 }

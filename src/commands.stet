@@ -39,6 +39,8 @@ pub fn run_order(edit state: State, order: Order, moment: Moment, new_pass: Str)
       day.set_expected_hours(name, resolve(arrives, now), resolve(leaves, now))
     })
     :replace_pass(name) => give_pass(edit state, name, new_pass)
+    :end_conversation(candidate, interviewer, outcome) =>
+      update(edit state, moment, (day, now) => day.end(candidate, interviewer, outcome, now))
     :close_day => {
       state.close_day()
       "OK"
@@ -57,6 +59,7 @@ pub fn run_action(edit state: State, pass: PassHash, action: Action, moment: Mom
     }
     :take_break(start, length) =>
       day.promise_break(name, Span.lasting(resolve(start, now), length), now)
+    :end_conversation(candidate, outcome) => day.end(candidate, name, outcome, now)
   })
 }
 

@@ -21,8 +21,9 @@ pub type Outlook =
   | unlikely(obstacle: Name, cause: Cause)
 
 pub data Forecast {
-  bookings: List<Booking> = [],          // in the order of their starts
+  bookings: List<Booking> = [],  // in the order of their starts
   outlooks: Map<Name, Outlook> = Map(),  // for each candidate
+  talking: Set<Name> = Set(),  // those whose times rest on a guess at when their conversation ends
 }
 
 pub fn replan(day: Day, attendance: Attendance, now: Time, last_plan: [Booking]) -> Forecast {
@@ -35,7 +36,8 @@ pub fn replan(day: Day, attendance: Attendance, now: Time, last_plan: [Booking])
     }
   }
 
-  Forecast { bookings: solution.bookings(workload), outlooks }
+  talking = Set.of(workload.names.filter(name => day.open_conversation(name) is not none))
+  Forecast { bookings: solution.bookings(workload), outlooks, talking }
 }
 
 fn outlook_of(workload: Workload, solution: Solution, candidate: Size) -> Outlook {

@@ -9,6 +9,7 @@ import tasks
 import server/config
 import server/listener
 import server/saved_state
+import ./dispatcher
 import ./state { database }
 import ./switchboard { Switchboard }
 import ./talk
@@ -38,6 +39,7 @@ fn serve(address: net.Address, tokens: config.Tokens) {
     port => Console.line("listening on {address.line_with_port(port)}"),
     connection => talk.handle_connection(edit connection, tokens),
     talk.send_goodbye,
+    background: dispatcher.run,
   )
   if not has_listened { tasks.quit(1) }
 }

@@ -1,16 +1,23 @@
 // These tests run the real main on a simulated network, disk and clock.
+import tasks
 import server/scenarios {
-  checkpoint, close, move_clock, power_loss, send_sigterm, start, write_bytes,
+  checkpoint, close, move_clock, power_loss, send_sigterm, start, wait, write_bytes,
 }
+import ./samples { at }
 
 with scenarios
 
+const midnight_ms = 1_799_366_400_000
 const token = "a-token-for-the-tests"
+
+fn time_until(time: Str) -> Duration {
+  Duration.from_ms(midnight_ms + at(time) * 1000 - checkpoint().at)
+}
 
 // Starts the server at 13:00 UTC on 2027-01-08, and runs `scenario` against it.
 fn with_server(scenario: fn()) {
   scenarios.run(main, settings: ["--listen", "127.0.0.1:8090", "RECRUITER_TOKEN={token}"], () => {
-    move_clock(Duration.from_ms(1_799_413_200_000 - checkpoint().at))
+    move_clock(time_until("13:00"))
     scenario()
   })
 }
@@ -163,5 +170,137 @@ test "dialing in again takes over from the earlier connection" {
     expect send("phone", "JOIN {passes["cara"]} 17:00").starts_with(["OK cara", "* WAITING"])
     expect receive("cara") == ["* BYE you have dialed in somewhere else"]
     expect send("recruiter", "STATUS").has("- PERSON cara online leaves 17:00 WAITING")
+  })
+}
+
+fn join_all(passes: Map<Text, Text>) {
+  for name in passes.keys() { join(passes, name) }
+}
+
+fn has_status(connection: Str, notice: Str) -> Bool { send(connection, "STATUS").has("- {notice}") }
+
+test "a candidate is passed from one interview to the next, after their rest" {
+  with_server(() => {
+    join_all(set_up(small_day))
+    expect receive("ann").has("* CONNECTED cara screen until 13:30")
+    expect receive("bob").has("* NEXT cara code about 13:35")
+
+    wait(time_until("13:20"))
+    expect ask("cara", each("DONE cara", "DONE ann")) == "ERR no_conversation"
+    expect ask("bob", "DONE cara") == "ERR no_conversation"
+    expect ask("recruiter", "CLOSE") == "ERR still_talking"
+    expect ask("ann", "DONE cara") == "OK"
+    expect receive("cara") == [
+      "* ENDED cara ann screen done at 13:20",
+      "* BREAK until 13:25",
+      "* NEXT bob code about 13:25",
+    ]
+
+    wait(time_until("13:25") - 1s)
+    expect receive("cara") == []
+    wait(3s)
+    expect receive("cara") == ["* CONNECTED bob code until 14:10", "* PARTNER bob online"]
+    expect ask("recruiter", "DONE cara bob") == "OK"
+    expect receive("cara").has("* FINISHED")
+  })
+}
+
+test "an interview that fits exactly is started, though the relay wakes a moment late" {
+  with_server(() => {
+    passes = set_up("{small_day}\nBREAK ann 13:01 9")
+    join(passes, "ann", "13:40")
+    join(passes, "cara")
+    wait(time_until("13:11"))
+    expect receive("cara").has("* CONNECTED ann screen until 13:40")
+  })
+}
+
+test "the recruiter is warned during an overrun, and the break after it stays whole" {
+  with_server(() => {
+    passes = set_up("{small_day}\nBREAK cara 13:31 15")
+    for name in ["ann", "bob"] { join(passes, name) }
+    join(passes, "cara", "14:42")
+    expect has_status("recruiter", "ON_TRACK cara")
+
+    wait(time_until("13:39"))
+    heard = receive("recruiter").filter(line => not line.starts_with("* PERSON"))
+    expect heard.map(line => line.words().list()[1..4].join(" "))
+      == ["TIGHT cara code", "UNLIKELY cara code"]
+    expect receive("ann").has("* OVERRUN cara screen since 13:30")
+
+    expect ask("ann", "DONE cara") == "OK"
+    expect receive("recruiter").has("* TIGHT cara code won't fit if interviews run a sixth over")
+    wait(time_until("13:55"))
+    expect receive("cara").has("* CONNECTED bob code until 14:39")
+  })
+}
+
+test "an aborted interview goes to somebody new, once the recruiter allows one" {
+  with_server(() => {
+    join_all(set_up("{small_day}\nINTERVIEWER cyd 13:00 17:00"))
+    expect ask("ann", "ABORT cara") == "OK"
+    expect receive("recruiter")
+      .any(line => line.starts_with("* UNLIKELY cara screen no_interviewer"))
+
+    expect send("recruiter", "ALLOW dev screen cyd").has("* ON_TRACK cara")
+    wait(6m)
+    expect receive("cara").has("* CONNECTED cyd screen until 13:35")
+  })
+}
+
+test "nobody is connected to someone who has hung up" {
+  with_server(() => {
+    passes = set_up(small_day)
+    join(passes, "ann")
+    close("ann")
+    join(passes, "cara")
+    wait(16m)
+    expect has_status("cara", "WAITING")
+    expect receive("recruiter")
+      .any(line => line.starts_with("* UNLIKELY cara screen interviewers_absent"))
+
+    join(passes, "ann")
+    expect receive("cara").has("* CONNECTED ann screen until 13:46")
+  })
+}
+
+test "when several dial in at once, the interviewer gets exactly one of them" {
+  with_server(() => {
+    passes = set_up("{small_day}\nCANDIDATE dan dev 13:00 17:00")
+    simulate(only: [], () => { _ = tasks.map(passes.keys(), name => join(passes, name)) })
+    expect send("recruiter", "STATUS")
+        .count(line => line.starts_with("- ") and line.contains("CONNECTED"))
+      == 2
+  })
+}
+
+test "when two people end a conversation at once, only one of them does" {
+  with_server(() => {
+    join_all(set_up(small_day))
+    (done, aborted) = simulate(
+      only: [],
+      () => tasks.all(() => ask("ann", "DONE cara"), () => ask("recruiter", "ABORT cara ann")),
+    )
+    expect [done, aborted].sorted() == ["ERR no_conversation", "OK"]
+    expect has_status(
+      "cara",
+      "ENDED cara ann screen {if done == "OK" { "done" } else { "aborted" }} at 13:00",
+    )
+  })
+}
+
+// This runs many times, with a crash, a power loss or a bad disk at each write and sync in turn.
+test "whatever fails, a conversation isn't forgotten, and nor is an ending that was confirmed" {
+  with_server(() => {
+    passes = set_up(small_day)
+    join_all(passes)
+    reply = simulate(() => ask("ann", "DONE cara"))
+
+    expect ask("after", "RECRUITER {token}") == "OK recruiter"
+    status = send("after", "STATUS")
+    has_ended = status.any(line => line.starts_with("- ENDED cara ann screen done"))
+    is_going_on = status.any(line => line.ends_with("CONNECTED ann screen until 13:30"))
+    expect has_ended != is_going_on
+    expect has_ended or reply != "OK"
   })
 }

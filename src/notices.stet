@@ -1,11 +1,13 @@
 // What each caller should know now, as lines of text. They're worked out from the saved day, and
 // not from events, so someone who dials back in has missed nothing.
 import ./clock { Time }
-import ./conversations { Conversation }
+import ./conversations { Conversation, Pairing }
 import ./day { Day }
+import ./forecast { Forecast, Outlook }
 import ./people { Name }
+import ./planner { Booking }
 
-pub data Situation { day: read Day, online: Set<Name>, now: Time }
+pub data Situation { day: read Day, online: Set<Name>, forecast: read Forecast, now: Time }
 
 pub fn Situation.for_recruiter(self) -> List<Text> {
   var lines = @day.conversations.filter_map(ending_of)
@@ -15,7 +17,7 @@ pub fn Situation.for_recruiter(self) -> List<Text> {
     )
   }
 
-  lines
+  lines + @forecast.outlooks.map((candidate, outlook) => describe_outlook(candidate, outlook))
 }
 
 // A guest only hears about their own interviews.
@@ -25,9 +27,29 @@ pub fn Situation.for_guest(self, name: Name) -> List<Text> {
   if @day.open_conversation(name) is some(current) {
     partner = current.pairing.partner_of(name)
     lines.push("PARTNER {partner} {@presence_of(partner)}")
+  } else if @next_for(name) is some(next) {
+    lines.push("NEXT {topic_for(name, next.pairing)} about {clock.format(next.span.start)}")
   }
 
   lines
+}
+
+// When a conversation has just ended, its two people wait for the plan that knows it.
+fn Situation.next_for(self, name: Name) -> Booking? {
+  if @forecast.talking.has(name) { return none }
+  @forecast.bookings.first_where(booking => booking.pairing.involves(name))
+}
+
+fn describe_outlook(candidate: Name, outlook: Outlook) -> Text {
+  match outlook {
+    :on_track => "ON_TRACK {candidate}"
+    :tight(obstacle) => "TIGHT {candidate} {obstacle} won't fit if interviews run a sixth over"
+    :unlikely(obstacle, cause) => "UNLIKELY {candidate} {obstacle} {cause.name} {cause.explanation}"
+  }
+}
+
+fn topic_for(name: Name, pairing: Pairing) -> Text {
+  "{pairing.partner_of(name)} {pairing.interview}"
 }
 
 fn ending_of(conversation: Conversation) -> Text? {
@@ -41,7 +63,7 @@ fn Situation.presence_of(self, name: Name) -> Str {
 
 fn Situation.status_of(self, name: Name) -> Text {
   if @day.open_conversation(name) is some(current) {
-    topic = "{current.pairing.partner_of(name)} {current.pairing.interview}"
+    topic = topic_for(name, current.pairing)
     end = clock.format(current.planned.end)
     return if @now > current.planned.end {
       "OVERRUN {topic} since {end}"

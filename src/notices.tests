@@ -9,7 +9,7 @@ const setup = """
   """
 
 fn told(day: Day, name: Name, now: Str) -> List<Text> {
-  Situation { day, online: Set.of(["ann"]), now: at(now) }.for_guest(name)
+  Situation { day, online: Set.of(["ann"]), forecast: Forecast {}, now: at(now) }.for_guest(name)
 }
 
 test "a guest hears of their own conversation, its overrun, its end and their break" {

@@ -2,6 +2,7 @@
 // upper-case letters.
 import time
 import ./clock { Length, Offset, When, minute }
+import ./conversations { Outcome }
 import ./passes { PassHash }
 import ./people { Name, Part, Rest }
 import ./refusal { Refusal }
@@ -22,12 +23,16 @@ pub type Order =
   | promise_break(name: Name, start: When, length: Length)
   | set_expected_hours(name: Name, arrives: When, leaves: When)
   | replace_pass(name: Name)
+  | end_conversation(candidate: Name, interviewer: Name, outcome: Outcome)
   | close_day
 
 pub type GuestRequest = action(Action) | query(Query)
 
 // A change that a guest makes for themselves.
-pub type Action = set_leaving_time(leaves: When) | take_break(start: When, length: Length)
+pub type Action =
+  | set_leaving_time(leaves: When)
+  | take_break(start: When, length: Length)
+  | end_conversation(candidate: Name, outcome: Outcome)
 
 pub const recruiter_help: List<Text> = [
   "DAY date utc-offset opening-time",
@@ -38,6 +43,8 @@ pub const recruiter_help: List<Text> = [
   "BREAK name time minutes",
   "EXPECT name arrives leaves",
   "PASS name",
+  "DONE candidate interviewer",
+  "ABORT candidate interviewer",
   "CLOSE",
   "STATUS",
   "HELP",
@@ -46,6 +53,8 @@ pub const recruiter_help: List<Text> = [
 pub const guest_help: List<Text> = [
   "LEAVING time",
   "BREAK time minutes",
+  "DONE candidate",
+  "ABORT candidate",
   "STATUS",
   "HELP",
 ]
@@ -81,6 +90,10 @@ pub fn parse_recruiter_request(line: [u8]) -> RecruiterRequest {
     ["expect", name, arrives, leaves] =>
       :order(:set_expected_hours(parse_name(name), parse_when(arrives), parse_when(leaves)))
     ["pass", name] => :order(:replace_pass(parse_name(name)))
+    ["done", candidate, interviewer] =>
+      :order(:end_conversation(parse_name(candidate), parse_name(interviewer), :done))
+    ["abort", candidate, interviewer] =>
+      :order(:end_conversation(parse_name(candidate), parse_name(interviewer), :aborted))
     ["close"] => :order(:close_day)
     [verb, ..] if is_listed(verb, recruiter_help) => fail Refusal.bad_arguments
     else => fail Refusal.unknown_command
@@ -93,6 +106,8 @@ pub fn parse_guest_request(line: [u8]) -> GuestRequest {
     [word] if Query.from_name(word) is some(query) => :query(query)
     ["leaving", leaves] => :action(:set_leaving_time(parse_when(leaves)))
     ["break", start, minutes] => :action(:take_break(parse_when(start), parse_length(minutes)))
+    ["done", candidate] => :action(:end_conversation(parse_name(candidate), :done))
+    ["abort", candidate] => :action(:end_conversation(parse_name(candidate), :aborted))
     [verb, ..] if is_listed(verb, guest_help) => fail Refusal.bad_arguments
     else => fail Refusal.unknown_command
   }

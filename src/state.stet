@@ -1,6 +1,7 @@
 // What the relay saves.
 import server/saved_state
 import server/store
+import ./conversations { Pairing }
 import ./day { Day }
 import ./passes { PassHash }
 import ./people { Name }
@@ -32,6 +33,18 @@ pub fn State.begin_day(edit self, take day: Day) {
 pub fn State.day_to_edit(edit self) -> edit Day fails Refusal {
   edit day = @day else fail Refusal.no_day
   day
+}
+
+// Starts those that the day's rules allow. Returns whether there were any.
+pub fn State.start_all(edit self, pairings: [Pairing], moment: Moment) -> Bool {
+  edit day = @day else return false
+  now = day.clock.time_at(moment)
+  var has_started_any = false
+  for pairing in pairings {
+    if day.start(pairing, now) { has_started_any = true }
+  }
+
+  has_started_any
 }
 
 // Erases the day, and its passes with it.

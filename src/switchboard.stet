@@ -2,6 +2,9 @@
 // own task writes to its socket, so a slow client holds up nobody else.
 import shared_state { SharedState, Table, Tx, Visitor }
 import tasks
+import ./attendance { Attendance }
+import ./clock { DayClock }
+import ./forecast { Forecast }
 import ./notices { Situation }
 import ./passes { PassHash }
 import ./people { Name }
@@ -9,6 +12,7 @@ import ./state { database, State }
 
 const max_outbox_size = 1 << 20  // A client that falls further behind than this is disconnected.
 const output_added = tasks.Notify.new()
+const revised = tasks.Notify.new()
 
 pub type Caller = recruiter | guest(name: Name, pass: PassHash)
 
@@ -20,11 +24,20 @@ data Line { caller: Caller, told: Frozen<Set<Text>> = Frozen.of(Set()), outbox: 
 
 pub shared port Switchboard = SharedState<Board>
 
-pub type Board { lines: Table<Int, Line> = Table(), lines_opened: Int = 0 }
+pub type Board {
+  started: Moment,
+  lines: Table<Int, Line> = Table(),
+  lines_opened: Int = 0,
+  hung_up: Map<Name, Moment> = Map(),
+  forecast: Frozen<Forecast> = Frozen.of(Forecast {}),
+  revision: Int = 0,  // This counts the changes that call for a new plan.
+}
 
 fn Board.visit_tables(edit self, edit visitor: Visitor) { @lines.visit(edit visitor) }
 
-pub fn new() -> SharedState<Board> { shared_state.new(Board {}, Board.visit_tables) }
+pub fn new() -> SharedState<Board> {
+  shared_state.new(Board { started: Clock.now() }, Board.visit_tables)
+}
 
 // ## Connections
 
@@ -49,7 +62,11 @@ pub fn plug_in(caller: Caller) -> Plug {
 }
 
 fn unplug(id: Int) {
-  shared_state.change(Switchboard, (board, _) => board.lines.remove(id))
+  shared_state.change(Switchboard, (board, _) => {
+    if board.lines.at(id).caller is :guest(name, _) { board.hung_up[name] = Clock.now() }
+    board.lines.remove(id)
+  })
+
   announce()
 }
 
@@ -94,10 +111,14 @@ fn Board.end_line(edit self, edit tx: Tx, id: Int, reason: Str) {
 
 // ## Notices
 
-// Tells everyone what's new for them. Call it after anything changes.
+// Tells everyone what's new for them, and asks for a new plan. Call it after anything changes.
 pub fn announce() {
   state = database.state()
-  shared_state.change(Switchboard, (board, tx) => board.announce(edit tx, state, Clock.now()))
+  shared_state.change(Switchboard, (board, tx) => {
+    board.announce(edit tx, state, Clock.now())
+    board.revision += 1
+    tx.wake_all(revised)
+  })
 }
 
 // All the notices that hold for a caller now.
@@ -108,6 +129,11 @@ pub fn current_notices(caller: Caller) -> List<Text> {
 }
 
 fn Board.announce(edit self, edit tx: Tx, state: State, moment: Moment) {
+  if state.day is none {
+    @hung_up.clear()
+    @forecast = Frozen.of(Forecast {})
+  }
+
   for id in @lines.keys_where((_, line) => not is_valid(line.caller, state)) {
     @end_line(edit tx, id, "your pass is no longer valid")
   }
@@ -127,7 +153,13 @@ fn Board.notices_for(self, caller: Caller, state: State, moment: Moment) -> List
   day = state.day else return []
   if not is_valid(caller, state) { return [] }
 
-  situation = Situation { day, online: @online(), now: day.clock.time_at(moment) }
+  situation = Situation {
+    day,
+    online: @online(),
+    forecast: @forecast,
+    now: day.clock.time_at(moment),
+  }
+
   match caller {
     :recruiter => situation.for_recruiter()
     :guest(name, _) => situation.for_guest(name)
@@ -139,4 +171,35 @@ fn is_valid(caller: Caller, state: State) -> Bool {
     :recruiter => true
     :guest(name, pass) => state.holder_of(pass) == name
   }
+}
+
+// ## For the dispatcher
+
+pub fn revision() -> Int { shared_state.read(Switchboard, board => board.revision) }
+
+pub fn wait_for_change(since: Int, timeout: Duration) {
+  _ = revised.wait_until(timeout, () => revision() != since)
+}
+
+pub fn online() -> Set<Name> { shared_state.read(Switchboard, board => board.online()) }
+
+pub fn current_attendance(day_clock: DayClock) -> Attendance {
+  shared_state.read(Switchboard, board => Attendance {
+    online: board.online(),
+    hung_up: Map.of(board.hung_up.keys(), name => (name, day_clock.time_at(board.hung_up[name]))),
+    relay_started: day_clock.time_at(board.started),
+  })
+}
+
+pub fn current_forecast() -> Frozen<Forecast> {
+  shared_state.read(Switchboard, board => board.forecast)
+}
+
+// Tells everyone what's new for them, now that there's a new plan.
+pub fn publish(latest: Forecast) {
+  state = database.state()
+  shared_state.change(Switchboard, (board, tx) => {
+    board.forecast = Frozen.of(latest)
+    board.announce(edit tx, state, Clock.now())
+  })
 }

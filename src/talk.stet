@@ -64,7 +64,7 @@ fn sign_in(connection: listener.Connection, greeting: [u8], tokens: config.Token
     }
     :guest(pass, leaves) => {
       name = database.state().holder_of(pass) else fail Refusal.denied
-      _ = act(pass, :set_leaving_time(leaves))
+      _ = act(pass, :set_leaving_time(leaves))  // Plugging in announces this.
       :guest(name, pass)
     }
   }
@@ -75,15 +75,20 @@ fn answer(caller: Caller, line: [u8]) -> Text {
     :recruiter => match protocol.parse_recruiter_request(line) {
       :order(order) => {
         new_pass = passes.new_pass()
-        save((state, moment) => commands.run_order(edit state, order, moment, new_pass))
+        announced(save((state, moment) => commands.run_order(edit state, order, moment, new_pass)))
       }
       :query(query) => listing(look_up(caller, query))
     }
     :guest(_, pass) => match protocol.parse_guest_request(line) {
-      :action(action) => act(pass, action)
+      :action(action) => announced(act(pass, action))
       :query(query) => listing(look_up(caller, query))
     }
   }
+}
+
+fn announced(take reply: Text) -> Text {
+  switchboard.announce()
+  reply
 }
 
 fn look_up(caller: Caller, query: Query) -> List<Text> {
@@ -97,18 +102,15 @@ fn act(pass: PassHash, action: Action) -> Text {
   save((state, moment) => commands.run_action(edit state, pass, action, moment))
 }
 
-// Runs `apply` on a draft of the State, waits until its edits are on disk, and announces them.
+// Runs `apply` on a draft of the State, and waits until its edits are on disk.
 fn save(apply: pure fn(edit State, Moment) -> Text fails Refusal uses nothing) -> Text {
-  reply = database.change(
+  database.change(
     rules.no_caller(),
     (state, tx) => apply(edit state, tx.now),
   ) catch error.Error(e) {
     Log.line("can't save a change: {e}")
     fail if e.had_no_effect() { Refusal.try_later } else { Refusal.unconfirmed }
   }
-
-  switchboard.announce()
-  reply
 }
 
 fn listing(rows: [Text]) -> Text { rows.map(row => "- {row}\n").join("") + "OK" }
