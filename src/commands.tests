@@ -94,3 +94,7 @@ test "a guest's change is refused if their pass was replaced while it waited its
   expect run_action(edit state, passes.hash("pass-1"), leave, Moment.epoch()) fails :denied
   expect run_action(edit state, passes.hash("pass-4"), leave, Moment.epoch()) == "OK"
 }
+
+test "no line from a guest makes the parser panic" (rest: List<u8>) {
+  _ = protocol.parse_guest_request(concat([each("", "SAY ", " say ann "), rest])) catch _ { return }
+}

@@ -162,6 +162,10 @@ pub fn Day.open_conversation(self, name: Name) -> read Conversation? {
   @conversations.last_where(each => each.is_open() and each.pairing.involves(name))
 }
 
+pub fn Day.are_talking(self, a: Name, b: Name) -> Bool {
+  @open_conversation(a)?.pairing.partner_of(a) == b
+}
+
 // When someone who isn't in a conversation will be done with their rest and any break.
 pub fn Day.free_from(self, name: Name, now: Time) -> Time {
   person = @people[name]

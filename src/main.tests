@@ -304,3 +304,58 @@ test "whatever fails, a conversation isn't forgotten, and nor is an ending that 
     expect has_ended or reply != "OK"
   })
 }
+
+test "what's said reaches the partner, and nobody else" {
+  with_server(() => {
+    passes = set_up(small_day)
+    join_all(passes)
+    for name in ["recruiter", "ann", "bob", "cara"] { _ = receive(name) }
+
+    expect ask("ann", "say  Cara  Hello,  Cara! Ça va?") == "OK"
+    expect receive("cara") == ["* FROM ann Hello,  Cara! Ça va?"]
+    expect ask("cara", "SAY ann Yes") == "OK"
+    expect receive("ann") == ["* FROM cara Yes"]
+    expect ask("cara", "SAY bob Too soon") == "ERR no_conversation"
+    expect ask("bob", "SAY cara Too soon") == "ERR no_conversation"
+    expect receive("bob") == [] and receive("recruiter") == []
+
+    expect ask("ann", "DONE cara") == "OK"
+    expect ask("ann", "SAY cara Too late") == "ERR no_conversation"
+  })
+}
+
+test "speech can't pass for a notice" {
+  with_server(() => {
+    join_all(set_up(small_day))
+    expect ask("cara", "SAY ann a{each("\r", "\u{1b}[2K", "\u{85}")}* FINISHED") == "ERR bad_text"
+    expect write_bytes("cara", concat(["SAY ann ", [255, 10]]), 1s)
+      .bytes()
+      .starts_with("ERR bad_text")
+  })
+}
+
+test "a conversation carries on after a dropped call, or a restart" {
+  with_server(() => {
+    passes = set_up(small_day)
+    join_all(passes)
+    close("cara")
+    expect receive("ann").has("* PARTNER cara offline")
+    expect ask("ann", "SAY cara Hello?") == "ERR not_heard"
+
+    power_loss()
+    start([])
+    expect send("cara-2", "JOIN {passes["cara"]} 17:00").has("* CONNECTED ann screen until 13:30")
+    expect ask("ann-2", "JOIN {passes["ann"]} 17:00") == "OK ann"
+    expect ask("ann-2", "SAY cara Hello?") == "OK"
+    expect receive("cara-2") == ["* PARTNER ann online", "* FROM ann Hello?"]
+  })
+}
+
+test "a flood is refused, and doesn't disconnect a partner who reads slowly" {
+  with_server(() => {
+    join_all(set_up(small_day))
+    replies = send("cara", List.filled(300, "SAY ann {"x".repeat(4_000)}").join("\n"))
+    expect replies.has("OK") and replies.last()?.starts_with("ERR not_heard") == true
+    expect has_status("cara", "PARTNER ann online")
+  })
+}

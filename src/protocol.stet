@@ -26,7 +26,7 @@ pub type Order =
   | end_conversation(candidate: Name, interviewer: Name, outcome: Outcome)
   | close_day
 
-pub type GuestRequest = action(Action) | query(Query)
+pub type GuestRequest = action(Action) | query(Query) | say(receiver: Name, words: Text)
 
 // A change that a guest makes for themselves.
 pub type Action =
@@ -51,6 +51,7 @@ pub const recruiter_help: List<Text> = [
 ]
 
 pub const guest_help: List<Text> = [
+  "SAY partner text",
   "LEAVING time",
   "BREAK time minutes",
   "DONE candidate",
@@ -104,6 +105,7 @@ pub fn parse_guest_request(line: [u8]) -> GuestRequest {
   text = line.utf8_lossy().lower_ascii()
   match text.words().list() {
     [word] if Query.from_name(word) is some(query) => :query(query)
+    ["say", receiver, _, ..] => :say(parse_name(receiver), parse_speech(line))
     ["leaving", leaves] => :action(:set_leaving_time(parse_when(leaves)))
     ["break", start, minutes] => :action(:take_break(parse_when(start), parse_length(minutes)))
     ["done", candidate] => :action(:end_conversation(parse_name(candidate), :done))
@@ -111,6 +113,16 @@ pub fn parse_guest_request(line: [u8]) -> GuestRequest {
     [verb, ..] if is_listed(verb, guest_help) => fail Refusal.bad_arguments
     else => fail Refusal.unknown_command
   }
+}
+
+// Returns what follows the line's first two words. With a control character, such as CR, it could
+// pass for a notice from the relay.
+fn parse_speech(line: [u8]) -> Text {
+  var rest = line.utf8() else fail Refusal.bad_text
+  for word in rest.words().list()[..2] { rest = rest.trim_start()[word.size..] }
+  speech = rest.trim()
+  if speech.chars.any(c => c.is_unsafe_to_print()) { fail Refusal.bad_text }
+  speech
 }
 
 fn is_listed(verb: Str, help: [Text]) -> Bool {

@@ -21,6 +21,8 @@ pub table Refusal     | explanation: Str {
   no_conversation     | "there is no such conversation going on"
   dialed_in           | "they have dialed in, and their own leaving time stands"
   still_talking       | "a conversation is going on"
+  bad_text            | "what you say has to be UTF-8, with no control characters"
+  not_heard           | "they are offline or far behind, so that wasn't passed on"
   too_many            | "there is no room for another"
   try_later           | "nothing was done, so try again"
   unconfirmed         | "that may or may not have been saved, so check before you repeat it"

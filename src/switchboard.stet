@@ -8,6 +8,7 @@ import ./forecast { Forecast }
 import ./notices { Situation }
 import ./passes { PassHash }
 import ./people { Name }
+import ./refusal { Refusal }
 import ./state { database, State }
 
 const max_outbox_size = 1 << 20  // A client that falls further behind than this is disconnected.
@@ -171,6 +172,27 @@ fn is_valid(caller: Caller, state: State) -> Bool {
     :recruiter => true
     :guest(name, pass) => state.holder_of(pass) == name
   }
+}
+
+// ## Speech
+
+// The speaker names the receiver, so that a late remark can't reach their next partner.
+pub fn say(pass: PassHash, receiver: Name, words: Str) {
+  state = database.state()
+  speaker = state.holder_of(pass) else fail Refusal.denied
+  if state.day?.are_talking(speaker, receiver) != true { fail Refusal.no_conversation }
+
+  shared_state.change(Switchboard, (board, tx) => {
+    id = board.line_of(receiver) else fail Refusal.not_heard
+    if not is_valid(board.lines.at(id).caller, state) { fail Refusal.not_heard }
+
+    // Half of the outbox is kept for notices, so that nobody can talk their partner off the line.
+    if board.lines.at(id).outbox.text.size > max_outbox_size / 2 { fail Refusal.not_heard }
+
+    // The conversation may have been saved but not yet announced.
+    board.bring_up_to_date(edit tx, id, state, Clock.now())
+    board.tell(edit tx, id, "FROM {speaker} {words}")
+  })
 }
 
 // ## For the dispatcher

@@ -80,6 +80,10 @@ fn answer(caller: Caller, line: [u8]) -> Text {
       :query(query) => listing(look_up(caller, query))
     }
     :guest(_, pass) => match protocol.parse_guest_request(line) {
+      :say(receiver, words) => {
+        switchboard.say(pass, receiver, words)
+        "OK"
+      }
       :action(action) => announced(act(pass, action))
       :query(query) => listing(look_up(caller, query))
     }
