@@ -1,5 +1,6 @@
 // When each person can next be counted on. These are the planner's guesses about people who are
 // late, cut off or overrunning, and no rule depends on them.
+import ./breaks { Breaks }
 import ./calendar { Calendar }
 import ./clock { Time, minute }
 import ./conversations { Conversation }
@@ -17,25 +18,25 @@ pub data Attendance {
 }
 
 // An overrun is expected to go on for as long again as it has already, within limits.
-pub fn likely_end(conversation: Conversation, now: Time) -> Time {
+fn likely_end(conversation: Conversation, now: Time) -> Time {
   if conversation.ending is some(ending) { return ending.at }
   if now <= conversation.expected_end { return conversation.expected_end }
   now + (now - conversation.expected_end).clamp(any_moment, patience)
+}
+
+// A person's breaks, as they'll be once any conversation that they're in has ended.
+pub fn likely_breaks(day: Day, name: Name, now: Time) -> Breaks {
+  breaks = day.people[name].breaks
+  current = day.open_conversation(name) else return breaks
+  breaks.after_conversation(current.planned.start, likely_end(current, now))
 }
 
 pub fn Attendance.calendar_of(self, day: Day, name: Name, now: Time) -> Calendar {
   person = day.people[name]
   if now >= person.leaves { return Calendar.absent() }
 
-  var rested = Int(day.opens), breaks = copy person.breaks
-  if day.latest_conversation(name) is some(latest) {
-    end = likely_end(latest, now)
-    rested = end + person.rest
-    if latest.is_open() {
-      breaks = breaks.after_conversation(latest.planned.start, end)
-    }
-  }
-
+  rested = day.latest_conversation(name).map(latest => likely_end(latest, now) + person.rest)
+    else day.opens
   from = if @online.has(name) {
     max(now, rested)
   } else {
@@ -44,7 +45,7 @@ pub fn Attendance.calendar_of(self, day: Day, name: Name, now: Time) -> Calendar
     if now < due { due } else { now + any_moment }
   }
 
-  Calendar(from, person.leaves, person.rest, breaks.spans)
+  Calendar(from, person.leaves, person.rest, likely_breaks(day, name, now).spans)
 }
 
 // When someone who isn't connected ought to be. It's fine to hang up for a rest or a break.

@@ -52,11 +52,8 @@ pub fn run_order(edit state: State, order: Order, moment: Moment, new_pass: Str)
 pub fn run_action(edit state: State, pass: PassHash, action: Action, moment: Moment) -> Text {
   name = state.holder_of(pass) else fail Refusal.denied
   update(edit state, moment, (day, now) => match action {
-    :set_leaving_time(when) => {
-      leaves = resolve(when, now)
-      if leaves < now { fail Refusal.past }
-      day.dial_in(name, leaves)
-    }
+    :set_leaving_time(leaves) => day.dial_in(name, resolve_future(leaves, now))
+    :expect_end(candidate, end) => day.expect_end(candidate, name, resolve_future(end, now))
     :take_break(start, length) =>
       day.promise_break(name, Span.lasting(resolve(start, now), length), now)
     :end_conversation(candidate, outcome) => day.end(candidate, name, outcome, now)
@@ -76,3 +73,9 @@ fn update(edit state: State, moment: Moment, make_edit: fn(edit Day, Time) fails
 }
 
 fn resolve(when: When, now: Time) -> TimeOfDay { when.resolve(now) else fail Refusal.bad_time }
+
+fn resolve_future(when: When, now: Time) -> TimeOfDay {
+  time = resolve(when, now)
+  if time < now { fail Refusal.past }
+  time
+}

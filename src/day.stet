@@ -276,6 +276,12 @@ pub fn Day.end(edit self, candidate: Name, interviewer: Name, outcome: Outcome, 
   }
 }
 
+// This only informs the plan. The conversation ends when somebody ends it.
+pub fn Day.expect_end(edit self, candidate: Name, interviewer: Name, end: Time) {
+  index = @find_open(candidate, interviewer)
+  @conversations[index].expected_end = end
+}
+
 fn Day.find_open(self, candidate: Name, interviewer: Name) -> Size {
   @conversations.find_where(
     each => each.is_open()

@@ -21,9 +21,9 @@ pub type Outlook =
   | unlikely(obstacle: Name, cause: Cause)
 
 pub data Forecast {
-  bookings: List<Booking> = [],  // in the order of their starts
+  bookings: List<Booking> = [],          // in the order of their starts
   outlooks: Map<Name, Outlook> = Map(),  // for each candidate
-  talking: Set<Name> = Set(),  // those whose times rest on a guess at when their conversation ends
+  free: Set<Name> = Set(),               // those who weren't in a conversation when this was made
 }
 
 pub fn replan(day: Day, attendance: Attendance, now: Time, last_plan: [Booking]) -> Forecast {
@@ -36,8 +36,8 @@ pub fn replan(day: Day, attendance: Attendance, now: Time, last_plan: [Booking])
     }
   }
 
-  talking = Set.of(workload.names.filter(name => day.open_conversation(name) is not none))
-  Forecast { bookings: solution.bookings(workload), outlooks, talking }
+  free = Set.of(workload.names.filter(name => day.open_conversation(name) is none))
+  Forecast { bookings: solution.bookings(workload), outlooks, free }
 }
 
 fn outlook_of(workload: Workload, solution: Solution, candidate: Size) -> Outlook {

@@ -359,3 +359,22 @@ test "a flood is refused, and doesn't disconnect a partner who reads slowly" {
     expect has_status("cara", "PARTNER ann online")
   })
 }
+
+test "an interviewer's estimate moves the plan, and warns the recruiter before the overrun" {
+  with_server(() => {
+    passes = set_up("{small_day}\nBREAK ann 13:40 15")
+    join_all(passes)
+    expect ask("cara", "LEAVING 14:30") == "OK"
+    expect send("recruiter", "PLAN")
+      .ends_with(["- 13:35 14:20 INTERVIEW cara bob code", "- 13:40 13:55 BREAK ann", "OK"])
+    expect send("bob", "PLAN").filter(line => line.starts_with("- "))
+      == ["- 13:35 14:20 INTERVIEW cara bob code"]
+
+    expect ask("cara", "UNTIL cara 13:50") == "ERR no_conversation"
+    expect ask("ann", "UNTIL cara 12:50") == "ERR past"
+    expect ask("ann", "UNTIL cara 13:50") == "OK"
+    expect receive("recruiter").any(line => line.starts_with("* UNLIKELY cara code no_time"))
+    expect receive("bob") == ["* NEXT none"]
+    expect send("ann", "PLAN") == ["- 13:50 14:05 BREAK ann", "OK"]
+  })
+}

@@ -1,11 +1,11 @@
 // What each caller should know now, as lines of text. They're worked out from the saved day, and
 // not from events, so someone who dials back in has missed nothing.
-import ./clock { Time }
+import ./attendance
+import ./clock { Span, Time }
 import ./conversations { Conversation, Pairing }
 import ./day { Day }
 import ./forecast { Forecast, Outlook }
 import ./people { Name }
-import ./planner { Booking }
 
 pub data Situation { day: read Day, online: Set<Name>, forecast: read Forecast, now: Time }
 
@@ -27,17 +27,38 @@ pub fn Situation.for_guest(self, name: Name) -> List<Text> {
   if @day.open_conversation(name) is some(current) {
     partner = current.pairing.partner_of(name)
     lines.push("PARTNER {partner} {@presence_of(partner)}")
-  } else if @next_for(name) is some(next) {
-    lines.push("NEXT {topic_for(name, next.pairing)} about {clock.format(next.span.start)}")
+  } else if @forecast.free.has(name) {
+    // Those whose conversation has just ended wait for the plan that knows it.
+    lines.push(@next_for(name))
   }
 
   lines
 }
 
-// When a conversation has just ended, its two people wait for the plan that knows it.
-fn Situation.next_for(self, name: Name) -> Booking? {
-  if @forecast.talking.has(name) { return none }
-  @forecast.bookings.first_where(booking => booking.pairing.involves(name))
+// The interviews and breaks to come, in order. They're everyone's, unless a guest is named.
+pub fn Situation.plan(self, guest: Name?) -> List<Text> {
+  var entries = List<(Span, Text)>()
+  for booking in @forecast.bookings {
+    if guest is some(name) and not booking.pairing.involves(name) { continue }
+    entries.push((booking.span, "INTERVIEW {booking.pairing.describe()}"))
+  }
+
+  for name in @day.people.keys() {
+    if guest is not none and guest != name { continue }
+    for span in attendance.likely_breaks(@day, name, @now).spans {
+      if span.end > @now { entries.push((span, "BREAK {name}")) }
+    }
+  }
+
+  entries
+    .sorted_by(entry => entry.0.start)
+    .map(((span, what)) => "{clock.format(span.start)} {clock.format(span.end)} {what}")
+}
+
+fn Situation.next_for(self, name: Name) -> Text {
+  next = @forecast.bookings.first_where(booking => booking.pairing.involves(name))
+    else return "NEXT none"
+  "NEXT {topic_for(name, next.pairing)} about {clock.format(next.span.start)}"
 }
 
 fn describe_outlook(candidate: Name, outlook: Outlook) -> Text {

@@ -12,7 +12,7 @@ pub type Greeting = recruiter(token: Text) | guest(pass: PassHash, leaves: When)
 
 pub type RecruiterRequest = order(Order) | query(Query)
 
-pub type Query = status | help
+pub type Query = status | plan | help
 
 // A change that the recruiter asks for.
 pub type Order =
@@ -32,6 +32,7 @@ pub type GuestRequest = action(Action) | query(Query) | say(receiver: Name, word
 pub type Action =
   | set_leaving_time(leaves: When)
   | take_break(start: When, length: Length)
+  | expect_end(candidate: Name, end: When)
   | end_conversation(candidate: Name, outcome: Outcome)
 
 pub const recruiter_help: List<Text> = [
@@ -47,6 +48,7 @@ pub const recruiter_help: List<Text> = [
   "ABORT candidate interviewer",
   "CLOSE",
   "STATUS",
+  "PLAN",
   "HELP",
 ]
 
@@ -54,9 +56,11 @@ pub const guest_help: List<Text> = [
   "SAY partner text",
   "LEAVING time",
   "BREAK time minutes",
+  "UNTIL candidate time",
   "DONE candidate",
   "ABORT candidate",
   "STATUS",
+  "PLAN",
   "HELP",
 ]
 
@@ -108,6 +112,7 @@ pub fn parse_guest_request(line: [u8]) -> GuestRequest {
     ["say", receiver, _, ..] => :say(parse_name(receiver), parse_speech(line))
     ["leaving", leaves] => :action(:set_leaving_time(parse_when(leaves)))
     ["break", start, minutes] => :action(:take_break(parse_when(start), parse_length(minutes)))
+    ["until", candidate, end] => :action(:expect_end(parse_name(candidate), parse_when(end)))
     ["done", candidate] => :action(:end_conversation(parse_name(candidate), :done))
     ["abort", candidate] => :action(:end_conversation(parse_name(candidate), :aborted))
     [verb, ..] if is_listed(verb, guest_help) => fail Refusal.bad_arguments

@@ -129,6 +129,16 @@ pub fn current_notices(caller: Caller) -> List<Text> {
   shared_state.read(Switchboard, board => board.notices_for(caller, state, moment))
 }
 
+pub fn current_plan(caller: Caller) -> List<Text> {
+  state = database.state()
+  moment = Clock.now()
+  guest: Name? = if caller is :guest(name, _) { name } else { none }
+  shared_state.read(
+    Switchboard,
+    board => board.situation_for(caller, state, moment)?.plan(guest) else [],
+  )
+}
+
 fn Board.announce(edit self, edit tx: Tx, state: State, moment: Moment) {
   if state.day is none {
     @hung_up.clear()
@@ -151,20 +161,17 @@ fn Board.bring_up_to_date(edit self, edit tx: Tx, id: Int, state: State, moment:
 }
 
 fn Board.notices_for(self, caller: Caller, state: State, moment: Moment) -> List<Text> {
-  day = state.day else return []
-  if not is_valid(caller, state) { return [] }
-
-  situation = Situation {
-    day,
-    online: @online(),
-    forecast: @forecast,
-    now: day.clock.time_at(moment),
-  }
-
+  situation = @situation_for(caller, state, moment) else return []
   match caller {
     :recruiter => situation.for_recruiter()
     :guest(name, _) => situation.for_guest(name)
   }
+}
+
+fn Board.situation_for(self, caller: Caller, state: State, moment: Moment) -> Situation? {
+  day = try state.day
+  if not is_valid(caller, state) { return none }
+  Situation { day, online: @online(), forecast: @forecast, now: day.clock.time_at(moment) }
 }
 
 fn is_valid(caller: Caller, state: State) -> Bool {

@@ -98,6 +98,7 @@ fn announced(take reply: Text) -> Text {
 fn look_up(caller: Caller, query: Query) -> List<Text> {
   match query {
     :status => switchboard.current_notices(caller)
+    :plan => switchboard.current_plan(caller)
     :help => if caller is :recruiter { protocol.recruiter_help } else { protocol.guest_help }
   }
 }
