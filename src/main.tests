@@ -378,3 +378,29 @@ test "an interviewer's estimate moves the plan, and warns the recruiter before t
     expect send("ann", "PLAN") == ["- 13:50 14:05 BREAK ann", "OK"]
   })
 }
+
+// The recruiter ends each conversation at the first look after its planned end, so most run over.
+test "eight candidates get through a whole afternoon" {
+  set_time_limit(120s)
+  with_server(() => {
+    passes = set_up("DAY today +00:00 13:05\n{samples.startup}")
+    for line in samples.startup.lines() {
+      words = line.words().list()
+      if words is ["INTERVIEWER" | "CANDIDATE", name, ..] {
+        join(passes, name, words[words.size - 1])
+      }
+    }
+
+    while time_until("18:00") > 0s {
+      wait(3m)
+      for line in send("recruiter", "STATUS") {
+        ["-", "PERSON", name, _, _, _, "OVERRUN", partner, ..] = line.words().list() else continue
+        if name.bytes is ['c', '1'..='8'] { expect ask(partner, "DONE {name}") == "OK" }
+      }
+    }
+
+    expect send("recruiter", "STATUS")
+        .count(line => line.starts_with("- ") and line.ends_with("FINISHED"))
+      == 8
+  })
+}
