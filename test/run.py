@@ -1,0 +1,125 @@
+#!/usr/bin/env python3
+"""Tries the built relay on real sockets: the largest day, a kill and a clean stop.
+
+The test runner sets PROGRAM and PORT.
+"""
+import os
+import socket
+import subprocess
+import time
+
+PORT = int(os.environ["PORT"])
+TOKEN = "a-token-for-the-script"
+
+
+def start_relay():
+    relay = subprocess.Popen(
+        [os.environ["PROGRAM"], "--listen", f"127.0.0.1:{PORT}"],
+        env={**os.environ, "RECRUITER_TOKEN": TOKEN},
+        stdout=subprocess.PIPE,
+    )
+    assert relay.stdout.readline().startswith(b"listening"), "the relay didn't start"
+    return relay
+
+
+class Caller:
+    def __init__(self, greeting):
+        self.socket = socket.create_connection(("127.0.0.1", PORT), timeout=60)
+        self.lines = self.socket.makefile(encoding="utf-8")
+        self.notices = []
+        self.ask(greeting)
+
+    def read(self):
+        line = self.lines.readline()
+        assert line, "the relay hung up"
+        if line.startswith("* "):
+            self.notices.append(line.split()[1:])
+        return line.split()
+
+    def ask(self, request):
+        """Returns the words of the reply's rows, and then those of its last line."""
+        self.socket.sendall(f"{request}\n".encode())
+        rows = []
+        while (words := self.read())[0] != "OK":
+            assert words[0] != "ERR", (request[:80], words)
+            if words[0] == "-":
+                rows.append(words[1:])
+        return rows, words[1:]
+
+    def wait_for(self, kind):
+        while not (found := [notice for notice in self.notices if notice[0] == kind]):
+            self.read()
+        self.notices.clear()
+        return found[0][1:]
+
+
+def names(prefix, count):
+    return [f"{prefix}{number}".ljust(32, "x") for number in range(count)]
+
+
+def list_largest_day(recruiter):
+    """100 people with 20 breaks each, and 50 roles of 12 interviews that anyone may conduct."""
+    interviewers, candidates, rounds = names("i", 50), names("c", 50), names("r", 12)
+    passes = {}
+    recruiter.ask("DAY today +00:00 now")
+    for name in interviewers:
+        passes[name] = recruiter.ask(f"INTERVIEWER {name} now +600 REST 0")[1][0]
+
+    def add_interview(role, index):
+        after = f"AFTER {','.join(rounds[:index // 2])}" if index > 1 else ""
+        recruiter.ask(f"INTERVIEW {role} {rounds[index]} 30 BY {','.join(interviewers)} {after}")
+
+    for name in candidates:
+        add_interview(name, 0)
+        passes[name] = recruiter.ask(f"CANDIDATE {name} {name} now +600 REST 0")[1][0]
+
+    # Each change saves the whole day, so the breaks go in while that's still small.
+    for name in passes:
+        for index in range(20):
+            recruiter.ask(f"BREAK {name} +{120 + 20 * index} 5")
+    for name in candidates:
+        for index in range(1, 12):
+            add_interview(name, index)
+    return interviewers, passes
+
+
+def main():
+    relay = start_relay()
+    try:
+        began = time.monotonic()
+        recruiter = Caller(f"RECRUITER {TOKEN}")
+        interviewers, passes = list_largest_day(recruiter)
+        print(f"listed the day after {time.monotonic() - began:.1f} s")
+
+        guests = {name: Caller(f"JOIN {key} +600") for name, key in passes.items()}
+        print(f"dialed in after {time.monotonic() - began:.1f} s")
+
+        ended = []
+        while len(ended) < 600:
+            for row in recruiter.ask("STATUS")[0]:
+                if row[0] == "PERSON" and row[1] in interviewers and row[5] == "CONNECTED":
+                    interviewer, candidate = row[1], row[6]
+                    guests[interviewer].ask(f"SAY {candidate} Hello")
+                    assert guests[candidate].wait_for("FROM") == [interviewer, "Hello"]
+                    guests[interviewer].ask(f"DONE {candidate}")
+                    ended.append((candidate, interviewer))
+            assert time.monotonic() - began < 300, f"only {len(ended)} interviews took place"
+            time.sleep(0.05)
+        assert len(set(ended)) == 600, "two people met twice"
+        print(f"held 600 interviews after {time.monotonic() - began:.1f} s")
+
+        relay.kill()
+        relay.wait()
+        relay = start_relay()
+        rows = Caller(f"RECRUITER {TOKEN}").ask("STATUS")[0]
+        assert sum(row[0] == "ENDED" for row in rows) == 600
+        assert sum(row[-1] == "FINISHED" for row in rows) == 50
+        print(f"restarted after {time.monotonic() - began:.1f} s")
+
+        relay.terminate()
+        assert relay.wait(10) == 0, "the relay didn't stop cleanly"
+    finally:
+        relay.kill()
+
+
+main()
