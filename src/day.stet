@@ -54,6 +54,7 @@ pub type Day {
       and @people.has(each.pairing.interviewer)
       and each.planned.start <= each.end()
   }
+  // No change forgets a conversation or takes back a promise.
   claim every method { @remembers(old self) }
   claim every method except [promise_break] { @keeps_promises(old self) }
 
@@ -103,6 +104,17 @@ pub fn Day.allow(edit self, role: Name, interview: Name, interviewer: Name) {
 }
 
 pub fn Day.promise_break(edit self, name: Name, span: Span, now: Time) {
+  // The new break is recorded, and no earlier promise makes way for it.
+  claim if succeeds {
+    @people.get(name) is some(person) and person.breaks.spans.has(span)
+  }
+
+  claim every each, was in old @people {
+    @people.get(each) is some(person)
+      and person.rest == was.rest
+      and every promised in was.breaks.spans { person.breaks.spans.has(promised) }
+  }
+
   if span.start < now { fail Refusal.past }
   for each in @conversations {
     overlaps = each.planned.start < span.end and span.start < each.end()
@@ -266,6 +278,31 @@ fn Day.is_free(self, name: Name, span: Span) -> Bool {
 // ## Ending a conversation
 
 pub fn Day.end(edit self, candidate: Name, interviewer: Name, outcome: Outcome, now: Time) {
+  // **Ending.** The whole overrun is recorded, so rests and breaks count from the real end.
+  claim every i, was in old @conversations {
+    if @conversations[i].ending != was.ending {
+      was.pairing.candidate == candidate
+        and was.pairing.interviewer == interviewer
+        and @conversations[i].ending is some(ending)
+        and ending.at >= now
+        and ending.outcome == outcome
+    }
+  }
+
+  claim succeeds == any was in old @conversations {
+    was.pairing.candidate == candidate
+      and was.pairing.interviewer == interviewer
+      and was.ending is none
+  }
+
+  claim if succeeds {
+    every each in @conversations {
+      if each.pairing.candidate == candidate and each.pairing.interviewer == interviewer {
+        each.ending is not none
+      }
+    }
+  }
+
   index = @find_open(candidate, interviewer)
   started = @conversations[index].planned.start
   ended = max(now, started)  // The machine's clock may have been set back.
