@@ -33,6 +33,8 @@ fn assign(
   for interviewer in options[interview] {
     if not tried.add(interviewer) { continue }
     displaced = interview_of.get(interviewer)
+
+    // allow(may-not-terminate): each level adds an interviewer to `tried`.
     if displaced is some(other) and not assign(options, other, edit interview_of, edit tried) {
       continue
     }

@@ -54,6 +54,7 @@ fn Draft.place(edit self, tasks: [Task], preferred: [Size?], index: Size) {
   task = tasks[index]
   var earliest = @calendars[task.candidate].from
   for prerequisite in task.prerequisites {
+    // allow(may-not-terminate): each level marks another task as tried.
     @place(tasks, preferred, prerequisite)
     earlier = @slots[prerequisite] else return
     earliest = max(earliest, earlier.span.end)
