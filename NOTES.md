@@ -14,6 +14,9 @@ SPEC.md is a short brief, so these were decided here. The owner may want them ot
   somebody else has to conduct it.
 - **Whom does the relay favor when not everyone can finish?** Nobody. It gets as many candidates as
   it can through all of their interviews.
+- **Should a mistake in the setup be undoable?** For now a break, an interview or a person can't be
+  removed, since each is a promise that others may rely on. The recruiter can close the day and list
+  it again. Someone who withdraws sends `LEAVING now`, or is given empty hours with `EXPECT`.
 
 ## Rules that must always hold
 1. No candidate meets the same interviewer twice.
@@ -24,3 +27,26 @@ SPEC.md is a short brief, so these were decided here. The owner may want them ot
 6. The recruiter hears that someone is unlikely to finish, and which interview is the obstacle, as
    soon as the plan shows it.
 7. A restart forgets no conversation and no promise.
+
+## Other rules
+- The relay's clock counts whole seconds, and goes by the machine's. Times are shown to the minute,
+  rounded down.
+- A rest and a set break can run at the same time. A break that an overrun moves pushes back any
+  break that it then reaches.
+- A break can't begin in the past, or overlap another break or the planned length of an interview
+  that has started.
+- A plan aims first for the most candidates finishing. Then it avoids dropping someone whom the last
+  plan got through, and then it aims for room to overrun, the most interviews and the least waiting.
+  So two free people may be kept waiting, and a candidate who can't finish still gets the interviews
+  that cost nobody else their finish or their room to overrun.
+- An interviewer isn't used for one of a candidate's interviews if that would leave another of them
+  with nobody, even while the alternative is late.
+- Someone who dials in early is available as soon as the day opens.
+- Someone who is late or cut off is expected within 2 minutes, for 15 minutes. After that, the plan
+  does without them until they dial in. Hanging up for a rest or a break isn't being late.
+- An overrun is expected to last as long again as it has so far, between 2 and 15 minutes.
+- A dropped call or a restart doesn't end a conversation. Only its interviewer or the recruiter does.
+- A guest has one connection, and a new one takes over. The recruiter may have several.
+- Speech is never saved. It's refused if the partner is offline or has half a megabyte unread.
+- A day can't be closed while a conversation is going on.
+- A bad first line closes the connection. Later mistakes don't, apart from a line that's too long.

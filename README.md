@@ -1,3 +1,105 @@
 # Interview relay
 
-A TCP server that passes candidates through their interviews as people come free.
+A TCP server that runs an afternoon of interviews. The recruiter lists the people and what each role
+requires, and everyone dials in with a leaving time. Whenever a conversation ends, the relay replans
+the rest of the day and connects whoever should go next. It keeps scarce interviewers for the
+candidates who need them, leaves everyone their breaks, and tells the recruiter who is unlikely to
+finish and why.
+
+## Running it
+
+    stet build
+    RECRUITER_TOKEN=pick-a-long-random-secret tmp/main --listen 127.0.0.1:7000
+
+The day is saved in the folder `data`, or the one that `--data` names, and survives a restart. The
+protocol is lines of text, so `nc 127.0.0.1 7000` will do as a client. It isn't encrypted, so put a
+TLS proxy or a VPN in front of it on any network that you don't trust.
+
+The recruiter types this, and gets a pass for each person to hand on:
+
+    RECRUITER pick-a-long-random-secret
+    DAY today +00:00 now
+    INTERVIEWER ann now +240
+    INTERVIEWER founder now +60
+    INTERVIEW dev screen 30 BY ann,founder
+    INTERVIEW dev vision 30 BY founder AFTER screen
+    CANDIDATE cara dev now +180
+
+Before anyone has dialed in, the relay warns `* UNLIKELY cara vision no_time …`, since the founder
+will leave too soon. `EXPECT founder now +120` mends that, and it says `* ON_TRACK cara`. Ann and
+Cara each send `JOIN their-pass +180`, and are connected. Ann talks with `SAY cara Hello`, and ends
+with `DONE cara`. After five minutes' rest, Cara is passed to the founder, who has dialed in too.
+
+## The protocol
+Each request gets `OK …` or `ERR code explanation`. A listing's rows come before its `OK`, and begin
+with `- `. Notices begin with `* `, and can come at any time between replies.
+
+A time is `14:30` on the day's clock, `+90` for that many minutes from now, or `now`. A name is up to
+32 letters, digits and hyphens. Case only matters in the token and in what's said.
+
+| The recruiter sends | To |
+|-|-|
+| `RECRUITER token` | sign in, on the first line |
+| `DAY date utc-offset opening-time` | begin a day, as in `DAY 2027-03-01 -08:00 13:00`. The date may be `today` |
+| `INTERVIEWER name arrives leaves [REST minutes]` | list someone with their expected hours, and get their pass. They rest after each conversation, for 5 minutes by default |
+| `INTERVIEW role name minutes BY interviewer,... [AFTER interview,...]` | add an interview to a role, which may be new |
+| `CANDIDATE name role arrives leaves [REST minutes]` | list a candidate, and get their pass |
+| `BREAK name time minutes` | promise a break |
+| `ALLOW role interview interviewer` | let one more person conduct an interview |
+| `EXPECT name arrives leaves` | change the hours of someone who hasn't dialed in |
+| `PASS name` | replace a pass, and disconnect the old one |
+| `DONE candidate interviewer`, `ABORT candidate interviewer` | end a conversation for its interviewer |
+| `CLOSE` | erase the day and its passes |
+
+| A candidate or an interviewer sends | To |
+|-|-|
+| `JOIN pass leaving-time` | dial in, on the first line, or dial back in |
+| `SAY partner text` | talk |
+| `LEAVING time` | change their leaving time |
+| `BREAK time minutes` | take a break |
+| `UNTIL candidate time` | as the interviewer, say when they now expect to finish |
+| `DONE candidate` | as the interviewer, end an interview that's complete |
+| `ABORT candidate` | as the interviewer, end one that isn't. Somebody else will have to conduct it |
+
+Anyone can send `STATUS` for the notices that hold now, `PLAN` for the interviews and breaks to
+come, and `HELP`. Only the recruiter sees other people's.
+
+| Notice | Meaning |
+|-|-|
+| `CONNECTED partner interview until 13:30`, `OVERRUN partner interview since 13:30` | you're in a conversation |
+| `PARTNER name online`, `PARTNER name offline`, `FROM name text` | your partner is there or not, or said something |
+| `ENDED candidate interviewer interview done at 13:32` | a conversation is over. It may be `aborted` instead |
+| `BREAK until 13:37`, `WAITING`, `FINISHED`, `LEFT` | you aren't in one |
+| `NEXT partner interview about 13:40`, `NEXT none` | what the plan has for you, which may change |
+| `BYE reason` | the relay is hanging up |
+| `PERSON name online leaves 17:00 STATUS` | for the recruiter: someone's status, as above or `EXPECTED at 14:00` |
+| `ON_TRACK candidate` | for the recruiter: the plan gets them through |
+| `TIGHT candidate interview …` | it does, but that interview wouldn't fit if each took a sixth longer |
+| `UNLIKELY candidate interview cause …` | it doesn't, and that interview is the obstacle. The cause is `interviewers_busy`, `no_time`, `no_interviewer`, `interviewers_absent` or `candidate_absent` |
+
+A day has room for 100 people with 20 breaks each, and 50 roles of 12 interviews. A line may have
+4,096 bytes. Replanning takes about 20 ms for eight candidates, and 0.4 s for the largest day.
+
+## What's proved
+The planner only proposes. Every change to a day goes through src/day.stet, and these are proved of
+it, for the times that it's given:
+
+- No candidate meets the same interviewer twice, and no conversation is forgotten until the day is
+  closed.
+- An interview starts only if its prerequisites are done, its interviewer may conduct it, and its
+  planned length ends by both leaving times and clears both people's breaks.
+- Nobody is in two conversations at once, or starts one before their whole rest has passed since the
+  last one really ended.
+- No break is ever shortened or dropped, and none overlaps a conversation that has ended.
+- A proposal that keeps all of these rules is accepted, if the day has opened, both people have
+  dialed in and the interview is still owed.
+
+## What's only tested
+- That commands are parsed and roles recorded as they were typed, and that the clock is read rightly.
+- Passes, who may do what, and that speech reaches only the partner.
+- That confirmed changes survive a crash or a power failure.
+- The notices, warnings and obstacles.
+- How good the plans are. The search is limited, so it may miss a way for someone to finish. It
+  matches the best of all schedules on 300 small days, and gets all eight candidates through 100
+  days that barely fit. In simulated afternoons with overruns, more finish in total than if any two
+  free people were connected.
