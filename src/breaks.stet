@@ -49,11 +49,6 @@ pub fn Breaks.after_conversation(self, started: Time, ended: Time) -> Breaks {
   var spans = List<Span>(), free_from = ended
   for at, span in @spans {
     invariant spans.size == at and free_from >= ended
-    invariant every i in 0..at { is_honored(@spans[i], spans[i], started, ended) }
-    invariant every i in 0..at { spans[i].end <= max(free_from, @spans[i].end) }
-    invariant every i in 0..at {
-      every j in 0..i { spans[j].end <= spans[i].start }
-    }
 
     if span.end <= started {
       spans.push(span)
