@@ -379,6 +379,105 @@ test "an interviewer's estimate moves the plan, and warns the recruiter before t
   })
 }
 
+// Lists a day for tomorrow, so that nobody is late for it.
+fn set_up_tomorrow(lines: Str) { _ = set_up("DAY 2027-01-09 +00:00 13:00\n{lines}") }
+
+// The outlooks among the notices ("*") or a listing's rows ("-"), without their explanations.
+fn outlooks_in(lines: [Text], mark: Str) -> List<Text> {
+  lines
+    .filter(line => line.starts_with(mark))
+    .filter_map(line => {
+      words = line.words().list()
+      match words[1] {
+        "ON_TRACK" => words[1..3].join(" ")
+        "TIGHT" => words[1..4].join(" ")
+        "UNLIKELY" => words[1..5].join(" ")
+        else => none
+      }
+    })
+    .sorted()
+}
+
+fn outlooks_after(order: Str) -> List<Text> { outlooks_in(send("recruiter", order), "*") }
+
+fn outlooks_now() -> List<Text> { outlooks_in(send("recruiter", "STATUS"), "-") }
+
+// Each interview in the plan, after its candidate's name.
+fn planned() -> List<Text> {
+  send("recruiter", "PLAN")
+    .filter_map(line => {
+      ["-", _, _, "INTERVIEW", candidate, _, interview] = line.words().list() else return none
+      "{candidate} {interview}"
+    })
+    .sorted()
+}
+
+test "of two interviews that don't both fit, the warning names the one that the plan leaves out" {
+  with_server(() => {
+    cara = "CANDIDATE cara dev 13:00 14:30"
+    dan = "CANDIDATE dan dev 13:00 14:40"
+    set_up_tomorrow("""
+      INTERVIEWER ann 13:00 17:00
+      INTERVIEWER founder 13:00 17:00
+      INTERVIEW dev code 60 BY ann
+      INTERVIEW dev values 30 BY founder
+      {each("{cara}\n{dan}", "{dan}\n{cara}")}
+      """)
+    expect planned() == ["cara values", "dan code", "dan values"]
+    expect outlooks_now().has("UNLIKELY cara code no_time")
+    expect outlooks_after("EXPECT cara 13:00 17:00").has("ON_TRACK cara")
+  })
+}
+
+test "finding somebody for the interview that the warning names gets the candidate through" {
+  with_server(() => {
+    set_up_tomorrow("""
+      INTERVIEWER ann 13:00 14:00
+      INTERVIEW dev code 40 BY ann
+      INTERVIEW dev chat 20 BY ann
+      INTERVIEW ops intro 30 BY ann
+      CANDIDATE cara dev 13:00 17:00
+      """)
+    expect outlooks_after("CANDIDATE dan ops 13:00 17:00")
+      == ["ON_TRACK dan", "UNLIKELY cara code no_interviewer"]
+    expect planned() == ["cara chat", "dan intro"]
+    expect outlooks_now() == ["ON_TRACK dan", "UNLIKELY cara code no_interviewer"]
+
+    expect outlooks_after("INTERVIEWER bob 13:00 17:00") == []
+    expect outlooks_after("ALLOW dev code bob").all(line => not line.starts_with("UNLIKELY"))
+    expect planned() == ["cara chat", "cara code", "dan intro"]
+    expect outlooks_now().all(line => not line.starts_with("UNLIKELY"))
+  })
+}
+
+test "the interviewers are called busy if the candidate could finish alone" {
+  with_server(() => {
+    set_up_tomorrow("""
+      INTERVIEWER ann 13:00 14:00
+      INTERVIEW dev code 40 BY ann
+      CANDIDATE cara dev 13:00 17:00
+      CANDIDATE dan dev 13:00 17:00
+      """)
+    expect outlooks_now() == ["ON_TRACK cara", "UNLIKELY dan code interviewers_busy"]
+  })
+}
+
+test "an interview that can't be had anyway is named ahead of a prerequisite that's crowded out" {
+  with_server(() => {
+    set_up_tomorrow("""
+      INTERVIEWER ann 13:00 13:30
+      INTERVIEWER founder 13:00 13:50
+      INTERVIEW dev screen 30 BY ann
+      INTERVIEW dev vision 30 BY founder AFTER screen
+      INTERVIEW ops intro 30 BY ann
+      CANDIDATE cara dev 13:00 17:00
+      CANDIDATE dan ops 13:00 17:00
+      """)
+    expect planned() == ["dan intro"]
+    expect outlooks_now().has("UNLIKELY cara vision no_time")
+  })
+}
+
 // The recruiter ends each conversation at the first look after its planned end, so most run over.
 test "eight candidates get through a whole afternoon" {
   set_time_limit(120s)
