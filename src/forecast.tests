@@ -49,3 +49,57 @@ test "someone who hasn't come is counted on for 15 minutes, and then named as th
   expect replan(day, attendance, at("13:14"), []).outlooks["cara"] == :on_track
   expect replan(day, attendance, at("13:15"), []).outlooks["cara"] == expected
 }
+
+test "an interviewer isn't needed for another interview if somebody else can take that one" {
+  setup = """
+    INTERVIEWER ann 13:00 17:00
+    INTERVIEWER bob 13:00 17:00
+    INTERVIEWER cyd 13:00 17:00
+    INTERVIEWER dee 13:00 17:00
+    INTERVIEW dev chat 10 BY ann,cyd
+    INTERVIEW dev tour 10 BY bob,dee
+    INTERVIEW dev code 60 BY ann,bob
+    CANDIDATE cara dev 13:00 14:00
+    """
+  expect outlooks(setup) == [:unlikely("code", :no_time)]
+  expect outlooks("{setup}\nBREAK cyd 13:00 60\nBREAK dee 13:00 60")
+    == [:unlikely("code", :no_interviewer)]
+}
+
+test "the interviewers aren't called absent while one who could conduct it is here" {
+  day = listed_day("""
+    INTERVIEWER ann 13:00 17:00
+    INTERVIEWER bob 13:00 17:00
+    INTERVIEWER cyd 13:00 17:00
+    INTERVIEW dev chat 10 BY ann,cyd
+    INTERVIEW dev code 60 BY ann,bob
+    CANDIDATE cara dev 13:00 14:00
+    """)
+  attendance = Attendance { online: Set.of(["ann", "cyd", "cara"]), relay_started: 0 }
+  expect replan(day, attendance, at("13:15"), []).outlooks["cara"] == :unlikely("code", :no_time)
+}
+
+// Dan and Eve crowd Cara out of `screen` and `chat`. Alone, she'd have time for either, but not
+// both.
+const either_but_not_both = """
+  INTERVIEWER ann 13:00 14:00
+  INTERVIEWER bob 13:00 14:00
+  INTERVIEWER founder 13:00 17:00
+  INTERVIEW dev screen 30 BY ann
+  INTERVIEW dev chat 40 BY bob
+  INTERVIEW ops intro 50 BY ann,bob
+  CANDIDATE cara dev 13:00 14:00
+  CANDIDATE dan ops 13:00 17:00
+  CANDIDATE eve ops 13:00 17:00
+  """
+
+test "an interview that would fit but for the crowd isn't named ahead of one that wouldn't" {
+  expect outlooks("{either_but_not_both}\nINTERVIEW dev vision 90 BY founder")
+    == [:unlikely("vision", :no_time), :on_track, :on_track]
+}
+
+test "the crowd isn't blamed for two interviews that wouldn't both fit anyway" {
+  offer = each("", "\nINTERVIEW dev offer 5 BY founder AFTER screen,chat")
+  expect outlooks("{either_but_not_both}{offer}")
+    == [:unlikely("chat", :no_time), :on_track, :on_track]
+}
