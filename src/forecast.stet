@@ -27,6 +27,15 @@ pub data Forecast {
 }
 
 pub fn replan(day: Day, attendance: Attendance, now: Time, last_plan: [Booking]) -> Forecast {
+  // **Obstacles.** A warning never blames an interview that the same plan has a place for.
+  claim every candidate, outlook in result.outlooks {
+    if outlook is :unlikely(obstacle, _) {
+      every booking in result.bookings {
+        booking.pairing.candidate != candidate or booking.pairing.interview != obstacle
+      }
+    }
+  }
+
   workload = Workload(day, attendance, now)
   solution = planner.search(workload, last_plan)
   var outlooks = Map<Name, Outlook>()
