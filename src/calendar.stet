@@ -5,7 +5,7 @@ pub type Calendar {
   pub readonly from: Time,
   pub readonly until: Time,
   pub readonly is_absent: Bool = false,
-  rest: Int,
+  pub readonly rest: Int,
   blocked: List<Span>,  // In order of their starts. They may overlap.
 }
 

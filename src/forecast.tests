@@ -103,3 +103,18 @@ test "the crowd isn't blamed for two interviews that wouldn't both fit anyway" {
   expect outlooks("{either_but_not_both}{offer}")
     == [:unlikely("chat", :no_time), :on_track, :on_track]
 }
+
+test "an interview that can't be had is named even if its prerequisite has lost its time to another" {
+  setup = """
+    INTERVIEWER ann 13:00 13:30
+    INTERVIEWER bob 13:00 13:40
+    INTERVIEWER founder 13:00 13:50
+    INTERVIEW dev screen 30 BY ann
+    INTERVIEW dev chat 30 BY bob
+    INTERVIEW dev vision 30 BY founder AFTER screen
+    INTERVIEW ops intro 20 BY ann
+    CANDIDATE cara dev 13:00 17:00
+    CANDIDATE dan ops 13:00 17:00
+    """
+  expect outlooks(setup) == [:unlikely("vision", :no_time), :on_track]
+}

@@ -13,7 +13,7 @@ pub fn safe_options(options: [List<Size>]) -> List<List<Size>> {
 }
 
 // The size of a largest matching, found by augmenting paths.
-fn coverable(options: [List<Size>]) -> Int {
+pub fn coverable(options: [List<Size>]) -> Int {
   var interview_of = Map<Size, Size>()
   for interview in 0..options.size {
     var tried = Set<Size>()

@@ -1,8 +1,10 @@
 // Looks ahead over the rest of the day. It searches among orders of priority for the one whose
 // timetable costs least, starting from the last plan, so a plan only changes for a reason.
 import random
+import ./calendar
 import ./clock { Span }
 import ./conversations { Pairing }
+import ./matching
 import ./timetable { Priorities, Timetable, lay_out }
 import ./workload { Workload }
 
@@ -61,6 +63,33 @@ pub fn search(workload: Workload, last_plan: [Booking], max_work: Int = usual_wo
   tries = try_count(workload, max_work)
   fitted = fit_more(workload, first, was_left_out, 2 * tries, edit rng)
   polish(workload, fitted, was_left_out, tries, edit rng)
+}
+
+// Whether a search finds room for every task, in a workload of one candidate. It builds on their
+// bookings, and then starts afresh, since those may be what's in the way.
+pub fn can_fit_all(workload: Workload, booked: [Booking], max_work: Int) -> Bool {
+  if is_hopeless(workload) { return false }
+
+  was_left_out = left_out_of(workload, booked)
+  start = evaluate(workload, resume(workload, booked), was_left_out)
+  var rng = random.new(workload.now)
+  fitted = fit_more(workload, start, was_left_out, try_count(workload, max_work), edit rng)
+  fitted.cost.unfinished == 0 or search(workload, [], max_work).cost.unfinished == 0
+}
+
+// Whether one candidate's tasks plainly need more time or more people than there are. This only
+// saves a search.
+fn is_hopeless(workload: Workload) -> Bool {
+  first = workload.tasks.first() else return false
+  own = workload.calendars[first.candidate]
+  needed = workload.tasks.sum(task => Int(task.length) + own.rest) - own.rest
+  if needed > own.until - own.from { return true }
+
+  options = workload.tasks.map(task => task.interviewers.filter(each => {
+    calendar.first_shared_start(own, workload.calendars[each], own.from, task.length) is not none
+  }))
+
+  matching.coverable(options) < options.size
 }
 
 // Tries to get more candidates through, with no thought for waiting or slack. It sometimes takes a

@@ -5,7 +5,8 @@ import ./attendance { Attendance }
 import ./clock { Time }
 import ./conversations { Pairing }
 import ./day { Day }
-import ./forecast { Cause, Forecast }
+import ./forecast { Forecast }
+import ./obstacles { Cause }
 import ./people { Name }
 import ./roles { Interview }
 import ./samples { at, dialed_day, pairing }
@@ -126,9 +127,11 @@ fn Alone.audit(self, latest: Forecast, obstacle: Name, cause: Cause) {
   expect (cause is :interviewers_busy) == schedules.any(each => each.size == owed.size)
   if cause is :interviewers_busy { return }
 
-  // The booked interviews are going ahead, so the cause has to be true with them in the schedule.
-  possible = rearrangements(schedules, booked)
+  // The booked interviews are going ahead, so the cause has to be true with them in the schedule,
+  // unless the obstacle can't be had on any terms.
+  with_booked = rearrangements(schedules, booked)
   interview = owed.first_where(each => each.name == obstacle) else panic("it's owed")
+  possible = if @is_shut_out(interview, schedules) { schedules } else { with_booked }
   expect possible.any(schedule => {
     rearranged = rearrangements(possible, schedule)
     @is_ready(interview, schedule)
@@ -136,8 +139,11 @@ fn Alone.audit(self, latest: Forecast, obstacle: Name, cause: Cause) {
       and cause == @true_cause(interview, rearranged)
   })
 
-  // One that can't be had anyway comes ahead of any that's crowded out.
-  expect @is_shut_out(interview, possible) == owed.any(each => @is_shut_out(each, possible))
+  // One that can't be had anyway comes ahead of any that's crowded out, and of its prerequisites.
+  for other in owed {
+    if @is_shut_out(other, with_booked) { expect @is_shut_out(interview, possible) }
+    if @is_shut_out(other, schedules) { expect not other.prerequisites.has(obstacle) }
+  }
 }
 
 // The schedules that have all of the interviews in `kept`, in any order and with anybody.

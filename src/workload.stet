@@ -89,13 +89,35 @@ pub fn Workload.tasks_of(self, candidate: Size) -> List<Size> {
     .filter(index => @tasks[index].candidate == candidate)
 }
 
-// The same day, as if there were no other candidates.
-pub fn Workload.for_only(self, candidate: Size) -> Workload {
-  indexes = @tasks_of(candidate)
+// These tasks and all that has to come before them, in order.
+fn Workload.with_prerequisites(self, tasks: [Size]) -> List<Size> {
+  var found = Set<Size>(), pending = copy tasks
+  while pending.pop() is some(task) {
+    if found.add(task) { pending.extend(@tasks[task].prerequisites) }
+  }
+
+  found.keys().sorted()
+}
+
+pub fn Workload.waits_for(self, later: Size, earlier: Size) -> Bool {
+  @with_prerequisites(@tasks[later].prerequisites).has(earlier)
+}
+
+// The same day, as if there were only these tasks and their prerequisites.
+pub fn Workload.with_only(self, wanted: [Size]) -> Workload {
+  indexes = @with_prerequisites(wanted)
   tasks = indexes.map(index => Task {
     ..@tasks[index],
-    prerequisites: @tasks[index].prerequisites.map(earlier => Size(earlier - indexes[0])),
+    prerequisites: @tasks[index].prerequisites.map(
+      earlier => indexes.find(earlier) else panic("each prerequisite was added")
+    ),
   })
 
   Workload { ..self, tasks }
+}
+
+// The same day, as if this interviewer could conduct nothing.
+pub fn Workload.without(take self, interviewer: Size) -> Workload {
+  for edit task in @tasks { task.interviewers.retain(each => each != interviewer) }
+  self
 }
