@@ -503,3 +503,27 @@ test "eight candidates get through a whole afternoon" {
       == 8
   })
 }
+
+// On a slow disk, the recruiter's changes are saved together with the start of the conversation.
+test "a warning doesn't outlive the start of its obstacle" {
+  with_server(() => {
+    passes = set_up(small_day)
+    for name in ["cara", "bob"] { join(passes, name) }
+    wait(16m)
+    expect outlooks_now() == ["UNLIKELY cara screen interviewers_absent"]
+
+    scenarios.set_disk_fault(:slow(20ms))
+    simulate(only: [], () => {
+      (heard, _) = tasks.all(
+        () => send("recruiter", "ALLOW dev code bob\nSTATUS\n".repeat(6)),
+        () => send("ann", "JOIN {passes["ann"]} 17:00"),
+      )
+
+      wait(1s)
+      rows = (heard + receive("recruiter")).filter(line => not line.starts_with("*"))
+      started = rows.join("\n").split_text("OK").filter(reply => reply.contains("CONNECTED"))
+      expect not started.is_empty()
+      expect started.filter(reply => reply.contains("UNLIKELY")) == []
+    })
+  })
+}
