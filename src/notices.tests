@@ -26,3 +26,25 @@ test "a guest hears of their own conversation, its overrun, its end and their br
   expect told(day, "ann", "15:00") == [ended, "LEFT"]
   expect told(day, "dan", "13:40") == ["WAITING"]
 }
+
+// The day may have moved on since the forecast was made, or have been closed and listed again.
+test "however old the forecast, a warning is given just while its obstacle has yet to start" {
+  var day = dialed_day(setup)
+  progress = each("waiting", "talking", "done", "aborted")
+  if progress != "waiting" {
+    expect day.start(pairing("cara", "ann", "screen"), at("13:00"))
+  }
+
+  if conversations.Outcome.from_name(progress) is some(outcome) {
+    day.end("cara", "ann", outcome, at("13:10"))
+  }
+
+  candidate: Name = each("cara", "dan", "ann", "unlisted")
+  obstacle: Name = each("screen", "unlisted")
+  var stale = Forecast {}
+  stale.outlooks[candidate] = :unlikely(obstacle, :no_time)
+  lines = Situation { day, online: Set(), forecast: stale, now: at("13:10") }.for_recruiter()
+
+  owes_screen = candidate == "dan" or (candidate == "cara" and progress is "waiting" | "aborted")
+  expect lines.any(line => line.starts_with("UNLIKELY")) == (owes_screen and obstacle == "screen")
+}
