@@ -17,7 +17,19 @@ pub fn Situation.for_recruiter(self) -> List<Text> {
     )
   }
 
-  lines + @forecast.outlooks.map((candidate, outlook) => describe_outlook(candidate, outlook))
+  for candidate, outlook in @forecast.outlooks {
+    if not @is_outdated(candidate, outlook) { lines.push(describe_outlook(candidate, outlook)) }
+  }
+
+  lines
+}
+
+// The day can be a moment ahead of the forecast. An obstacle may have started since, or belong to a
+// day that has been closed.
+fn Situation.is_outdated(self, candidate: Name, outlook: Outlook) -> Bool {
+  :unlikely(obstacle, _) = outlook else return false
+  not @day.people.has(candidate)
+    or @day.interviews_to_start(candidate).all(interview => interview.name != obstacle)
 }
 
 // A guest only hears about their own interviews.
