@@ -1,22 +1,7 @@
 # Notes
 
 ## Open questions
-SPEC.md is a short brief, so these were decided here. The owner may want them otherwise.
-
-- **What is a break?** Both readings are supported: a rest after each of a person's conversations,
-  and a break at a set time. If a conversation runs into a set break, the break begins when the
-  conversation ends and keeps its whole length.
-- **What does it mean to connect two people?** The relay tells both, and passes lines of text
-  between them. It carries no sound or video, but they can send each other a link.
-- **Is an overrun ever cut off?** No, not even at a leaving time. People end conversations, and the
-  relay only says that one is running over.
-- **Does a conversation that broke off count as a meeting?** Yes. The interview is still owed, and
-  somebody else has to conduct it.
-- **Whom does the relay favor when not everyone can finish?** Nobody. It gets as many candidates as
-  it can through all of their interviews.
-- **Should a mistake in the setup be undoable?** For now a break, an interview or a person can't be
-  removed, since each is a promise that others may rely on. The recruiter can close the day and list
-  it again. Someone who withdraws sends `LEAVING now`, or is given empty hours with `EXPECT`.
+None.
 
 ## Rules that must always hold
 1. No candidate meets the same interviewer twice.
@@ -27,8 +12,25 @@ SPEC.md is a short brief, so these were decided here. The owner may want them ot
 6. The recruiter hears that someone is unlikely to finish, and which interview is the obstacle, as
    soon as the plan shows it.
 7. A restart forgets no conversation and no promise.
+8. The obstacle in an `UNLIKELY` warning is an interview that the candidate still owes and that the
+   same plan leaves out, never one that is booked, going on or done.
+9. The cause in that warning is true of that interview.
 
 ## Other rules
+- A break is either a rest after each of a person's conversations, or a break at a set time. If a
+  conversation runs into a set break, the break begins when the conversation ends and keeps its
+  whole length.
+- To connect two people, the relay tells both, and passes lines of text between them. It carries no
+  sound or video, but they can send each other a link.
+- An overrun is never cut off, even at a leaving time. People end conversations, and the relay only
+  says that one is running over.
+- A conversation that broke off counts as a meeting. The interview is still owed, and somebody else
+  has to conduct it.
+- When not everyone can finish, the relay favors nobody. It gets as many candidates as it can
+  through all of their interviews.
+- A break, an interview or a person can't be removed, since each is a promise that others may rely
+  on. The recruiter can close the day and list it again. Someone who withdraws sends `LEAVING now`,
+  or is given empty hours with `EXPECT`.
 - The relay's clock counts whole seconds, and goes by the machine's. Times are shown to the minute,
   rounded down.
 - A rest and a set break can run at the same time. A break that an overrun moves pushes back any
@@ -41,6 +43,14 @@ SPEC.md is a short brief, so these were decided here. The owner may want them ot
   that cost nobody else their finish or their room to overrun.
 - An interviewer isn't used for one of a candidate's interviews if that would leave another of them
   with nobody, even while the alternative is late.
+- `interviewers_busy` means that the candidate could finish if there were no other candidates.
+  Conversations that have already started still take their time.
+- If they couldn't, the obstacle is an interview that couldn't join their booked ones even then,
+  though its prerequisites could. If each could but not all together, it's the one that's too many.
+  An interview that couldn't be had at all is named ahead of its prerequisites.
+- Of several obstacles, those with the fewest interviewers come first, and then the first listed.
+- For a cause, an interviewer is needed for another interview only if the candidate's others can't
+  do without them.
 - Someone who dials in early is available as soon as the day opens.
 - Someone who is late or cut off is expected within 2 minutes, for 15 minutes. After that, the plan
   does without them until they dial in. Hanging up for a rest or a break isn't being late.

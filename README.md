@@ -75,7 +75,7 @@ come, and `HELP`. Only the recruiter sees other people's.
 | `PERSON name online leaves 17:00 STATUS` | for the recruiter: someone's status, as above or `EXPECTED at 14:00` |
 | `ON_TRACK candidate` | for the recruiter: the plan gets them through |
 | `TIGHT candidate interview …` | it does, but that interview wouldn't fit if each took a sixth longer |
-| `UNLIKELY candidate interview cause …` | it doesn't, and that interview is the obstacle. The cause is `interviewers_busy`, `no_time`, `no_interviewer`, `interviewers_absent` or `candidate_absent` |
+| `UNLIKELY candidate interview cause …` | it doesn't, and that interview, which it has no place for, is the obstacle. The cause is `interviewers_busy`, `no_time`, `no_interviewer`, `interviewers_absent` or `candidate_absent` |
 
 A day has room for 100 people with 20 breaks each, and 50 roles of 12 interviews. A line may have
 4,096 bytes. Replanning takes about 20 ms for eight candidates, and 0.4 s for the largest day.
@@ -94,11 +94,18 @@ it, for the times that it's given:
 - A proposal that keeps all of these rules is accepted, if the day has opened, both people have
   dialed in and the interview is still owed.
 
+It's also proved, of src/forecast.stet, that the obstacle in an `UNLIKELY` warning is never an
+interview that the same plan has booked for that candidate.
+
 ## What's only tested
 - That commands are parsed and roles recorded as they were typed, and that the clock is read rightly.
 - Passes, who may do what, and that speech reaches only the partner.
 - That confirmed changes survive a crash or a power failure.
-- The notices, warnings and obstacles.
+- The notices, and who is warned about.
+- That an obstacle is still owed, and that its cause is true. On 300 small crowded days, each
+  warning is checked against every schedule that the candidate could have alone. The relay itself
+  uses a limited search, so for a role with many tightly packed interviews it may miss such a
+  schedule, and give another cause where `interviewers_busy` is the true one.
 - How good the plans are. The search is limited, so it may miss a way for someone to finish. It
   matches the best of all schedules on 300 small days, and gets all eight candidates through 100
   days that barely fit. In simulated afternoons with overruns, more finish in total than if any two
