@@ -515,7 +515,7 @@ test "a warning doesn't outlive the start of its obstacle" {
     scenarios.set_disk_fault(:slow(20ms))
     simulate(only: [], () => {
       (heard, _) = tasks.all(
-        () => send("recruiter", "ALLOW dev code bob\nSTATUS\n".repeat(6)),
+        () => send("recruiter", "ALLOW dev code bob\nSTATUS\n".repeat(20)),
         () => send("ann", "JOIN {passes["ann"]} 17:00"),
       )
 
