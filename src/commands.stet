@@ -9,6 +9,19 @@ import ./state { State }
 
 // Returns the reply. `new_pass` is used if the order gives someone a pass.
 pub fn run_order(edit state: State, order: Order, moment: Moment, new_pass: Str) -> Text {
+  // **Roles.** An interview or an interviewer that's confirmed was recorded as it was ordered.
+  claim if succeeds and order is :add_interview(role, interview) {
+    old state.day is some(was)
+      and state.day is some(day)
+      and day.roles.has_added(was.roles, role, interview)
+  }
+
+  claim if succeeds and order is :allow(role, interview, interviewer) {
+    old state.day is some(was)
+      and state.day is some(day)
+      and day.roles.has_allowed(was.roles, role, interview, interviewer)
+  }
+
   match order {
     :begin_day(date, offset, opens) => {
       day_clock = DayClock { date: date else DayClock.today(offset, moment).date, offset }

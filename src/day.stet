@@ -57,6 +57,9 @@ pub type Day {
   // No change forgets a conversation or takes back a promise.
   claim every method { @remembers(old self) }
   claim every method except [promise_break] { @keeps_promises(old self) }
+  // **Roles.** No change loses an interview, its length, a prerequisite or an interviewer.
+  claim every method { @roles.keeps_all_of(old @roles) }
+  claim every method except [add_interview, allow] { identical(@roles, old @roles) }
 
 pub Day is Bytes
 
@@ -94,11 +97,21 @@ pub fn Day.add_person(edit self, name: Name, take person: Person) {
 }
 
 pub fn Day.add_interview(edit self, role: Name, take interview: Interview) {
+  claim if succeeds { @roles.has_added(old @roles, role, interview) }
+  claim if succeeds {
+    every name in interview.interviewers { @is_interviewer(name) }
+  }
+
   for name in interview.interviewers { @check_is_interviewer(name) }
   @roles.add(role, interview)
 }
 
 pub fn Day.allow(edit self, role: Name, interview: Name, interviewer: Name) {
+  claim succeeds
+    == (@is_interviewer(interviewer)
+      and any each in old @roles.interviews_of(role) { each.name == interview })
+  claim if succeeds { @roles.has_allowed(old @roles, role, interview, interviewer) }
+
   @check_is_interviewer(interviewer)
   @roles.allow(role, interview, interviewer)
 }
@@ -123,6 +136,10 @@ pub fn Day.promise_break(edit self, name: Name, span: Span, now: Time) {
 
   edit person = @people.get(name) else fail Refusal.no_such_person
   person.breaks.add(span)
+}
+
+spec fn Day.is_interviewer(self, name: Name) -> Bool {
+  @people.get(name) is some(person) and person.part is :interviewer
 }
 
 fn Day.check_is_interviewer(self, name: Name) {
