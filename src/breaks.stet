@@ -46,9 +46,19 @@ pub fn Breaks.after_conversation(self, started: Time, ended: Time) -> Breaks {
   claim result.spans.size == @spans.size
   claim every i in 0..@spans.size { is_honored(@spans[i], result.spans[i], started, ended) }
 
+  // A break moves only if the conversation or a moved break reaches it, and only until that's over.
+  claim every i in 0..@spans.size {
+    given = result.spans[i]
+    follows_moved =
+      i > 0 and result.spans[i - 1] != @spans[i - 1] and given.start == result.spans[i - 1].end
+    has_reached_any = any span in @spans { started < span.end and span.start < ended }
+    given == @spans[i] or (has_reached_any and (given.start == ended or follows_moved))
+  }
+
   var spans = List<Span>(), free_from = ended
   for at, span in @spans {
     invariant spans.size == at and free_from >= ended
+    invariant free_from == ended or (at > 0 and free_from == spans[at - 1].end)
 
     if span.end <= started {
       spans.push(span)

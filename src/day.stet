@@ -1,6 +1,8 @@
 // One interview day, and the rules for changing it. Other modules can't write its fields.
 import bytes { Bytes }
+import ./breaks { Breaks }
 import ./clock { DayClock, Span, Time, TimeOfDay }
+import ./continuity
 import ./conversations { Conversation, Ending, Outcome, Pairing }
 import ./people { Name, Person }
 import ./refusal { Refusal }
@@ -57,6 +59,8 @@ pub type Day {
   // No change forgets a conversation or takes back a promise.
   claim every method { @remembers(old self) }
   claim every method except [promise_break] { @keeps_promises(old self) }
+  // **Moving a break.** Only the end of an overrun that reached a break moves it.
+  claim every method { continuity.keeps_breaks(old self, self) }
   // **Roles.** No change loses an interview, its length, a prerequisite or an interviewer.
   claim every method { @roles.keeps_all_of(old @roles) }
   claim every method except [add_interview, allow] { identical(@roles, old @roles) }
@@ -301,7 +305,7 @@ pub fn Day.end(edit self, candidate: Name, interviewer: Name, outcome: Outcome, 
       was.pairing.candidate == candidate
         and was.pairing.interviewer == interviewer
         and @conversations[i].ending is some(ending)
-        and ending.at >= now
+        and ending.at == max(now, was.planned.start)
         and ending.outcome == outcome
     }
   }
@@ -320,14 +324,52 @@ pub fn Day.end(edit self, candidate: Name, interviewer: Name, outcome: Outcome, 
     }
   }
 
-  index = @find_open(candidate, interviewer)
-  started = @conversations[index].planned.start
-  ended = max(now, started)  // The machine's clock may have been set back.
-  @conversations[index].ending = Ending { at: ended, outcome }
-  for name in [candidate, interviewer] {
-    edit person = @people.get(name) else panic("nobody is removed from a day")
-    person.breaks = person.breaks.after_conversation(started, ended)
+  // Nobody else's break moves, and a conversation that ends in time moves nobody's.
+  claim every name, was in old @people {
+    has_overrun = (name == candidate or name == interviewer) and any each in old @conversations {
+      each.pairing.candidate == candidate
+        and each.pairing.interviewer == interviewer
+        and each.planned.end < now
+    }
+
+    has_overrun or (@people.get(name) is some(person) and person.breaks.spans == was.breaks.spans)
   }
+
+  index = @find_open(candidate, interviewer)
+  planned = @conversations[index].planned
+  ended = max(now, planned.start)  // The machine's clock may have been set back.
+  @conversations[index].ending = Ending { at: ended, outcome }
+  move_breaks(edit @people, @conversations[index].pairing, planned, ended)
+}
+
+fn move_breaks(edit people: Map<Name, Person>, pairing: Pairing, planned: Span, ended: Time) {
+  proved require every name, person in people {
+    if pairing.involves(name) { person.breaks.avoid(planned) }
+  }
+
+  claim every name, _ in people { (old people).has(name) }
+  claim every name, was in old people {
+    people.get(name) is some(person)
+      and if pairing.involves(name) {
+        person == Person { ..was, breaks: person.breaks }
+          and continuity.are_pushed_back(was.breaks.spans, person.breaks.spans, planned.end, ended)
+          and every span in person.breaks.spans { span.end <= planned.start or span.start >= ended }
+      } else {
+        person == was
+      }
+  }
+
+  for name, edit person in people {
+    if pairing.involves(name) { person.breaks = moved(person.breaks, planned, ended) }
+  }
+}
+
+fn moved(breaks: Breaks, planned: Span, ended: Time) -> Breaks {
+  proved require breaks.avoid(planned)
+  claim continuity.are_pushed_back(breaks.spans, result.spans, planned.end, ended)
+  claim every span in result.spans { span.end <= planned.start or span.start >= ended }
+
+  breaks.after_conversation(planned.start, ended)
 }
 
 // This only informs the plan. The conversation ends when somebody ends it.
