@@ -7,6 +7,18 @@ import ./protocol { Action, Order }
 import ./refusal { Refusal }
 import ./state { State }
 
+spec fn time_meant(when: When, now: Time) -> Int {
+  match when {
+    :at(time_of_day) => time_of_day
+    :after(seconds) => now + seconds
+  }
+}
+
+spec fn has_break(day: Day, name: Name, start: Int, length: Int) -> Bool {
+  day.people.get(name) is some(person)
+    and any span in person.breaks.spans { span.start == start and span.end == start + length }
+}
+
 // Returns the reply. `new_pass` is used if the order gives someone a pass.
 pub fn run_order(edit state: State, order: Order, moment: Moment, new_pass: Str) -> Text {
   // **Roles.** An interview or an interviewer that's confirmed was recorded as it was ordered.
@@ -20,6 +32,22 @@ pub fn run_order(edit state: State, order: Order, moment: Moment, new_pass: Str)
     old state.day is some(was)
       and state.day is some(day)
       and day.roles.has_allowed(was.roles, role, interview, interviewer)
+  }
+
+  // So was a person, with their role, their hours and their rest.
+  claim if succeeds and order is :add_person(name, part, arrives, leaves, rest) {
+    state.day is some(day)
+      and day.people.get(name) is some(person)
+      and person.part == part
+      and person.arrives == time_meant(arrives, day.clock.time_at(moment))
+      and person.leaves == time_meant(leaves, day.clock.time_at(moment))
+      and person.rest == rest
+  }
+
+  // A break that's confirmed is recorded at that time and for that length.
+  claim if succeeds and order is :promise_break(name, start, length) {
+    state.day is some(day)
+      and has_break(day, name, time_meant(start, day.clock.time_at(moment)), length)
   }
 
   match order {
@@ -63,6 +91,21 @@ pub fn run_order(edit state: State, order: Order, moment: Moment, new_pass: Str)
 
 // Returns the reply. The pass is checked each time, since it can be replaced during a connection.
 pub fn run_action(edit state: State, pass: PassHash, action: Action, moment: Moment) -> Text {
+  // A leaving time that's confirmed is recorded for whoever holds the pass.
+  claim if succeeds and action is :set_leaving_time(leaves) {
+    old state.holder_of(pass) is some(holder)
+      and state.day is some(day)
+      and day.people.get(holder) is some(person)
+      and person.leaves == time_meant(leaves, day.clock.time_at(moment))
+  }
+
+  // So is a break, at the time and for the length that they asked for.
+  claim if succeeds and action is :take_break(start, length) {
+    old state.holder_of(pass) is some(holder)
+      and state.day is some(day)
+      and has_break(day, holder, time_meant(start, day.clock.time_at(moment)), length)
+  }
+
   name = state.holder_of(pass) else fail Refusal.denied
   update(edit state, moment, (day, now) => match action {
     :set_leaving_time(leaves) => day.dial_in(name, resolve_future(leaves, now))

@@ -3,6 +3,30 @@ import ./clock { Span, Time }
 import ./day { Day }
 import ./people { Name }
 
+// Another date or offset would change the meaning of every time that has been promised.
+pub fn keeps_clock(before: Day, after: Day) -> Bool {
+  after.clock == before.clock and after.opens == before.opens
+}
+
+// No conversation is forgotten, and one that has ended stays as it is.
+pub fn keeps_conversations(before: Day, after: Day) -> Bool {
+  after.conversations.size >= before.conversations.size and every i, was in before.conversations {
+    after.conversations[i].pairing == was.pairing
+      and after.conversations[i].planned == was.planned
+      and (was.ending is none or after.conversations[i].ending == was.ending)
+  }
+}
+
+// Nobody is removed, or loses their role or their rest.
+pub fn keeps_people(before: Day, after: Day) -> Bool {
+  every name, was in before.people {
+    after.people.get(name) is some(person)
+      and person.part == was.part
+      and person.rest == was.rest
+      and (person.has_dialed_in or not was.has_dialed_in)
+  }
+}
+
 // Everyone's breaks stay where they were, unless an overrun of their own has just ended.
 pub fn keeps_breaks(before: Day, after: Day) -> Bool {
   every name, was in before.people {

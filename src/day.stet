@@ -57,26 +57,25 @@ pub type Day {
       and each.planned.start <= each.end()
   }
   // No change forgets a conversation or takes back a promise.
-  claim every method { @remembers(old self) }
+  claim every method { continuity.keeps_conversations(old self, self) }
   claim every method except [promise_break] { @keeps_promises(old self) }
   // **Moving a break.** Only the end of an overrun that reached a break moves it.
   claim every method { continuity.keeps_breaks(old self, self) }
   // **Roles.** No change loses an interview, its length, a prerequisite or an interviewer.
   claim every method { @roles.keeps_all_of(old @roles) }
   claim every method except [add_interview, allow] { identical(@roles, old @roles) }
+  // The rules for starting can't be dodged, by another way to start or by changing what they read.
+  claim every method { continuity.keeps_clock(old self, self) }
+  claim every method { continuity.keeps_people(old self, self) }
+  claim every method except [start] { @conversations.size == old @conversations.size }
+  claim every method except [start, end, expect_end] { @conversations == old @conversations }
+  claim every method except [add_person, promise_break, set_expected_hours, dial_in, end] {
+    identical(@people, old @people)
+  }
 
 pub Day is Bytes
 
 pub fn Day.new(clock: DayClock, opens: TimeOfDay) -> Day { Day { clock, opens } }
-
-// No conversation is forgotten, and one that has ended stays as it is.
-spec fn Day.remembers(self, before: Day) -> Bool {
-  @conversations.size >= before.conversations.size and every i, was in before.conversations {
-    @conversations[i].pairing == was.pairing
-      and @conversations[i].planned == was.planned
-      and (was.ending is none or @conversations[i].ending == was.ending)
-  }
-}
 
 // Everyone keeps their rest, and every one of their breaks at its whole length.
 spec fn Day.keeps_promises(self, before: Day) -> Bool {
@@ -90,9 +89,19 @@ spec fn Day.keeps_promises(self, before: Day) -> Bool {
   }
 }
 
+spec fn Day.has_same_people_but(self, before: Day, name: Name) -> Bool {
+  every other: Name {
+    other == name or @people.get(other) == before.people.get(other)
+  }
+}
+
 // ## Setting up
 
 pub fn Day.add_person(edit self, name: Name, take person: Person) {
+  claim if succeeds {
+    @people.get(name) == person and @has_same_people_but(old self, name)
+  }
+
   if @people.has(name) { fail Refusal.name_taken }
   if person.part is :candidate(role) and not @roles.has(role) { fail Refusal.no_such_role }
   if person.leaves < person.arrives { fail Refusal.hours_reversed }
@@ -132,6 +141,14 @@ pub fn Day.promise_break(edit self, name: Name, span: Span, now: Time) {
       and every promised in was.breaks.spans { person.breaks.spans.has(promised) }
   }
 
+  claim @has_same_people_but(old self, name)
+  claim if succeeds {
+    old @people.get(name) is some(was)
+      and @people.get(name) is some(person)
+      and person == Person { ..was, breaks: person.breaks }
+      and person.breaks.spans.size == was.breaks.spans.size + 1
+  }
+
   if span.start < now { fail Refusal.past }
   for each in @conversations {
     overlaps = each.planned.start < span.end and span.start < each.end()
@@ -151,6 +168,14 @@ fn Day.check_is_interviewer(self, name: Name) {
 }
 
 pub fn Day.set_expected_hours(edit self, name: Name, arrives: TimeOfDay, leaves: TimeOfDay) {
+  // The recruiter's guess never replaces a leaving time that the person gave.
+  claim @has_same_people_but(old self, name)
+  claim if succeeds {
+    old @people.get(name) is some(was)
+      and not was.has_dialed_in
+      and @people.get(name) == Person { ..was, arrives, leaves }
+  }
+
   edit person = @people.get(name) else fail Refusal.no_such_person
   if person.has_dialed_in { fail Refusal.dialed_in }
   if leaves < arrives { fail Refusal.hours_reversed }
@@ -160,6 +185,12 @@ pub fn Day.set_expected_hours(edit self, name: Name, arrives: TimeOfDay, leaves:
 
 // Records the leaving time that a person gives, when they dial in or later.
 pub fn Day.dial_in(edit self, name: Name, leaves: TimeOfDay) {
+  claim succeeds == old @people.has(name)
+  claim @has_same_people_but(old self, name)
+  claim if old @people.get(name) is some(was) {
+    @people.get(name) == Person { ..was, has_dialed_in: true, leaves }
+  }
+
   edit person = @people.get(name) else fail Refusal.no_such_person
   person.has_dialed_in = true
   person.leaves = leaves
@@ -274,6 +305,13 @@ pub fn Day.start(edit self, pairing: Pairing, now: Time) -> Bool {
 }
 
 fn Day.interview_for(self, pairing: Pairing) -> Interview? {
+  // It's the interview of that name in the candidate's own role.
+  claim if @people.get(pairing.candidate) is some(person) and person.part is :candidate(role) {
+    result == @roles.find(role, pairing.interview)
+  } else {
+    result is none
+  }
+
   :candidate(role) = (try @people.get(pairing.candidate)).part else return none
   @roles.find(role, pairing.interview)
 }
@@ -322,6 +360,11 @@ pub fn Day.end(edit self, candidate: Name, interviewer: Name, outcome: Outcome, 
         each.ending is not none
       }
     }
+  }
+
+  // Nothing about a person changes but their breaks.
+  claim every name, was in old @people {
+    @people.get(name) is some(person) and person == Person { ..was, breaks: person.breaks }
   }
 
   // Nobody else's break moves, and a conversation that ends in time moves nobody's.
@@ -374,6 +417,8 @@ fn moved(breaks: Breaks, planned: Span, ended: Time) -> Breaks {
 
 // This only informs the plan. The conversation ends when somebody ends it.
 pub fn Day.expect_end(edit self, candidate: Name, interviewer: Name, end: Time) {
+  claim every i, was in old @conversations { @conversations[i].ending == was.ending }
+
   index = @find_open(candidate, interviewer)
   @conversations[index].expected_end = end
 }
