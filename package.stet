@@ -5,3 +5,5 @@ limits src/main.stet
   may listen on $--listen
   may read $BACKUP_SENT
   may edit $--data, data
+  // README.md says that the rules on the saved state are proved of every change.
+  nobody may use saved_state.Tx.skip_proof

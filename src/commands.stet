@@ -50,6 +50,8 @@ pub fn run_order(edit state: State, order: Order, moment: Moment, new_pass: Str)
       and has_break(day, name, time_meant(start, day.clock.time_at(moment)), length)
   }
 
+  claim if old state.day is not none and state.day is none { order is :close_day }
+
   match order {
     :begin_day(date, offset, opens) => {
       day_clock = DayClock { date: date else DayClock.today(offset, moment).date, offset }
@@ -105,6 +107,8 @@ pub fn run_action(edit state: State, pass: PassHash, action: Action, moment: Mom
       and state.day is some(day)
       and has_break(day, holder, time_meant(start, day.clock.time_at(moment)), length)
   }
+
+  claim (state.day is none) == (old state.day is none)
 
   name = state.holder_of(pass) else fail Refusal.denied
   update(edit state, moment, (day, now) => match action {

@@ -47,6 +47,8 @@ fn take_turn() -> Duration {
 // Time has passed since the plan was begun, so each start is judged again as it's saved. Returns
 // how long to wait before planning again.
 fn connect(due: [Pairing]) -> Duration {
+  claim before state.note_erasure() { false }
+
   online = switchboard.online()
   present = due.filter(pairing => online.has(pairing.candidate) and online.has(pairing.interviewer))
   has_started = database.change(

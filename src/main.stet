@@ -6,13 +6,32 @@ import cli
 import net
 import system
 import tasks
+import server/auth_throttle
 import server/config
 import server/listener
 import server/saved_state
+import ./commands
 import ./dispatcher
+import ./protocol
 import ./state { database }
 import ./switchboard { Switchboard }
 import ./talk
+
+// **Closing.** Whatever makes a change, it only erases the day in answer to CLOSE.
+claim before state.note_erasure() inside talk.answer, talk.sign_in, dispatcher.take_turn {
+  any commands.run_order(_, order, _, _) returned _ { order is :close_day }
+}
+
+// **Orders.** The order that's run is the one that was typed, by someone who gave the token.
+claim before commands.run_order(_, order, _, _) inside talk.answer {
+  any protocol.parse_recruiter_request(_) returned request {
+    request is :order(typed) and identical(typed, order)
+  }
+}
+
+claim before commands.run_order(_, _, _, _) inside talk.handle_connection {
+  auth_throttle.verify_token_text returned :valid(_)
+}
 
 data Options is cli.Cli {
   listen: net.Address,  // where people dial in

@@ -75,6 +75,11 @@ pub fn parse_greeting(line: [u8]) -> Greeting {
 }
 
 pub fn parse_recruiter_request(line: [u8]) -> RecruiterRequest {
+  // No other line is taken for CLOSE.
+  claim if succeeds and result is :order(:close_day) {
+    line.utf8_lossy().lower_ascii().words().list() is ["close"]
+  }
+
   text = line.utf8_lossy().lower_ascii()
   words = text.words().list()
   match words {

@@ -1,6 +1,7 @@
 // What the relay saves.
 import server/saved_state
 import server/store
+import ./continuity
 import ./conversations { Pairing }
 import ./day { Day }
 import ./passes { PassHash }
@@ -17,9 +18,38 @@ pub type State {
 pub State is store.Tables
 
 pub State is saved_state.Stored {
-  // The rules are on Day, whose fields no other module can write.
-  fn rules(_before: State, _after: State, edit _tx: saved_state.Tx) {}
+  // A Day's own claims don't stop other code from putting a whole new one in its place. These do.
+  // Each is proved of every change, and checked again before that's saved.
+  fn rules(before: State, after: State, edit tx: saved_state.Tx) {
+    was = before.day else return
+    day = after.day else {
+      note_erasure()
+      is_quiet = tx.keeps_rule(
+        "a day isn't erased during a conversation",
+        was.conversations.all(each => each.ending is not none),
+      )
+      proved require is_quiet
+      has_no_passes = tx.keeps_rule("a day's passes go with it", after.passes.size() == 0)
+      proved require has_no_passes
+      return
+    }
+
+    kept_clock = tx.keeps_rule("a day keeps its clock", continuity.keeps_clock(was, day))
+    proved require kept_clock
+    kept_people = tx.keeps_rule("a day keeps its people", continuity.keeps_people(was, day))
+    proved require kept_people
+    kept_roles = tx.keeps_rule("a day keeps its roles", day.roles.keeps_all_of(was.roles))
+    proved require kept_roles
+    kept_breaks = tx.keeps_rule("a day keeps its breaks", continuity.keeps_breaks(was, day))
+    proved require kept_breaks
+    kept_conversations =
+      tx.keeps_rule("a day keeps its conversations", continuity.keeps_conversations(was, day))
+    proved require kept_conversations
+  }
 }
+
+// The rules call this for any change that erases the day, so that main.stet can claim when that is.
+pub fn note_erasure() {}
 
 pub const database = saved_state.Database<State>.new()
 
@@ -37,6 +67,8 @@ pub fn State.day_to_edit(edit self) -> edit Day fails Refusal {
 
 // Starts those that the day's rules allow. Returns whether there were any.
 pub fn State.start_all(edit self, pairings: [Pairing], moment: Moment) -> Bool {
+  claim (@day is none) == (old @day is none)
+
   edit day = @day else return false
   now = day.clock.time_at(moment)
   var has_started_any = false

@@ -104,6 +104,8 @@ fn look_up(caller: Caller, query: Query) -> List<Text> {
 }
 
 fn act(pass: PassHash, action: Action) -> Text {
+  claim before state.note_erasure() { false }
+
   save((state, moment) => commands.run_action(edit state, pass, action, moment))
 }
 
