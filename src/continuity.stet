@@ -1,5 +1,6 @@
 // What a day has to keep from one change to the next. These share no code with the changes.
 import ./clock { Span, Time }
+import ./conversations { Conversation }
 import ./day { Day }
 import ./people { Name }
 
@@ -58,5 +59,52 @@ pub fn are_pushed_back(promised: [Span], given: [Span], planned_end: Time, ended
         and planned_end <= was.start < now.start
         and is_reached
         and i128(now.end) - now.start == i128(was.end) - was.start)
+  }
+}
+
+// ## What's new
+
+// The brief's rules for each conversation that has been added, judged by the day that's saved.
+pub fn starts_in_order(before: Day, after: Day, now: Time) -> Bool {
+  every i in before.conversations.size..after.conversations.size {
+    started = after.conversations[i]
+    started.planned.start == now
+      and started.ending is none
+      and is_staying(before, started.pairing.candidate, started.planned.end)
+      and is_staying(before, started.pairing.interviewer, started.planned.end)
+      and follows_role(before, started)
+  }
+}
+
+fn is_staying(day: Day, name: Name, until: Time) -> Bool {
+  day.people.get(name) is some(person) and person.has_dialed_in and until <= person.leaves
+}
+
+fn follows_role(day: Day, started: Conversation) -> Bool {
+  pairing = started.pairing
+  day.people.get(pairing.candidate)?.part is some(:candidate(role))
+    and day.roles.interviews_of(role).any(interview => {
+      interview.name == pairing.interview
+        and i128(started.planned.end) - started.planned.start == interview.length
+        and interview.interviewers.has(pairing.interviewer)
+        and interview.prerequisites.all(earlier => has_taken(day, pairing.candidate, earlier))
+    })
+}
+
+fn has_taken(day: Day, candidate: Name, interview: Name) -> Bool {
+  day.conversations.any(each => {
+    each.pairing.candidate == candidate
+      and each.pairing.interview == interview
+      and each.ending is some(ending)
+      and ending.outcome is :done
+  })
+}
+
+// Rests and breaks count from an ending, so it has to have the true time.
+pub fn ends_on_time(before: Day, after: Day, now: Time) -> Bool {
+  every i, was in before.conversations {
+    was.ending is not none
+      or after.conversations.get(i)?.ending is none
+      or after.conversations[i].ending?.at == max(now, was.planned.start)
   }
 }

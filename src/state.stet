@@ -45,6 +45,15 @@ pub State is saved_state.Stored {
     kept_conversations =
       tx.keeps_rule("a day keeps its conversations", continuity.keeps_conversations(was, day))
     proved require kept_conversations
+
+    now = day.clock.time_at(tx.now)
+    started_in_order = tx.keeps_rule(
+      "an interview starts now, after its prerequisites, and fits both people's time",
+      continuity.starts_in_order(was, day, now),
+    )
+    proved require started_in_order
+    ended_on_time = tx.keeps_rule("a conversation ends now", continuity.ends_on_time(was, day, now))
+    proved require ended_on_time
   }
 }
 
@@ -68,11 +77,20 @@ pub fn State.day_to_edit(edit self) -> edit Day fails Refusal {
 // Starts those that the day's rules allow. Returns whether there were any.
 pub fn State.start_all(edit self, pairings: [Pairing], moment: Moment) -> Bool {
   claim (@day is none) == (old @day is none)
+  claim if old @day is some(before) and @day is some(after) {
+    continuity.starts_in_order(before, after, before.clock.time_at(moment))
+  }
 
   edit day = @day else return false
+  spec was = day
   now = day.clock.time_at(moment)
   var has_started_any = false
   for pairing in pairings {
+    invariant identical(day.people, was.people) and identical(day.roles, was.roles)
+    invariant continuity.keeps_conversations(was, day)
+    invariant every i, each in was.conversations { day.conversations[i].ending == each.ending }
+    invariant continuity.starts_in_order(was, day, now)
+
     if day.start(pairing, now) { has_started_any = true }
   }
 
@@ -89,6 +107,13 @@ pub fn State.close_day(edit self) {
 
 // Any pass that the person had before stops working.
 pub fn State.give_pass(edit self, name: Name, pass: PassHash) {
+  claim if succeeds { @holder_of(pass) == name }
+  claim every other: PassHash {
+    if succeeds and other != pass {
+      @holder_of(other) == if old @holder_of(other) == name { none } else { old @holder_of(other) }
+    }
+  }
+
   day = @day else fail Refusal.no_day
   if not day.people.has(name) { fail Refusal.no_such_person }
   for earlier in @passes.all().keys() {

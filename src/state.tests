@@ -95,3 +95,24 @@ test "a day is only erased with its passes, and while nobody is talking" {
   after.day = none
   expect broken_rule(before, after) == "a day's passes go with it"
 }
+
+test "an interview can't be saved as starting at another time, or without its due" {
+  rule = "an interview starts now, after its prerequisites, and fits both people's time"
+  expect rule_against(dialed_day(setup), talking(), "13:01") == rule
+
+  // It was started on a day that asked less.
+  var short = dialed_day(setup)
+  short.dial_in(each("cara", "ann"), at("13:30") - 1)
+  expect rule_against(short, talking()) == rule
+
+  unscreened = ended("13:00", :aborted)
+  var screened = ended("13:00")
+  expect screened.start(pairing("cara", "bob", "code"), at("13:05"))
+  expect not continuity.starts_in_order(unscreened, screened, at("13:05"))
+  expect continuity.starts_in_order(ended("13:00"), screened, at("13:05"))
+}
+
+test "an ending can't be saved with another time" {
+  expect rule_against(talking(), ended("13:30"), each("13:29", "13:31"))
+    == "a conversation ends now"
+}
