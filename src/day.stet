@@ -208,8 +208,28 @@ pub fn Day.has_completed(self, candidate: Name, interview: Name) -> Bool {
   @conversations.any(each => each.completes(candidate, interview))
 }
 
+// The interview is in their role, and they've neither completed it nor are having it.
+pub spec fn Day.owes(self, name: Name, interview: Name) -> Bool {
+  @people.get(name) is some(person)
+    and person.part is :candidate(role)
+    and any each in @roles.interviews_of(role) { each.name == interview }
+    and not @is_done(name, interview)
+    and every each in @conversations {
+      if each.pairing.candidate == name or each.pairing.interviewer == name {
+        each.ending is not none or each.pairing.interview != interview
+      }
+    }
+}
+
 // The interviews that a person has neither completed nor is having. An interviewer has none.
 pub fn Day.interviews_to_start(self, name: Name) -> List<Interview> {
+  claim every interview in result { @owes(name, interview.name) }
+  claim every owed: Name {
+    if @owes(name, owed) {
+      any interview in result { interview.name == owed }
+    }
+  }
+
   :candidate(role) = @people[name].part else return []
   current = @open_conversation(name)
   @roles.interviews_of(role).filter(interview => {

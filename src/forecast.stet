@@ -24,10 +24,36 @@ spec fn leaves_out(plan: [Booking], candidate: Name, interview: Name) -> Bool {
   }
 }
 
+// The plan has a place for every interview that the candidate owes.
+pub spec fn gets_through(plan: [Booking], day: Day, candidate: Name) -> Bool {
+  every interview: Name {
+    not (day.owes(candidate, interview) and leaves_out(plan, candidate, interview))
+  }
+}
+
+// It's a warning just if the plan doesn't get them through, and it names an interview that's why.
+spec fn is_truthful(outlook: Outlook, plan: [Booking], day: Day, candidate: Name) -> Bool {
+  if outlook is :unlikely(obstacle, _) {
+    day.owes(candidate, obstacle) and leaves_out(plan, candidate, obstacle)
+  } else {
+    gets_through(plan, day, candidate)
+  }
+}
+
 pub fn replan(day: Day, attendance: Attendance, now: Time, last_plan: [Booking]) -> Forecast {
   // **Obstacles.** A warning never blames an interview that the same plan has a place for.
   claim every candidate, outlook in result.outlooks {
     if outlook is :unlikely(obstacle, _) { leaves_out(result.bookings, candidate, obstacle) }
+  }
+
+  // **Warnings.** Every candidate has an outlook, and it's UNLIKELY unless the plan gets them
+  // through.
+  claim every name, person in day.people {
+    result.outlooks.has(name) == (person.part is :candidate(_))
+  }
+
+  claim every candidate, outlook in result.outlooks {
+    is_truthful(outlook, result.bookings, day, candidate)
   }
 
   workload = Workload(day, attendance, now)
@@ -35,6 +61,15 @@ pub fn replan(day: Day, attendance: Attendance, now: Time, last_plan: [Booking])
   bookings = solution.bookings(workload)
   var outlooks = Map<Name, Outlook>()
   for person, name in workload.names {
+    invariant every i in 0..person {
+      outlooks.has(workload.names[i]) or day.people[workload.names[i]].part is :interviewer
+    }
+
+    invariant every candidate, outlook in outlooks {
+      day.people.get(candidate)?.part is some(:candidate(_))
+        and is_truthful(outlook, bookings, day, candidate)
+    }
+
     if day.people[name].part is :candidate(_) {
       outlooks[name] = outlook_of(workload, solution, bookings, person)
     }
@@ -46,7 +81,11 @@ pub fn replan(day: Day, attendance: Attendance, now: Time, last_plan: [Booking])
 
 fn outlook_of(workload: Workload, solution: Solution, plan: [Booking], candidate: Size) -> Outlook {
   claim if result is :unlikely(obstacle, _) {
-    leaves_out(plan, workload.names[candidate], obstacle)
+    workload.has_task(candidate, obstacle) and leaves_out(plan, workload.names[candidate], obstacle)
+  } else {
+    every task in workload.tasks {
+      task.candidate != candidate or not leaves_out(plan, workload.names[candidate], task.interview)
+    }
   }
 
   name = workload.names[candidate]

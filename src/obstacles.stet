@@ -16,13 +16,16 @@ pub table Cause       | explanation: Str {
 // first.
 pub fn in_order_of_blame(workload: Workload, tasks: [Size]) -> List<Size> {
   claim every task in result { tasks.has(task) }
+  claim every task in tasks { result.has(task) }
 
   var ordered = List<Size>(), rest = copy tasks
   loop {
+    invariant every task in tasks { ordered.has(task) or rest.has(task) }
+
     next = rest
         .filter(task => not workload.tasks[task].prerequisites.any(earlier => rest.has(earlier)))
         .min_by(task => workload.tasks[task].interviewers.size)
-      else return ordered
+      else return ordered + rest  // Only a cycle could leave any, and it mustn't silence a warning.
     ordered.push(next)
     rest.retain(task => task != next)
   }

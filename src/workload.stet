@@ -26,11 +26,35 @@ pub data Workload {
   tasks: List<Task> = [],
 }
 
+pub spec fn Workload.has_task(self, candidate: Int, interview: Name) -> Bool {
+  any task in @tasks { task.candidate == candidate and task.interview == interview }
+}
+
+// There's a task for each interview that's owed, and for nothing else.
+pub spec fn Workload.is_all_of(self, day: Day) -> Bool {
+  @names == day.people.keys() and @has_tasks_of_first(day, @names.size)
+}
+
+spec fn Workload.has_tasks_of_first(self, day: Day, count: Int) -> Bool {
+  every task in @tasks {
+    task.candidate < @names.size and day.owes(@names[task.candidate], task.interview)
+  }
+    and every candidate, name in @names {
+      every owed: Name {
+        if candidate < count and day.owes(name, owed) { @has_task(candidate, owed) }
+      }
+    }
+}
+
 pub fn Workload.new(day: Day, attendance: Attendance, now: Time) -> Workload {
+  claim result.is_all_of(day)
+
   names = day.people.keys()
   calendars = names.map(name => attendance.calendar_of(day, name, now))
   var workload = Workload { now, names, calendars }
   for candidate, name in names {
+    invariant workload.names == names and workload.has_tasks_of_first(day, candidate)
+
     workload.add_tasks(day, candidate, day.interviews_to_start(name))
   }
 
@@ -38,6 +62,14 @@ pub fn Workload.new(day: Day, attendance: Attendance, now: Time) -> Workload {
 }
 
 fn Workload.add_tasks(edit self, day: Day, candidate: Size, interviews: [Interview]) {
+  claim @names == old @names and @tasks.size == old @tasks.size + interviews.size
+  claim every i, task in old @tasks { @tasks[i] == task }
+  claim every i in old @tasks.size..@tasks.size {
+    @tasks[i].candidate == candidate and @tasks[i].interview == interviews[i - old @tasks.size].name
+  }
+
+  claim every interview in interviews { @has_task(candidate, interview.name) }
+
   first_task = @tasks.size
   options =
     matching.safe_options(interviews.map(each => @possible_interviewers(day, candidate, each)))
@@ -84,6 +116,9 @@ pub fn Workload.is_for(self, task: Task, pairing: Pairing) -> Bool {
 }
 
 pub fn Workload.tasks_of(self, candidate: Size) -> List<Size> {
+  claim every index in result { index < @tasks.size and @tasks[index].candidate == candidate }
+  claim every index, task in @tasks { task.candidate != candidate or result.has(index) }
+
   List
     .filled_by(@tasks.size, index => Size(index))
     .filter(index => @tasks[index].candidate == candidate)
