@@ -26,12 +26,14 @@ pub fn run() {
 
 // Returns how long the next turn can wait, if nothing changes.
 fn take_turn() -> Duration {
+  // Every plan that's made is published, even if its starts can't be saved.
+  claim after make_plan(_, _) returned some(made) {
+    any switchboard.publish(published) returned _ { identical(published, made) }
+  }
+
   day = copy database.state().day else return forever
   now = day.clock.time_at(Clock.now())
-  attendance = switchboard.current_attendance(day.clock)
-  last_plan = switchboard.current_forecast().bookings
-  latest =
-    cores.compute(() => forecast.replan(day, attendance, now, last_plan)) else return retry_delay
+  latest = make_plan(day, now) else return retry_delay
 
   due = latest.bookings.filter(booking => booking.span.start <= now).map(booking => booking.pairing)
   next = if due.is_empty() {
@@ -42,6 +44,12 @@ fn take_turn() -> Duration {
 
   switchboard.publish(latest)
   next - Clock.now()
+}
+
+fn make_plan(day: Day, now: Time) -> Forecast? {
+  attendance = switchboard.current_attendance(day.clock)
+  last_plan = switchboard.current_forecast().bookings
+  cores.compute(() => forecast.replan(day, attendance, now, last_plan))
 }
 
 // Time has passed since the plan was begun, so each start is judged again as it's saved. Returns

@@ -10,6 +10,13 @@ import ./people { Name }
 pub data Situation { day: read Day, online: Set<Name>, forecast: read Forecast, now: Time }
 
 pub fn Situation.for_recruiter(self) -> List<Text> {
+  // **Warnings.** One is held back only if the candidate no longer owes its obstacle.
+  claim every candidate, outlook in @forecast.outlooks {
+    if outlook is :unlikely(obstacle, cause) and @day.owes(candidate, obstacle) {
+      result.has("UNLIKELY {candidate} {obstacle} {cause.name} {cause.explanation}")
+    }
+  }
+
   var lines = @day.conversations.filter_map(ending_of)
   for name, person in @day.people {
     lines.push(
@@ -27,6 +34,8 @@ pub fn Situation.for_recruiter(self) -> List<Text> {
 // The day can be a moment ahead of the forecast. An obstacle may have started since, or belong to a
 // day that has been closed.
 fn Situation.is_outdated(self, candidate: Name, outlook: Outlook) -> Bool {
+  claim result == (outlook is :unlikely(obstacle, _) and not @day.owes(candidate, obstacle))
+
   :unlikely(obstacle, _) = outlook else return false
   not @day.people.has(candidate)
     or @day.interviews_to_start(candidate).all(interview => interview.name != obstacle)

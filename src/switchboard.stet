@@ -98,6 +98,15 @@ fn Board.online(self) -> Set<Name> {
 }
 
 fn Board.tell(edit self, edit tx: Tx, id: Int, text: Str) {
+  // It's queued for that line alone, unless the line is ending.
+  claim @lines.get(id) is some(line)
+    and old @lines.get(id) is some(was)
+    and identical(line, Line { ..was, outbox: line.outbox })
+    and (line.outbox.is_last or line.outbox.text == was.outbox.text + "* {text}\n")
+  claim every other: Int {
+    other == id or identical(@lines.get(other), old @lines.get(other))
+  }
+
   edit outbox = @lines.at_to_edit(id).outbox
   if outbox.is_last { return }
   outbox.is_last = outbox.text.size + text.size > max_outbox_size
@@ -140,6 +149,12 @@ pub fn current_plan(caller: Caller) -> List<Text> {
 }
 
 fn Board.announce(edit self, edit tx: Tx, state: State, moment: Moment) {
+  claim every id in old @lines.keys() { Board.bring_up_to_date(id: id) called }
+  claim before Board.bring_up_to_date(board, _, _, _, _) {
+    state.day is none or identical(board.forecast, old @forecast)
+  }
+
+  ids = @lines.keys()
   if state.day is none {
     @hung_up.clear()
     @forecast = Frozen.of(Forecast {})
@@ -149,18 +164,40 @@ fn Board.announce(edit self, edit tx: Tx, state: State, moment: Moment) {
     @end_line(edit tx, id, "your pass is no longer valid")
   }
 
-  for id in @lines.keys() { @bring_up_to_date(edit tx, id, state, moment) }
+  for id in ids { @bring_up_to_date(edit tx, id, state, moment) }
 }
 
 fn Board.bring_up_to_date(edit self, edit tx: Tx, id: Int, state: State, moment: Moment) {
+  // The line is sent each of its own notices that's new, and nothing else is sent to anyone.
+  spec was = old @lines.at(id)
+  spec current = old @notices_for(was.caller, state, moment)
+  claim every notice in current {
+    was.told.has(notice) or Board.tell(id: id, text: notice) called
+  }
+
+  claim before Board.tell(_, _, receiver, text) { receiver == id and current.has(text) }
+
+  // A notice that has lapsed is forgotten, so it's sent again if it comes back.
+  claim every notice: Text { @lines.at(id).told.has(notice) == current.has(notice) }
+
   notices = @notices_for(@lines.at(id).caller, state, moment)
   told = replace(edit @lines.at_to_edit(id).told, Frozen.of(Set.of(notices)))
   for notice in notices {
+    invariant @lines.get(id) is some(line) and identical(line.told.value, Set.of(notices))
+
     if not told.has(notice) { @tell(edit tx, id, notice) }
   }
 }
 
 fn Board.notices_for(self, caller: Caller, state: State, moment: Moment) -> List<Text> {
+  claim if state.day is some(day) and is_valid(caller, state) {
+    now = day.clock.time_at(moment)
+    whole = Situation { day, online: @online(), forecast: @forecast, now }
+    result == if caller is :guest(name, _) { whole.for_guest(name) } else { whole.for_recruiter() }
+  } else {
+    result.is_empty()
+  }
+
   situation = @situation_for(caller, state, moment) else return []
   match caller {
     :recruiter => situation.for_recruiter()
@@ -226,6 +263,9 @@ pub fn current_forecast() -> Frozen<Forecast> {
 
 // Tells everyone what's new for them, now that there's a new plan.
 pub fn publish(latest: Forecast) {
+  claim Board.announce called
+  claim before Board.announce(board, _, _, _) { identical(board.forecast.value, latest) }
+
   state = database.state()
   shared_state.change(Switchboard, (board, tx) => {
     board.forecast = Frozen.of(latest)
