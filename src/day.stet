@@ -221,9 +221,14 @@ pub spec fn Day.owes(self, name: Name, interview: Name) -> Bool {
     }
 }
 
+pub spec fn Day.owes_any(self, name: Name) -> Bool {
+  any interview: Name { @owes(name, interview) }
+}
+
 // The interviews that a person has neither completed nor is having. An interviewer has none.
 pub fn Day.interviews_to_start(self, name: Name) -> List<Interview> {
   claim every interview in result { @owes(name, interview.name) }
+  claim result.is_empty() == not @owes_any(name)
   claim every owed: Name {
     if @owes(name, owed) {
       any interview in result { interview.name == owed }
@@ -237,12 +242,20 @@ pub fn Day.interviews_to_start(self, name: Name) -> List<Interview> {
   })
 }
 
+pub spec fn Day.conversations_of(self, name: Name) -> [Conversation] {
+  @conversations.filter(each => each.pairing.candidate == name or each.pairing.interviewer == name)
+}
+
 // If the person is in a conversation, it's this one.
 pub fn Day.latest_conversation(self, name: Name) -> read Conversation? {
+  claim result == @conversations_of(name).last()
+
   @conversations.last_where(each => each.pairing.involves(name))
 }
 
 pub fn Day.open_conversation(self, name: Name) -> read Conversation? {
+  claim result == @conversations_of(name).last_where(each => each.ending is none)
+
   @conversations.last_where(each => each.is_open() and each.pairing.involves(name))
 }
 

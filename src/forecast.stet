@@ -18,6 +18,10 @@ pub data Forecast {
   free: Set<Name> = Set(),               // those who weren't in a conversation when this was made
 }
 
+pub spec fn Forecast.bookings_of(self, name: Name) -> [Booking] {
+  @bookings.filter(each => each.pairing.candidate == name or each.pairing.interviewer == name)
+}
+
 spec fn leaves_out(plan: [Booking], candidate: Name, interview: Name) -> Bool {
   every booking in plan {
     booking.pairing.candidate != candidate or booking.pairing.interview != interview

@@ -1,11 +1,15 @@
 // What each caller should know now, as lines of text. They're worked out from the saved day, and
 // not from events, so someone who dials back in has missed nothing.
+part privacy
+
 import ./attendance
+import ./breaks { Breaks }
 import ./clock { Span, Time }
 import ./conversations { Conversation, Pairing }
 import ./day { Day }
 import ./forecast { Forecast, Outlook }
 import ./people { Name }
+import ./planner { Booking }
 
 pub data Situation { day: read Day, online: Set<Name>, forecast: read Forecast, now: Time }
 
@@ -17,7 +21,7 @@ pub fn Situation.for_recruiter(self) -> List<Text> {
     }
   }
 
-  var lines = @day.conversations.filter_map(ending_of)
+  var lines = endings_of(@day.conversations)
   for name, person in @day.people {
     lines.push(
       "PERSON {name} {@presence_of(name)} leaves {clock.format(person.leaves)} {@status_of(name)}"
@@ -43,7 +47,7 @@ fn Situation.is_outdated(self, candidate: Name, outlook: Outlook) -> Bool {
 
 // A guest only hears about their own interviews.
 pub fn Situation.for_guest(self, name: Name) -> List<Text> {
-  var lines = @day.conversations.filter(each => each.pairing.involves(name)).filter_map(ending_of)
+  var lines = @endings_for(name)
   lines.push(@status_of(name))
   if @day.open_conversation(name) is some(current) {
     partner = current.pairing.partner_of(name)
@@ -58,29 +62,43 @@ pub fn Situation.for_guest(self, name: Name) -> List<Text> {
 
 // The interviews and breaks to come, in order. They're everyone's, unless a guest is named.
 pub fn Situation.plan(self, guest: Name?) -> List<Text> {
-  var entries = List<(Span, Text)>()
-  for booking in @forecast.bookings {
-    if guest is some(name) and not booking.pairing.involves(name) { continue }
-    entries.push((booking.span, "INTERVIEW {booking.pairing.describe()}"))
-  }
+  if guest is some(name) { return in_order(@bookings_for(name), @breaks_of(name)) }
+  in_order(@forecast.bookings, @day.people.keys().flat_map(name => @breaks_of(name)))
+}
 
-  for name in @day.people.keys() {
-    if guest is not none and guest != name { continue }
-    for span in attendance.likely_breaks(@day, name, @now).spans {
-      if span.end > @now { entries.push((span, "BREAK {name}")) }
-    }
-  }
+fn Situation.bookings_for(self, name: Name) -> List<Booking> {
+  claim result == @forecast.bookings_of(name)
 
-  entries
+  @forecast.bookings.filter(booking => booking.pairing.involves(name))
+}
+
+fn Situation.breaks_of(self, name: Name) -> List<(Span, Text)> {
+  break_entries(name, attendance.likely_breaks(@day, name, @now), @now)
+}
+
+fn break_entries(name: Name, breaks: Breaks, now: Time) -> List<(Span, Text)> {
+  breaks.spans.filter(span => span.end > now).map(span => (span, "BREAK {name}"))
+}
+
+fn in_order(bookings: [Booking], breaks: [(Span, Text)]) -> List<Text> {
+  interviews = bookings.map(booking => (booking.span, "INTERVIEW {booking.pairing.describe()}"))
+  (interviews + breaks)
     .sorted_by(entry => entry.0.start)
     .map(((span, what)) => "{clock.format(span.start)} {clock.format(span.end)} {what}")
 }
 
 fn Situation.next_for(self, name: Name) -> Text {
-  next = @forecast.bookings.first_where(booking => booking.pairing.involves(name))
-    else return "NEXT none"
+  next = @bookings_for(name).first() else return "NEXT none"
   "NEXT {topic_for(name, next.pairing)} about {clock.format(next.span.start)}"
 }
+
+fn Situation.endings_for(self, name: Name) -> List<Text> {
+  claim result == endings_of(@day.conversations_of(name))
+
+  endings_of(@day.conversations.filter(each => each.pairing.involves(name)))
+}
+
+fn endings_of(all: [Conversation]) -> List<Text> { all.filter_map(ending_of) }
 
 fn describe_outlook(candidate: Name, outlook: Outlook) -> Text {
   match outlook {

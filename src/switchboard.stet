@@ -141,11 +141,7 @@ pub fn current_notices(caller: Caller) -> List<Text> {
 pub fn current_plan(caller: Caller) -> List<Text> {
   state = database.state()
   moment = Clock.now()
-  guest: Name? = if caller is :guest(name, _) { name } else { none }
-  shared_state.read(
-    Switchboard,
-    board => board.situation_for(caller, state, moment)?.plan(guest) else [],
-  )
+  shared_state.read(Switchboard, board => board.plan_for(caller, state, moment))
 }
 
 fn Board.announce(edit self, edit tx: Tx, state: State, moment: Moment) {
@@ -205,6 +201,19 @@ fn Board.notices_for(self, caller: Caller, state: State, moment: Moment) -> List
   }
 }
 
+fn Board.plan_for(self, caller: Caller, state: State, moment: Moment) -> List<Text> {
+  claim if caller is :guest(name, _) {
+    if @situation_for(caller, state, moment) is some(whole) {
+      result == whole.plan(name)
+    } else {
+      result.is_empty()
+    }
+  }
+
+  guest: Name? = if caller is :guest(name, _) { name } else { none }
+  @situation_for(caller, state, moment)?.plan(guest) else []
+}
+
 fn Board.situation_for(self, caller: Caller, state: State, moment: Moment) -> Situation? {
   day = try state.day
   if not is_valid(caller, state) { return none }
@@ -212,6 +221,8 @@ fn Board.situation_for(self, caller: Caller, state: State, moment: Moment) -> Si
 }
 
 fn is_valid(caller: Caller, state: State) -> Bool {
+  claim if caller is :guest(name, pass) { result == (state.holder_of(pass) == name) }
+
   match caller {
     :recruiter => true
     :guest(name, pass) => state.holder_of(pass) == name

@@ -1,0 +1,55 @@
+// Proves that a guest learns nothing about other people. Each proof takes two days that agree on
+// what is the guest's own, and may differ in all else, and shows that the guest gets the same from
+// both. Nothing calls this code.
+part of notices
+
+// ## What a guest may know
+
+// Their own hours, rest and breaks, their own conversations, and whether they owe an interview.
+pub spec fn is_same_day_for(guest: Name, a: Day, b: Day) -> Bool {
+  a.clock == b.clock
+    and a.people.has(guest)
+    and identical(a.people.get(guest), b.people.get(guest))
+    and a.conversations_of(guest) == b.conversations_of(guest)
+    and a.owes_any(guest) == b.owes_any(guest)
+}
+
+// That, the time, their own part of the plan, and whether the person they're talking to is online.
+pub spec fn is_same_for(guest: Name, a: Situation, b: Situation) -> Bool {
+  is_same_day_for(guest, a.day, b.day)
+    and a.now == b.now
+    and a.forecast.bookings_of(guest) == b.forecast.bookings_of(guest)
+    and a.forecast.free.has(guest) == b.forecast.free.has(guest)
+    and every each in a.day.conversations_of(guest) {
+      partner = if each.pairing.candidate == guest {
+        each.pairing.interviewer
+      } else {
+        each.pairing.candidate
+      }
+
+      each.ending is not none or a.online.has(partner) == b.online.has(partner)
+    }
+}
+
+// ## What a guest is told
+
+// These are both the notices and the rows of STATUS.
+pub proof fn notices_show_nobody_else(guest: Name, a: Situation, b: Situation) {
+  require is_same_for(guest, a, b)
+  claim a.for_guest(guest) == b.for_guest(guest)
+
+  prove a.endings_for(guest) == b.endings_for(guest)
+  prove a.day.open_conversation(guest) == b.day.open_conversation(guest)
+  prove a.day.free_from(guest, a.now) == b.day.free_from(guest, b.now)
+  prove a.day.interviews_to_start(guest).is_empty() == b.day.interviews_to_start(guest).is_empty()
+  prove a.status_of(guest) == b.status_of(guest)
+  prove a.next_for(guest) == b.next_for(guest)
+}
+
+pub proof fn plan_shows_nobody_else(guest: Name, a: Situation, b: Situation) {
+  require is_same_for(guest, a, b)
+  claim a.plan(guest) == b.plan(guest)
+
+  prove a.day.open_conversation(guest) == b.day.open_conversation(guest)
+  prove a.bookings_for(guest) == b.bookings_for(guest)
+}
