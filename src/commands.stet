@@ -1,5 +1,6 @@
 // The commands that write. Each edits a draft of the State, which is discarded if it's refused.
 import ./clock { DayClock, Span, Time, TimeOfDay, When }
+import ./conversations { Outcome }
 import ./day { Day }
 import ./passes { PassHash }
 import ./people { Name, Person }
@@ -17,6 +18,23 @@ spec fn time_meant(when: When, now: Time) -> Int {
 spec fn has_break(day: Day, name: Name, start: Int, length: Int) -> Bool {
   day.people.get(name) is some(person)
     and any span in person.breaks.spans { span.start == start and span.end == start + length }
+}
+
+// Those two's conversation has that outcome, and no other's has changed.
+spec fn has_ended(
+  was: Day,
+  day: Day,
+  candidate: Name,
+  interviewer: Name,
+  outcome: Outcome,
+) -> Bool {
+  day.conversations.size == was.conversations.size and every i, each in was.conversations {
+    if each.pairing.candidate == candidate and each.pairing.interviewer == interviewer {
+      day.conversations[i].ending is some(ending) and ending.outcome == outcome
+    } else {
+      day.conversations[i].ending == each.ending
+    }
+  }
 }
 
 // Returns the reply. `new_pass` is used if the order gives someone a pass.
@@ -48,6 +66,13 @@ pub fn run_order(edit state: State, order: Order, moment: Moment, new_pass: Str)
   claim if succeeds and order is :promise_break(name, start, length) {
     state.day is some(day)
       and has_break(day, name, time_meant(start, day.clock.time_at(moment)), length)
+  }
+
+  // An aborted interview isn't recorded as done, which would meet a prerequisite.
+  claim if succeeds and order is :end_conversation(candidate, interviewer, outcome) {
+    old state.day is some(was)
+      and state.day is some(day)
+      and has_ended(was, day, candidate, interviewer, outcome)
   }
 
   claim if old state.day is not none and state.day is none { order is :close_day }
@@ -106,6 +131,14 @@ pub fn run_action(edit state: State, pass: PassHash, action: Action, moment: Mom
     old state.holder_of(pass) is some(holder)
       and state.day is some(day)
       and has_break(day, holder, time_meant(start, day.clock.time_at(moment)), length)
+  }
+
+  // A guest only ends an interview that they're conducting, and it ends as they said.
+  claim if succeeds and action is :end_conversation(candidate, outcome) {
+    old state.holder_of(pass) is some(holder)
+      and old state.day is some(was)
+      and state.day is some(day)
+      and has_ended(was, day, candidate, holder, outcome)
   }
 
   claim (state.day is none) == (old state.day is none)

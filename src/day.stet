@@ -141,6 +141,19 @@ pub fn Day.promise_break(edit self, name: Name, span: Span, now: Time) {
       and every promised in was.breaks.spans { person.breaks.spans.has(promised) }
   }
 
+  // Whether it's refused, and why, depends on nobody else.
+  claim if old @people.get(name) is some(was) {
+    if span.start < now {
+      fails Refusal.past
+    } else if old @is_talking_during(name, span) or not was.breaks.avoid(span) {
+      fails Refusal.clash
+    } else if was.breaks.spans.size >= 20 {
+      fails Refusal.too_many
+    } else {
+      succeeds
+    }
+  }
+
   claim @has_same_people_but(old self, name)
   claim if succeeds {
     old @people.get(name) is some(was)
@@ -157,6 +170,10 @@ pub fn Day.promise_break(edit self, name: Name, span: Span, now: Time) {
 
   edit person = @people.get(name) else fail Refusal.no_such_person
   person.breaks.add(span)
+}
+
+spec fn Day.is_talking_during(self, name: Name, span: Span) -> Bool {
+  any each in @conversations_of(name) { each.planned.start < span.end and span.start < each.end() }
 }
 
 spec fn Day.is_interviewer(self, name: Name) -> Bool {
@@ -260,6 +277,12 @@ pub fn Day.open_conversation(self, name: Name) -> read Conversation? {
 }
 
 pub fn Day.are_talking(self, a: Name, b: Name) -> Bool {
+  claim result == any each in @conversations {
+    each.ending is none
+      and ((each.pairing.candidate == a and each.pairing.interviewer == b)
+        or (each.pairing.candidate == b and each.pairing.interviewer == a))
+  }
+
   @open_conversation(a)?.pairing.partner_of(a) == b
 }
 
@@ -395,6 +418,12 @@ pub fn Day.end(edit self, candidate: Name, interviewer: Name, outcome: Outcome, 
     }
   }
 
+  claim if old @is_conducting(interviewer, candidate) {
+    succeeds
+  } else {
+    fails Refusal.no_conversation
+  }
+
   // Nothing about a person changes but their breaks.
   claim every name, was in old @people {
     @people.get(name) is some(person) and person == Person { ..was, breaks: person.breaks }
@@ -450,10 +479,24 @@ fn moved(breaks: Breaks, planned: Span, ended: Time) -> Breaks {
 
 // This only informs the plan. The conversation ends when somebody ends it.
 pub fn Day.expect_end(edit self, candidate: Name, interviewer: Name, end: Time) {
+  claim if old @is_conducting(interviewer, candidate) {
+    succeeds
+  } else {
+    fails Refusal.no_conversation
+  }
+
   claim every i, was in old @conversations { @conversations[i].ending == was.ending }
 
   index = @find_open(candidate, interviewer)
   @conversations[index].expected_end = end
+}
+
+spec fn Day.is_conducting(self, interviewer: Name, candidate: Name) -> Bool {
+  any each in @conversations_of(interviewer) {
+    each.ending is none
+      and each.pairing.candidate == candidate
+      and each.pairing.interviewer == interviewer
+  }
 }
 
 fn Day.find_open(self, candidate: Name, interviewer: Name) -> Size {

@@ -33,6 +33,15 @@ claim before commands.run_order(_, _, _, _) inside talk.handle_connection {
   auth_throttle.verify_token_text returned :valid(_)
 }
 
+// **Signing in.** A connection only gets the recruiter's view with the token.
+claim before switchboard.plug_in(caller) inside talk.handle_connection {
+  caller is :guest(_, _) or auth_throttle.verify_token_text returned :valid(_)
+}
+
+claim before talk.answer(caller, _) inside talk.handle_connection {
+  caller is :guest(_, _) or auth_throttle.verify_token_text returned :valid(_)
+}
+
 data Options is cli.Cli {
   listen: net.Address,  // where people dial in
   data: cli.File?,      // the folder that holds the day (data by default)

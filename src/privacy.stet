@@ -3,6 +3,12 @@
 // both. Nothing calls this code.
 part of notices
 
+import ./commands
+import ./passes { PassHash }
+import ./protocol { Action }
+import ./refusal { Refusal }
+import ./state { State }
+
 // ## What a guest may know
 
 // Their own hours, rest and breaks, their own conversations, and whether they owe an interview.
@@ -52,4 +58,39 @@ pub proof fn plan_shows_nobody_else(guest: Name, a: Situation, b: Situation) {
 
   prove a.day.open_conversation(guest) == b.day.open_conversation(guest)
   prove a.bookings_for(guest) == b.bookings_for(guest)
+}
+
+// ## What a guest can find out by asking for a change
+
+type Reply = accepted(Text) | refused(Refusal)
+
+fn reply_to(edit state: State, pass: PassHash, action: Action, moment: Moment) -> Reply {
+  :accepted(commands.run_action(edit state, pass, action, moment) catch why {
+    return :refused(why)
+  })
+}
+
+// The action may name anyone, listed or not. JOIN makes one too. `fails nothing` makes sure that
+// refusals are compared.
+pub fn replies_show_nobody_else(
+  edit a: State,
+  edit b: State,
+  pass: PassHash,
+  action: Action,
+  moment: Moment,
+) -> Bool fails nothing {
+  proved require a.holder_of(pass) == b.holder_of(pass)
+  proved require if a.holder_of(pass) is some(guest) {
+    a.day is some(first) and b.day is some(second) and is_same_day_for(guest, first, second)
+  }
+
+  claim result
+
+  reply_to(edit a, pass, action, moment) == reply_to(edit b, pass, action, moment)
+}
+
+// Whether SAY is refused as having no such conversation.
+pub proof fn speaking_shows_nobody_else(guest: Name, named: Name, a: Day, b: Day) {
+  require is_same_day_for(guest, a, b)
+  claim a.are_talking(guest, named) == b.are_talking(guest, named)
 }

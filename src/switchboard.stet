@@ -90,7 +90,11 @@ fn Line.guest(self) -> Name? {
 }
 
 fn Board.line_of(self, name: Name) -> Int? {
-  @lines.keys_where((_, line) => line.guest() == name).first()
+  claim if result is some(id) {
+    @lines.get(id)?.caller is some(:guest(found, _)) and found == name
+  }
+
+  @lines.keys().first_where(id => @lines.at(id).guest() == name)
 }
 
 fn Board.online(self) -> Set<Name> {
@@ -234,20 +238,52 @@ fn is_valid(caller: Caller, state: State) -> Bool {
 // The speaker names the receiver, so that a late remark can't reach their next partner.
 pub fn say(pass: PassHash, receiver: Name, words: Str) {
   state = database.state()
+  shared_state.change(Switchboard, (board, tx) => {
+    board.say(edit tx, state, pass, receiver, words, Clock.now())
+  })
+}
+
+fn Board.say(
+  edit self,
+  edit tx: Tx,
+  state: State,
+  pass: PassHash,
+  receiver: Name,
+  words: Str,
+  moment: Moment,
+) {
+  // **Speech.** Only the partner's line is sent anything, and only if their pass is still good.
+  claim before Board.tell(_, _, id, _) {
+    state.holder_of(pass) is some(speaker)
+      and state.day is some(day)
+      and day.are_talking(speaker, receiver)
+      and old @lines.get(id) is some(line)
+      and line.caller is :guest(name, their_pass)
+      and name == receiver
+      and state.holder_of(their_pass) == receiver
+  }
+
+  // Naming anyone but the partner gets one answer, whether they're listed, online or neither.
+  claim if state.holder_of(pass) is some(speaker) and state.day is some(day) {
+    (fails Refusal.no_conversation) == not day.are_talking(speaker, receiver)
+  }
+
+  claim if succeeds {
+    state.holder_of(pass) is some(speaker) and Board.tell(text: "FROM {speaker} {words}") called
+  }
+
   speaker = state.holder_of(pass) else fail Refusal.denied
   if state.day?.are_talking(speaker, receiver) != true { fail Refusal.no_conversation }
 
-  shared_state.change(Switchboard, (board, tx) => {
-    id = board.line_of(receiver) else fail Refusal.not_heard
-    if not is_valid(board.lines.at(id).caller, state) { fail Refusal.not_heard }
+  id = @line_of(receiver) else fail Refusal.not_heard
+  if not is_valid(@lines.at(id).caller, state) { fail Refusal.not_heard }
 
-    // Half of the outbox is kept for notices, so that nobody can talk their partner off the line.
-    if board.lines.at(id).outbox.text.size > max_outbox_size / 2 { fail Refusal.not_heard }
+  // Half of the outbox is kept for notices, so that nobody can talk their partner off the line.
+  if @lines.at(id).outbox.text.size > max_outbox_size / 2 { fail Refusal.not_heard }
 
-    // The conversation may have been saved but not yet announced.
-    board.bring_up_to_date(edit tx, id, state, Clock.now())
-    board.tell(edit tx, id, "FROM {speaker} {words}")
-  })
+  // The conversation may have been saved but not yet announced.
+  @bring_up_to_date(edit tx, id, state, moment)
+  @tell(edit tx, id, "FROM {speaker} {words}")
 }
 
 // ## For the dispatcher

@@ -71,6 +71,12 @@ fn sign_in(connection: listener.Connection, greeting: [u8], tokens: config.Token
 }
 
 fn answer(caller: Caller, line: [u8]) -> Text {
+  // A guest looks things up, acts and speaks as nobody but themselves.
+  claim before switchboard.current_notices(asker) { asker == caller }
+  claim before switchboard.current_plan(asker) { asker == caller }
+  claim before act(used, _) { caller is :guest(_, pass) and used == pass }
+  claim before switchboard.say(used, _, _) { caller is :guest(_, pass) and used == pass }
+
   match caller {
     :recruiter => match protocol.parse_recruiter_request(line) {
       :order(order) => {
