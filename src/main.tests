@@ -1,4 +1,5 @@
 // These tests run the real main on a simulated network, disk and clock.
+import random
 import tasks
 import server/scenarios {
   checkpoint, close, move_clock, power_loss, send_sigterm, start, wait, write_bytes,
@@ -526,4 +527,96 @@ test "a warning doesn't outlive the start of its obstacle" {
       expect started.filter(reply => reply.contains("UNLIKELY")) == []
     })
   })
+}
+
+// ## Random afternoons
+
+// Has one of these guests do something. Their requests may name anyone in `known`.
+fn act_at_random(
+  passes: Map<Text, Text>,
+  guests: [Text],
+  known: [Text],
+  edit online: Set<Text>,
+  edit rng: random.Rng,
+) -> List<Text> {
+  name = guests[rng.below(guests.size)]
+  other = known[rng.below(known.size)]
+  leaves = "+{rng.between(2, 16)}0"
+  if online.add(name) { return send(name, "JOIN {passes[name]} {leaves}") }
+  match rng.below(12) {
+    0 => {
+      close(name)
+      online.swap_remove(name)
+      []
+    }
+    1 => send(name, "LEAVING {leaves}")
+    2 => send(name, "BREAK +{rng.below(20)} {rng.between(1, 20)}")
+    3 => send(name, "UNTIL {other} +{rng.below(40)}")
+    4 => send(name, "ABORT {other}")
+    5 | 6 | 7 => send(name, known.map(each => "DONE {each}").join("\n"))
+    else => send(name, known.map(each => "SAY {each} I am {name}").join("\n"))
+  }
+}
+
+// The minute that a step of a random afternoon begins.
+fn wait_for_step(step: Int) { wait(time_until("13:00") + step * 2m + 1s) }
+
+// The strangers compete with nobody in `small_day`, since that would rightly move their plan.
+const strangers_day = """
+  INTERVIEWER yan 13:00 17:00
+  INTERVIEWER zoe 13:00 15:00
+  INTERVIEW ops intro 5 BY yan,zoe
+  INTERVIEW ops drill 10 BY yan,zoe AFTER intro
+  CANDIDATE vic ops 13:00 17:00
+  CANDIDATE wes ops 13:00 17:00
+  BREAK yan 13:20 10
+  """
+
+// Returns every line that Ann, Bob and Cara are sent, and then some that the strangers are.
+fn overheard(seed: Int, has_strangers: Bool) -> (List<Text>, List<Text>) {
+  friends: List<Text> = ["ann", "bob", "cara"]
+  strangers: List<Text> = ["vic", "wes", "yan", "zoe"]
+  everyone = friends + strangers
+  var heard = List<Text>(), strangers_heard = List<Text>()
+  with_server(() => {
+    passes = set_up(if has_strangers { "{small_day}\n{strangers_day}" } else { small_day })
+    var online = Set<Text>()
+    var rng = random.new(seed), strangers_rng = random.stream(seed, 1)
+    for step in 1..30 {
+      wait_for_step(step)
+      heard += act_at_random(passes, friends, everyone, edit online, edit rng)
+      wait(time_until("13:00") + step * 2m + 5s)
+      if has_strangers {
+        strangers_heard += act_at_random(
+          passes,
+          strangers,
+          everyone,
+          edit online,
+          edit strangers_rng,
+        )
+      }
+
+      for name in friends.filter(name => online.has(name)) {
+        heard += send(name, "STATUS\nPLAN").map(line => "{name}: {line}")
+      }
+    }
+  })
+
+  (heard, strangers_heard)
+}
+
+test "guests are sent the same lines, whatever strangers do and whether or not there are any" {
+  set_time_limit(120s)
+  var heard = List<Text>(), strangers_heard = List<Text>()
+  for seed in 0..8 {
+    (in_company, by_strangers) = overheard(seed, true)
+    expect in_company == overheard(seed, false).0
+    heard += in_company
+    strangers_heard += by_strangers
+  }
+
+  // Both groups had something to give away.
+  for word in ["CONNECTED", "FROM", "ENDED", "NEXT", "BREAK", "ERR no_conversation"] {
+    expect [heard, strangers_heard].all(lines => lines.any(line => line.contains(word)))
+  }
 }
