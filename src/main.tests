@@ -620,3 +620,84 @@ test "guests are sent the same lines, whatever strangers do and whether or not t
     expect [heard, strangers_heard].all(lines => lines.any(line => line.contains(word)))
   }
 }
+
+const crowded_day = """
+  DAY today +00:00 13:00
+  INTERVIEWER ann 13:00 14:30
+  INTERVIEWER bob 13:00 15:00
+  INTERVIEW dev screen 10 BY ann,bob
+  INTERVIEW dev code 20 BY ann,bob AFTER screen
+  CANDIDATE cara dev 13:00 14:00
+  CANDIDATE dan dev 13:00 15:00
+  CANDIDATE eve dev 13:30 14:30
+  """
+
+// A candidate's interviews that STATUS and PLAN don't show as done, going on or booked.
+fn left_out_of(rows: [Text], candidate: Str) -> List<Text> {
+  interviews: List<Text> = ["screen", "code"]
+  interviews.filter(interview => not rows.any(row => match row.words().list() {
+    ["-", "ENDED", name, _, topic, "done", ..]
+      | ["-", "PERSON", name, _, _, _, "CONNECTED" | "OVERRUN", _, topic, ..]
+      | ["-", _, _, "INTERVIEW", name, _, topic] => name == candidate and topic == interview
+    else => false
+  }))
+}
+
+// Plays an afternoon that has a power failure in it. Returns how many warnings lapsed and then came
+// back in the same words.
+fn listen_for_warnings(seed: Int) -> Int {
+  var returned = 0
+  with_server(() => {
+    passes = set_up(crowded_day)
+    names = passes.keys()
+    var rng = random.new(seed), online = Set<Text>(), obstacles = Map<Text, Text>()
+    var heard = send("listener", "RECRUITER {token}")
+    var warnings = Set<Text>()
+    failure_step = rng.between(5, 35)
+    for step in 1..40 {
+      wait_for_step(step)
+      if step == failure_step {
+        power_loss()
+        for name in online.keys() + ["recruiter", "listener"] { close(name) }
+        online.clear()
+        obstacles.clear()
+        warnings.clear()
+        start([])
+        sign_in_recruiter()
+        heard = send("listener", "RECRUITER {token}")
+      }
+
+      _ = act_at_random(passes, names, names, edit online, edit rng)
+      wait(20s)
+      for line in replace(edit heard, []) + receive("listener") {
+        match line.words().list() {
+          ["*", "UNLIKELY", candidate, obstacle, ..] => {
+            if not warnings.add(line) { returned += 1 }
+            obstacles[candidate] = obstacle
+          }
+          ["*", "ON_TRACK" | "TIGHT", candidate, ..] => _ = obstacles.swap_remove(candidate)
+          else => {}
+        }
+      }
+
+      rows = send("recruiter", "STATUS\nPLAN")
+      for candidate in ["cara", "dan", "eve"] {
+        left_out = left_out_of(rows, candidate)
+        expect if obstacles.get(candidate) is some(named) {
+          left_out.has(named)
+        } else {
+          left_out.is_empty()
+        }
+      }
+    }
+  })
+
+  returned
+}
+
+test "a recruiter who only listens has been warned of just those whom the plan doesn't get through" {
+  set_time_limit(120s)
+  var returned = 0
+  for seed in 0..10 { returned += listen_for_warnings(seed) }
+  expect returned > 0
+}
