@@ -306,6 +306,22 @@ test "whatever fails, a conversation isn't forgotten, and nor is an ending that 
   })
 }
 
+test "whatever fails, no break is forgotten that was confirmed, and the roles are kept" {
+  with_server(() => {
+    join(set_up("{small_day}\nBREAK cara 15:00 20"), "cara")
+    reply = simulate(() => ask("cara", "BREAK 16:00 15"))
+
+    expect ask("after", "RECRUITER {token}") == "OK recruiter"
+    plan = send("after", "PLAN")
+    expect plan.has("- 15:00 15:20 BREAK cara")
+    expect plan.has("- 16:00 16:15 BREAK cara") or reply != "OK"
+    expect plan
+        .filter(line => line.contains("INTERVIEW"))
+        .map(line => line.words().list()[4..].join(" "))
+      == ["cara ann screen", "cara bob code"]
+  })
+}
+
 test "what's said reaches the partner, and nobody else" {
   with_server(() => {
     passes = set_up(small_day)
