@@ -88,8 +88,14 @@ fn in_order(bookings: [Booking], breaks: [(Span, Text)]) -> List<Text> {
 }
 
 fn Situation.next_for(self, name: Name) -> Text {
-  next = @bookings_for(name).first() else return "NEXT none"
+  next = @next_booking(name) else return "NEXT none"
   "NEXT {topic_for(name, next.pairing)} about {clock.format(next.span.start)}"
+}
+
+fn Situation.next_booking(self, name: Name) -> read Booking? {
+  claim result == @forecast.bookings_of(name).first()
+
+  @forecast.bookings.first_where(booking => booking.pairing.involves(name))
 }
 
 fn Situation.endings_for(self, name: Name) -> List<Text> {
