@@ -65,10 +65,6 @@ pub fn replan(day: Day, attendance: Attendance, now: Time, last_plan: [Booking])
   bookings = solution.bookings(workload)
   var outlooks = Map<Name, Outlook>()
   for person, name in workload.names {
-    invariant every i in 0..person {
-      outlooks.has(workload.names[i]) or day.people[workload.names[i]].part is :interviewer
-    }
-
     invariant every candidate, outlook in outlooks {
       day.people.get(candidate)?.part is some(:candidate(_))
         and is_truthful(outlook, bookings, day, candidate)

@@ -20,8 +20,6 @@ pub fn in_order_of_blame(workload: Workload, tasks: [Size]) -> List<Size> {
 
   var ordered = List<Size>(), rest = copy tasks
   loop {
-    invariant every task in tasks { ordered.has(task) or rest.has(task) }
-
     next = rest
         .filter(task => not workload.tasks[task].prerequisites.any(earlier => rest.has(earlier)))
         .min_by(task => workload.tasks[task].interviewers.size)

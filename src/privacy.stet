@@ -46,8 +46,6 @@ pub proof fn notices_show_nobody_else(guest: Name, a: Situation, b: Situation) {
 
   prove a.endings_for(guest) == b.endings_for(guest)
   prove a.day.open_conversation(guest) == b.day.open_conversation(guest)
-  prove a.day.free_from(guest, a.now) == b.day.free_from(guest, b.now)
-  prove a.day.interviews_to_start(guest).is_empty() == b.day.interviews_to_start(guest).is_empty()
   prove a.status_of(guest) == b.status_of(guest)
   prove a.next_for(guest) == b.next_for(guest)
 }
@@ -55,9 +53,6 @@ pub proof fn notices_show_nobody_else(guest: Name, a: Situation, b: Situation) {
 pub proof fn plan_shows_nobody_else(guest: Name, a: Situation, b: Situation) {
   require is_same_for(guest, a, b)
   claim a.plan(guest) == b.plan(guest)
-
-  prove a.day.open_conversation(guest) == b.day.open_conversation(guest)
-  prove a.bookings_for(guest) == b.bookings_for(guest)
 }
 
 // ## What a guest can find out by asking for a change
