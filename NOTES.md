@@ -15,6 +15,11 @@ None.
 8. The obstacle in an `UNLIKELY` warning is an interview that the candidate still owes and that the
    same plan leaves out, never one that is booked, going on or done.
 9. The cause in that warning is true of that interview.
+10. No request but the recruiter's `CLOSE` replaces the day or forgets any of it.
+11. An interview keeps the length, the prerequisites and the interviewers that it was given.
+12. A break moves only when an overrun reaches it, and no further than it must.
+13. A guest learns nothing about other people, beyond their own conversations and bookings and
+    whether their partner can hear them.
 
 ## Other rules
 - A break is either a rest after each of a person's conversations, or a break at a set time. If a

@@ -81,31 +81,70 @@ A day has room for 100 people with 20 breaks each, and 50 roles of 12 interviews
 4,096 bytes. Replanning takes about 20 ms for eight candidates, and 0.4 s for the largest day.
 
 ## What's proved
-The planner only proposes. Every change to a day goes through src/day.stet, and these are proved of
-it, for the times that it's given:
-
-- No candidate meets the same interviewer twice, and no conversation is forgotten until the day is
-  closed.
+**The day** (src/day.stet). The planner only proposes, and the day decides.
+- No candidate meets the same interviewer twice.
 - An interview starts only if its prerequisites are done, its interviewer may conduct it, and its
   planned length ends by both leaving times and clears both people's breaks.
 - Nobody is in two conversations at once, or starts one before their whole rest has passed since the
   last one really ended.
 - No break is ever shortened or dropped, and none overlaps a conversation that has ended.
+- A break moves only when its owner's overrun reaches it, or pushes an earlier break into it. It
+  then begins as soon as that's over.
 - A proposal that keeps all of these rules is accepted, if the day has opened, both people have
   dialed in and the interview is still owed.
 
-It's also proved, of src/forecast.stet, that the obstacle in an `UNLIKELY` warning is never an
-interview that the same plan has booked for that candidate.
+**Requests** (src/commands.stet). These proofs begin once a line has been parsed, and are about the
+requests that are accepted.
+- `INTERVIEW` records the length, every interviewer and every prerequisite. `ALLOW` adds that one
+  interviewer to that one interview. Neither changes anything else in any role.
+- A new person's role, hours and rest, a guest's leaving time, a break and an ending's outcome are
+  recorded as they were given. A guest only ends an interview that they're conducting.
+
+**The saved state** (src/state.stet and src/main.stet), for every change that the relay can make.
+- Only `CLOSE` erases the day, and only on a connection whose recruiter's token was accepted. It
+  erases the passes too, and never a conversation that's going on.
+- No other change replaces the day's clock, forgets a conversation, a person or a break, or loses an
+  interview, its length, a prerequisite or an interviewer.
+- A start or an ending is saved with the time of that change, except that an ending is never put
+  before its start.
+
+All of those but who may close the day are also checked before each save.
+
+**Warnings** (src/forecast.stet, src/notices.stet and src/switchboard.stet).
+- A candidate is `UNLIKELY` exactly when the plan has no place for an interview that they still owe.
+  The obstacle is such an interview.
+- Every plan that's made is published. Each of its warnings is then queued for every recruiter's
+  connection, unless it has been already, the obstacle is no longer owed, or the connection is being
+  closed. One that lapses and comes back is queued again.
+
+These proofs stop at the queue, and don't say when a plan is made or that it can be carried out.
+
+**What a guest learns** (src/privacy.stet and src/switchboard.stet).
+- Their notices, `STATUS` and `PLAN` depend only on the time, their own hours, breaks, conversations
+  and bookings, whether they owe an interview, and whether the partner they're talking to is online.
+- Whether a change of theirs is refused, and why, depends on nobody else, whomever it names.
+- Speech is queued only for the partner. Naming anyone else gets `no_conversation`, whether or not
+  they're listed or online.
+
+These proofs take the plan as given. A guest's own bookings are planned around everyone else, so a
+late `NEXT` can suggest that an interviewer is busy. They don't cover how long a reply takes.
+
+All of the proofs are about calls that return. They trust Stet's libraries, such as the store and
+the check of the token.
 
 ## What's only tested
-- That commands are parsed and roles recorded as they were typed, and that the clock is read rightly.
-- Passes, who may do what, and that speech reaches only the partner.
+- That lines are parsed as they were typed, apart from the proof that no other line is taken for
+  `CLOSE`. That valid requests are accepted, and that the clock is read rightly.
+- That a pass signs in the right guest, and that what's queued reaches that connection. On random
+  afternoons, guests are sent the same lines whatever a group of strangers does.
 - That confirmed changes survive a crash or a power failure.
-- The notices, and who is warned about.
-- That an obstacle is still owed, and that its cause is true. On 300 small crowded days, each
-  warning is checked against every schedule that the candidate could have alone. The relay itself
-  uses a limited search, so for a role with many tightly packed interviews it may miss such a
-  schedule, and give another cause where `interviewers_busy` is the true one.
+- That the relay replans promptly after each change. On random afternoons with a power failure, a
+  recruiter who only listens has been warned of just those whom the plan doesn't get through.
+- What the other notices say, including `TIGHT`.
+- That an obstacle's cause is true. On 300 small crowded days, each warning is checked against every
+  schedule that the candidate could have alone. The relay itself uses a limited search, so for a
+  role with many tightly packed interviews it may miss such a schedule, and give another cause where
+  `interviewers_busy` is the true one.
 - How good the plans are. The search is limited, so it may miss a way for someone to finish. It
   matches the best of all schedules on 300 small days, and gets all eight candidates through 100
   days that barely fit. In simulated afternoons with overruns, more finish in total than if any two
