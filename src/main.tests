@@ -265,6 +265,31 @@ test "nobody is connected to someone who has hung up" {
   })
 }
 
+test "someone who came early keeps their place while they hang up for a rest" {
+  with_server(() => {
+    passes = set_up("""
+      DAY today +00:00 13:00
+      INTERVIEWER ann 13:00 17:00
+      INTERVIEWER founder 13:00 17:00
+      INTERVIEW dev screen 20 BY ann
+      INTERVIEW dev vision 30 BY founder AFTER screen
+      INTERVIEW ops intro 45 BY founder
+      CANDIDATE cara dev 15:00 17:00
+      CANDIDATE dan ops 13:00 17:00
+      """)
+    join(passes, "cara", "14:00")
+    for name in ["ann", "founder", "dan"] { join(passes, name) }
+    wait(time_until("13:20"))
+    expect ask("ann", "DONE cara") == "OK"
+
+    close("cara")
+    wait(time_until("13:24"))
+    join(passes, "cara", "14:00")
+    wait(time_until("13:26"))
+    expect receive("cara").has("* CONNECTED founder vision until 13:55")
+  })
+}
+
 test "when several dial in at once, the interviewer gets exactly one of them" {
   with_server(() => {
     passes = set_up("{small_day}\nCANDIDATE dan dev 13:00 17:00")
@@ -476,6 +501,18 @@ test "the interviewers are called busy if the candidate could finish alone" {
       CANDIDATE dan dev 13:00 17:00
       """)
     expect outlooks_now() == ["ON_TRACK cara", "UNLIKELY dan code interviewers_busy"]
+  })
+}
+
+test "an interview can be planned between someone's arrival and their first break" {
+  with_server(() => {
+    set_up_tomorrow("""
+      INTERVIEWER founder 13:00 14:00
+      BREAK founder 13:14 46
+      INTERVIEW dev hello 10 BY founder
+      CANDIDATE cara dev 13:00 17:00
+      """)
+    expect outlooks_now() == ["ON_TRACK cara"]
   })
 }
 
