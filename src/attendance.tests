@@ -1,5 +1,6 @@
+import random
 import ./calendar
-import ./clock
+import ./clock { Span, TimeOfDay, hour }
 import ./samples { at, dialed_day, listed_day, pairing }
 
 const setup = """
@@ -44,4 +45,69 @@ test "an overrun is expected to go on, with the whole break after it" {
   times =
     ["14:10", "14:31", "14:40", "15:30"].map(now => with_online(["ann"]).next_for_ann(day, now))
   expect times == ["14:50", "14:53", "15:10", "16:05"]
+}
+
+// ## Being offline, on random days
+
+// Ann's listed hours, her rest and her breaks have nothing to do with when she really comes.
+fn random_day(edit rng: random.Rng) -> Day {
+  arrives = clock.format(at("12:30") + rng.below(180) * minute)
+  var day = listed_day(setup.replace("14:00 17:00", "{arrives} 17:00 REST {rng.below(20)}"))
+  for _ in 0..rng.below(6) {
+    span = Span.lasting(at("13:30") + rng.below(120) * minute, rng.between(1, 30) * minute)
+    if day.people["ann"].breaks.avoid(span) { day.promise_break("ann", span, 0) }
+  }
+
+  day
+}
+
+// From `earliest` on, the plan has the same room for Ann as it would if she were online.
+fn Attendance.expect_to_count_on_ann(self, day: Day, now: Time, earliest: Time) {
+  offline = @calendar_of(day, "ann", now)
+  online = with_online(["ann"]).calendar_of(day, "ann", now)
+  for length in [minute, 10 * minute, 45 * minute] {
+    expect calendar.first_shared_start(offline, offline, earliest, length)
+      == calendar.first_shared_start(online, online, earliest, length)
+  }
+}
+
+test "until someone is 15 minutes late, the plan loses at most 2 minutes of their listed hours" {
+  for seed in 0..300 {
+    var rng = random.new(seed)
+    day = random_day(edit rng)
+    due = max(day.opens, day.people["ann"].arrives)
+    for now in due - 30 * minute..due + 15 * minute by minute {
+      with_online([])
+        .expect_to_count_on_ann(day, now, if now < due { due } else { now + 2 * minute })
+    }
+  }
+}
+
+test "for 15 minutes after a hang-up, a restart or a rest, the plan loses at most 2 minutes" {
+  for seed in 0..300 {
+    var rng = random.new(seed)
+    var day = random_day(edit rng)
+    for name in day.people.keys() {
+      day.dial_in(name, TimeOfDay(at("14:00") + rng.below(4) * hour))
+    }
+
+    cut_off = at("13:00") + rng.below(60) * minute
+    var due = cut_off
+    if rng.chance(0.5) {
+      expect day.start(pairing("cara", "ann", "screen"), at("13:00"))
+      ended = at("13:00") + rng.below(60) * minute
+      day.end("cara", "ann", :done, ended)
+      due = max(due, ended + day.people["ann"].rest)
+    }
+
+    attendance = if rng.chance(0.5) {
+      Attendance { ..with_online([]), hung_up: Map.of_pairs([("ann", cut_off)]) }
+    } else {
+      Attendance { ..with_online([]), relay_started: cut_off }
+    }
+
+    for now in cut_off..due + 15 * minute by minute {
+      attendance.expect_to_count_on_ann(day, now, now + 2 * minute)
+    }
+  }
 }
