@@ -58,7 +58,8 @@ None.
   do without them.
 - Someone who dials in early is available as soon as the day opens.
 - Someone who is late or cut off is expected within 2 minutes, for 15 minutes. After that, the plan
-  does without them until they dial in. Hanging up for a rest or a break isn't being late.
+  does without them until they dial in, or until their listed hours if those are still to come.
+  Hanging up for a rest or a break isn't being late. A restart cuts off all who have dialed in.
 - An overrun is expected to last as long again as it has so far, between 2 and 15 minutes.
 - A dropped call or a restart doesn't end a conversation. Only its interviewer or the recruiter does.
 - A guest has one connection, and a new one takes over. The recruiter may have several.

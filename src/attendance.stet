@@ -36,26 +36,35 @@ pub fn Attendance.calendar_of(self, day: Day, name: Name, now: Time) -> Calendar
   if now >= person.leaves { return Calendar.absent() }
 
   rested = day.latest_conversation(name).map(latest => likely_end(latest, now) + person.rest)
-    else day.opens
-  from = if @online.has(name) {
-    max(now, rested)
+  here = if @online.has(name) {
+    now
   } else {
-    due = @due_back(day, name, rested)
-    if now >= due + patience { return Calendar.absent() }
-    if now < due { due } else { now + any_moment }
+    @times_due(day, name, rested).filter_map(due => expected_at(due, person.breaks, now)).min()
+      else return Calendar.absent()
   }
 
+  from = max(here, rested else day.opens)
   Calendar(from, person.leaves, person.rest, likely_breaks(day, name, now).spans)
 }
 
-// When someone who isn't connected ought to be. It's fine to hang up for a rest or a break.
-fn Attendance.due_back(self, day: Day, name: Name, rested: Time) -> Time {
+// The times when someone who isn't connected ought to be. Each is waited for by itself, since a
+// person who dials in before their listed hours may have come early, or may be trying their pass.
+fn Attendance.times_due(self, day: Day, name: Name, rested: Time?) -> List<Time> {
   person = day.people[name]
-  var due = max(rested, person.arrives)
-  if person.has_dialed_in { due = max(due, @hung_up.get(name) else @relay_started) }
-  for span in person.breaks.spans {
-    if span.start < due + patience { due = max(due, span.end) }
+  var times = List<Time>()
+  if person.arrives < person.leaves { times.push(max(person.arrives, day.opens)) }
+  if person.has_dialed_in { times.push(@hung_up.get(name) else @relay_started) }
+  if rested is some(time) { times.push(time) }
+  times
+}
+
+// It's none once they're no longer waited for. It's fine to stay away for a break that has begun.
+fn expected_at(due: Time, breaks: Breaks, now: Time) -> Time? {
+  var back = due
+  for span in breaks.spans {
+    if span.start <= now and span.start < back + patience { back = max(back, span.end) }
   }
 
-  due
+  if now >= back + patience { return none }
+  if now < back { back } else { now + any_moment }
 }

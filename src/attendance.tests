@@ -39,6 +39,16 @@ test "someone who's cut off is waited for from then, or from the end of their br
   expect restarted.next_for_ann(dialed_day(setup), "15:10") == "15:12"
 }
 
+test "an early comer who's gone for 15 minutes is expected at their listed hours, if they'd stay" {
+  var day = dialed_day(setup)
+  gone = Attendance { ..with_online([]), hung_up: Map.of_pairs([("ann", at("13:10"))]) }
+  times = ["13:24", "13:25", "14:14", "14:15"].map(now => gone.next_for_ann(day, now))
+  expect times == ["13:26", "14:00", "14:16", "never"]
+
+  day.dial_in("ann", TimeOfDay(at("13:50")))
+  expect gone.calendar_of(day, "ann", at("13:25")).is_absent
+}
+
 test "an overrun is expected to go on, with the whole break after it" {
   var day = dialed_day("{setup}\nBREAK ann 14:30 20")
   expect day.start(pairing("cara", "ann", "screen"), at("14:00"))
