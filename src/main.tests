@@ -236,6 +236,20 @@ test "the recruiter is warned during an overrun, and the break after it stays wh
   })
 }
 
+test "a candidate who's still talking at their leaving time isn't called absent" {
+  with_server(() => {
+    passes = set_up(small_day)
+    for name in ["ann", "bob"] { join(passes, name) }
+    join(passes, "cara", "13:35")
+    wait(time_until("13:36"))
+    expect has_status("recruiter", "PERSON cara online leaves 13:35 OVERRUN ann screen since 13:30")
+    expect outlooks_now() == ["UNLIKELY cara code no_time"]
+
+    expect ask("ann", "DONE cara") == "OK"
+    expect outlooks_now() == ["UNLIKELY cara code candidate_absent"]
+  })
+}
+
 test "an aborted interview goes to somebody new, once the recruiter allows one" {
   with_server(() => {
     join_all(set_up("{small_day}\nINTERVIEWER cyd 13:00 17:00"))
