@@ -190,7 +190,7 @@ fn play_and_audit(seed: Int) -> List<Cause> {
     }
 
     latest = forecast.replan(day, attendance, now, latest.bookings)
-    here = Set.of(attendance.online.keys().filter(name => now < day.people[name].leaves))
+    here = Set.of(attendance.online.keys().filter(name => not has_left(day, name, now)))
     for candidate, outlook in latest.outlooks {
       :unlikely(obstacle, cause) = outlook else continue
       Alone { day, here, candidate, now }.audit(latest, obstacle, cause)
@@ -205,6 +205,11 @@ fn play_and_audit(seed: Int) -> List<Cause> {
   }
 
   causes
+}
+
+// An overrun isn't cut off at a leaving time.
+fn has_left(day: Day, name: Name, now: Time) -> Bool {
+  now >= day.people[name].leaves and day.open_conversation(name) is none
 }
 
 // The missing are only offline when the relay wouldn't wait for them, so that nobody's time is a
