@@ -33,7 +33,8 @@ pub fn likely_breaks(day: Day, name: Name, now: Time) -> Breaks {
 
 pub fn Attendance.calendar_of(self, day: Day, name: Name, now: Time) -> Calendar {
   person = day.people[name]
-  if now >= person.leaves { return Calendar.absent() }
+  is_talking = @online.has(name) and day.open_conversation(name) is not none
+  if now >= person.leaves and not is_talking { return Calendar.absent() }
 
   rested = day.latest_conversation(name).map(latest => likely_end(latest, now) + person.rest)
   here = if @online.has(name) {
