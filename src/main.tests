@@ -596,6 +596,49 @@ test "a warning doesn't outlive the start of its obstacle" {
   })
 }
 
+fn send_after(delay: Duration, connection: Str, lines: Str) -> List<Text> {
+  _ = tasks.sleep(delay)
+  send(connection, lines)
+}
+
+// On a slow disk, the next day can begin while the relay is still acting on its plan for the last.
+test "the plan for a day that has been closed isn't shown in the next" {
+  with_server(() => {
+    passes = set_up(small_day)
+    join(passes, "ann")
+    expect ask("other", "RECRUITER {token}") == "OK recruiter"
+
+    next_day = "DAY today +00:00 13:00\nSTATUS\nPLAN"
+    delay = each(10ms, 21ms)
+    scenarios.set_disk_fault(:slow(20ms))
+    (_, by_recruiter, by_other) = simulate(
+      only: [],
+      () => tasks.all(
+        () => send("cara", "JOIN {passes["cara"]} 17:00"),
+        () => send_after(10ms, "recruiter", "CLOSE\n{next_day}"),
+        () => send_after(delay, "other", next_day),
+      ),
+    )
+
+    // A notice about a person may have been queued before the day was closed.
+    for heard in [by_recruiter, by_other] {
+      began = heard.find("OK 2027-01-08 opens 13:00") else continue
+      expect heard[began..].filter(line => line.contains("cara") and not line.contains("* PERSON"))
+        == []
+    }
+  })
+}
+
+test "the day after one that was closed gets its own plan and warnings" {
+  with_server(() => {
+    _ = set_up(small_day)
+    expect ask("recruiter", "CLOSE") == "OK"
+    for line in small_day.lines() { expect ask("recruiter", line).starts_with("OK") }
+    expect outlooks_after("EXPECT cara 13:00 14:00") == ["UNLIKELY cara code no_time"]
+    expect planned() == ["cara screen"]
+  })
+}
+
 // ## Random afternoons
 
 // Has one of these guests do something. Their requests may name anyone in `known`.
