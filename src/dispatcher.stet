@@ -28,10 +28,11 @@ pub fn run() {
 fn take_turn() -> Duration {
   // Every plan that's made is published, even if its starts can't be saved.
   claim after make_plan(_, _) returned some(made) {
-    any switchboard.publish(published) returned _ { identical(published, made) }
+    any switchboard.publish(published, _) returned _ { identical(published, made) }
   }
 
   day = copy database.state().day else return forever
+  day_number = database.state().day_number
   now = day.clock.time_at(Clock.now())
   latest = make_plan(day, now) else return retry_delay
 
@@ -42,7 +43,7 @@ fn take_turn() -> Duration {
     Clock.now() + connect(due)
   }
 
-  switchboard.publish(latest)
+  switchboard.publish(latest, day_number)
   next - Clock.now()
 }
 

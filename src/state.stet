@@ -12,6 +12,7 @@ data PassHolder { name: Name }
 
 pub type State {
   pub readonly day: Day? = none,
+  pub readonly day_number: Int = 0,  // This tells a day from those that were closed before it.
   passes: store.Table<PassHash, PassHolder> = store.Table(),
 }
 
@@ -99,9 +100,12 @@ pub fn State.start_all(edit self, pairings: [Pairing], moment: Moment) -> Bool {
 
 // Erases the day, and its passes with it.
 pub fn State.close_day(edit self) {
+  claim if succeeds { @day_number > old @day_number }
+
   day = @day else fail Refusal.no_day
   if day.conversations.any(each => each.is_open()) { fail Refusal.still_talking }
   @day = none
+  @day_number += 1
   @passes.clear()
 }
 

@@ -31,7 +31,8 @@ pub type Board {
   lines_opened: Int = 0,
   hung_up: Map<Name, Moment> = Map(),
   forecast: Frozen<Forecast> = Frozen.of(Forecast {}),
-  revision: Int = 0,  // This counts the changes that call for a new plan.
+  planned_day: Int = 0,  // the number of the day that the forecast was made for
+  revision: Int = 0,     // This counts the changes that call for a new plan.
 }
 
 fn Board.visit_tables(edit self, edit visitor: Visitor) { @lines.visit(edit visitor) }
@@ -219,6 +220,14 @@ fn Board.plan_for(self, caller: Caller, state: State, moment: Moment) -> List<Te
 }
 
 fn Board.situation_for(self, caller: Caller, state: State, moment: Moment) -> Situation? {
+  // **Old plans.** Nobody is shown any of a plan that was made for another day.
+  claim if result is some(shown) {
+    identical(
+      shown.forecast,
+      if @planned_day == state.day_number { @forecast.value } else { Forecast {} },
+    )
+  }
+
   day = try state.day
   if not is_valid(caller, state) { return none }
   Situation { day, online: @online(), forecast: @forecast, now: day.clock.time_at(moment) }
@@ -309,13 +318,16 @@ pub fn current_forecast() -> Frozen<Forecast> {
 }
 
 // Tells everyone what's new for them, now that there's a new plan.
-pub fn publish(latest: Forecast) {
+pub fn publish(latest: Forecast, day_number: Int) {
   claim Board.announce called
-  claim before Board.announce(board, _, _, _) { identical(board.forecast.value, latest) }
+  claim before Board.announce(board, _, _, _) {
+    identical(board.forecast.value, latest) and board.planned_day == day_number
+  }
 
   state = database.state()
   shared_state.change(Switchboard, (board, tx) => {
     board.forecast = Frozen.of(latest)
+    board.planned_day = day_number
     board.announce(edit tx, state, Clock.now())
   })
 }
