@@ -20,6 +20,7 @@ None.
 12. A break moves only when an overrun reaches it, and no further than it must.
 13. A guest learns nothing about other people, beyond their own conversations and bookings and
     whether their partner can hear them.
+14. Once a day is closed, nothing that was planned for it is shown or started.
 
 ## Other rules
 - A break is either a rest after each of a person's conversations, or a break at a set time. If a

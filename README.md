@@ -116,6 +116,8 @@ All of those but who may close the day are also checked before each save.
 - Every plan that's made is published. Each of its warnings is then queued for every recruiter's
   connection, unless it has been already, the obstacle is no longer owed, or the connection is being
   closed. One that lapses and comes back is queued again.
+- A plan is only shown, to anyone, until the day that it was published for is closed. That it's
+  published for the day that it was made for is only tested.
 
 These proofs stop at the queue, and don't say when a plan is made or that it can be carried out.
 

@@ -27,42 +27,46 @@ pub fn run() {
 // Returns how long the next turn can wait, if nothing changes.
 fn take_turn() -> Duration {
   // Every plan that's made is published, even if its starts can't be saved.
-  claim after make_plan(_, _) returned some(made) {
+  claim after make_plan(_, _, _) returned some(made) {
     any switchboard.publish(published, _) returned _ { identical(published, made) }
   }
 
-  day = copy database.state().day else return forever
-  day_number = database.state().day_number
+  (day, day_number) = current_day() else return forever
   now = day.clock.time_at(Clock.now())
-  latest = make_plan(day, now) else return retry_delay
+  latest = make_plan(day, day_number, now) else return retry_delay
 
   due = latest.bookings.filter(booking => booking.span.start <= now).map(booking => booking.pairing)
   next = if due.is_empty() {
     day.clock.moment_at(next_turn(day, latest, now))
   } else {
-    Clock.now() + connect(due)
+    Clock.now() + connect(due, day_number)
   }
 
   switchboard.publish(latest, day_number)
   next - Clock.now()
 }
 
-fn make_plan(day: Day, now: Time) -> Forecast? {
+fn current_day() -> (Day, Int)? {
+  state = database.state()
+  (try state.day, state.day_number)
+}
+
+fn make_plan(day: Day, day_number: Int, now: Time) -> Forecast? {
   attendance = switchboard.current_attendance(day.clock)
-  last_plan = switchboard.current_forecast().bookings
+  last_plan = switchboard.last_plan(day_number)
   cores.compute(() => forecast.replan(day, attendance, now, last_plan))
 }
 
 // Time has passed since the plan was begun, so each start is judged again as it's saved. Returns
 // how long to wait before planning again.
-fn connect(due: [Pairing]) -> Duration {
+fn connect(due: [Pairing], day_number: Int) -> Duration {
   claim before state.note_erasure() { false }
 
   online = switchboard.online()
   present = due.filter(pairing => online.has(pairing.candidate) and online.has(pairing.interviewer))
   has_started = database.change(
     rules.no_caller(),
-    (state, tx) => state.start_all(present, tx.now),
+    (state, tx) => state.day_number == day_number and state.start_all(present, tx.now),
   ) catch e {
     Log.line("can't save the start of a conversation: {e}")
     return retry_delay

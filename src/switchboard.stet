@@ -8,12 +8,14 @@ import ./forecast { Forecast }
 import ./notices { Situation }
 import ./passes { PassHash }
 import ./people { Name }
+import ./planner { Booking }
 import ./refusal { Refusal }
 import ./state { database, State }
 
 const max_outbox_size = 1 << 20  // A client that falls further behind than this is disconnected.
 const output_added = tasks.Notify.new()
 const revised = tasks.Notify.new()
+const no_forecast = Forecast {}
 
 pub type Caller = recruiter | guest(name: Name, pass: PassHash)
 
@@ -152,15 +154,11 @@ pub fn current_plan(caller: Caller) -> List<Text> {
 fn Board.announce(edit self, edit tx: Tx, state: State, moment: Moment) {
   claim every id in old @lines.keys() { Board.bring_up_to_date(id: id) called }
   claim before Board.bring_up_to_date(board, _, _, _, _) {
-    state.day is none or identical(board.forecast, old @forecast)
+    identical(board.forecast, old @forecast) and board.planned_day == old @planned_day
   }
 
   ids = @lines.keys()
-  if state.day is none {
-    @hung_up.clear()
-    @forecast = Frozen.of(Forecast {})
-  }
-
+  if state.day is none { @hung_up.clear() }
   for id in @lines.keys_where((_, line) => not is_valid(line.caller, state)) {
     @end_line(edit tx, id, "your pass is no longer valid")
   }
@@ -193,7 +191,7 @@ fn Board.bring_up_to_date(edit self, edit tx: Tx, id: Int, state: State, moment:
 fn Board.notices_for(self, caller: Caller, state: State, moment: Moment) -> List<Text> {
   claim if state.day is some(day) and is_valid(caller, state) {
     now = day.clock.time_at(moment)
-    whole = Situation { day, online: @online(), forecast: @forecast, now }
+    whole = Situation { day, online: @online(), forecast: @forecast_for(state.day_number), now }
     result == if caller is :guest(name, _) { whole.for_guest(name) } else { whole.for_recruiter() }
   } else {
     result.is_empty()
@@ -230,7 +228,13 @@ fn Board.situation_for(self, caller: Caller, state: State, moment: Moment) -> Si
 
   day = try state.day
   if not is_valid(caller, state) { return none }
-  Situation { day, online: @online(), forecast: @forecast, now: day.clock.time_at(moment) }
+  forecast = @forecast_for(state.day_number)
+  Situation { day, online: @online(), forecast, now: day.clock.time_at(moment) }
+}
+
+// A day can be closed, and the next begun, while a plan is being made.
+fn Board.forecast_for(self, day_number: Int) -> read Forecast {
+  if @planned_day == day_number { @forecast.value } else { no_forecast }
 }
 
 fn is_valid(caller: Caller, state: State) -> Bool {
@@ -313,8 +317,8 @@ pub fn current_attendance(day_clock: DayClock) -> Attendance {
   })
 }
 
-pub fn current_forecast() -> Frozen<Forecast> {
-  shared_state.read(Switchboard, board => board.forecast)
+pub fn last_plan(day_number: Int) -> List<Booking> {
+  shared_state.read(Switchboard, board => board.forecast_for(day_number).bookings)
 }
 
 // Tells everyone what's new for them, now that there's a new plan.
