@@ -71,6 +71,17 @@ test "all eight candidates get through the startup's afternoon" {
   expect finishers(day, plan_for(day)) == 8
 }
 
+// Half of the candidates can have both interviews. Giving everyone the first would use up the day.
+test "on a large day that's overbooked, the time isn't spread so thin that few finish" {
+  panel = List.filled_by(10, number => "i{number}")
+  everyone = panel.join(",")
+  lines = panel.map(name => "INTERVIEWER {name} 13:00 17:00 REST 0")
+    + ["INTERVIEW dev screen 30 BY {panel[..9].join(",")}", "INTERVIEW dev code 30 BY {everyone}"]
+    + List.filled_by(80, number => "CANDIDATE c{number} dev 13:00 17:00 REST 0")
+  day = dialed_day(lines.join("\n"))
+  expect finishers(day, plan_for(day)) == 40
+}
+
 // The most candidates who can finish, found by trying every next start that the rules allow. All of
 // these days' times are multiples of ten minutes.
 fn most_finishers(day: Day, from: Time) -> Int {
