@@ -167,3 +167,50 @@ test "on full days that barely fit, all eight finish" {
 
   expect counts == List.filled(100, 8)
 }
+
+// Twenty interviewers and eighty candidates, who all stay from 13:00 to 18:00.
+fn overbooked_day(edit rng: random.Rng) -> Day {
+  everyone = List.filled_by(20, number => "i{number}")
+  var lines = everyone.map(name => "INTERVIEWER {name} 13:00 18:00")
+  for round in 0..rng.between(2, 6) {
+    panel = rng.sample(everyone, Size(rng.between(4, 12))).join(",")
+    after = if round > 0 { "AFTER r0" } else { "" }
+    lines.push("INTERVIEW dev r{round} {15 * rng.between(1, 3)} BY {panel} {after}")
+  }
+
+  for number in 0..80 { lines.push("CANDIDATE c{number} dev 13:00 18:00") }
+  dialed_day(lines.join("\n"))
+}
+
+// How many finish if each candidate in turn is booked with whoever is free first, until one doesn't
+// fit.
+fn booked_by_hand(day: Day) -> Int {
+  var free_at = Map.of(day.people.keys(), name => (name, at("13:00")))
+  for finished in 0..80 {
+    var ready = at("13:00"), met = Set<Text>()
+    for interview in day.roles.interviews_of("dev") {
+      chosen = interview.interviewers
+          .filter(name => not met.has(name))
+          .min_by(name => free_at[name])
+        else return finished
+      end = max(ready, free_at[chosen]) + interview.length
+      if end > at("18:00") { return finished }
+      ready = end + 5 * 60
+      free_at[chosen] = ready
+      met.add(chosen)
+    }
+  }
+
+  80
+}
+
+test "on large days that are overbooked, at least as many finish as if they were booked by hand" {
+  set_time_limit(120s)
+  counts = List.filled_by(20, seed => {
+    var rng = random.new(seed)
+    day = overbooked_day(edit rng)
+    (booked_by_hand(day), finishers(day, plan_for(day)))
+  })
+
+  expect counts.filter(((by_hand, planned)) => planned < by_hand) == []
+}
