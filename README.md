@@ -150,4 +150,5 @@ the check of the token.
 - How good the plans are. The search is limited, so it may miss a way for someone to finish. It
   matches the best of all schedules on 300 small days, and gets all eight candidates through 100
   days that barely fit. In simulated afternoons with overruns, more finish in total than if any two
-  free people were connected.
+  free people were connected. On 20 overbooked days of 80 candidates, at least as many finish as if
+  each were booked in turn.

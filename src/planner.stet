@@ -55,9 +55,10 @@ pub fn search(workload: Workload, last_plan: [Booking], max_work: Int = usual_wo
     resumed,
     Priorities { order: resumed.order, preferred: no_preferences(workload) },
     most_urgent_first(workload),
+    one_candidate_at_a_time(workload),
   ]
   first = starts.map(start => evaluate(workload, start, was_left_out)).min_by(each => each.cost)
-    else panic("there are three starts")
+    else panic("there are four starts")
 
   var rng = random.new(workload.now)
   tries = try_count(workload, max_work)
@@ -160,6 +161,13 @@ fn most_urgent_first(workload: Workload) -> Priorities {
     (min(workload.calendars[task.candidate].until, last_interviewer_leaves), task.interviewers.size)
   })
 
+  Priorities { order, preferred: no_preferences(workload) }
+}
+
+// On an overbooked day, going by urgency gives everyone some interviews and few of them all. A
+// large day has too few tries to undo that.
+fn one_candidate_at_a_time(workload: Workload) -> Priorities {
+  order = List.filled_by(workload.tasks.size, index => Size(index))
   Priorities { order, preferred: no_preferences(workload) }
 }
 
