@@ -84,6 +84,14 @@ test "the recruiter begins a day, which survives a power failure" {
   })
 }
 
+test "the recruiter can sign in with a token of several words" {
+  phrase = "correct horse battery staple"
+  scenarios.run(main, settings: ["--listen", "127.0.0.1:8090", "RECRUITER_TOKEN={phrase}"], () => {
+    expect ask("recruiter", "RECRUITER {phrase}") == "OK recruiter"
+    expect ask("stranger", "RECRUITER correct") == "ERR denied"
+  })
+}
+
 test "a stranger is disconnected, and the lines that follow aren't run" {
   with_server(() => {
     greeting = each("RECRUITER wrong", "JOIN {token} 17:00", "DAY today +00:00 now", "")
