@@ -85,3 +85,11 @@ test "hours, rests and breaks are read as they were typed" (
   expect action_in("UNTIL {name} {end_word}") == :expect_end(name, end)
   expect parse_greeting("JOIN key {end_word}") == :guest(passes.hash("key"), end)
 }
+
+// The relay starts with any token that has no line breaks, and no spaces around it.
+test "a token is read as it was typed" (words: List<Text>) {
+  token = words.join(each(" ", "  ", "\t")).replace("\n", "").replace("\r", "").trim()
+  if token.is_empty() { return }
+  expect parse_greeting("{each("RECRUITER ", " recruiter  ")}{token}{each("", " ")}")
+    == :recruiter(token)
+}
