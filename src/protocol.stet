@@ -67,7 +67,7 @@ pub const guest_help: List<Text> = [
 pub fn parse_greeting(line: [u8]) -> Greeting {
   text = line.utf8() else fail Refusal.not_signed_in
   match text.words().list() {
-    [verb, token] if verb.equals_no_case_ascii("recruiter") => :recruiter(token)
+    [verb, _, ..] if verb.equals_no_case_ascii("recruiter") => :recruiter(after_words(text, 1))
     [verb, pass, leaves] if verb.equals_no_case_ascii("join") =>
       :guest(passes.hash(pass.lower_ascii()), parse_when(leaves.lower_ascii()))
     else => fail Refusal.not_signed_in
@@ -128,11 +128,16 @@ pub fn parse_guest_request(line: [u8]) -> GuestRequest {
 // Returns what follows the line's first two words. With a control character, such as CR, it could
 // pass for a notice from the relay.
 fn parse_speech(line: [u8]) -> Text {
-  var rest = line.utf8() else fail Refusal.bad_text
-  for word in rest.words().list()[..2] { rest = rest.trim_start()[word.size..] }
-  speech = rest.trim()
+  speech = after_words(line.utf8() else fail Refusal.bad_text, 2)
   if speech.chars.any(c => c.is_unsafe_to_print()) { fail Refusal.bad_text }
   speech
+}
+
+// Returns the rest of the text, with its own spacing.
+fn after_words(text: Str, count: Size) -> Str {
+  var rest = text
+  for word in text.words().list()[..count] { rest = rest.trim_start()[word.size..] }
+  rest.trim()
 }
 
 fn is_listed(verb: Str, help: [Text]) -> Bool {
