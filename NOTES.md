@@ -1,7 +1,21 @@
 # Notes
 
 ## Open questions
-None.
+- **Should a rest that an overrun pushes into a set break be added to it?** Today they run at the
+  same time. With an interview until 13:30 and a break from 13:35 to 13:50, someone has 20 minutes
+  off. If it runs until 13:35, they have 15, and are still due back at 13:50. Each is whole, but the
+  overrun has been made up from their time off. Adding them would delay the next interview instead.
+- **Should someone who's here go ahead of someone who's late, if only one can finish?** Today the
+  plan keeps the one that it had. If Ann has time for one interview, Cara is late, and Dan has to
+  start within 2 minutes, Ann waits for Cara. If she never comes, neither finishes. Preferring Dan
+  would cost Cara her place for being a minute late.
+- **Do roles of about 12 interviews with narrow hours have to be planned exactly?** Today the search
+  is limited. For one candidate whose 12 interviews only just fit, the first plan missed the
+  schedule on 13 of 40 days, and on 10 of those the warning said that there was none. With 8
+  interviews it missed none. An exact search would make replanning slower.
+- **May a guest infer that an interviewer is busy?** Today their `NEXT` and `PLAN` have times that
+  are planned around everyone else. They name no other candidate. Hiding that would mean giving no
+  times.
 
 ## Rules that must always hold
 1. No candidate meets the same interviewer twice.
@@ -64,6 +78,8 @@ None.
 - An overrun is expected to last as long again as it has so far, between 2 and 15 minutes.
 - A dropped call or a restart doesn't end a conversation. Only its interviewer or the recruiter does.
 - A guest has one connection, and a new one takes over. The recruiter may have several.
-- Speech is never saved. It's refused if the partner is offline or has half a megabyte unread.
+- Speech is never saved. It's refused if the partner is offline or has half a megabyte unread, or if
+  it has a control character, such as a tab or a mark that changes the direction of text.
+- A client is disconnected if it's a megabyte behind, or if a send to it is stuck for a minute.
 - A day can't be closed while a conversation is going on.
 - A bad first line closes the connection. Later mistakes don't, apart from a line that's too long.

@@ -116,8 +116,8 @@ All of those but who may close the day are also checked before each save.
 - Every plan that's made is published. Each of its warnings is then queued for every recruiter's
   connection, unless it has been already, the obstacle is no longer owed, or the connection is being
   closed. One that lapses and comes back is queued again.
-- A plan is only shown, to anyone, until the day that it was published for is closed. That it's
-  published for the day that it was made for is only tested.
+- Once its day is closed, a plan is no longer shown to anyone, and none of its warnings is queued.
+  That each plan is marked with the right day is only tested.
 
 These proofs stop at the queue, and don't say when a plan is made or that it can be carried out.
 
@@ -140,13 +140,17 @@ the check of the token.
 - That a pass signs in the right guest, and that what's queued reaches that connection. On random
   afternoons, guests are sent the same lines whatever a group of strangers does.
 - That confirmed changes survive a crash or a power failure.
+- That the relay connects people when their interview is due, and only if both are online. The
+  proofs would allow an empty plan, or one that's never carried out.
+- When someone who's late or cut off is expected. On random days, being offline costs them at most 2
+  minutes of the plan until they're given up on.
 - That the relay replans promptly after each change. On random afternoons with a power failure, a
   recruiter who only listens has been warned of just those whom the plan doesn't get through.
 - What the other notices say, including `TIGHT`.
 - That an obstacle's cause is true. On 300 small crowded days, each warning is checked against every
   schedule that the candidate could have alone. The relay itself uses a limited search, so for a
-  role with many tightly packed interviews it may miss such a schedule, and give another cause where
-  `interviewers_busy` is the true one.
+  role with many tightly packed interviews it may miss such a schedule. It then says that an
+  interview can't fit when it can, or blames other candidates who aren't in the way.
 - How good the plans are. The search is limited, so it may miss a way for someone to finish. It
   matches the best of all schedules on 300 small days, and gets all eight candidates through 100
   days that barely fit. In simulated afternoons with overruns, more finish in total than if any two

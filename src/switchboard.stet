@@ -291,7 +291,7 @@ fn Board.say(
   id = @line_of(receiver) else fail Refusal.not_heard
   if not is_valid(@lines.at(id).caller, state) { fail Refusal.not_heard }
 
-  // Half of the outbox is kept for notices, so that nobody can talk their partner off the line.
+  // Half of the outbox is kept for notices, so that speech alone can't overflow it.
   if @lines.at(id).outbox.text.size > max_outbox_size / 2 { fail Refusal.not_heard }
 
   // The conversation may have been saved but not yet announced.
