@@ -580,6 +580,17 @@ test "eight candidates get through a whole afternoon" {
   })
 }
 
+// The simulation can hold up a start for longer than one burst of requests takes.
+fn watch_until_connected() -> List<Text> {
+  var heard = List<Text>()
+  for _ in 0..5 {
+    heard += send("recruiter", "ALLOW dev code bob\nSTATUS\n".repeat(20))
+    if heard.any(line => line.starts_with("- ") and line.contains("CONNECTED")) { break }
+  }
+
+  heard
+}
+
 // On a slow disk, the recruiter's changes are saved together with the start of the conversation.
 test "a warning doesn't outlive the start of its obstacle" {
   with_server(() => {
@@ -590,10 +601,7 @@ test "a warning doesn't outlive the start of its obstacle" {
 
     scenarios.set_disk_fault(:slow(20ms))
     simulate(only: [], () => {
-      (heard, _) = tasks.all(
-        () => send("recruiter", "ALLOW dev code bob\nSTATUS\n".repeat(20)),
-        () => send("ann", "JOIN {passes["ann"]} 17:00"),
-      )
+      (heard, _) = tasks.all(watch_until_connected, () => send("ann", "JOIN {passes["ann"]} 17:00"))
 
       wait(1s)
       rows = (heard + receive("recruiter")).filter(line => not line.starts_with("*"))
