@@ -1,21 +1,7 @@
 # Notes
 
 ## Open questions
-- **Should a rest that an overrun pushes into a set break be added to it?** Today they run at the
-  same time. With an interview until 13:30 and a break from 13:35 to 13:50, someone has 20 minutes
-  off. If it runs until 13:35, they have 15, and are still due back at 13:50. Each is whole, but the
-  overrun has been made up from their time off. Adding them would delay the next interview instead.
-- **Should someone who's here go ahead of someone who's late, if only one can finish?** Today the
-  plan keeps the one that it had. If Ann has time for one interview, Cara is late, and Dan has to
-  start within 2 minutes, Ann waits for Cara. If she never comes, neither finishes. Preferring Dan
-  would cost Cara her place for being a minute late.
-- **Do roles of about 12 interviews with narrow hours have to be planned exactly?** Today the search
-  is limited. For one candidate whose 12 interviews only just fit, the first plan missed the
-  schedule on 13 of 40 days, and on 10 of those the warning said that there was none. With 8
-  interviews it missed none. An exact search would make replanning slower.
-- **May a guest infer that an interviewer is busy?** Today their `NEXT` and `PLAN` have times that
-  are planned around everyone else. They name no other candidate. Hiding that would mean giving no
-  times.
+None.
 
 ## Rules that must always hold
 1. No candidate meets the same interviewer twice.
@@ -35,6 +21,11 @@
 13. A guest learns nothing about other people, beyond their own conversations and bookings and
     whether their partner can hear them.
 14. Once a day is closed, nothing that was planned for it is shown or started.
+15. When it's one or the other, an overdue candidate doesn't keep a place that would let someone who
+    isn't overdue finish.
+16. A listed person's leaving time changes only by their own `JOIN` or `LEAVING`, or by the
+    recruiter's `EXPECT` for them before they've dialed in. So once I've dialed in, nobody but me can
+    change it.
 
 ## Other rules
 - A break is either a rest after each of a person's conversations, or a break at a set time. If a
@@ -46,21 +37,24 @@
   says that one is running over.
 - A conversation that broke off counts as a meeting. The interview is still owed, and somebody else
   has to conduct it.
-- When not everyone can finish, the relay favors nobody. It gets as many candidates as it can
-  through all of their interviews.
+- When not everyone can finish, the relay gets as many candidates as it can through all of their
+  interviews.
 - A break, an interview or a person can't be removed, since each is a promise that others may rely
   on. The recruiter can close the day and list it again. Someone who withdraws sends `LEAVING now`,
   or is given empty hours with `EXPECT`.
 - The relay's clock counts whole seconds, and goes by the machine's. Times are shown to the minute,
   rounded down.
-- A rest and a set break can run at the same time. A break that an overrun moves pushes back any
-  break that it then reaches.
+- A rest and a set break can run at the same time, also after an overrun, and each is kept whole. A
+  break that an overrun moves pushes back any break that it then reaches.
 - A break can't begin in the past, or overlap another break or the planned length of an interview
   that has started.
-- A plan aims first for the most candidates finishing. Then it avoids dropping someone whom the last
-  plan got through, and then it aims for room to overrun, the most interviews and the least waiting.
-  So two free people may be kept waiting, and a candidate who can't finish still gets the interviews
-  that cost nobody else their finish or their room to overrun.
+- A plan aims first for the most candidates finishing, overdue or not, and second for the most who
+  aren't overdue. Then it avoids dropping someone whom the last plan got through, and then it aims
+  for room to overrun, the most interviews and the least waiting. So two free people may be kept
+  waiting, and a candidate who can't finish still gets the interviews that cost nobody else their
+  finish or their room to overrun.
+- Being overdue costs a candidate their place only where another finishes in their stead, and coming
+  later doesn't by itself win it back. A restart forgets the last plan, and so who had the place.
 - An interviewer isn't used for one of a candidate's interviews if that would leave another of them
   with nobody, even while the alternative is late.
 - `interviewers_busy` means that the candidate could finish if there were no other candidates.
@@ -75,8 +69,16 @@
 - Someone who is late or cut off is expected within 2 minutes, for 15 minutes. After that, the plan
   does without them until they dial in, or until their listed hours if those are still to come.
   Hanging up for a rest or a break isn't being late. A restart cuts off all who have dialed in.
+- A candidate who has never dialed in is overdue once 2 of those 15 minutes have passed. That ends
+  only when they dial in, or when `EXPECT` gives them an arrival that makes them not yet overdue. An
+  interviewer is never overdue. The relay acts on it within a minute, with the usual warnings.
+- Those 2 minutes count from the listed arrival, or from the day's opening if that's later. A break
+  that begins before they're up puts them off until it ends. One that begins later doesn't stop
+  someone from being overdue.
 - An overrun is expected to last as long again as it has so far, between 2 and 15 minutes.
 - A dropped call or a restart doesn't end a conversation. Only its interviewer or the recruiter does.
+- A guest's `NEXT` and `PLAN` give times, even though those can suggest that an interviewer is busy.
+- Whoever has a person's pass counts as that person, even if it's the recruiter who gave it out.
 - A guest has one connection, and a new one takes over. The recruiter may have several.
 - Speech is never saved. It's refused if the partner is offline or has half a megabyte unread, or if
   it has a control character, such as a tab or a mark that changes the direction of text.
