@@ -155,4 +155,5 @@ the check of the token.
   matches the best of all schedules on 300 small days, and gets all eight candidates through 100
   days that barely fit. In simulated afternoons with overruns, more finish in total than if any two
   free people were connected. On 20 overbooked days of 80 candidates, at least as many finish as if
-  each were booked in turn.
+  each were booked in turn. The limit was measured on 40 days for one candidate whose interviews only
+  just fit. The first plan missed no schedule with 8 interviews, and 13 of the 40 with 12.
