@@ -11,6 +11,9 @@ import ./people { Name }
 const any_moment = 2 * minute
 const patience = 15 * minute
 
+// How much of that `patience` passes before a candidate who has never dialed in is overdue.
+const grace = 2 * minute
+
 pub data Attendance {
   online: Set<Name>,
   hung_up: Map<Name, Time> = Map(),  // when each guest's last connection ended
@@ -68,4 +71,28 @@ fn expected_at(due: Time, breaks: Breaks, now: Time) -> Time? {
 
   if now >= back + patience { return none }
   if now < back { back } else { now + any_moment }
+}
+
+// A break puts off the wait for someone, as it does in `expected_at`. But one that begins when
+// they're already overdue doesn't excuse them.
+pub fn is_overdue(day: Day, name: Name, now: Time) -> Bool {
+  // **Overdue.** Nobody is who has ever dialed in, is an interviewer or isn't yet 2 minutes late.
+  // Anyone else is, unless they have a break.
+  claim if day.people.get(name) is some(person) {
+    is_late = person.part is :candidate(_)
+      and not person.has_dialed_in
+      and now >= person.arrives + 120
+      and now >= day.opens + 120
+    if person.breaks.spans.is_empty() { result == is_late } else { is_late or not result }
+  }
+
+  person = day.people[name]
+  if person.has_dialed_in or person.part is :interviewer { return false }
+
+  var due: Time = max(person.arrives, day.opens)
+  for span in person.breaks.spans {
+    if span.start < due + grace { due = max(due, span.end) }
+  }
+
+  now >= due + grace
 }

@@ -57,6 +57,36 @@ test "an overrun is expected to go on, with the whole break after it" {
   expect times == ["14:50", "14:53", "15:10", "16:05"]
 }
 
+// ## Being overdue
+
+fn is_overdue_from(day: Day, time: Str) -> Bool {
+  every now in at("12:00")..at("18:00") { is_overdue(day, "cara", now) == (now >= at(time)) }
+}
+
+test "a candidate is overdue 2 minutes after their arrival, or after the day opens" {
+  expect is_overdue_from(listed_day(setup), "13:02")
+  expect is_overdue_from(listed_day("{setup}\nEXPECT cara 12:00 17:00"), "13:02")
+  expect is_overdue_from(listed_day("{setup}\nEXPECT cara 13:10 17:00"), "13:12")
+}
+
+test "an interviewer is never overdue, and nor is someone who has dialed in" {
+  now = at(each("13:02", "14:02", "18:00"))
+  expect not is_overdue(listed_day(setup), "ann", now)
+  expect not is_overdue(dialed_day(setup), "cara", now)
+}
+
+test "a break puts off being overdue, but doesn't end it" {
+  (breaks, time) = each(
+    ("BREAK cara 12:30 10", "13:02"),
+    ("BREAK cara 12:50 30", "13:22"),
+    ("BREAK cara 13:01 19", "13:22"),
+    ("BREAK cara 13:00 20\nBREAK cara 13:21 9", "13:32"),
+    ("BREAK cara 13:02 18", "13:02"),
+    ("BREAK cara 13:10 10", "13:02"),
+  )
+  expect is_overdue_from(listed_day("{setup}\n{breaks}"), time)
+}
+
 // ## Being offline, on random days
 
 // Ann's listed hours, her rest and her breaks have nothing to do with when she really comes.
