@@ -15,13 +15,15 @@ fn time_until(time: Str) -> Duration {
   Duration.from_ms(midnight_ms + at(time) * 1000 - checkpoint().at)
 }
 
-// Starts the server at 13:00 UTC on 2027-01-08, and runs `scenario` against it.
-fn with_server(scenario: fn()) {
+// Starts the server at that time, in UTC on 2027-01-08, and runs `scenario` against it.
+fn with_server_from(time: Str, scenario: fn()) {
   scenarios.run(main, settings: ["--listen", "127.0.0.1:8090", "RECRUITER_TOKEN={token}"], () => {
-    move_clock(time_until("13:00"))
+    move_clock(time_until(time))
     scenario()
   })
 }
+
+fn with_server(scenario: fn()) { with_server_from("13:00", scenario) }
 
 // Sends a line on the named connection, which stays open, and returns the lines that come back.
 fn send(connection: Str, line: Str) -> List<Text> {
@@ -652,6 +654,128 @@ test "the day after one that was closed gets its own plan and warnings" {
     for line in small_day.lines() { expect ask("recruiter", line).starts_with("OK") }
     expect outlooks_after("EXPECT cara 13:00 14:00") == ["UNLIKELY cara code no_time"]
     expect planned() == ["cara screen"]
+  })
+}
+
+// ## Candidates who haven't turned up
+
+const room_for_one = """
+  DAY today +00:00 13:00
+  INTERVIEWER ann 13:00 13:50
+  INTERVIEW dev code 30 BY ann
+  INTERVIEW ops intro 45 BY ann
+  CANDIDATE cara dev 13:00 16:00
+  CANDIDATE dan ops 13:00 16:00
+  """
+
+// Lists the day at 12:50. Dan dials in at 12:55, and so does Ann if she has a leaving time here.
+fn with_dan_waiting(lines: Str, ann_leaves: Str?, scenario: fn(Map<Text, Text>)) {
+  with_server_from("12:50", () => {
+    passes = set_up(lines)
+    wait(time_until("12:55"))
+    if ann_leaves is some(leaves) { join(passes, "ann", leaves) }
+    join(passes, "dan", "16:00")
+    scenario(passes)
+  })
+}
+
+// Waits until a moment after that time, and returns the conversations that Ann has been put in.
+fn connections_by(time: Str) -> List<Text> {
+  wait(time_until(time) + 2s)
+  receive("ann").filter_map(line => copy (try line.strip_prefix("* CONNECTED ")))
+}
+
+test "a candidate who never comes gives way after 2 minutes" {
+  with_dan_waiting(room_for_one, "13:50", _ => {
+    expect planned() == ["cara code"]
+    expect connections_by("13:01") == []
+    wait(time_until("13:02") - 1s)
+    expect outlooks_in(receive("recruiter"), "*") == [] and planned() == ["cara code"]
+    expect connections_by("13:02") == ["dan intro until 13:47"]
+    expect receive("recruiter").any(line => line.starts_with("* UNLIKELY cara code "))
+  })
+}
+
+test "a candidate who's a minute late keeps their place" {
+  with_dan_waiting(room_for_one, "13:50", passes => {
+    expect connections_by("13:01") == []
+    join(passes, "cara", "16:00")
+    expect connections_by("13:02") == ["cara code until 13:31"]
+  })
+}
+
+test "a candidate who has dialed in once keeps their place while they're cut off" {
+  with_dan_waiting(room_for_one, "13:50", passes => {
+    wait(time_until("12:58"))
+    join(passes, "cara", "16:00")
+    wait(time_until("12:59"))
+    close("cara")
+    expect connections_by("13:04") == []
+    join(passes, "cara", "16:00")
+    expect connections_by("13:05") == ["cara code until 13:34"]
+  })
+}
+
+test "a candidate keeps their place if the recruiter expects them later" {
+  with_dan_waiting(room_for_one, "13:50", passes => {
+    wait(time_until("13:01"))
+    expect ask("recruiter", "EXPECT cara 13:10 16:00") == "OK"
+    expect connections_by("13:10") == []
+    join(passes, "cara", "16:00")
+    expect connections_by("13:11") == ["cara code until 13:40"]
+  })
+}
+
+test "coming later, or being expected later, doesn't win a place back" {
+  with_dan_waiting(room_for_one.replace("13:00 13:50", "13:10 14:00"), none, passes => {
+    wait(time_until("13:02") - 1s)
+    expect planned() == ["cara code"]
+    wait(3s)
+    expect outlooks_in(receive("recruiter"), "*").has("UNLIKELY cara code interviewers_busy")
+    expect planned() == ["dan intro"]
+
+    wait(time_until("13:05"))
+    if each(true, false) {
+      join(passes, "cara", "16:00")
+    } else {
+      expect ask("recruiter", "EXPECT cara 13:10 16:00") == "OK"
+    }
+
+    wait(time_until("13:10"))
+    expect planned() == ["dan intro"]
+    expect send("ann", "JOIN {passes["ann"]} 14:00").has("* CONNECTED dan intro until 13:55")
+  })
+}
+
+test "two overdue candidates are waited for while both could finish" {
+  lines = "{room_for_one.replace("code 30", "code 20")}\nCANDIDATE eve dev 13:00 16:00"
+  with_dan_waiting(lines, "13:50", _ => {
+    expect connections_by("13:02") == []
+    expect planned() == ["cara code", "eve code"]
+    expect connections_by("13:04") is ["dan intro until 13:48" | "dan intro until 13:49"]
+  })
+}
+
+test "an overdue candidate keeps a place that costs nobody their finish" {
+  lines = room_for_one.replace("13:50", "17:00").replace("dev 13:00 16:00", "dev 13:00 13:40")
+  with_dan_waiting(lines, "17:00", passes => {
+    expect connections_by("13:05") == []
+    join(passes, "cara", "13:40")
+    expect connections_by("13:35") == ["cara code until 13:35"]
+    expect ask("ann", "DONE cara") == "OK"
+    expect connections_by("13:40") == ["dan intro until 14:25"]
+    expect receive("recruiter").filter(line => line.contains("UNLIKELY")) == []
+  })
+}
+
+test "someone who becomes overdue partway through a minute gives way within a minute" {
+  with_dan_waiting(room_for_one, "13:50", _ => {
+    wait(time_until("13:00") + each(1s, 30s, 58s))
+    expect ask("recruiter", "EXPECT cara now 16:00") == "OK"
+    wait(2m - 2s)
+    expect planned() == ["cara code"]
+    wait(1m + 1s)
+    expect receive("ann").any(line => line.starts_with("* CONNECTED dan intro"))
   })
 }
 

@@ -20,11 +20,12 @@ pub data Booking { pairing: Pairing, span: Span }
 
 // These are compared in order, so no amount of a later one makes up for an earlier one.
 pub data Cost {
-  unfinished: Int,  // candidates who won't finish
-  let_down: Int,    // those of them whom the last plan got through
-  tight: Int,       // candidates who wouldn't finish at a slow pace
-  left_out: Int,    // interviews that don't fit
-  waiting: Int,     // the total time until each interview starts
+  unfinished: Int,   // candidates who won't finish
+  not_overdue: Int,  // those of them who aren't overdue
+  let_down: Int,     // those of the unfinished whom the last plan got through
+  tight: Int,        // candidates who wouldn't finish at a slow pace
+  left_out: Int,     // interviews that don't fit
+  waiting: Int,      // the total time until each interview starts
 }
 
 pub Cost is Ordered
@@ -207,6 +208,7 @@ fn evaluate(workload: Workload, take priorities: Priorities, was_left_out: [Bool
   unfinished = unfinished_candidates(workload, timetable)
   cost = Cost {
     unfinished: unfinished.size,
+    not_overdue: unfinished.count(candidate => not workload.is_overdue[candidate]),
     let_down: unfinished.count(candidate => not was_left_out[candidate]),
     tight: unfinished_candidates(workload, slow_timetable).size,
     left_out: timetable.count(slot => slot is none),

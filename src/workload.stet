@@ -1,5 +1,5 @@
 // What's left of the day, with numbers in place of names, for the planner to search.
-import ./attendance { Attendance }
+import ./attendance { Attendance, is_overdue }
 import ./calendar { Calendar }
 import ./clock { Length, Time }
 import ./conversations { Pairing }
@@ -17,12 +17,13 @@ pub data Task {
   prerequisites: List<Size>,  // earlier tasks
 }
 
-// People are numbered by their place in `names` and `calendars`. Each candidate's tasks are
-// together.
+// People are numbered by their place in `names`, `calendars` and `is_overdue`. Each candidate's
+// tasks are together.
 pub data Workload {
   now: Time,
   names: List<Name>,
   calendars: List<Calendar>,
+  is_overdue: List<Bool>,
   tasks: List<Task> = [],
 }
 
@@ -51,7 +52,8 @@ pub fn Workload.new(day: Day, attendance: Attendance, now: Time) -> Workload {
 
   names = day.people.keys()
   calendars = names.map(name => attendance.calendar_of(day, name, now))
-  var workload = Workload { now, names, calendars }
+  overdue = names.map(name => is_overdue(day, name, now))
+  var workload = Workload { now, names, calendars, is_overdue: overdue }
   for candidate, name in names {
     invariant workload.names == names and workload.has_tasks_of_first(day, candidate)
 
