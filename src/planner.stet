@@ -49,9 +49,26 @@ pub fn Solution.bookings(self, workload: Workload) -> List<Booking> {
 }
 
 // `last_plan` is in the order of its starts.
-pub fn search(workload: Workload, last_plan: [Booking], max_work: Int = usual_work) -> Solution {
-  resumed = resume(workload, last_plan)
+pub fn search(workload: Workload, last_plan: [Booking]) -> Solution {
   was_left_out = left_out_of(workload, last_plan)
+  resumed = evaluate(workload, resume(workload, last_plan), was_left_out)
+
+  // Giving way first leaves everyone else their place. Exploring may then make room for more of it.
+  var start = give_way(workload, resumed, was_left_out)
+  if without_overdue(workload, start, was_left_out) is some(other) and other.cost < start.cost {
+    start = other
+  }
+
+  give_way(workload, explore(workload, start.priorities, was_left_out, usual_work), was_left_out)
+}
+
+// Takes the best of a few starts, and tries random changes to it.
+fn explore(
+  workload: Workload,
+  take resumed: Priorities,
+  was_left_out: [Bool],
+  max_work: Int,
+) -> Solution {
   starts = [
     resumed,
     Priorities { order: resumed.order, preferred: no_preferences(workload) },
@@ -67,16 +84,23 @@ pub fn search(workload: Workload, last_plan: [Booking], max_work: Int = usual_wo
   polish(workload, fitted, was_left_out, tries, edit rng)
 }
 
-// Whether a search finds room for every task, in a workload of one candidate. It builds on their
-// bookings, and then starts afresh, since those may be what's in the way.
 pub fn can_fit_all(workload: Workload, booked: [Booking], max_work: Int) -> Bool {
-  if is_hopeless(workload) { return false }
+  fit_all(workload, booked, max_work) is not none
+}
+
+// Looks for room for every task, in a workload of one candidate. It builds on their bookings, and
+// then starts afresh, since those may be what's in the way.
+fn fit_all(workload: Workload, booked: [Booking], max_work: Int) -> Solution? {
+  if is_hopeless(workload) { return none }
 
   was_left_out = left_out_of(workload, booked)
   start = evaluate(workload, resume(workload, booked), was_left_out)
   var rng = random.new(workload.now)
   fitted = fit_more(workload, start, was_left_out, try_count(workload, max_work), edit rng)
-  fitted.cost.unfinished == 0 or search(workload, [], max_work).cost.unfinished == 0
+  if fitted.cost.unfinished == 0 { return fitted }
+
+  afresh = explore(workload, resume(workload, []), left_out_of(workload, []), max_work)
+  if afresh.cost.unfinished == 0 { afresh } else { none }
 }
 
 // Whether one candidate's tasks plainly need more time or more people than there are. This only
@@ -94,8 +118,9 @@ fn is_hopeless(workload: Workload) -> Bool {
   matching.coverable(options) < options.size
 }
 
-// Tries to get more candidates through, with no thought for waiting or slack. It sometimes takes a
-// step back, since one candidate's place can be in the way of two others.
+// Tries to get more candidates through, or else more who aren't overdue, with no thought for
+// waiting or slack. It sometimes takes a step back, since one candidate's place can be in the way
+// of two others.
 fn fit_more(
   workload: Workload,
   take start: Solution,
@@ -110,10 +135,13 @@ fn fit_more(
     if best.cost.unfinished == 0 { break }
     tried = vary(workload, current, edit rng)
     timetable = lay_out(workload, tried, :as_planned)
-    unfinished = unfinished_candidates(workload, timetable).size
-    if unfinished < best.cost.unfinished { best = evaluate(workload, tried, was_left_out) }
+    unfinished = unfinished_candidates(workload, timetable)
+    not_overdue = unfinished.count(candidate => not workload.is_overdue[candidate])
+    if (unfinished.size, not_overdue) < (best.cost.unfinished, best.cost.not_overdue) {
+      best = evaluate(workload, tried, was_left_out)
+    }
 
-    tried_shortfall = unfinished + timetable.count(slot => slot is none)
+    tried_shortfall = unfinished.size + timetable.count(slot => slot is none)
     if tried_shortfall <= shortfall
         or rng.chance(step_back_chance.pow(F64(tried_shortfall - shortfall))) {
       current = tried
@@ -147,6 +175,76 @@ fn try_count(workload: Workload, max_work: Int) -> Int {
   tasks = workload.tasks
   work_per_try = 1 + workload.names.size + tasks.sum(task => task.interviewers.size + 4)
   min(tries_per_task * tasks.size, max_work / work_per_try)
+}
+
+// ## Giving way
+
+// Hands over overdue candidates' places, until none is left that anyone else is found to fit. A
+// large day has too few random tries to come upon such trades.
+fn give_way(workload: Workload, take start: Solution, was_left_out: [Bool]) -> Solution {
+  var best = start
+  loop {
+    cost_before = best.cost
+    for giver, is_overdue in workload.is_overdue {
+      if is_overdue
+          and hand_over(workload, best, giver, was_left_out) is some(traded)
+          and traded.cost < best.cost {
+        best = traded
+      }
+    }
+
+    if best.cost == cost_before { return best }
+  }
+}
+
+// Looks for someone who isn't overdue and could finish if the giver made way, at no cost to anyone
+// else who finishes.
+fn hand_over(
+  workload: Workload,
+  solution: Solution,
+  giver: Size,
+  was_left_out: [Bool],
+) -> Solution? {
+  unfinished = unfinished_candidates(workload, solution.timetable)
+  takers = unfinished.filter(each => not workload.is_overdue[each])
+  if unfinished.has(giver) or takers.is_empty() { return none }
+
+  plan = solution.bookings(workload)
+  place = plan.filter(booking => booking.pairing.candidate == workload.names[giver])
+  displaced = Set.of((unfinished + [giver]).map(each => workload.names[each]))
+  kept = plan.filter(booking => not displaced.has(booking.pairing.candidate))
+  var room = copy workload
+  for booking in kept { room.book(booking.pairing, booking.span) }
+
+  // Every giver and taker share the effort of one search.
+  max_work = usual_work / (takers.size * workload.overdue_count())
+  for taker in takers.sorted_by(each => was_left_out[each]) {
+    alone = room.with_only(room.tasks_of(taker))
+    offered = place.map(booking => Booking {
+      ..booking,
+      pairing: Pairing { ..booking.pairing, candidate: workload.names[taker] },
+    })
+
+    fitted = fit_all(alone, offered, max_work) else continue
+    traded = (kept + fitted.bookings(alone)).sorted_by(booking => booking.span.start)
+
+    // The giver comes next, in case there's still room for them too.
+    return evaluate(workload, resume(workload, traded + place), was_left_out)
+  }
+
+  none
+}
+
+// Someone may only fit in an overdue candidate's place if others move too. So this plans as if the
+// overdue weren't listed, and gives them what's left. It's none if they're in nobody's way.
+fn without_overdue(workload: Workload, solution: Solution, was_left_out: [Bool]) -> Solution? {
+  Cost { unfinished, not_overdue, .. } = solution.cost
+  overdue_finishers = workload.overdue_count() - (unfinished - not_overdue)
+  if overdue_finishers == 0 or not_overdue == 0 { return none }
+
+  rest = workload.without_overdue()
+  found = explore(rest, resume(rest, solution.bookings(workload)), was_left_out, usual_work)
+  evaluate(workload, resume(workload, found.bookings(rest)), was_left_out)
 }
 
 // ## Where a search starts

@@ -1,25 +1,30 @@
 import ./clock { Time }
 import ./day { Day }
+import ./people { Name }
 import ./samples { all_online, at, dialed_day, pairing }
 
-fn plan_for(day: Day, last_plan: [Booking] = []) -> List<Booking> {
-  workload = Workload(day, all_online(day), at("13:00"))
+// The overdue are given the same time as if they were here, so they differ in nothing else.
+fn plan_for(day: Day, last_plan: [Booking] = [], overdue: [Name] = []) -> List<Booking> {
+  var workload = Workload(day, all_online(day), at("13:00"))
+  workload.is_overdue = workload.names.map(name => overdue.has(name))
   search(workload, last_plan).bookings(workload)
 }
 
-// Follows a plan under the day's own rules, and returns how many candidates finish.
-fn finishers(take day: Day, plan: [Booking]) -> Int {
+fn finishers(day: Day, plan: [Booking]) -> Int { who_finishes(day, plan).size }
+
+// Follows a plan under the day's own rules.
+fn who_finishes(take day: Day, plan: [Booking]) -> List<Name> {
   for booking in plan {
     expect day.start(booking.pairing, booking.span.start)
     day.end(booking.pairing.candidate, booking.pairing.interviewer, :done, booking.span.end)
   }
 
-  finished_count(day)
+  finished_names(day)
 }
 
-fn finished_count(day: Day) -> Int {
-  day.people.count(
-    (name, person) => person.part is :candidate(_) and day.interviews_to_start(name).is_empty()
+fn finished_names(day: Day) -> List<Name> {
+  day.people.keys().filter(
+    name => day.people[name].part is :candidate(_) and day.interviews_to_start(name).is_empty()
   )
 }
 
@@ -82,10 +87,11 @@ test "on a large day that's overbooked, the time isn't spread so thin that few f
   expect finishers(day, plan_for(day)) == 40
 }
 
-// The most candidates who can finish, found by trying every next start that the rules allow. All of
-// these days' times are multiples of ten minutes.
-fn most_finishers(day: Day, from: Time) -> Int {
-  var most = finished_count(day)
+// The most candidates who can finish, and then the most of them who aren't overdue, found by trying
+// every next start that the rules allow. All of these days' times are multiples of ten minutes.
+fn most_finishers(day: Day, from: Time, overdue: [Name] = []) -> (Int, Int) {
+  finished = finished_names(day)
+  var most: (Int, Int) = (finished.size, finished.count(name => not overdue.has(name)))
   for candidate in day.people.keys() {
     for interview in day.interviews_to_start(candidate) {
       for interviewer in interview.interviewers {
@@ -93,7 +99,7 @@ fn most_finishers(day: Day, from: Time) -> Int {
           var next = copy day
           if not next.start(pairing(candidate, interviewer, interview.name), start) { continue }
           next.end(candidate, interviewer, :done, start + interview.length)
-          most = max(most, most_finishers(next, start))
+          most = max(most, most_finishers(next, start, overdue))
           break
         }
       }
@@ -128,7 +134,7 @@ test "on small days, as many finish as under the best of all schedules" {
   for seed in 0..300 {
     var rng = random.new(seed)
     day = small_random_day(edit rng)
-    expect (seed, finishers(day, plan_for(day))) == (seed, most_finishers(day, at("13:00")))
+    expect (seed, finishers(day, plan_for(day))) == (seed, most_finishers(day, at("13:00")).0)
   }
 }
 
@@ -213,4 +219,70 @@ test "on large days that are overbooked, at least as many finish as if they were
   })
 
   expect counts.filter(((by_hand, planned)) => planned < by_hand) == []
+}
+
+// ## Overdue candidates
+
+test "on small days, as many who aren't overdue finish as under the best of all schedules" {
+  set_time_limit(120s)
+  for seed in 0..300 {
+    var rng = random.new(seed)
+    day = small_random_day(edit rng)
+    overdue: List<Name> =
+      rng.sample(["x", "y", "z"], Size(rng.between(1, 2))).map(each => Name(each))
+    finished = who_finishes(day, plan_for(day, plan_for(day), overdue))
+    expect (seed, (finished.size, finished.count(name => not overdue.has(name))))
+      == (seed, most_finishers(day, at("13:00"), overdue))
+  }
+}
+
+// These candidates are all alike, so anyone could take anyone's place.
+test "on large days, the overdue give way, and nobody else loses their place" {
+  set_time_limit(120s)
+  for seed in 0..20 {
+    var rng = random.new(seed)
+    day = overbooked_day(edit rng)
+    last_plan = plan_for(day)
+    had_places = who_finishes(day, last_plan)
+    overdue = rng.sample(had_places, Size(rng.between(1, had_places.size)))
+    finished = who_finishes(day, plan_for(day, last_plan, overdue))
+    expect finished.size >= had_places.size
+    expect (seed, finished.count(name => not overdue.has(name)))
+      == (seed, min(finished.size, 80 - overdue.size))
+    expect finished.size > had_places.size
+      or had_places.all(name => overdue.has(name) or finished.has(name))
+  }
+}
+
+// The strangers' places may only suit someone else if much of the day is rearranged.
+test "on full days that barely fit, overdue strangers keep nobody out, unless more then finish" {
+  set_time_limit(120s)
+  for seed in 100..200 {
+    var rng = random.new(seed)
+    var day = day_around_a_schedule(edit rng)
+    regulars = day.people.keys()
+    strangers = rng.sample(["x", "y"], Size(rng.between(1, 2))).map(each => Name(each))
+    for name in strangers { day.add_person(name, day.people["c{rng.below(8)}"]) }
+
+    favoring_strangers = plan_for(day, [], overdue: regulars)
+    finished = who_finishes(day, plan_for(day, favoring_strangers, overdue: strangers))
+    expect finished.size >= finishers(day, favoring_strangers)
+    expect (seed, finished.size, finished.count(name => regulars.has(name))) >= (seed, 8, 8)
+  }
+}
+
+test "if nobody else could finish in their stead, the overdue keep their places" {
+  day = dialed_day("""
+    INTERVIEWER ann 13:00 13:40
+    INTERVIEW dev screen 30 BY ann
+    INTERVIEW ops intro 45 BY ann
+    CANDIDATE cara dev 13:00 17:00
+    CANDIDATE dan ops 13:00 17:00
+    CANDIDATE eve dev 13:00 17:00
+    """)
+  name: Name = each("cara", "eve")
+  last_plan = [
+    Booking { pairing: pairing(name, "ann", "screen"), span: Span.lasting(at("13:00"), 1800) },
+  ]
+  expect plan_for(day, last_plan, ["cara", "eve"]) == last_plan
 }

@@ -1,7 +1,7 @@
 // What's left of the day, with numbers in place of names, for the planner to search.
 import ./attendance { Attendance, is_overdue }
 import ./calendar { Calendar }
-import ./clock { Length, Time }
+import ./clock { Length, Span, Time }
 import ./conversations { Pairing }
 import ./day { Day }
 import ./matching
@@ -153,8 +153,23 @@ pub fn Workload.with_only(self, wanted: [Size]) -> Workload {
   Workload { ..self, tasks }
 }
 
+pub fn Workload.overdue_count(self) -> Int { @is_overdue.count(each => each) }
+
+// The same day, as if the overdue owed nothing.
+pub fn Workload.without_overdue(self) -> Workload {
+  indexes = List.filled_by(@tasks.size, index => Size(index))
+  @with_only(indexes.filter(index => not @is_overdue[@tasks[index].candidate]))
+}
+
 // The same day, as if this interviewer could conduct nothing.
 pub fn Workload.without(take self, interviewer: Size) -> Workload {
   for edit task in @tasks { task.interviewers.retain(each => each != interviewer) }
   self
+}
+
+// Takes a span out of both people's time, so that tasks have to fit around it.
+pub fn Workload.book(edit self, pairing: Pairing, span: Span) {
+  for person, name in @names {
+    if pairing.involves(name) { @calendars[person].book(span) }
+  }
 }
