@@ -1,5 +1,5 @@
 #!/usr/bin/env python3
-"""Tries the built relay on real sockets: the largest day, a kill and a clean stop.
+"""Tries the built relay on real sockets: the largest day, a kill, no-shows and a clean stop.
 
 The test runner sets PROGRAM and PORT.
 """
@@ -83,6 +83,40 @@ def list_largest_day(recruiter):
     return interviewers, passes
 
 
+def finishers_once(recruiter, is_settled):
+    """Waits for a plan that `is_settled` accepts, and returns those whom it gets through."""
+    deadline = time.monotonic() + 60
+    while True:
+        rows = recruiter.ask("STATUS")[0]
+        outlooks = {row[1]: row[0] for row in rows if row[0] in ("ON_TRACK", "TIGHT", "UNLIKELY")}
+        finishers = {name for name, outlook in outlooks.items() if outlook != "UNLIKELY"}
+        if len(outlooks) == 50 and is_settled(finishers):
+            return finishers
+        assert time.monotonic() < deadline, f"the plan still gets through {sorted(finishers)}"
+        time.sleep(0.05)
+
+
+def check_no_shows(recruiter):
+    """100 people and 600 interviews, with room for about half. Ten who have places don't come."""
+    to_noon = 12 * 60 - int(time.time()) // 60 % (24 * 60)
+    offset = f"{'-' if to_noon < 0 else '+'}{abs(to_noon) // 60:02}:{abs(to_noon) % 60:02}"
+    recruiter.ask(f"DAY today {offset} 11:55")
+    interviewers = names("i", 50)
+    for name in interviewers:
+        recruiter.ask(f"INTERVIEWER {name} 13:00 19:00 REST 0")
+    for name in names("r", 12):
+        recruiter.ask(f"INTERVIEW dev {name} 30 BY {','.join(interviewers[:25])}")
+    for name in names("c", 50):
+        recruiter.ask(f"CANDIDATE {name} dev 13:00 19:00 REST 0")
+
+    had_places = finishers_once(recruiter, lambda finishers: len(finishers) >= 10)
+    no_shows = set(sorted(had_places)[:10])
+    for name in no_shows:
+        recruiter.ask(f"EXPECT {name} 11:55 19:00")
+    finishers = finishers_once(recruiter, lambda finishers: not finishers & no_shows)
+    assert len(finishers) >= len(had_places), "a place was given up to nobody"
+
+
 def main():
     relay = start_relay()
     try:
@@ -111,10 +145,15 @@ def main():
         relay.kill()
         relay.wait()
         relay = start_relay()
-        rows = Caller(f"RECRUITER {TOKEN}").ask("STATUS")[0]
+        recruiter = Caller(f"RECRUITER {TOKEN}")
+        rows = recruiter.ask("STATUS")[0]
         assert sum(row[0] == "ENDED" for row in rows) == 600
         assert sum(row[-1] == "FINISHED" for row in rows) == 50
         print(f"restarted after {time.monotonic() - began:.1f} s")
+
+        recruiter.ask("CLOSE")
+        check_no_shows(recruiter)
+        print(f"replaced the no-shows after {time.monotonic() - began:.1f} s")
 
         relay.terminate()
         assert relay.wait(10) == 0, "the relay didn't stop cleanly"
