@@ -5,6 +5,7 @@ import server/scenarios {
   checkpoint, close, move_clock, power_loss, send_sigterm, start, wait, write_bytes,
 }
 import ./samples { at }
+import ./clock
 
 with scenarios
 
@@ -135,6 +136,26 @@ test "a guest dials in with a leaving time, which only they can change" {
     expect ask("recruiter", "EXPECT cara 14:00 19:00") == "ERR dialed_in"
     expect ask("cara", "LEAVING +90") == "OK"
     expect ask("cara", "BREAK 14:00 10") == "OK"
+  })
+}
+
+test "an interviewer's estimate doesn't move the candidate's leaving time" {
+  with_server_from("12:50", () => {
+    passes =
+      set_up(small_day.replace("code 45", "code 60").replace("dev 13:00 17:00", "dev 13:00 13:45"))
+    wait(time_until("12:55"))
+    for name in ["ann", "bob"] { join(passes, name) }
+    join(passes, "cara", "13:45")
+    wait(time_until("13:10"))
+    expect ask("ann", "UNTIL cara 15:00") == "OK"
+    wait(time_until("13:30"))
+    expect ask("ann", "DONE cara") == "OK"
+
+    wait(time_until("13:40"))
+    expect has_status("recruiter", "PERSON cara online leaves 13:45 WAITING")
+    expect outlooks_now() == ["UNLIKELY cara code no_time"]
+    wait(time_until("17:00"))
+    expect receive("bob").filter(line => line.contains("CONNECTED")) == []
   })
 }
 
@@ -950,4 +971,57 @@ test "a recruiter who only listens has been warned of just those whom the plan d
   var returned = 0
   for seed in 0..10 { returned += listen_for_warnings(seed) }
   expect returned > 0
+}
+
+// Each person's leaving time, as the recruiter is shown it.
+fn leaving_times() -> Map<Text, Text> {
+  var times = Map<Text, Text>()
+  for line in send("recruiter", "STATUS") {
+    if line.words().list() is ["-", "PERSON", name, _, "leaves", time, ..] { times[name] = time }
+  }
+
+  times
+}
+
+test "on random afternoons, a leaving time only changes when the one who may change it says so" {
+  set_time_limit(120s)
+  seed = each(0..6)
+  with_server(() => {
+    passes = set_up(crowded_day)
+    names = passes.keys()
+    var rng = random.new(seed), dialed_in = Set<Text>(), expected = leaving_times()
+    for step in 1..60 {
+      wait_for_step(step)
+      name = names[rng.below(names.size)]
+      other = names[rng.below(names.size)]
+      time = clock.format(at("15:00") + rng.below(300) * 60)
+      if rng.chance(0.3) {
+        if ask("recruiter", "EXPECT {name} 13:00 {time}") == "OK" and not dialed_in.has(name) {
+          expected[name] = time
+        }
+      } else if dialed_in.add(name) {
+        join(passes, name, time)
+        expected[name] = time
+      } else if rng.chance(0.2) {
+        expect ask(name, "LEAVING {time}") == "OK"
+        expected[name] = time
+      } else {
+        for each in names { _ = ask(name, "UNTIL {each} {time}") }
+        _ = ask(
+          name,
+          ["DONE {other}", "ABORT {other}", "BREAK {time} 30", "SAY {other} Hi"][rng.below(4)],
+        )
+        _ = ask(
+          "recruiter",
+          [
+            "DONE {other} {name}",
+            "BREAK {other} {time} 30",
+            "CANDIDATE {other} dev 13:00 {time}",
+          ][rng.below(3)],
+        )
+      }
+
+      expect leaving_times() == expected
+    }
+  })
 }
