@@ -6,7 +6,7 @@ import ./passes { PassHash }
 import ./people { Name, Person }
 import ./protocol { Action, Order }
 import ./refusal { Refusal }
-import ./state { State }
+import ./state { State, has_new_leaving_time }
 
 spec fn time_meant(when: When, now: Time) -> Int {
   match when {
@@ -75,6 +75,13 @@ pub fn run_order(edit state: State, order: Order, moment: Moment, new_pass: Str)
       and has_ended(was, day, candidate, interviewer, outcome)
   }
 
+  // **Leaving times.** Only EXPECT changes one, for the person it names, until they've dialed in.
+  claim every name: Name {
+    if succeeds and has_new_leaving_time(old state, state, name) {
+      order is :set_expected_hours(named, _, _) and named == name and not state.has_dialed_in(name)
+    }
+  }
+
   claim if old state.day is not none and state.day is none { order is :close_day }
 
   match order {
@@ -139,6 +146,13 @@ pub fn run_action(edit state: State, pass: PassHash, action: Action, moment: Mom
       and old state.day is some(was)
       and state.day is some(day)
       and has_ended(was, day, candidate, holder, outcome)
+  }
+
+  // **Leaving times.** A guest changes nobody's but their own, and that only by asking to.
+  claim every other: Name {
+    if succeeds and has_new_leaving_time(old state, state, other) {
+      action is :set_leaving_time(_) and old state.holder_of(pass) == other
+    }
   }
 
   claim (state.day is none) == (old state.day is none)

@@ -7,6 +7,7 @@ import ./clock { Time, minute }
 import ./conversations { Pairing }
 import ./day { Day }
 import ./forecast { Forecast }
+import ./people { Name }
 import ./state { database }
 import ./switchboard
 
@@ -61,6 +62,9 @@ fn make_plan(day: Day, day_number: Int, now: Time) -> Forecast? {
 // how long to wait before planning again.
 fn connect(due: [Pairing], day_number: Int) -> Duration {
   claim before state.note_erasure() { false }
+  claim before state.note_change(was, saved) {
+    every name: Name { not state.has_new_leaving_time(was, saved, name) }
+  }
 
   online = switchboard.online()
   present = due.filter(pairing => online.has(pairing.candidate) and online.has(pairing.interviewer))

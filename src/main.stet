@@ -12,6 +12,7 @@ import server/listener
 import server/saved_state
 import ./commands
 import ./dispatcher
+import ./people { Name }
 import ./protocol
 import ./state { database }
 import ./switchboard { Switchboard }
@@ -31,6 +32,30 @@ claim before commands.run_order(_, order, _, _) inside talk.answer {
 
 claim before commands.run_order(_, _, _, _) inside talk.handle_connection {
   auth_throttle.verify_token_text returned :valid(_)
+}
+
+// **Leaving times.** Whatever makes a change, it only gives someone a new leaving time because they
+// asked for one with their own pass, or in answer to an EXPECT for them before they've dialed in.
+claim before state.note_change(was, saved) inside talk.answer, talk.sign_in, dispatcher.take_turn {
+  every name: Name {
+    not state.has_new_leaving_time(was, saved, name)
+      or any commands.run_action(_, pass, action, _) returned _ {
+        action is :set_leaving_time(_) and was.holder_of(pass) == name
+      }
+      or any commands.run_order(_, order, _, _) returned _ {
+        order is :set_expected_hours(named, _, _) and named == name and not was.has_dialed_in(name)
+      }
+  }
+}
+
+// **Actions.** The action that's run is the one that was typed, or the leaving time in a JOIN.
+claim before commands.run_action(_, pass, action, _) inside talk.answer, talk.sign_in {
+  any protocol.parse_guest_request(_) returned request {
+    request is :action(typed) and typed == action
+  }
+    or any protocol.parse_greeting(_) returned greeting {
+      greeting is :guest(given, leaves) and given == pass and action == :set_leaving_time(leaves)
+    }
 }
 
 // **Signing in.** A connection only gets the recruiter's view with the token.

@@ -65,6 +65,13 @@ pub const guest_help: List<Text> = [
 ]
 
 pub fn parse_greeting(line: [u8]) -> Greeting {
+  // No other line is taken for JOIN.
+  claim if succeeds and result is :guest(_, _) {
+    line.utf8() is some(typed)
+      and typed.words().list() is [verb, _, _]
+      and verb.equals_no_case_ascii("join")
+  }
+
   text = line.utf8() else fail Refusal.not_signed_in
   match text.words().list() {
     [verb, _, ..] if verb.equals_no_case_ascii("recruiter") => :recruiter(after_words(text, 1))
@@ -78,6 +85,11 @@ pub fn parse_recruiter_request(line: [u8]) -> RecruiterRequest {
   // No other line is taken for CLOSE.
   claim if succeeds and result is :order(:close_day) {
     line.utf8_lossy().lower_ascii().words().list() is ["close"]
+  }
+
+  // Nor for an EXPECT, or for one about somebody else.
+  claim if succeeds and result is :order(:set_expected_hours(name, _, _)) {
+    line.utf8_lossy().lower_ascii().words().list() is ["expect", typed, _, _] and typed == name
   }
 
   text = line.utf8_lossy().lower_ascii()
@@ -111,6 +123,11 @@ pub fn parse_recruiter_request(line: [u8]) -> RecruiterRequest {
 }
 
 pub fn parse_guest_request(line: [u8]) -> GuestRequest {
+  // No other line is taken for LEAVING.
+  claim if succeeds and result is :action(:set_leaving_time(_)) {
+    line.utf8_lossy().lower_ascii().words().list() is ["leaving", _]
+  }
+
   text = line.utf8_lossy().lower_ascii()
   match text.words().list() {
     [word] if Query.from_name(word) is some(query) => :query(query)

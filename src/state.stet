@@ -35,6 +35,7 @@ pub State is saved_state.Stored {
       return
     }
 
+    note_change(before, after)
     kept_clock = tx.keeps_rule("a day keeps its clock", continuity.keeps_clock(was, day))
     proved require kept_clock
     kept_people = tx.keeps_rule("a day keeps its people", continuity.keeps_people(was, day))
@@ -61,6 +62,22 @@ pub State is saved_state.Stored {
 // The rules call this for any change that erases the day, so that main.stet can claim when that is.
 pub fn note_erasure() {}
 
+// They call this for any other change to a day, so that main.stet can claim who may make it.
+pub fn note_change(_before: State, _after: State) {}
+
+// Whether someone who was listed has another leaving time now, or has only now dialed in.
+pub spec fn has_new_leaving_time(before: State, after: State, name: Name) -> Bool {
+  before.day is some(was)
+    and after.day is some(day)
+    and was.people.get(name) is some(listed)
+    and day.people.get(name) is some(person)
+    and (person.leaves != listed.leaves or person.has_dialed_in != listed.has_dialed_in)
+}
+
+pub spec fn State.has_dialed_in(self, name: Name) -> Bool {
+  @day is some(day) and day.people.get(name) is some(person) and person.has_dialed_in
+}
+
 pub const database = saved_state.Database<State>.new()
 
 pub fn State.new() -> State { State {} }
@@ -81,6 +98,8 @@ pub fn State.start_all(edit self, pairings: [Pairing], moment: Moment) -> Bool {
   claim if old @day is some(before) and @day is some(after) {
     continuity.starts_in_order(before, after, before.clock.time_at(moment))
   }
+
+  claim every name: Name { not has_new_leaving_time(old self, self, name) }
 
   edit day = @day else return false
   spec was = day

@@ -74,6 +74,7 @@ fn answer(caller: Caller, line: [u8]) -> Text {
   // A guest looks things up, acts and speaks as nobody but themselves.
   claim before switchboard.current_notices(asker) { asker == caller }
   claim before switchboard.current_plan(asker) { asker == caller }
+  claim before commands.run_action(_, used, _, _) { caller is :guest(_, pass) and used == pass }
   claim before act(used, _) { caller is :guest(_, pass) and used == pass }
   claim before switchboard.say(used, _, _) { caller is :guest(_, pass) and used == pass }
 
