@@ -30,6 +30,11 @@ will leave too soon. `EXPECT founder now +120` mends that, and it says `* ON_TRA
 Cara each send `JOIN their-pass +180`, and are connected. Ann talks with `SAY cara Hello`, and ends
 with `DONE cara`. After five minutes' rest, Cara is passed to the founder, who has dialed in too.
 
+A candidate who has never dialed in is *overdue* once they're 2 minutes late. The relay still waits
+15 minutes for them, but if it's one or the other, their place goes to someone who isn't overdue.
+Coming later doesn't win it back. To hold the place of someone who has phoned ahead, give them a
+later arrival with `EXPECT` before they lose it.
+
 ## The protocol
 Each request gets `OK …` or `ERR code explanation`. A listing's rows come before its `OK`, and begin
 with `- `. Notices begin with `* `, and can come at any time between replies.
@@ -78,7 +83,8 @@ come, and `HELP`. Only the recruiter sees other people's.
 | `UNLIKELY candidate interview cause …` | it doesn't, and that interview, which it has no place for, is the obstacle. The cause is `interviewers_busy`, `no_time`, `no_interviewer`, `interviewers_absent` or `candidate_absent` |
 
 A day has room for 100 people with 20 breaks each, and 50 roles of 12 interviews. A line may have
-4,096 bytes. Replanning takes about 20 ms for eight candidates, and 0.4 s for the largest day.
+4,096 bytes. Replanning takes about 20 ms for eight candidates, and 0.4 s for the largest day. It can
+take three times as long while an overdue candidate has a place and somebody else has none.
 
 ## What's proved
 **The day** (src/day.stet). The planner only proposes, and the day decides.
@@ -107,8 +113,16 @@ requests that are accepted.
   interview, its length, a prerequisite or an interviewer.
 - A start or an ending is saved with the time of that change, except that an ending is never put
   before its start.
+- A listed person's leaving time changes only by a `JOIN` or a `LEAVING` with their own pass, or by
+  the recruiter's `EXPECT` for them before they've dialed in. No other line is taken for one of
+  those, and nothing else marks them as having dialed in. The recruiter gives out the passes, so
+  this doesn't stop a recruiter who dials in as somebody else.
 
-All of those but who may close the day are also checked before each save.
+All of those but who may close the day or change a leaving time are also checked before each save.
+
+**Who is overdue** (src/attendance.stet). Nobody is who has ever dialed in, is an interviewer, or
+isn't yet 2 minutes past both their arrival and the day's opening. Any other candidate is, if they
+have no set break. What a break does to that, and what the plan does about it, are only tested.
 
 **Warnings** (src/forecast.stet, src/notices.stet and src/switchboard.stet).
 - A candidate is `UNLIKELY` exactly when the plan has no place for an interview that they still owe.
@@ -135,8 +149,9 @@ All of the proofs are about calls that return. They trust Stet's libraries, such
 the check of the token.
 
 ## What's only tested
-- That lines are parsed as they were typed, apart from the proof that no other line is taken for
-  `CLOSE`. That valid requests are accepted, and that the clock is read rightly.
+- That lines are parsed as they were typed, apart from the proofs that no other line is taken for
+  `CLOSE`, `EXPECT`, `JOIN` or `LEAVING`. That valid requests are accepted, and that the clock is
+  read rightly.
 - That a pass signs in the right guest, and that what's queued reaches that connection. On random
   afternoons, guests are sent the same lines whatever a group of strangers does.
 - That confirmed changes survive a crash or a power failure.
@@ -146,6 +161,10 @@ the check of the token.
   minutes of the plan until they're given up on.
 - That the relay replans promptly after each change. On random afternoons with a power failure, a
   recruiter who only listens has been warned of just those whom the plan doesn't get through.
+- That an overdue candidate gives way, within a minute, and only to someone who finishes in their
+  stead. Plans match the best of all schedules on 300 small days, and make every such trade on 100
+  days that barely fit and 20 days of 80 candidates. The search is limited, so it may miss a trade
+  that needs others to move too, or whose interviews only just fit.
 - What the other notices say, including `TIGHT`.
 - That an obstacle's cause is true. On 300 small crowded days, each warning is checked against every
   schedule that the candidate could have alone. The relay itself uses a limited search, so for a
