@@ -24,8 +24,8 @@ None.
 15. When it's one or the other, an overdue candidate doesn't keep a place that would let someone who
     isn't overdue finish.
 16. A listed person's leaving time changes only by their own `JOIN` or `LEAVING`, or by the
-    recruiter's `EXPECT` for them before they've dialed in. So once I've dialed in, nobody but me can
-    change it.
+    recruiter's `EXPECT` for them before they've dialed in. So once I've dialed in, nobody but me
+    can change it.
 
 ## Other rules
 - A break is either a rest after each of a person's conversations, or a break at a set time. If a
@@ -76,7 +76,8 @@ None.
   that begins before they're up puts them off until it ends. One that begins later doesn't stop
   someone from being overdue.
 - An overrun is expected to last as long again as it has so far, between 2 and 15 minutes.
-- A dropped call or a restart doesn't end a conversation. Only its interviewer or the recruiter does.
+- A dropped call or a restart doesn't end a conversation. Only its interviewer or the recruiter
+  does.
 - A guest's `NEXT` and `PLAN` give times, even though those can suggest that an interviewer is busy.
 - Whoever has a person's pass counts as that person, even if it's the recruiter who gave it out.
 - A guest has one connection, and a new one takes over. The recruiter may have several.

@@ -83,8 +83,8 @@ come, and `HELP`. Only the recruiter sees other people's.
 | `UNLIKELY candidate interview cause …` | it doesn't, and that interview, which it has no place for, is the obstacle. The cause is `interviewers_busy`, `no_time`, `no_interviewer`, `interviewers_absent` or `candidate_absent` |
 
 A day has room for 100 people with 20 breaks each, and 50 roles of 12 interviews. A line may have
-4,096 bytes. Replanning takes about 20 ms for eight candidates, and 0.4 s for the largest day. It can
-take three times as long while an overdue candidate has a place and somebody else has none.
+4,096 bytes. Replanning takes about 20 ms for eight candidates, and 0.4 s for the largest day. It
+    can take three times as long while an overdue candidate has a place and somebody else has none.
 
 ## What's proved
 **The day** (src/day.stet). The planner only proposes, and the day decides.
@@ -174,5 +174,5 @@ the check of the token.
   matches the best of all schedules on 300 small days, and gets all eight candidates through 100
   days that barely fit. In simulated afternoons with overruns, more finish in total than if any two
   free people were connected. On 20 overbooked days of 80 candidates, at least as many finish as if
-  each were booked in turn. The limit was measured on 40 days for one candidate whose interviews only
-  just fit. The first plan missed no schedule with 8 interviews, and 13 of the 40 with 12.
+  each were booked in turn. The limit was measured on 40 days for one candidate whose interviews
+  only just fit. The first plan missed no schedule with 8 interviews, and 13 of the 40 with 12.
