@@ -84,7 +84,7 @@ come, and `HELP`. Only the recruiter sees other people's.
 
 A day has room for 100 people with 20 breaks each, and 50 roles of 12 interviews. A line may have
 4,096 bytes. Replanning takes about 20 ms for eight candidates, and 0.4 s for the largest day. It
-    can take three times as long while an overdue candidate has a place and somebody else has none.
+can take three times as long while an overdue candidate has a place and somebody else has none.
 
 ## What's proved
 **The day** (src/day.stet). The planner only proposes, and the day decides.
