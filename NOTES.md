@@ -26,6 +26,11 @@ None.
 16. A listed person's leaving time changes only by their own `JOIN` or `LEAVING`, or by the
     recruiter's `EXPECT` for them before they've dialed in. So once I've dialed in, nobody but me
     can change it.
+17. Every remedy that's listed works: made at once, it gets that candidate through and costs nobody
+    else their finish.
+18. Being asked to stay commits me to nothing, and tells me nothing about anyone else.
+19. Once someone has declined a time, no remedy has them stay until then or later, for the rest of
+    the day.
 
 ## Other rules
 - A break is either a rest after each of a person's conversations, or a break at a set time. If a
@@ -76,6 +81,20 @@ None.
   that begins before they're up puts them off until it ends. One that begins later doesn't stop
   someone from being overdue.
 - An overrun is expected to last as long again as it has so far, between 2 and 15 minutes.
+- A change works if, made now, the next plan uses it, gets the candidate through, and still gets
+  through everyone whom the present plan does. A plan uses a `STAY` if each person who's named has
+  an interview that ends after their old leaving time.
+- Two people can't answer at the same instant. So a `STAY` for both isn't listed at a time when the
+  first answer alone would give the room to somebody else.
+- A `STAY` never names someone whose leaving time has come, or whose listed hours are empty. Someone
+  with empty hours who dials in anyway goes by their own leaving time, and may be named.
+- `REMEDY` changes nothing, unless it finds a way through that needs no change. The relay then takes
+  that plan, and lists nothing.
+- An ask is for a whole minute, so `+70` is rounded down to the time that the person is shown. A
+  time that has come already is `past`.
+- An ask's first ending stands. Someone who has agreed may still leave earlier, and someone who has
+  declined may still stay, but the ask keeps its last word.
+- Asking again for the same time sends the notice again.
 - A dropped call or a restart doesn't end a conversation. Only its interviewer or the recruiter
   does.
 - A guest's `NEXT` and `PLAN` give times, even though those can suggest that an interviewer is busy.
