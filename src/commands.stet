@@ -113,6 +113,8 @@ pub fn run_order(edit state: State, order: Order, moment: Moment, new_pass: Str)
     :set_expected_hours(name, arrives, leaves) => update(edit state, moment, (day, now) => {
       day.set_expected_hours(name, resolve(arrives, now), resolve(leaves, now))
     })
+    :ask_to_stay(name, until) =>
+      update(edit state, moment, (day, now) => day.ask(name, resolve(until, now), now))
     :replace_pass(name) => give_pass(edit state, name, new_pass)
     :end_conversation(candidate, interviewer, outcome) =>
       update(edit state, moment, (day, now) => day.end(candidate, interviewer, outcome, now))
@@ -159,7 +161,8 @@ pub fn run_action(edit state: State, pass: PassHash, action: Action, moment: Mom
 
   name = state.holder_of(pass) else fail Refusal.denied
   update(edit state, moment, (day, now) => match action {
-    :set_leaving_time(leaves) => day.dial_in(name, resolve_future(leaves, now))
+    :set_leaving_time(leaves) => day.dial_in(name, resolve_future(leaves, now), now)
+    :decline => day.decline(name, now)
     :expect_end(candidate, end) => day.expect_end(candidate, name, resolve_future(end, now))
     :take_break(start, length) =>
       day.promise_break(name, Span.lasting(resolve(start, now), length), now)

@@ -18,13 +18,19 @@ pub fn keeps_conversations(before: Day, after: Day) -> Bool {
   }
 }
 
-// Nobody is removed, or loses their role or their rest.
+// Nobody is removed, or loses their role or their rest, and no time that they declined is
+// forgotten.
 pub fn keeps_people(before: Day, after: Day) -> Bool {
   every name, was in before.people {
     after.people.get(name) is some(person)
       and person.part == was.part
       and person.rest == was.rest
       and (person.has_dialed_in or not was.has_dialed_in)
+      and if was.declined is some(time) {
+        person.declined is some(earliest) and earliest <= time
+      } else {
+        true
+      }
   }
 }
 

@@ -1,7 +1,8 @@
 // One interview day, and the rules for changing it. Other modules can't write its fields.
 import bytes { Bytes }
+import ./asks { Ask }
 import ./breaks { Breaks }
-import ./clock { DayClock, Span, Time, TimeOfDay }
+import ./clock { DayClock, Span, Time, TimeOfDay, minute }
 import ./continuity
 import ./conversations { Conversation, Ending, Outcome, Pairing }
 import ./people { Name, Person }
@@ -69,9 +70,15 @@ pub type Day {
   claim every method { continuity.keeps_people(old self, self) }
   claim every method except [start] { @conversations.size == old @conversations.size }
   claim every method except [start, end, expect_end] { @conversations == old @conversations }
-  claim every method except [add_person, promise_break, set_expected_hours, dial_in, end] {
-    identical(@people, old @people)
-  }
+  claim every method except [
+    add_person,
+    promise_break,
+    set_expected_hours,
+    dial_in,
+    ask,
+    decline,
+    end,
+  ] { identical(@people, old @people) }
 
 pub Day is Bytes
 
@@ -201,16 +208,67 @@ pub fn Day.set_expected_hours(edit self, name: Name, arrives: TimeOfDay, leaves:
 }
 
 // Records the leaving time that a person gives, when they dial in or later.
-pub fn Day.dial_in(edit self, name: Name, leaves: TimeOfDay) {
+pub fn Day.dial_in(edit self, name: Name, leaves: TimeOfDay, now: Time) {
   claim succeeds == old @people.has(name)
   claim @has_same_people_but(old self, name)
   claim if old @people.get(name) is some(was) {
-    @people.get(name) == Person { ..was, has_dialed_in: true, leaves }
+    @people.get(name) is some(person)
+      and person == Person { ..was, has_dialed_in: true, leaves, ask: person.ask }
+      and if was.ask is some(ask) and ask.answer is none and now < ask.until <= leaves {
+        person.ask == Ask { ..ask, answer: :agreed }
+      } else {
+        person.ask == was.ask
+      }
   }
 
   edit person = @people.get(name) else fail Refusal.no_such_person
   person.has_dialed_in = true
   person.leaves = leaves
+  if edit person.ask is some(ask) and ask.is_open(now) and leaves >= ask.until {
+    ask.answer = :agreed
+  }
+}
+
+// ## Asking someone to stay
+
+pub fn Day.ask(edit self, name: Name, time: TimeOfDay, now: Time) {
+  // **Asking.** It records the ask, and changes nothing else about anyone.
+  claim @has_same_people_but(old self, name)
+  claim if succeeds {
+    old @people.get(name) is some(was)
+      and @people.get(name) == Person { ..was, ask: Ask { until: time - time % 60 } }
+  }
+
+  // They're shown the time to the minute, and giving that time has to count as agreeing.
+  until: TimeOfDay = time - time % minute
+  edit person = @people.get(name) else fail Refusal.no_such_person
+  if not person.has_dialed_in { fail Refusal.not_dialed_in }
+  if until <= now { fail Refusal.past }
+  if until <= person.leaves { fail Refusal.not_later }
+  person.ask = Ask { until }
+}
+
+pub fn Day.decline(edit self, name: Name, now: Time) {
+  // **Declining.** It answers the open ask, remembers its time, and changes nothing else.
+  claim @has_same_people_but(old self, name)
+  claim if old @people.get(name) is some(was) {
+    if was.ask is some(ask) and ask.answer is none and now < ask.until {
+      succeeds
+        and @people.get(name) == Person {
+          ..was,
+          ask: Ask { ..ask, answer: :declined },
+          declined: min(ask.until, was.declined else ask.until),
+        }
+    } else {
+      fails Refusal.not_asked
+    }
+  }
+
+  edit person = @people.get(name) else fail Refusal.no_such_person
+  ask = person.ask else fail Refusal.not_asked
+  if not ask.is_open(now) { fail Refusal.not_asked }
+  person.declined = min(ask.until, person.declined else ask.until)
+  person.ask = Ask { ..ask, answer: :declined }
 }
 
 // ## What has happened

@@ -29,7 +29,7 @@ test "nothing starts before the day opens, or before both have dialed in" {
   expect not dialed_day(setup).allows(screen, at("13:00") - 1)
 
   var day = listed_day(setup)
-  day.dial_in(each("cara", "ann"), at("17:00"))
+  day.dial_in(each("cara", "ann"), at("17:00"), at("13:00"))
   expect not day.allows(screen, at("13:00"))
 }
 

@@ -800,6 +800,152 @@ test "someone who becomes overdue partway through a minute gives way within a mi
   })
 }
 
+// ## Asking someone to stay
+
+const day_a = """
+  DAY today +00:00 13:00
+  INTERVIEWER ann 13:00 17:00
+  INTERVIEWER bob 13:00 17:00
+  INTERVIEWER founder 13:00 14:00
+  INTERVIEW dev screen 30 BY ann
+  INTERVIEW dev vision 30 BY founder AFTER screen
+  CANDIDATE cara dev 13:00 16:00
+  """
+
+fn with_listed(lines: Str, scenario: fn(Map<Text, Text>)) {
+  with_server_from("12:50", () => scenario(set_up(lines)))
+}
+
+// Everyone dials in with the leaving time that the recruiter is shown, and all catch up.
+fn join_as_listed(passes: Map<Text, Text>) {
+  for name, leaves in leaving_times() { join(passes, name, leaves) }
+  for name in passes.keys() + ["recruiter"] { _ = receive(name) }
+}
+
+fn asks_in(lines: [Text]) -> List<Text> { lines.filter(line => line.contains("ASKED")) }
+
+fn is_unlikely(candidate: Str) -> Bool {
+  outlooks_now().any(line => line.starts_with("UNLIKELY {candidate} "))
+}
+
+// After this, only the recruiter is connected.
+fn restart(guests: [Text]) {
+  power_loss()
+  for name in guests + ["recruiter"] { close(name) }
+  start([])
+  sign_in_recruiter()
+}
+
+test "an ask is open until the person gives that time, and nobody else hears of it" {
+  with_listed(day_a, passes => {
+    expect ask("recruiter", "ASK founder 14:10") == "ERR not_dialed_in"
+    join_as_listed(passes)
+    expect ask("recruiter", "ASK zed 14:10") == "ERR no_such_person"
+    expect ask("recruiter", "ASK founder 12:49") == "ERR past"
+    expect ask("recruiter", "ASK founder 14:00") == "ERR not_later"
+    expect send("recruiter", "ASK founder 14:10") == ["OK", "* ASKED founder 14:10 open"]
+    expect receive("founder") == ["* ASKED founder 14:10 open"]
+    for name in ["ann", "bob", "cara"] { expect receive(name) == [] }
+    expect leaving_times()["founder"] == "14:00"
+
+    expect asks_in(send("founder", "LEAVING 14:02")) == []
+    expect leaving_times()["founder"] == "14:02" and is_unlikely("cara")
+    for name in ["founder", "recruiter"] { expect has_status(name, "ASKED founder 14:10 open") }
+
+    expect asks_in(send("founder", "LEAVING 14:10")) == ["* ASKED founder 14:10 agreed"]
+    expect asks_in(receive("recruiter")) == ["* ASKED founder 14:10 agreed"]
+    expect not is_unlikely("cara")
+    expect ask("founder", "DECLINE") == "ERR not_asked"
+    for name in ["ann", "bob", "cara"] {
+      expect asks_in(send(name, "STATUS")) == []
+      expect ask(name, "ASK founder 15:00") == "ERR unknown_command"
+      expect ask(name, "DECLINE") == "ERR not_asked"
+    }
+  })
+}
+
+test "asks and answers survive a restart, a new ask replaces the last, and CLOSE erases them" {
+  with_listed(day_a, passes => {
+    join_as_listed(passes)
+    close("founder")
+    expect ask("recruiter", "ASK founder 14:10") == "OK"
+    restart(["ann", "bob", "cara"])
+    for name in ["ann", "bob", "cara"] { join(passes, name, leaving_times()[name]) }
+    expect send("founder", "JOIN {passes["founder"]} 14:00").has("* ASKED founder 14:10 open")
+    expect send("founder", "DECLINE") == ["OK", "* ASKED founder 14:10 declined"]
+    expect asks_in(receive("recruiter")) == ["* ASKED founder 14:10 declined"]
+
+    restart(passes.keys())
+    expect has_status("recruiter", "ASKED founder 14:10 declined")
+    expect ask("recruiter", "ASK founder 14:30") == "OK"
+    expect asks_in(send("recruiter", "STATUS")) == ["- ASKED founder 14:30 open"]
+
+    expect ask("recruiter", "CLOSE") == "OK"
+    for line in day_a.lines() { expect ask("recruiter", line).starts_with("OK") }
+    expect asks_in(send("recruiter", "STATUS")) == []
+  })
+}
+
+test "an ask that gets no answer commits the person to nothing, and lapses" {
+  with_listed(day_a.replace("INTERVIEWER bob 13:00 17:00\n", ""), passes => {
+    join_as_listed(passes)
+    expect ask("recruiter", "ASK founder 14:10") == "OK"
+    wait(time_until("13:30"))
+    expect ask("ann", "DONE cara") == "OK"
+    wait(time_until("14:10") - 1s)
+    expect asks_in(receive("recruiter")) == []
+    wait(3s)
+    expect receive("recruiter") == ["* ASKED founder 14:10 lapsed"]
+
+    heard = receive("founder")
+    expect heard.filter(line => line.contains("CONNECTED")) == []
+    expect asks_in(heard) == ["* ASKED founder 14:10 open", "* ASKED founder 14:10 lapsed"]
+    expect ask("founder", "DECLINE") == "ERR not_asked"
+    expect asks_in(send("founder", "LEAVING 15:00")) == []
+  })
+}
+
+test "dialing back in with the time that was shown, or a later one, agrees for good" {
+  with_listed(day_a, passes => {
+    join_as_listed(passes)
+    close("founder")
+    wait(time_until("12:55") + 30s)
+    expect asks_in(send("recruiter", "ASK founder +75")) == ["* ASKED founder 14:10 open"]
+    expect asks_in(send("founder", "JOIN {passes["founder"]} {each("14:10", "15:00")}"))
+      == ["* ASKED founder 14:10 agreed"]
+    expect ask("founder", "LEAVING 14:00") == "OK"
+    expect has_status("recruiter", "ASKED founder 14:10 agreed")
+  })
+}
+
+test "asking again for the same time sends the notice again" {
+  with_listed(day_a, passes => {
+    join_as_listed(passes)
+    for _ in 0..2 {
+      expect send("recruiter", "ASK cara 16:30") == ["OK", "* ASKED cara 16:30 open"]
+      expect receive("cara") == ["* ASKED cara 16:30 open"]
+    }
+  })
+}
+
+test "when someone declines just as they're asked again, the answer goes to one of the two asks" {
+  with_listed(day_a, passes => {
+    join_as_listed(passes)
+    expect ask("recruiter", "ASK founder 14:10") == "OK"
+    (by_founder, by_recruiter) = simulate(
+      only: [],
+      () => tasks.all(
+        () => send("founder", "DECLINE"),
+        () => send("recruiter", "ASK founder 14:30"),
+      ),
+    )
+    wait(1s)
+    last = asks_in(by_founder + receive("founder")).last()
+    expect last is some("* ASKED founder 14:30 open" | "* ASKED founder 14:30 declined")
+    expect asks_in(by_recruiter + receive("recruiter")).last() == last
+  })
+}
+
 // ## Random afternoons
 
 // Has one of these guests do something. Their requests may name anyone in `known`.

@@ -26,6 +26,7 @@ pub fn Situation.for_recruiter(self) -> List<Text> {
     lines.push(
       "PERSON {name} {@presence_of(name)} leaves {clock.format(person.leaves)} {@status_of(name)}"
     )
+    if @ask_of(name) is some(notice) { lines.push(notice) }
   }
 
   for candidate, outlook in @forecast.outlooks {
@@ -57,6 +58,7 @@ pub fn Situation.for_guest(self, name: Name) -> List<Text> {
     lines.push(@next_for(name))
   }
 
+  if @ask_of(name) is some(notice) { lines.push(notice) }
   lines
 }
 
@@ -121,6 +123,11 @@ fn topic_for(name: Name, pairing: Pairing) -> Text {
 fn ending_of(conversation: Conversation) -> Text? {
   ending = try conversation.ending
   "ENDED {conversation.pairing.describe()} {ending.outcome.name} at {clock.format(ending.at)}"
+}
+
+pub fn Situation.ask_of(self, name: Name) -> Text? {
+  ask = try (try @day.people.get(name)).ask
+  "ASKED {name} {clock.format(ask.until)} {ask.last_word(@now)}"
 }
 
 fn Situation.presence_of(self, name: Name) -> Str {

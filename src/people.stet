@@ -1,4 +1,5 @@
 // The candidates and interviewers. They share one set of names.
+import ./asks { Ask }
 import ./breaks { Breaks }
 import ./clock { TimeOfDay, hour, minute }
 
@@ -22,4 +23,6 @@ pub data Person {
   has_dialed_in: Bool = false,
   rest: Rest,
   breaks: Breaks = Breaks.new(),
+  ask: Ask? = none,             // the latest
+  declined: TimeOfDay? = none,  // the earliest time that they've declined to stay until
 }

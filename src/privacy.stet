@@ -11,7 +11,8 @@ import ./state { State }
 
 // ## What a guest may know
 
-// Their own hours, rest and breaks, their own conversations, and whether they owe an interview.
+// Their own hours, rest, breaks and asks, their own conversations, and whether they owe an
+// interview.
 pub spec fn is_same_day_for(guest: Name, a: Day, b: Day) -> Bool {
   a.clock == b.clock
     and a.people.has(guest)

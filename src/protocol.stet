@@ -22,6 +22,7 @@ pub type Order =
   | allow(role: Name, interview: Name, interviewer: Name)
   | promise_break(name: Name, start: When, length: Length)
   | set_expected_hours(name: Name, arrives: When, leaves: When)
+  | ask_to_stay(name: Name, until: When)
   | replace_pass(name: Name)
   | end_conversation(candidate: Name, interviewer: Name, outcome: Outcome)
   | close_day
@@ -31,6 +32,7 @@ pub type GuestRequest = action(Action) | query(Query) | say(receiver: Name, word
 // A change that a guest makes for themselves.
 pub type Action =
   | set_leaving_time(leaves: When)
+  | decline
   | take_break(start: When, length: Length)
   | expect_end(candidate: Name, end: When)
   | end_conversation(candidate: Name, outcome: Outcome)
@@ -43,6 +45,7 @@ pub const recruiter_help: List<Text> = [
   "ALLOW role interview interviewer",
   "BREAK name time minutes",
   "EXPECT name arrives leaves",
+  "ASK name time",
   "PASS name",
   "DONE candidate interviewer",
   "ABORT candidate interviewer",
@@ -55,6 +58,7 @@ pub const recruiter_help: List<Text> = [
 pub const guest_help: List<Text> = [
   "SAY partner text",
   "LEAVING time",
+  "DECLINE",
   "BREAK time minutes",
   "UNTIL candidate time",
   "DONE candidate",
@@ -111,6 +115,7 @@ pub fn parse_recruiter_request(line: [u8]) -> RecruiterRequest {
       :order(:promise_break(parse_name(name), parse_when(start), parse_length(minutes)))
     ["expect", name, arrives, leaves] =>
       :order(:set_expected_hours(parse_name(name), parse_when(arrives), parse_when(leaves)))
+    ["ask", name, until] => :order(:ask_to_stay(parse_name(name), parse_when(until)))
     ["pass", name] => :order(:replace_pass(parse_name(name)))
     ["done", candidate, interviewer] =>
       :order(:end_conversation(parse_name(candidate), parse_name(interviewer), :done))
@@ -133,6 +138,7 @@ pub fn parse_guest_request(line: [u8]) -> GuestRequest {
     [word] if Query.from_name(word) is some(query) => :query(query)
     ["say", receiver, _, ..] => :say(parse_name(receiver), parse_speech(line))
     ["leaving", leaves] => :action(:set_leaving_time(parse_when(leaves)))
+    ["decline"] => :action(:decline)
     ["break", start, minutes] => :action(:take_break(parse_when(start), parse_length(minutes)))
     ["until", candidate, end] => :action(:expect_end(parse_name(candidate), parse_when(end)))
     ["done", candidate] => :action(:end_conversation(parse_name(candidate), :done))

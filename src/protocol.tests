@@ -80,6 +80,7 @@ test "hours, rests and breaks are read as they were typed" (
   expect order_in("EXPECT {name} {hours}") == :set_expected_hours(name, start, end)
   expect order_in("BREAK {name} {start_word} {minutes}")
     == :promise_break(name, start, minutes * 60)
+  expect order_in("ASK {name} {end_word}") == :ask_to_stay(name, end)
   expect action_in("BREAK {start_word} {minutes}") == :take_break(start, minutes * 60)
   expect action_in("LEAVING {end_word}") == :set_leaving_time(end)
   expect action_in("UNTIL {name} {end_word}") == :expect_end(name, end)

@@ -20,6 +20,9 @@ pub table Refusal     | explanation: Str {
   clash               | "that overlaps another break, or a conversation"
   no_conversation     | "there is no such conversation going on"
   dialed_in           | "they have dialed in, and their own leaving time stands"
+  not_dialed_in       | "they have never dialed in, and EXPECT changes their hours"
+  not_later           | "that isn't after their leaving time"
+  not_asked           | "there is no open request for you to stay"
   still_talking       | "a conversation is going on"
   bad_text            | "what you say has to be UTF-8, with no control characters"
   not_heard           | "they are offline or far behind, so that wasn't passed on"

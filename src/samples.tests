@@ -28,7 +28,7 @@ pub fn listed_day(lines: Str) -> Day {
 // The same, but everyone has dialed in with the leaving time that was expected.
 pub fn dialed_day(lines: Str) -> Day {
   var day = listed_day(lines)
-  for entry in day.people.entry_list() { day.dial_in(entry.key, entry.value.leaves) }
+  for entry in day.people.entry_list() { day.dial_in(entry.key, entry.value.leaves, at("13:00")) }
   day
 }
 

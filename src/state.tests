@@ -63,6 +63,18 @@ test "a day can't be replaced by one that has lost something" {
     == "a day keeps its {part}"
 }
 
+test "a time that was declined can't be forgotten, or put later" {
+  var declined = dialed_day(setup), other = dialed_day(setup)
+  declined.ask("ann", at("17:10"), at("13:00"))
+  declined.decline("ann", at("13:00"))
+  expect rule_against(declined, other) == "a day keeps its people"
+
+  other.ask("ann", at("17:11"), at("13:00"))
+  other.decline("ann", at("13:00"))
+  expect rule_against(declined, other) == "a day keeps its people"
+  expect rule_against(other, declined) is none
+}
+
 test "a day keeps its date, its offset and its opening time" {
   day_clock = DayClock.today(0, Moment.epoch())
   other = each(
@@ -102,7 +114,7 @@ test "an interview can't be saved as starting at another time, or without its du
 
   // It was started on a day that asked less.
   var short = dialed_day(setup)
-  short.dial_in(each("cara", "ann"), at("13:30") - 1)
+  short.dial_in(each("cara", "ann"), at("13:30") - 1, at("13:00"))
   expect rule_against(short, talking()) == rule
 
   unscreened = ended("13:00", :aborted)

@@ -138,6 +138,30 @@ pub fn announce() {
   })
 }
 
+// Tells of a new ask, even if it reads the same as the notice that it `replaced`. This asks for no
+// new plan, since a search at another time could come out differently.
+pub fn announce_ask(replaced: Text?) {
+  state = database.state()
+  shared_state.change(Switchboard, (board, tx) => {
+    if replaced is some(notice) {
+      for id in board.lines.keys_where((_, line) => line.told.has(notice)) {
+        board.lines.at_to_edit(id).told.edit_value(told => { _ = told.swap_remove(notice) })
+      }
+    }
+
+    board.announce(edit tx, state, Clock.now())
+  })
+}
+
+pub fn current_ask(name: Name) -> Text? {
+  state = database.state()
+  moment = Clock.now()
+  shared_state.read(
+    Switchboard,
+    board => board.situation_for(:recruiter, state, moment)?.ask_of(name),
+  )
+}
+
 // All the notices that hold for a caller now.
 pub fn current_notices(caller: Caller) -> List<Text> {
   state = database.state()

@@ -7,7 +7,7 @@ import server/listener
 import server/rules
 import ./commands
 import ./passes { PassHash }
-import ./protocol { Action, Query }
+import ./protocol { Action, Order, Query }
 import ./refusal { Refusal }
 import ./state { database, State }
 import ./switchboard { Caller }
@@ -80,10 +80,13 @@ fn answer(caller: Caller, line: [u8]) -> Text {
 
   match caller {
     :recruiter => match protocol.parse_recruiter_request(line) {
-      :order(order) => {
-        new_pass = passes.new_pass()
-        announced(save((state, moment) => commands.run_order(edit state, order, moment, new_pass)))
+      :order(order) if order is :ask_to_stay(name, _) => {
+        replaced = switchboard.current_ask(name)
+        reply = carry_out(order)
+        switchboard.announce_ask(replaced)
+        reply
       }
+      :order(order) => announced(carry_out(order))
       :query(query) => listing(look_up(caller, query))
     }
     :guest(_, pass) => match protocol.parse_guest_request(line) {
@@ -108,6 +111,11 @@ fn look_up(caller: Caller, query: Query) -> List<Text> {
     :plan => switchboard.current_plan(caller)
     :help => if caller is :recruiter { protocol.recruiter_help } else { protocol.guest_help }
   }
+}
+
+fn carry_out(order: Order) -> Text {
+  new_pass = passes.new_pass()
+  save((state, moment) => commands.run_order(edit state, order, moment, new_pass))
 }
 
 fn act(pass: PassHash, action: Action) -> Text {
