@@ -35,6 +35,14 @@ pub spec fn gets_through(plan: [Booking], day: Day, candidate: Name) -> Bool {
   }
 }
 
+pub fn is_through(plan: [Booking], day: Day, name: Name) -> Bool {
+  claim result == gets_through(plan, day, name)
+
+  day.interviews_to_start(name).all(interview => {
+    plan.any(each => each.pairing.candidate == name and each.pairing.interview == interview.name)
+  })
+}
+
 // It's a warning just if the plan doesn't get them through, and it names an interview that's why.
 spec fn is_truthful(outlook: Outlook, plan: [Booking], day: Day, candidate: Name) -> Bool {
   if outlook is :unlikely(obstacle, _) {

@@ -1,0 +1,55 @@
+import ./clock { Span }
+import ./samples { at, listed_day, pairing }
+
+fn snapshot_of(lines: Str) -> Snapshot {
+  day = listed_day(lines)
+  attendance = Attendance { online: Set(), relay_started: 0 }
+  plan = forecast.replan(day, attendance, at("12:55"), []).bookings
+  Snapshot { day, attendance, now: at("12:55"), plan }
+}
+
+const room_for_nobody = """
+  INTERVIEWER ann 13:00 13:25
+  INTERVIEWER bob 13:00 13:40
+  INTERVIEW dev code 30 BY ann
+  INTERVIEW ops intro 45 BY ann
+  CANDIDATE cara dev 13:00 16:00
+  CANDIDATE dan ops 13:00 16:00
+  """
+
+test "a change doesn't work if the room would go to another candidate" {
+  snapshot = snapshot_of(room_for_nobody)
+  expect snapshot.try_out(:stay(["ann"], at("13:50")), "cara") is :works
+  expect snapshot.try_out(:stay(["ann"], at("13:50")), "dan") is :no_good
+  expect snapshot.try_out(:stay(["ann"], at("14:20")), "dan") is :works
+}
+
+test "a stay for two doesn't work if only one of them is needed" {
+  expect snapshot_of(room_for_nobody.replace("dev 13:00 16:00", "dev 13:00 13:30"))
+      .try_out(:stay(["cara", "ann"], at("13:40")), "cara")
+    is :no_good
+}
+
+test "a change doesn't work if it costs somebody their finish, even where more would finish" {
+  snapshot = snapshot_of("""
+    INTERVIEWER ann 13:00 13:45
+    INTERVIEW dev code 25 BY ann
+    INTERVIEW ops intro 45 BY ann
+    CANDIDATE dan ops 13:00 16:00
+    CANDIDATE cara dev 13:00 16:00
+    CANDIDATE eve dev 13:00 16:00
+    """)
+  dan_only = [
+    Booking { pairing: pairing("dan", "ann", "intro"), span: Span.lasting(at("13:00"), 2700) },
+  ]
+  change = Change.stay(["ann"], at("14:00"))
+  expect Snapshot { ..snapshot, plan: [] }.try_out(change, "cara") is :works
+  expect Snapshot { ..snapshot, plan: dan_only }.try_out(change, "cara") is :no_good
+}
+
+test "a change is needless if the plan gets the candidate through without it" {
+  var snapshot = snapshot_of(room_for_nobody.replace("13:25", "13:30"))
+  snapshot.plan.clear()
+  change = each(Change.allow("ops", "intro", "bob"), Change.stay(["ann"], at("13:35")))
+  expect snapshot.try_out(change, "cara") is :needless([_])
+}
