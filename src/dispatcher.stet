@@ -21,6 +21,7 @@ pub fn run() {
       retry_delay
     }
 
+    switchboard.catch_up_to(revision)
     switchboard.wait_for_change(revision, pause)
   }
 }

@@ -63,7 +63,7 @@ claim before switchboard.plug_in(caller) inside talk.handle_connection {
   caller is :guest(_, _) or auth_throttle.verify_token_text returned :valid(_)
 }
 
-claim before talk.answer(caller, _) inside talk.handle_connection {
+claim before talk.answer(caller, _, _, _) inside talk.handle_connection {
   caller is :guest(_, _) or auth_throttle.verify_token_text returned :valid(_)
 }
 

@@ -858,6 +858,7 @@ test "an ask is open until the person gives that time, and nobody else hears of 
     expect ask("founder", "DECLINE") == "ERR not_asked"
     for name in ["ann", "bob", "cara"] {
       expect asks_in(send(name, "STATUS")) == []
+      expect ask(name, "REMEDY cara") == "ERR unknown_command"
       expect ask(name, "ASK founder 15:00") == "ERR unknown_command"
       expect ask(name, "DECLINE") == "ERR not_asked"
     }
@@ -943,6 +944,118 @@ test "when someone declines just as they're asked again, the answer goes to one 
     last = asks_in(by_founder + receive("founder")).last()
     expect last is some("* ASKED founder 14:30 open" | "* ASKED founder 14:30 declined")
     expect asks_in(by_recruiter + receive("recruiter")).last() == last
+  })
+}
+
+// ## Remedies
+
+fn rows_in(lines: [Text]) -> List<Text> {
+  lines.filter_map(line => copy (try line.strip_prefix("- ")))
+}
+
+fn remedies_for(candidate: Str) -> List<Text> {
+  reply = send("recruiter", "REMEDY {candidate}")
+  expect reply.has("OK")
+  rows_in(reply)
+}
+
+test "a remedy is a later leaving time or one more interviewer, and either gets the candidate through" {
+  with_listed(day_a, _ => {
+    before = send("recruiter", "STATUS\nPLAN")
+    expect send("recruiter", "REMEDY cara")
+      == ["- STAY founder 14:10", "- ALLOW dev vision bob", "OK"]
+    expect send("recruiter", "STATUS\nPLAN") == before
+
+    change = each("EXPECT founder 13:00 14:10", "ALLOW dev vision bob")
+    expect send("recruiter", "{change}\nREMEDY cara")
+      .any(line => line.starts_with("ERR not_unlikely"))
+    expect not is_unlikely("cara")
+  })
+}
+
+test "two people are named if neither is enough alone" {
+  with_listed(day_a.replace("dev 13:00 16:00", "dev 13:00 14:00"), _ => {
+    expect remedies_for("cara") == ["STAY cara,founder 14:10"]
+  })
+}
+
+test "nobody is to stay for over an hour" {
+  with_listed("{day_a}\nBREAK founder 13:45 40", _ => {
+    expect remedies_for("cara") == ["STAY founder 15:00", "ALLOW dev vision bob"]
+  })
+
+  with_listed("{day_a}\nBREAK founder 13:45 45", _ => {
+    expect remedies_for("cara") == ["ALLOW dev vision bob"]
+  })
+}
+
+test "a remedy may be for another role, and only a candidate who's unlikely has any" {
+  with_listed("{room_for_one}\nINTERVIEWER bob 13:00 13:40", _ => {
+    expect planned() == ["cara code"]
+    expect remedies_for("dan") == ["STAY ann 14:25", "ALLOW dev code bob"]
+    expect ask("recruiter", "REMEDY cara") == "ERR not_unlikely"
+    for name in ["ann", "zed"] {
+      expect ask("recruiter", "REMEDY {name}") == "ERR no_such_candidate"
+    }
+
+    expect ask("recruiter", "CLOSE") == "OK"
+    expect ask("recruiter", "REMEDY dan") == "ERR no_day"
+  })
+}
+
+test "a stay has to be long enough that the place doesn't go to another" {
+  with_listed(room_for_one.replace("13:50", "13:25"), _ => {
+    expect is_unlikely("cara") and is_unlikely("dan")
+    expect remedies_for("cara") == ["STAY ann 13:35"]
+    expect remedies_for("dan") == ["STAY ann 14:25"]
+  })
+}
+
+test "a remedy allows for an overrun" {
+  with_listed(day_a.replace("13:00 14:00", "13:00 14:15"), passes => {
+    wait(time_until("12:55"))
+    join_as_listed(passes)
+    wait(time_until("13:20"))
+    expect not is_unlikely("cara")
+    expect ask("ann", "UNTIL cara 13:50") == "OK"
+    expect is_unlikely("cara")
+    expect remedies_for("cara") == ["STAY founder 14:30", "ALLOW dev vision bob"]
+  })
+}
+
+test "no remedy asks again for a time that was declined, even after a restart or a new ask" {
+  with_listed(day_a, passes => {
+    join_as_listed(passes)
+    expect ask("recruiter", "ASK founder 14:10") == "OK"
+    expect remedies_for("cara") == ["STAY founder 14:10", "ALLOW dev vision bob"]
+    expect ask("founder", "DECLINE") == "OK"
+    expect remedies_for("cara") == ["ALLOW dev vision bob"]
+    restart(passes.keys())
+    expect remedies_for("cara") == ["ALLOW dev vision bob"]
+    expect ask("recruiter", "ASK founder 14:30") == "OK"
+    expect remedies_for("cara") == ["ALLOW dev vision bob"]
+  })
+}
+
+test "no remedy names someone whose leaving time has come" {
+  with_listed(day_a.replace("INTERVIEWER bob 13:00 17:00\n", ""), passes => {
+    join_as_listed(passes)
+    expect ask("recruiter", "ASK founder 14:10") == "OK"
+    wait(time_until("13:30"))
+    expect ask("ann", "DONE cara") == "OK"
+    wait(time_until("13:59"))
+    expect remedies_for("cara") == ["STAY founder 14:35"]
+    wait(time_until("14:01"))
+    expect remedies_for("cara") == []
+  })
+}
+
+test "HELP lists the commands for remedies and asks" {
+  with_listed(day_a, passes => {
+    join_as_listed(passes)
+    expect Set.of(rows_in(send("recruiter", "HELP")))
+      .has_all(Set.of(["REMEDY candidate", "ASK name time"]))
+    expect rows_in(send("cara", "HELP")).has("DECLINE")
   })
 }
 

@@ -10,7 +10,7 @@ import ./roles { Interview }
 
 pub type Greeting = recruiter(token: Text) | guest(pass: PassHash, leaves: When)
 
-pub type RecruiterRequest = order(Order) | query(Query)
+pub type RecruiterRequest = order(Order) | query(Query) | remedy(candidate: Name)
 
 pub type Query = status | plan | help
 
@@ -45,6 +45,7 @@ pub const recruiter_help: List<Text> = [
   "ALLOW role interview interviewer",
   "BREAK name time minutes",
   "EXPECT name arrives leaves",
+  "REMEDY candidate",
   "ASK name time",
   "PASS name",
   "DONE candidate interviewer",
@@ -115,6 +116,7 @@ pub fn parse_recruiter_request(line: [u8]) -> RecruiterRequest {
       :order(:promise_break(parse_name(name), parse_when(start), parse_length(minutes)))
     ["expect", name, arrives, leaves] =>
       :order(:set_expected_hours(parse_name(name), parse_when(arrives), parse_when(leaves)))
+    ["remedy", candidate] => :remedy(parse_name(candidate))
     ["ask", name, until] => :order(:ask_to_stay(parse_name(name), parse_when(until)))
     ["pass", name] => :order(:replace_pass(parse_name(name)))
     ["done", candidate, interviewer] =>

@@ -16,6 +16,8 @@ pub table Refusal     | explanation: Str {
   no_such_interview   | "the role has no such interview, and a prerequisite has to be added first"
   no_such_interviewer | "there is no such interviewer"
   no_such_person      | "there is nobody with that name"
+  no_such_candidate   | "there is no such candidate"
+  not_unlikely        | "the plan gets them through already"
   past                | "that time has passed"
   clash               | "that overlaps another break, or a conversation"
   no_conversation     | "there is no such conversation going on"

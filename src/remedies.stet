@@ -5,7 +5,7 @@ import ./people { Name, Person }
 import ./planner { Booking }
 
 // A stay is until a multiple of this, and has this much to spare, since answers take time.
-pub const margin = 5 * minute
+const margin = 5 * minute
 const longest_stay = hour
 
 pub type Change =

@@ -15,6 +15,7 @@ import ./state { database, State }
 const max_outbox_size = 1 << 20  // A client that falls further behind than this is disconnected.
 const output_added = tasks.Notify.new()
 const revised = tasks.Notify.new()
+const caught_up = tasks.Notify.new()
 const no_forecast = Forecast {}
 
 pub type Caller = recruiter | guest(name: Name, pass: PassHash)
@@ -33,8 +34,9 @@ pub type Board {
   lines_opened: Int = 0,
   hung_up: Map<Name, Moment> = Map(),
   forecast: Frozen<Forecast> = Frozen.of(Forecast {}),
-  planned_day: Int = 0,  // the number of the day that the forecast was made for
-  revision: Int = 0,     // This counts the changes that call for a new plan.
+  planned_day: Int = 0,       // the number of the day that the forecast was made for
+  revision: Int = 0,          // This counts the changes that call for a new plan.
+  planned_revision: Int = 0,  // the one that the dispatcher has caught up with
 }
 
 fn Board.visit_tables(edit self, edit visitor: Visitor) { @lines.visit(edit visitor) }
@@ -331,6 +333,13 @@ pub fn wait_for_change(since: Int, timeout: Duration) {
   _ = revised.wait_until(timeout, () => revision() != since)
 }
 
+pub fn catch_up_to(planned: Int) {
+  shared_state.change(Switchboard, (board, tx) => {
+    board.planned_revision = planned
+    tx.wake_all(caught_up)
+  })
+}
+
 pub fn online() -> Set<Name> { shared_state.read(Switchboard, board => board.online()) }
 
 pub fn current_attendance(day_clock: DayClock) -> Attendance {
@@ -357,5 +366,15 @@ pub fn publish(latest: Forecast, day_number: Int) {
     board.forecast = Frozen.of(latest)
     board.planned_day = day_number
     board.announce(edit tx, state, Clock.now())
+  })
+}
+
+// ## For the advisor
+
+// Waits for a plan that knows of every change so far.
+pub fn wait_for_plan(timeout: Duration) {
+  wanted = revision()
+  _ = caught_up.wait_until(timeout, () => {
+    shared_state.read(Switchboard, board => board.planned_revision >= wanted)
   })
 }

@@ -1,16 +1,19 @@
 // Handles one connection. A change gets its reply only once it's safely on disk.
 import error
 import net
+import tasks
 import server/auth_throttle
 import server/config
 import server/listener
 import server/rules
+import ./advisor
 import ./commands
 import ./passes { PassHash }
+import ./people { Name }
 import ./protocol { Action, Order, Query }
 import ./refusal { Refusal }
 import ./state { database, State }
-import ./switchboard { Caller }
+import ./switchboard { Caller, Plug }
 
 const max_line_size = 4_096
 
@@ -40,7 +43,7 @@ pub fn handle_connection(edit connection: listener.Connection, tokens: config.To
     line =
       connection.read_line_or(max_line_size, plug.wake_key(), () => plug.has_output()) else continue
     if line.trim().is_empty() { continue }
-    reply = answer(caller, line) catch reason { refusal_line(reason) }
+    reply = answer(caller, line, edit connection, plug) catch reason { refusal_line(reason) }
     connection.send("{reply}\n")
   }
 }
@@ -70,7 +73,7 @@ fn sign_in(connection: listener.Connection, greeting: [u8], tokens: config.Token
   }
 }
 
-fn answer(caller: Caller, line: [u8]) -> Text {
+fn answer(caller: Caller, line: [u8], edit connection: listener.Connection, plug: Plug) -> Text {
   // A guest looks things up, acts and speaks as nobody but themselves.
   claim before switchboard.current_notices(asker) { asker == caller }
   claim before switchboard.current_plan(asker) { asker == caller }
@@ -87,6 +90,7 @@ fn answer(caller: Caller, line: [u8]) -> Text {
         reply
       }
       :order(order) => announced(carry_out(order))
+      :remedy(candidate) => advise(candidate, edit connection, plug)
       :query(query) => listing(look_up(caller, query))
     }
     :guest(_, pass) => match protocol.parse_guest_request(line) {
@@ -97,6 +101,28 @@ fn answer(caller: Caller, line: [u8]) -> Text {
       :action(action) => announced(act(pass, action))
       :query(query) => listing(look_up(caller, query))
     }
+  }
+}
+
+// A search takes seconds, and a warning mustn't wait for it.
+fn advise(candidate: Name, edit connection: listener.Connection, plug: Plug) -> Text {
+  (_, reply) = tasks.race(
+    () => forward_notices(edit connection, plug) catch _ {},  // The reply's send will fail too.
+    () => listing(advisor.advise(candidate)) catch reason { refusal_line(reason) },
+  )
+  reply
+}
+
+// Goes on until it's canceled, which never cuts a line short.
+fn forward_notices(edit connection: listener.Connection, plug: Plug) {
+  loop {
+    output = plug.take_output()
+    tasks.uncanceled(options.write_timeout, () => {
+      connection.send(output.text)
+      connection.flush()
+    })
+
+    if output.is_last or not plug.wake_key().wait_until(forever, () => plug.has_output()) { return }
   }
 }
 
