@@ -7,6 +7,7 @@ import ./clock { Time, minute }
 import ./conversations { Pairing }
 import ./day { Day }
 import ./forecast { Forecast }
+import ./offers { Terms }
 import ./people { Name }
 import ./state { database }
 import ./switchboard
@@ -56,7 +57,8 @@ fn current_day() -> (Day, Int)? {
 fn make_plan(day: Day, day_number: Int, now: Time) -> Forecast? {
   attendance = switchboard.current_attendance(day.clock)
   last_plan = switchboard.last_plan(day_number)
-  cores.compute(() => forecast.replan(day, attendance, now, last_plan))
+  offered = switchboard.take_offer(Terms(day, day_number, now), now)
+  cores.compute(() => forecast.replan(day, attendance, now, last_plan, offered))
 }
 
 // Time has passed since the plan was begun, so each start is judged again as it's saved. Returns

@@ -52,7 +52,13 @@ spec fn is_truthful(outlook: Outlook, plan: [Booking], day: Day, candidate: Name
   }
 }
 
-pub fn replan(day: Day, attendance: Attendance, now: Time, last_plan: [Booking]) -> Forecast {
+pub fn replan(
+  day: Day,
+  attendance: Attendance,
+  now: Time,
+  last_plan: [Booking],
+  offered: [Booking]? = none,
+) -> Forecast {
   // **Obstacles.** A warning never blames an interview that the same plan has a place for.
   claim every candidate, outlook in result.outlooks {
     if outlook is :unlikely(obstacle, _) { leaves_out(result.bookings, candidate, obstacle) }
@@ -69,7 +75,7 @@ pub fn replan(day: Day, attendance: Attendance, now: Time, last_plan: [Booking])
   }
 
   workload = Workload(day, attendance, now)
-  solution = planner.search(workload, last_plan)
+  solution = planner.next_plan(workload, last_plan, offered)
   bookings = solution.bookings(workload)
   var outlooks = Map<Name, Outlook>()
   for person, name in workload.names {

@@ -62,6 +62,24 @@ pub fn search(workload: Workload, last_plan: [Booking]) -> Solution {
   give_way(workload, explore(workload, start.priorities, was_left_out, usual_work), was_left_out)
 }
 
+// Searches from a plan that was `offered` with a remedy, if that still holds, and keeps everyone
+// whom it gets through.
+pub fn next_plan(workload: Workload, last_plan: [Booking], offered: [Booking]?) -> Solution {
+  plan = offered else return search(workload, last_plan)
+  followed = follow(workload, plan, last_plan) else return search(workload, last_plan)
+  improved = search(workload, followed.bookings(workload))
+  if improved.cost.let_down == 0 { improved } else { followed }
+}
+
+// Lays out a plan as things are now. It's none if that drops someone whom either plan got through.
+pub fn follow(workload: Workload, plan: [Booking], last_plan: [Booking]) -> Solution? {
+  by_this = left_out_of(workload, plan)
+  by_last = left_out_of(workload, last_plan)
+  by_both = List.filled_by(by_this.size, person => by_this[person] and by_last[person])
+  followed = evaluate(workload, resume(workload, plan), by_both)
+  if followed.cost.let_down == 0 { followed } else { none }
+}
+
 // Takes the best of a few starts, and tries random changes to it.
 fn explore(
   workload: Workload,

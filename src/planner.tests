@@ -221,6 +221,24 @@ test "on large days that are overbooked, at least as many finish as if they were
   expect counts.filter(((by_hand, planned)) => planned < by_hand) == []
 }
 
+// ## Plans that were offered with a remedy
+
+test "an offered plan is kept to, unless it no longer fits or drops someone who has a place" {
+  day = dialed_day("""
+    INTERVIEWER ann 13:00 13:50
+    INTERVIEW dev code 30 BY ann
+    INTERVIEW ops intro 45 BY ann
+    CANDIDATE cara dev 13:00 17:00
+    CANDIDATE dan ops 13:00 17:00
+    """)
+  for_cara = plan_for(day)
+  for_dan = plan_for(day, overdue: ["cara"])
+  (now, last_plan, finisher) =
+    each(("13:00", List<Booking>(), "dan"), ("13:00", for_cara, "cara"), ("13:06", [], "cara"))
+  workload = Workload(day, all_online(day), at(now))
+  expect who_finishes(day, next_plan(workload, last_plan, for_dan).bookings(workload)) == [finisher]
+}
+
 // ## Overdue candidates
 
 test "on small days, as many who aren't overdue finish as under the best of all schedules" {

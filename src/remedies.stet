@@ -82,6 +82,17 @@ pub fn stay_times(day: Day, names: [Name], now: Time) -> List<TimeOfDay> {
     .filter(time => names.all(name => may_stay(day.people[name], time, now)))
 }
 
+// What has to work for a remedy to be listed. It's none if the remedy may not be suggested.
+pub fn Change.to_try(self, day: Day, now: Time) -> List<Change>? {
+  :stay(names, until) = self else return [self]
+  earlier = try TimeOfDay.of(until - margin)
+  is_allowed = names.all(name => {
+    may_stay(day.people[name], earlier, now) and may_stay(day.people[name], until, now)
+  })
+
+  if is_allowed { [:stay(names, earlier), self] } else { none }
+}
+
 // Stays come first, by their extra minutes as the clock shows them.
 pub fn in_order(changes: [Change], day: Day) -> List<Change> {
   changes.sorted_by(change => match change {

@@ -1,14 +1,16 @@
 // Follows each lead in turn, until the caller's deadline. Each trial is a step of its own on a
 // helper thread, so the dispatcher's plans don't wait behind a whole search.
 import cores
-import ./clock { TimeOfDay }
 import ./leads
+import ./offers { Offer }
 import ./people { Name }
 import ./planner { Booking }
 import ./remedies { Change }
 import ./trials { Snapshot }
 
-pub type Findings = remedies(List<Change>) | way_through(plan: List<Booking>)
+pub data Remedy { change: Change, backing: List<Offer> }
+
+pub type Findings = remedies(List<Remedy>) | way_through(plan: List<Booking>)
 
 // Why a search ends early.
 type Stop = out_of_time | needs_no_change(plan: List<Booking>)
@@ -16,7 +18,7 @@ type Stop = out_of_time | needs_no_change(plan: List<Booking>)
 type Search { snapshot: read Snapshot, candidate: Name }
 
 pub fn find(snapshot: Snapshot, candidate: Name) -> Findings {
-  var found = List<Change>()
+  var found = List<Remedy>()
   Search { snapshot, candidate }.collect(edit found) catch why {
     if why is :needs_no_change(plan) { return :way_through(plan) }
   }
@@ -28,40 +30,43 @@ fn step<R: Copy + Owned>(work: pure fn() -> R) -> R {
   cores.compute(work) else fail Stop.out_of_time
 }
 
-fn Search.collect(self, edit found: List<Change>) {
+fn Search.collect(self, edit found: List<Remedy>) {
   var enough_alone = Set<Name>()
   for lead in step(() => leads.leads_for(@snapshot.day, @candidate)) {
     match lead {
       :stay(names) => {
         if names.any(name => enough_alone.has(name)) { continue }
-        until = @earliest_stay(names) else continue
-        found.push(:stay(names, until))
+        found.push(@earliest_stay(names) else continue)
         if names is [name] { enough_alone.add(name) }
       }
       :allow(role, interview, interviewer) => {
         change = Change.allow(role, interview, interviewer)
-        if @works(change) { found.push(change) }
+        if @try_out(change) is some(offer) { found.push(Remedy { change, backing: [offer] }) }
       }
     }
   }
 }
 
 // A longer stay doesn't always work where a shorter one does, since the room may go to another.
-fn Search.earliest_stay(self, names: [Name]) -> TimeOfDay? {
-  var has_earlier_worked = false
+fn Search.earliest_stay(self, names: [Name]) -> Remedy? {
+  var earlier: Offer? = none
   for until in remedies.stay_times(@snapshot.day, names, @snapshot.now) {
-    works = @works(:stay(copy names, until))
-    if works and has_earlier_worked { return until }
-    has_earlier_worked = works
+    change = Change.stay(copy names, until)
+    tried = @try_out(change)
+    if earlier is some(first) and tried is some(second) {
+      return Remedy { change, backing: [first, second] }
+    }
+
+    earlier = tried
   }
 
   none
 }
 
-fn Search.works(self, change: Change) -> Bool {
+fn Search.try_out(self, change: Change) -> Offer? {
   match step(() => @snapshot.try_out(change, @candidate)) {
-    :works => true
+    :works(offer) => offer
     :needless(plan) => fail Stop.needs_no_change(plan)
-    :no_good => false
+    :no_good => none
   }
 }

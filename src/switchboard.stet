@@ -3,9 +3,10 @@
 import shared_state { SharedState, Table, Tx, Visitor }
 import tasks
 import ./attendance { Attendance }
-import ./clock { DayClock }
+import ./clock { DayClock, Time }
 import ./forecast { Forecast }
 import ./notices { Situation }
+import ./offers { Offer, Offers, Terms }
 import ./passes { PassHash }
 import ./people { Name }
 import ./planner { Booking }
@@ -34,6 +35,7 @@ pub type Board {
   lines_opened: Int = 0,
   hung_up: Map<Name, Moment> = Map(),
   forecast: Frozen<Forecast> = Frozen.of(Forecast {}),
+  offers: Offers = Offers.new(),
   planned_day: Int = 0,       // the number of the day that the forecast was made for
   revision: Int = 0,          // This counts the changes that call for a new plan.
   planned_revision: Int = 0,  // the one that the dispatcher has caught up with
@@ -354,6 +356,15 @@ pub fn last_plan(day_number: Int) -> List<Booking> {
   shared_state.read(Switchboard, board => board.forecast_for(day_number).bookings)
 }
 
+// An offer is for one plan. Later ones are searched for as usual.
+pub fn take_offer(terms: Terms, now: Time) -> List<Booking>? {
+  shared_state.change(Switchboard, (board, _) => {
+    plan = board.offers.plan_for(terms, now)
+    board.offers.remove(terms, now)
+    plan
+  })
+}
+
 // Tells everyone what's new for them, now that there's a new plan.
 pub fn publish(latest: Forecast, day_number: Int) {
   claim Board.announce called
@@ -377,4 +388,10 @@ pub fn wait_for_plan(timeout: Duration) {
   _ = caught_up.wait_until(timeout, () => {
     shared_state.read(Switchboard, board => board.planned_revision >= wanted)
   })
+}
+
+pub fn current_offers() -> Offers { shared_state.read(Switchboard, board => board.offers) }
+
+pub fn keep_offer(offer: Offer) {
+  shared_state.change(Switchboard, (board, _) => board.offers.add(offer))
 }

@@ -3,29 +3,75 @@ import ./attendance { Attendance }
 import ./clock { Time }
 import ./day { Day }
 import ./forecast { is_through }
+import ./offers { Offer, Offers, Terms }
 import ./people { Name }
 import ./planner { Booking }
 import ./remedies { Change }
 import ./workload { Workload }
 
-// All that the next plan depends on. `plan` is the present one.
-pub data Snapshot { day: Day, attendance: Attendance, now: Time, plan: List<Booking> }
+// All that the next plan depends on.
+pub data Snapshot {
+  day: Day,
+  day_number: Int,
+  attendance: Attendance,
+  now: Time,
+  plan: List<Booking>,  // the present one
+  offers: Offers,
+}
 
 pub type Verdict =
-  | works
+  | works(Offer)
   | needless(plan: List<Booking>)  // This plan does the job without the change.
   | no_good
 
 pub fn Snapshot.try_out(self, change: Change, candidate: Name) -> Verdict {
-  plan = @plan_after(change)
-  if not @is_gain(plan, candidate) { return :no_good }
-  if change.is_used_by(plan, @day) { return :works }
-  if change.is_needless_for(plan, @day) { :needless(plan) } else { :no_good }
+  (workload, terms) = @after(change)
+  offered = @offers.plan_for(terms, @now)
+
+  // The next plan keeps everyone whom an offer gets through, so one that holds saves the search.
+  if offered is some(earlier) and planner.follow(workload, earlier, @plan) is some(followed) {
+    verdict =
+      @judge(change, Offer { terms, plan: followed.bookings(workload), made: @now }, candidate)
+    if verdict is :works(_) { return verdict }
+  }
+
+  plan = planner.next_plan(workload, @plan, offered).bookings(workload)
+  verdict = @judge(change, Offer { terms, plan, made: @now }, candidate)
+  if verdict is :works(_) and not @waits_for_both(change, plan) { :no_good } else { verdict }
 }
 
-fn Snapshot.plan_after(self, change: Change) -> List<Booking> {
-  workload = Workload(change.made_in(@day, @now), @attendance, @now)
-  planner.search(workload, @plan).bookings(workload)
+// Tries a remedy again, since the day may have moved on while it was being found. If it may still
+// be listed, this returns the offers that back it.
+pub fn Snapshot.confirm(self, remedy: Change, candidate: Name) -> List<Offer>? {
+  var backing = List<Offer>()
+  for change in try remedy.to_try(@day, @now) {
+    :works(offer) = @try_out(change, candidate) else return none
+    backing.push(offer)
+  }
+
+  backing
+}
+
+fn Snapshot.after(self, change: Change) -> (Workload, Terms) {
+  day = change.made_in(@day, @now)
+  (Workload(day, @attendance, @now), Terms(day, @day_number, @now))
+}
+
+fn Snapshot.judge(self, change: Change, take offer: Offer, candidate: Name) -> Verdict {
+  if not @is_gain(offer.plan, candidate) { return :no_good }
+  if change.is_used_by(offer.plan, @day) { return :works(offer) }
+  if change.is_needless_for(offer.plan, @day) { :needless(offer.plan) } else { :no_good }
+}
+
+// Two people answer one after the other, and the relay plans in between. That plan mustn't give the
+// room to someone for whom this one has no place.
+fn Snapshot.waits_for_both(self, change: Change, plan: [Booking]) -> Bool {
+  :stay(names, until) = change else return true
+  names.size == 1 or names.all(first => {
+    (workload, terms) = @after(:stay([first], until))
+    between = planner.next_plan(workload, @plan, @offers.plan_for(terms, @now))
+    keeps_finishers(@day, between.bookings(workload), plan)
+  })
 }
 
 // Whether a plan gets the candidate through, and everyone whom the present plan does.
