@@ -87,19 +87,22 @@ fn explore(
   was_left_out: [Bool],
   max_work: Int,
 ) -> Solution {
-  starts = [
-    resumed,
-    Priorities { order: resumed.order, preferred: no_preferences(workload) },
-    most_urgent_first(workload),
-    one_candidate_at_a_time(workload),
-  ]
-  first = starts.map(start => evaluate(workload, start, was_left_out)).min_by(each => each.cost)
-    else panic("there are four starts")
-
+  first = best_start(workload, resumed, was_left_out)
   var rng = random.new(workload.now)
   tries = try_count(workload, max_work)
   fitted = fit_more(workload, first, was_left_out, 2 * tries, edit rng)
   polish(workload, fitted, was_left_out, tries, edit rng)
+}
+
+// Looks for room for every task, whatever else that costs. With an `effort` of 1, it tries as long
+// as a plan's search does.
+pub fn fit_everyone(workload: Workload, booked: [Booking], effort: Int) -> Solution? {
+  was_left_out = left_out_of(workload, booked)
+  start = best_start(workload, resume(workload, booked), was_left_out)
+  var rng = random.new(workload.now)
+  tries = 2 * effort * try_count(workload, usual_work)
+  fitted = fit_more(workload, start, was_left_out, tries, edit rng)
+  if fitted.cost.unfinished == 0 { fitted } else { none }
 }
 
 pub fn can_fit_all(workload: Workload, booked: [Booking], max_work: Int) -> Bool {
@@ -266,6 +269,17 @@ fn without_overdue(workload: Workload, solution: Solution, was_left_out: [Bool])
 }
 
 // ## Where a search starts
+
+fn best_start(workload: Workload, take resumed: Priorities, was_left_out: [Bool]) -> Solution {
+  starts = [
+    resumed,
+    Priorities { order: resumed.order, preferred: no_preferences(workload) },
+    most_urgent_first(workload),
+    one_candidate_at_a_time(workload),
+  ]
+  starts.map(start => evaluate(workload, start, was_left_out)).min_by(each => each.cost)
+    else panic("there are four starts")
+}
 
 fn no_preferences(workload: Workload) -> List<Size?> { List.filled(workload.tasks.size, none) }
 

@@ -40,6 +40,34 @@ pub fn Snapshot.try_out(self, change: Change, candidate: Name) -> Verdict {
   if verdict is :works(_) and not @waits_for_both(change, plan) { :no_good } else { verdict }
 }
 
+// Whether there would be room for everyone in a circle, if nobody else wanted any. It's quicker
+// than a trial, and a change can't work without it.
+pub fn Snapshot.has_room(self, change: Change, circle: [Name]) -> Bool {
+  day = change.made_in(@day, @now)
+  @fits_alone(day, circle[0]) and (circle.size == 1 or @fit(day, circle, 1) is not none)
+}
+
+// Looks for a plan that fits a whole circle in with no change, and searches harder than usual.
+pub fn Snapshot.way_through(self, circle: [Name]) -> List<Booking>? {
+  moved = try @fit(@day, circle, 5)
+  others = Set.of(
+    @day.people.keys().filter(name => not circle.has(name) and is_through(@plan, @day, name))
+  )
+  (moved + @plan.filter(booking => others.has(booking.pairing.candidate))).sorted_by(
+    booking => booking.span.start
+  )
+}
+
+pub fn Snapshot.fits_alone(self, day: Day, candidate: Name) -> Bool {
+  alone = Workload.for_only([candidate], day, @attendance, @now)
+  planner.can_fit_all(alone, @plan, planner.usual_work)
+}
+
+fn Snapshot.fit(self, day: Day, circle: [Name], effort: Int) -> List<Booking>? {
+  workload = Workload.for_only(circle, day, @attendance, @now)
+  planner.fit_everyone(workload, @plan, effort)?.bookings(workload)
+}
+
 // Tries a remedy again, since the day may have moved on while it was being found. If it may still
 // be listed, this returns the offers that back it.
 pub fn Snapshot.confirm(self, remedy: Change, candidate: Name) -> List<Offer>? {

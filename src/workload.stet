@@ -51,9 +51,7 @@ pub fn Workload.new(day: Day, attendance: Attendance, now: Time) -> Workload {
   claim result.is_all_of(day)
 
   names = day.people.keys()
-  calendars = names.map(name => attendance.calendar_of(day, name, now))
-  overdue = names.map(name => is_overdue(day, name, now))
-  var workload = Workload { now, names, calendars, is_overdue: overdue }
+  var workload = without_tasks(day, attendance, now)
   for candidate, name in names {
     invariant workload.names == names and workload.has_tasks_of_first(day, candidate)
 
@@ -61,6 +59,30 @@ pub fn Workload.new(day: Day, attendance: Attendance, now: Time) -> Workload {
   }
 
   workload
+}
+
+// The same, as if nobody else owed anything.
+pub fn Workload.for_only(
+  candidates: [Name],
+  day: Day,
+  attendance: Attendance,
+  now: Time,
+) -> Workload {
+  var workload = without_tasks(day, attendance, now)
+  for candidate, name in day.people.keys() {
+    if candidates.has(name) {
+      workload.add_tasks(day, candidate, day.interviews_to_start(name))
+    }
+  }
+
+  workload
+}
+
+fn without_tasks(day: Day, attendance: Attendance, now: Time) -> Workload {
+  names = day.people.keys()
+  calendars = names.map(name => attendance.calendar_of(day, name, now))
+  overdue = names.map(name => is_overdue(day, name, now))
+  Workload { now, names, calendars, is_overdue: overdue }
 }
 
 fn Workload.add_tasks(edit self, day: Day, candidate: Size, interviews: [Interview]) {
