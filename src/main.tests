@@ -1050,6 +1050,67 @@ test "no remedy names someone whose leaving time has come" {
   })
 }
 
+// Cara has just the time for twelve interviews, and each interviewer is only here around one slot.
+fn packed_day(edit rng: random.Rng) -> Text {
+  var lines = List<Text>(), start = at("13:00")
+  for number in 0..12 {
+    minutes = 5 * rng.between(2, 8)
+    arrives = clock.format(start - 300 * rng.below(12))
+    leaves = clock.format(start + minutes * 60 + 300 * rng.below(12))
+    lines.push(
+      "INTERVIEWER i{number} {arrives} {leaves}\nINTERVIEW dev r{number} {minutes} BY i{number}"
+    )
+    start += minutes * 60
+  }
+
+  rng.shuffle(edit lines)
+  "DAY today +00:00 13:00\n{lines.join("\n")}\nCANDIDATE cara dev 13:00 {clock.format(start)} REST 0"
+}
+
+test "if a harder search finds a way through that needs no change, the relay takes that plan" {
+  set_time_limit(120s)
+  var rescued = 0
+  for seed in 0..12 {
+    var rng = random.new(seed)
+    with_server_from("11:00", () => {
+      _ = set_up(packed_day(edit rng))
+      if is_unlikely("cara") {
+        reply = send("recruiter", "REMEDY cara\nPLAN")
+        if outlooks_in(reply, "*").any(line => not line.starts_with("UNLIKELY")) {
+          expect rows_in(reply[..reply.find("OK") else 0]) == []
+          expect rows_in(reply).size == 12
+          wait(2m)
+          expect not is_unlikely("cara")
+          rescued += 1
+        }
+      }
+    })
+  }
+
+  expect rescued > 0
+}
+
+test "two recruiters who ask for remedies while one is being made get all of the rows or none" {
+  with_listed(day_a, _ => {
+    for name in ["second", "third"] { expect ask(name, "RECRUITER {token}") == "OK recruiter" }
+    (first, second, made) = simulate(
+      only: [],
+      () => tasks.all(
+        () => send("recruiter", "REMEDY cara"),
+        () => send("second", "REMEDY cara"),
+        () => ask("third", "ALLOW dev vision bob"),
+      ),
+    )
+    wait(10s)
+    for reply in [first + receive("recruiter"), second + receive("second")] {
+      expect reply.has("OK") or reply.any(line => line.starts_with("ERR not_unlikely"))
+      expect rows_in(reply) is [] | ["STAY founder 14:10", "ALLOW dev vision bob"]
+    }
+
+    expect made == "OK" and not is_unlikely("cara")
+  })
+}
+
 test "HELP lists the commands for remedies and asks" {
   with_listed(day_a, passes => {
     join_as_listed(passes)

@@ -84,6 +84,11 @@ pub fn stay_times(day: Day, names: [Name], now: Time) -> List<TimeOfDay> {
 
 // What has to work for a remedy to be listed. It's none if the remedy may not be suggested.
 pub fn Change.to_try(self, day: Day, now: Time) -> List<Change>? {
+  if self is :allow(role, interview, interviewer)
+      and day.roles.find(role, interview)?.interviewers.has(interviewer) == true {
+    return none
+  }
+
   :stay(names, until) = self else return [self]
   earlier = try TimeOfDay.of(until - margin)
   is_allowed = names.all(name => {

@@ -38,6 +38,12 @@ test "the earliest time that someone has declined stands, whatever they're asked
   expect times_for(day, ["ann"]) == ["14:05", "14:10"]
 }
 
+test "an ALLOW that has been sent meanwhile isn't suggested" {
+  day = listed_day("{setup}\nINTERVIEW dev code 30 BY ann")
+  expect Change.allow("dev", "code", "ann").to_try(day, at("13:00")) is none
+  expect Change.allow("dev", "code", "bob").to_try(day, at("13:00")) is some([_])
+}
+
 test "stays come first, by their extra minutes in total, and then the order is alphabetical" {
   changes: List<Change> = [
     :stay(["bob"], at("14:50")),

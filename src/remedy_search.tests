@@ -5,7 +5,7 @@ import ./attendance { Attendance }
 import ./clock { Time }
 import ./day { Day }
 import ./forecast { Forecast }
-import ./offers { Offers }
+import ./offers { Offers, Terms }
 import ./samples { at, listed_day }
 
 // Those in `here` have dialed in. Each of the `lines` is a command of the recruiter's.
@@ -180,4 +180,50 @@ test "on small days, the rows are those that trying every change gives" {
   for kind in ["STAY a ", "STAY x ", "STAY x,", "ALLOW"] {
     expect all_rows.any(row => row.starts_with(kind))
   }
+}
+
+// Four interviewers and seven candidates, with about as many interviews as there's time for.
+fn crowded_afternoon(seed: Int) -> Afternoon {
+  var rng = random.new(seed), lines = List<Text>()
+  interviewers: List<Name> = ["a", "b", "c", "d"]
+  for name in interviewers {
+    lines.push("INTERVIEWER {name} 13:00 {clock.format(at("14:30") + rng.below(90) * 60)}")
+  }
+
+  for round in 0..3 {
+    lines.push(
+      "INTERVIEW dev r{round} {rng.between(3, 6) * 5} BY {rng.sample(interviewers, 2).join(",")}"
+    )
+  }
+
+  for number in 0..7 {
+    lines.push("CANDIDATE c{number} dev 13:00 {clock.format(at("14:15") + rng.below(90) * 60)}")
+  }
+
+  Afternoon { lines, here: [], now: at("12:55") }
+}
+
+// The search comes out differently at each second, so only the offer makes this certain.
+test "on crowded days, a remedy that's made some seconds later works, and costs nobody their finish" {
+  set_time_limit(120s)
+  var made = 0
+  for seed in 0..6 {
+    model = models_of(crowded_afternoon(seed)).first() else continue
+    :remedies(found) = find(model.snapshot(), model.candidate) else continue
+    for remedy in found {
+      var offers = Offers()
+      for offer in remedy.backing { offers.add(offer) }
+      for change in remedy.change.to_try(model.day, model.afternoon.now) else [] {
+        made += 1
+        now = model.afternoon.now + made
+        day = change.made_in(model.day, now)
+        offered = offers.plan_for(Terms(day, 0, now), now)
+        next =
+          forecast.replan(day, model.afternoon.attendance(), now, model.present.bookings, offered)
+        expect model.helps(next)
+      }
+    }
+  }
+
+  expect made > 0
 }

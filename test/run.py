@@ -1,5 +1,5 @@
 #!/usr/bin/env python3
-"""Tries the built relay on real sockets: the largest day, a kill, no-shows and a clean stop.
+"""Tries the built relay on real sockets: the largest day, a kill, no-shows, remedies and a stop.
 
 The test runner sets PROGRAM and PORT.
 """
@@ -38,7 +38,13 @@ class Caller:
 
     def ask(self, request):
         """Returns the words of the reply's rows, and then those of its last line."""
+        self.send(request)
+        return self.reply(request)
+
+    def send(self, request):
         self.socket.sendall(f"{request}\n".encode())
+
+    def reply(self, request):
         rows = []
         while (words := self.read())[0] != "OK":
             assert words[0] != "ERR", (request[:80], words)
@@ -96,11 +102,15 @@ def finishers_once(recruiter, is_settled):
         time.sleep(0.05)
 
 
-def check_no_shows(recruiter):
-    """100 people and 600 interviews, with room for about half. Ten who have places don't come."""
+def begin_day_at_noon(recruiter):
     to_noon = 12 * 60 - int(time.time()) // 60 % (24 * 60)
     offset = f"{'-' if to_noon < 0 else '+'}{abs(to_noon) // 60:02}:{abs(to_noon) % 60:02}"
     recruiter.ask(f"DAY today {offset} 11:55")
+
+
+def check_no_shows(recruiter):
+    """100 people and 600 interviews, with room for about half. Ten who have places don't come."""
+    begin_day_at_noon(recruiter)
     interviewers = names("i", 50)
     for name in interviewers:
         recruiter.ask(f"INTERVIEWER {name} 13:00 19:00 REST 0")
@@ -117,6 +127,56 @@ def check_no_shows(recruiter):
     assert len(finishers) >= len(had_places), "a place was given up to nobody"
 
 
+def remedies_for(recruiter, candidate):
+    began = time.monotonic()
+    rows = recruiter.ask(f"REMEDY {candidate}")[0]
+    assert time.monotonic() - began < 10, "REMEDY took too long"
+    return [" ".join(row) for row in rows]
+
+
+def check_remedies(recruiter):
+    """100 people. Cara's remedy is plain, and Dan's search has more leads than there's time for."""
+    begin_day_at_noon(recruiter)
+    interviewers, rounds = names("i", 48), names("r", 12)
+    for name in interviewers:
+        recruiter.ask(f"INTERVIEWER {name} 13:00 19:00 REST 0")
+    recruiter.ask("INTERVIEWER founder 13:00 13:25")
+    ann_pass = recruiter.ask("INTERVIEWER ann now 19:00")[1][0]
+    for name in rounds:
+        recruiter.ask(f"INTERVIEW dev {name} 30 BY {','.join(interviewers[:25])}")
+    recruiter.ask("INTERVIEW lead vision 30 BY founder")
+    recruiter.ask("INTERVIEW ops intro 30 BY ann")
+    for name in names("c", 47):
+        recruiter.ask(f"CANDIDATE {name} dev 13:00 19:00 REST 0")
+    recruiter.ask("CANDIDATE dan dev 13:00 18:45 REST 0")
+    recruiter.ask("CANDIDATE cara lead 13:00 19:00")
+    eve_pass = recruiter.ask("CANDIDATE eve ops now 19:00")[1][0]
+
+    began = time.monotonic()
+    recruiter.send("REMEDY dan")
+    time.sleep(0.5)
+    ann, eve = Caller(f"JOIN {ann_pass} 19:00"), Caller(f"JOIN {eve_pass} 19:00")
+    ann.wait_for("CONNECTED")
+    ann.ask("SAY eve Hello")
+    assert eve.wait_for("FROM") == ["ann", "Hello"]
+    talked = time.monotonic() - began
+    recruiter.reply("REMEDY dan")
+    answered = time.monotonic() - began
+    assert answered < 10, "REMEDY took too long"
+    assert talked < 4, "the search held up a conversation"
+    has_heard = any(each[1] == "eve" and "CONNECTED" in each for each in recruiter.notices)
+    assert has_heard or answered - talked < 1, "the search held up the recruiter's notices"
+
+    # On so large a day, a trial can come upon a better plan that drops someone. It doesn't count.
+    deadline = time.monotonic() + 60
+    while "STAY founder 13:35" not in (rows := remedies_for(recruiter, "cara")):
+        assert time.monotonic() < deadline, rows
+    had_places = finishers_once(recruiter, lambda finishers: True)
+    recruiter.ask("EXPECT founder 13:00 13:35")
+    assert finishers_once(recruiter, lambda finishers: "cara" in finishers) > had_places
+    print(f"talked after {talked:.1f} s of a search that took {answered:.1f} s")
+
+
 def main():
     relay = start_relay()
     try:
@@ -124,6 +184,11 @@ def main():
         recruiter = Caller(f"RECRUITER {TOKEN}")
         interviewers, passes = list_largest_day(recruiter)
         print(f"listed the day after {time.monotonic() - began:.1f} s")
+
+        hurried = names("c", 1)[0]
+        recruiter.ask(f"EXPECT {hurried} now +330")
+        remedies_for(recruiter, hurried)
+        print(f"looked for remedies after {time.monotonic() - began:.1f} s")
 
         guests = {name: Caller(f"JOIN {key} +600") for name, key in passes.items()}
         print(f"dialed in after {time.monotonic() - began:.1f} s")
@@ -154,6 +219,9 @@ def main():
         recruiter.ask("CLOSE")
         check_no_shows(recruiter)
         print(f"replaced the no-shows after {time.monotonic() - began:.1f} s")
+
+        recruiter.ask("CLOSE")
+        check_remedies(recruiter)
 
         relay.terminate()
         assert relay.wait(10) == 0, "the relay didn't stop cleanly"
