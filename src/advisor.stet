@@ -1,6 +1,7 @@
 // Answers REMEDY, on the recruiter's own connection, while the day goes on.
 import cores
 import tasks
+import server/saved_state
 import ./forecast { is_through }
 import ./offers { Offer, Terms }
 import ./people { Name }
@@ -19,6 +20,9 @@ const plan_wait = 2s
 
 // Returns the rows of the listing.
 pub fn advise(candidate: Name) -> List<Text> {
+  // It saves nothing.
+  claim saved_state.Database.change never called
+
   rows = tasks.limit_waits(answer_time, () => {
     (snapshot, findings) = tasks.limit_waits(search_time, () => search_for(candidate))
     match findings {
@@ -47,6 +51,14 @@ fn search_for(candidate: Name) -> (Snapshot, Findings) {
 
 // Leaves out any remedy that went stale during the search, or that there's no time to confirm.
 fn confirmed_rows(found: [Remedy], candidate: Name, day_number: Int) -> List<Text> {
+  claim before remedies.in_order(changes, _) {
+    every change in changes {
+      any Snapshot.confirm(_, tried, named) returned some(_) {
+        tried == change and named == candidate
+      }
+    }
+  }
+
   var latest = take_snapshot() else return []
   if latest.day_number != day_number or is_through(latest.plan, latest.day, candidate) { return [] }
 

@@ -929,6 +929,21 @@ test "asking again for the same time sends the notice again" {
   })
 }
 
+// This day's first plans are still being bettered, so each new search would be likely to show.
+test "asking changes no plan" {
+  set_time_limit(120s)
+  with_listed("DAY today +00:00 13:00\n{samples.startup}", passes => {
+    join(passes, "founder", "15:00")
+    before = rows_in(send("recruiter", "PLAN"))
+    for minutes in 10..25 {
+      wait(1s)
+      expect ask("recruiter", "ASK founder 15:{minutes}") == "OK"
+    }
+
+    expect rows_in(send("recruiter", "PLAN")) == before
+  })
+}
+
 test "when someone declines just as they're asked again, the answer goes to one of the two asks" {
   with_listed(day_a, passes => {
     join_as_listed(passes)

@@ -82,8 +82,31 @@ pub fn stay_times(day: Day, names: [Name], now: Time) -> List<TimeOfDay> {
     .filter(time => names.all(name => may_stay(day.people[name], time, now)))
 }
 
+// The owner's limits on whom a remedy may name, and until when.
+pub spec fn Change.is_fair(self, day: Day, now: Time) -> Bool {
+  :stay(names, until) = self else return true
+  every name in names {
+    day.people.get(name) is some(person)
+      and now < person.leaves < until <= person.leaves + 3600
+      and (person.has_dialed_in or person.arrives != person.leaves)
+      and until < (person.declined else until + 1)
+  }
+}
+
 // What has to work for a remedy to be listed. It's none if the remedy may not be suggested.
 pub fn Change.to_try(self, day: Day, now: Time) -> List<Change>? {
+  claim if result is some(changes) {
+    @is_fair(day, now)
+      and if self is :stay(names, until) {
+        changes is [:stay(same, earlier), last]
+          and same == names
+          and earlier == until - 300
+          and last == self
+      } else {
+        changes == [self]
+      }
+  }
+
   if self is :allow(role, interview, interviewer)
       and day.roles.find(role, interview)?.interviewers.has(interviewer) == true {
     return none

@@ -2,7 +2,7 @@
 import ./attendance { Attendance }
 import ./clock { Time }
 import ./day { Day }
-import ./forecast { is_through }
+import ./forecast { gets_through, is_through }
 import ./offers { Offer, Offers, Terms }
 import ./people { Name }
 import ./planner { Booking }
@@ -24,7 +24,16 @@ pub type Verdict =
   | needless(plan: List<Booking>)  // This plan does the job without the change.
   | no_good
 
+// The plan gets the candidate through, and costs nobody else their finish.
+spec fn Snapshot.helps(self, plan: [Booking], candidate: Name) -> Bool {
+  gets_through(plan, @day, candidate) and every name, _ in @day.people {
+    if gets_through(@plan, @day, name) { gets_through(plan, @day, name) }
+  }
+}
+
 pub fn Snapshot.try_out(self, change: Change, candidate: Name) -> Verdict {
+  claim if result is :works(offer) { @helps(offer.plan, candidate) }
+
   (workload, terms) = @after(change)
   offered = @offers.plan_for(terms, @now)
 
@@ -71,6 +80,14 @@ fn Snapshot.fit(self, day: Day, circle: [Name], effort: Int) -> List<Booking>? {
 // Tries a remedy again, since the day may have moved on while it was being found. If it may still
 // be listed, this returns the offers that back it.
 pub fn Snapshot.confirm(self, remedy: Change, candidate: Name) -> List<Offer>? {
+  // **Remedies.** One is confirmed only within the owner's limits, and with a plan that helps. A
+  // stay has two, since it also has to work five minutes earlier.
+  claim if result is some(offers) {
+    remedy.is_fair(@day, @now)
+      and offers.size == (if remedy is :stay(_, _) { 2 } else { 1 })
+      and every offer in offers { @helps(offer.plan, candidate) }
+  }
+
   var backing = List<Offer>()
   for change in try remedy.to_try(@day, @now) {
     :works(offer) = @try_out(change, candidate) else return none
