@@ -1091,13 +1091,11 @@ test "if a harder search finds a way through that needs no change, the relay tak
       _ = set_up(packed_day(edit rng))
       if is_unlikely("cara") {
         reply = send("recruiter", "REMEDY cara\nPLAN")
-        if outlooks_in(reply, "*").any(line => not line.starts_with("UNLIKELY")) {
-          expect rows_in(reply[..reply.find("OK") else 0]) == []
-          expect rows_in(reply).size == 12
-          wait(2m)
-          expect not is_unlikely("cara")
-          rescued += 1
-        }
+        rows = rows_in(reply)
+        expect (seed, rows.size) == (seed, 12) and rows.all(row => row.contains("INTERVIEW cara"))
+        wait(2m)
+        expect not is_unlikely("cara")
+        rescued += 1
       }
     })
   }
