@@ -90,6 +90,10 @@ None.
   with empty hours who dials in anyway goes by their own leaving time, and may be named.
 - `REMEDY` changes nothing, unless it finds a way through that needs no change. The relay then takes
   that plan, and lists nothing.
+- If a remedy is made as listed within 5 minutes, the next plan keeps everyone whom its trial got
+  through, so long as that still fits and drops nobody. That lapses at a restart, or if a leaving
+  time, a role, who's listed or who's overdue has changed otherwise. Later plans go by the usual
+  aims, so one that finds a way for more to finish can still drop someone.
 - An ask is for a whole minute, so `+70` is rounded down to the time that the person is shown. A
   time that has come already is `past`.
 - An ask's first ending stands. Someone who has agreed may still leave earlier, and someone who has

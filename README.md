@@ -35,6 +35,34 @@ A candidate who has never dialed in is *overdue* once they're 2 minutes late. Th
 Coming later doesn't win it back. To hold the place of someone who has phoned ahead, give them a
 later arrival with `EXPECT` before they lose it.
 
+### Getting someone through
+When a candidate is `UNLIKELY`, `REMEDY cara` lists changes that are each enough by themselves:
+
+    - STAY founder 14:10
+    - ALLOW dev vision bob
+
+Made at once, each gets her through and costs nobody else their finish. It may go stale as the day
+moves on. `STAY cara,founder 14:10` means that both stay, and is only listed if neither is alone. A
+stay is until the earliest multiple of five minutes that has five to spare, at most an hour after
+the person's leaving time. The shortest stays come first. The listing may be empty, and it is if the
+relay finds a way through that needs no change. It then takes that plan.
+
+`ASK founder 14:10` asks someone who has dialed in to stay, and only they and the recruiter hear of
+it. It changes nothing until they send `LEAVING 14:10`. If they send `DECLINE`, no remedy has them
+stay until then or later. For someone who hasn't dialed in, use `EXPECT`.
+
+**The search is limited.** It stops after 5 seconds and confirms what it found, so that it answers
+within 10 while the day goes on. It may miss a remedy, or give a later time than need be. Measured
+against trying every change with the relay's planner:
+
+| Days | What it missed | Longest answer |
+|-|-|-|
+| 2,000 with three candidates | none of 4,786 remedies | 0.05 s |
+| 120 with eight candidates and six interviewers | 7 of 277 remedies, though never all of a candidate's | 1 s |
+
+With 30 people it took up to 3 s. With 100 who compete for the same interviewers, it can run out of
+time. It tries the candidate's own interviews first, so it mostly misses changes to other people's.
+
 ## The protocol
 Each request gets `OK …` or `ERR code explanation`. A listing's rows come before its `OK`, and begin
 with `- `. Notices begin with `* `, and can come at any time between replies.
@@ -52,6 +80,8 @@ A time is `14:30` on the day's clock, `+90` for that many minutes from now, or `
 | `BREAK name time minutes` | promise a break |
 | `ALLOW role interview interviewer` | let one more person conduct an interview |
 | `EXPECT name arrives leaves` | change the hours of someone who hasn't dialed in |
+| `REMEDY candidate` | list the changes that would get them through |
+| `ASK name time` | ask someone to stay until then, in place of any earlier ask |
 | `PASS name` | replace a pass, and disconnect the old one |
 | `DONE candidate interviewer`, `ABORT candidate interviewer` | end a conversation for its interviewer |
 | `CLOSE` | erase the day and its passes |
@@ -61,6 +91,7 @@ A time is `14:30` on the day's clock, `+90` for that many minutes from now, or `
 | `JOIN pass leaving-time` | dial in, on the first line, or dial back in |
 | `SAY partner text` | talk |
 | `LEAVING time` | change their leaving time |
+| `DECLINE` | say no to an ask |
 | `BREAK time minutes` | take a break |
 | `UNTIL candidate time` | as the interviewer, say when they now expect to finish |
 | `DONE candidate` | as the interviewer, end an interview that's complete |
@@ -76,6 +107,7 @@ come, and `HELP`. Only the recruiter sees other people's.
 | `ENDED candidate interviewer interview done at 13:32` | a conversation is over. It may be `aborted` instead |
 | `BREAK until 13:37`, `WAITING`, `FINISHED`, `LEFT` | you aren't in one |
 | `NEXT partner interview about 13:40`, `NEXT none` | what the plan has for you, which may change |
+| `ASKED name 14:10 open` | the recruiter asks you to stay. It's sent again as `agreed` once your `LEAVING` or `JOIN` gives that time or a later one, as `declined`, or as `lapsed` when the time comes |
 | `BYE reason` | the relay is hanging up |
 | `PERSON name online leaves 17:00 STATUS` | for the recruiter: someone's status, as above or `EXPECTED at 14:00` |
 | `ON_TRACK candidate` | for the recruiter: the plan gets them through |
@@ -96,6 +128,8 @@ can take three times as long while an overdue candidate has a place and somebody
 - No break is ever shortened or dropped, and none overlaps a conversation that has ended.
 - A break moves only when its owner's overrun reaches it, or pushes an earlier break into it. It
   then begins as soon as that's over.
+- An ask changes nothing about anyone but that person's latest ask. It's agreed only by a leaving
+  time that's late enough, and it's agreed or declined only while it's open.
 - A proposal that keeps all of these rules is accepted, if the day has opened, both people have
   dialed in and the interview is still owed.
 
@@ -111,6 +145,7 @@ requests that are accepted.
   erases the passes too, and never a conversation that's going on.
 - No other change replaces the day's clock, forgets a conversation, a person or a break, or loses an
   interview, its length, a prerequisite or an interviewer.
+- Nor does one forget the earliest time that someone has declined.
 - A start or an ending is saved with the time of that change, except that an ending is never put
   before its start.
 - A listed person's leaving time changes only by a `JOIN` or a `LEAVING` with their own pass, or by
@@ -135,9 +170,19 @@ have no set break. What a break does to that, and what the plan does about it, a
 
 These proofs stop at the queue, and don't say when a plan is made or that it can be carried out.
 
+**Remedies** (src/trials.stet and src/advisor.stet). Each row is checked just before it's listed.
+- It has a plan with a place for every interview that the candidate owes, and likewise for everyone
+  whom the present plan gets through.
+- A stay is at most an hour, and ends before any time that the person has declined. It names nobody
+  whose leaving time has come, or who has empty hours and hasn't dialed in.
+- `REMEDY` saves nothing.
+
+That the plan can be carried out, and that the relay's next plan does as well, are only tested.
+
 **What a guest learns** (src/privacy.stet and src/switchboard.stet).
-- Their notices, `STATUS` and `PLAN` depend only on the time, their own hours, breaks, conversations
-  and bookings, whether they owe an interview, and whether the partner they're talking to is online.
+- Their notices, `STATUS` and `PLAN` depend only on the time, their own hours, breaks, asks,
+  conversations and bookings, whether they owe an interview, and whether the partner they're talking
+  to is online.
 - Whether a change of theirs is refused, and why, depends on nobody else, whomever it names.
 - Speech is queued only for the partner. Naming anyone else gets `no_conversation`, whether or not
   they're listed or online.
@@ -165,6 +210,11 @@ the check of the token.
   stead. Plans match the best of all schedules on 300 small days, and make every such trade on 100
   days that barely fit and 20 days of 80 candidates. The search is limited, so it may miss a trade
   that needs others to move too, or whose interviews only just fit.
+- That a remedy works once it's made. The planner's search is partly random, so the relay keeps the
+  plan that it tried for each row, and starts from that if the change is made. On 150 small days,
+  the rows and their order match a model that tries every change.
+- That `REMEDY` answers in time, and holds up no conversation and no notice, on a day of 100 people.
+- That asking changes no plan, and that an ask lapses on time.
 - What the other notices say, including `TIGHT`.
 - That an obstacle's cause is true. On 300 small crowded days, each warning is checked against every
   schedule that the candidate could have alone. The relay itself uses a limited search, so for a
