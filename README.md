@@ -55,13 +55,13 @@ stay until then or later. For someone who hasn't dialed in, use `EXPECT`.
 within 10 while the day goes on. It may miss a remedy, or give a later time than need be. Measured
 against trying every change with the relay's planner:
 
-| Days | What it missed | Longest answer |
+| Days | What it missed | Longest search |
 |-|-|-|
 | 2,000 with three candidates | none of 4,786 remedies | 0.05 s |
-| 120 with eight candidates and six interviewers | 7 of 277 remedies, though never all of a candidate's | 1 s |
+| 110 with eight candidates, for one of them each | 7 of 277 remedies, though never all of a candidate's | 1 s |
 
-With 30 people it took up to 3 s. With 100 who compete for the same interviewers, it can run out of
-time. It tries the candidate's own interviews first, so it mostly misses changes to other people's.
+A day of 30 people took 3 s. With 100 who compete for the same interviewers, it can run out of time.
+It tries the candidate's own interviews first, so it then mostly misses changes to other people's.
 
 ## The protocol
 Each request gets `OK …` or `ERR code explanation`. A listing's rows come before its `OK`, and begin
@@ -173,8 +173,8 @@ These proofs stop at the queue, and don't say when a plan is made or that it can
 **Remedies** (src/trials.stet and src/advisor.stet). Each row is checked just before it's listed.
 - It has a plan with a place for every interview that the candidate owes, and likewise for everyone
   whom the present plan gets through.
-- A stay is at most an hour, and ends before any time that the person has declined. It names nobody
-  whose leaving time has come, or who has empty hours and hasn't dialed in.
+- A stay ends at most an hour after the person's leaving time, and before any time that they've
+  declined. It names nobody whose leaving time has come, or who has empty hours and never dialed in.
 - `REMEDY` saves nothing.
 
 That the plan can be carried out, and that the relay's next plan does as well, are only tested.
