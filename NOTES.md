@@ -1,11 +1,15 @@
 # Notes
 
 ## Open questions
-None.
+- Should `HELD` record an interview that broke rule 1 or 2? The ticket lists four refusals and
+  doesn't mention those rules, so they stand, and such a record is refused (see below). That
+  includes a phone screen by someone who isn't listed for it, until `ALLOW` lists them for the whole
+  role, and an aborted interview that the same two people then finished by phone.
 
 ## Rules that must always hold
-1. No candidate meets the same interviewer twice.
+1. No candidate meets the same interviewer twice. An interview that `HELD` records is a meeting.
 2. No candidate takes an interview before its prerequisites, or with someone who may not conduct it.
+   That goes for one that `HELD` records too.
 3. An interview starts only if its planned length fits before both people have to leave.
 4. A promised break is never shortened, whatever overruns.
 5. Nobody is in two conversations at once, and only my partner hears what I say.
@@ -31,6 +35,9 @@ None.
 18. Being asked to stay commits me to nothing, and tells me nothing about anyone else.
 19. Once someone has declined a time, no remedy has them stay until then or later, for the rest of
     the day.
+20. Once the recruiter has recorded an interview with `HELD`, that candidate is never given it
+    again, even after a restart.
+21. Recording one starts nobody's rest and moves nobody's break.
 
 ## Other rules
 - A break is either a rest after each of a person's conversations, or a break at a set time. If a
@@ -42,6 +49,11 @@ None.
   says that one is running over.
 - A conversation that broke off counts as a meeting. The interview is still owed, and somebody else
   has to conduct it.
+- After the ticket's four refusals, `HELD` gives the first of these that applies: `not_allowed` if
+  that interviewer may not conduct it, `already_met` if the two have met or are talking now, and
+  `out_of_order` if a prerequisite isn't done. One that's still going on isn't done.
+- `HELD` is accepted even if it uses up the only interviewer for another of the candidate's
+  interviews. The recruiter is then warned of that one.
 - When not everyone can finish, the relay gets as many candidates as it can through all of their
   interviews.
 - A break, an interview or a person can't be removed, since each is a promise that others may rely
