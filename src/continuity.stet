@@ -18,6 +18,9 @@ pub fn keeps_conversations(before: Day, after: Day) -> Bool {
   }
 }
 
+// The record of an interview that was held away from the relay can't be taken back.
+pub fn keeps_held(before: Day, after: Day) -> Bool { after.held.starts_with(before.held) }
+
 // Nobody is removed, or loses their role or their rest, and no time that they declined is
 // forgotten.
 pub fn keeps_people(before: Day, after: Day) -> Bool {
@@ -79,6 +82,7 @@ pub fn starts_in_order(before: Day, after: Day, now: Time) -> Bool {
       and is_staying(before, started.pairing.candidate, started.planned.end)
       and is_staying(before, started.pairing.interviewer, started.planned.end)
       and follows_role(before, started)
+      and not was_held(before, started.pairing.candidate, started.pairing.interview)
   }
 }
 
@@ -103,7 +107,11 @@ fn has_taken(day: Day, candidate: Name, interview: Name) -> Bool {
       and each.pairing.interview == interview
       and each.ending is some(ending)
       and ending.outcome is :done
-  })
+  }) or was_held(day, candidate, interview)
+}
+
+fn was_held(day: Day, candidate: Name, interview: Name) -> Bool {
+  day.held.any(each => each.candidate == candidate and each.interview == interview)
 }
 
 // Rests and breaks count from an ending, so it has to have the true time.

@@ -17,6 +17,7 @@ pub type Day {
   pub readonly people: Map<Name, Person> = Map(),
   pub readonly roles: Roles = Roles.new(),
   pub readonly conversations: List<Conversation> = [],  // in the order that they started
+  pub readonly held: List<Pairing> = [],  // the interviews that took place away from the relay
 }
   // **Meeting once.** No candidate meets the same interviewer twice.
   // allow(slow-guard): a day has a few hundred conversations, and it's only read at startup.
@@ -276,11 +277,12 @@ pub fn Day.decline(edit self, name: Name, now: Time) {
 pub fn Day.have_met(self, candidate: Name, interviewer: Name) -> Bool {
   @conversations.any(
     each => each.pairing.candidate == candidate and each.pairing.interviewer == interviewer
-  )
+  ) or @held.any(each => each.candidate == candidate and each.interviewer == interviewer)
 }
 
 pub fn Day.has_completed(self, candidate: Name, interview: Name) -> Bool {
   @conversations.any(each => each.completes(candidate, interview))
+    or @held.any(each => each.candidate == candidate and each.interview == interview)
 }
 
 // The interview is in their role, and they've neither completed it nor are having it.
@@ -359,6 +361,9 @@ spec fn Day.is_due(self, pairing: Pairing, interview: Interview) -> Bool {
     and every each in @conversations {
       each.pairing.candidate != pairing.candidate or each.pairing.interviewer != pairing.interviewer
     }
+    and every each in @held {
+      each.candidate != pairing.candidate or each.interviewer != pairing.interviewer
+    }
     and not @is_done(pairing.candidate, pairing.interview)
     and every earlier in interview.prerequisites { @is_done(pairing.candidate, earlier) }
 }
@@ -369,7 +374,7 @@ spec fn Day.is_done(self, candidate: Name, interview: Name) -> Bool {
       and each.pairing.interview == interview
       and each.ending is some(ending)
       and ending.outcome is :done
-  }
+  } or any each in @held { each.candidate == candidate and each.interview == interview }
 }
 
 spec fn Day.has_time(self, name: Name, start: Int, end: Int) -> Bool {
@@ -446,6 +451,28 @@ fn Day.is_free(self, name: Name, span: Span) -> Bool {
       each => not each.pairing.involves(name)
         or (not each.is_open() and each.end() + person.rest <= span.start)
     )
+}
+
+// ## Interviews that were held away from the relay
+
+// It counts as done, and as a meeting. It's no conversation, since it took none of the day's time.
+pub fn Day.record_held(edit self, pairing: Pairing) {
+  Pairing { candidate, interviewer, .. } = pairing
+  if @people.get(candidate)?.part is not some(:candidate(_)) { fail Refusal.no_such_candidate }
+  @check_is_interviewer(interviewer)
+  interview = @interview_for(pairing) else fail Refusal.no_such_interview
+  if @interviews_to_start(candidate).all(each => each.name != interview.name) {
+    fail Refusal.not_owed
+  }
+
+  // The rules on who meets whom, and in what order, hold wherever an interview takes place.
+  if not interview.interviewers.has(interviewer) { fail Refusal.not_allowed }
+  if @have_met(candidate, interviewer) { fail Refusal.already_met }
+  if not interview.prerequisites.all(earlier => @has_completed(candidate, earlier)) {
+    fail Refusal.out_of_order
+  }
+
+  @held.push(pairing)
 }
 
 // ## Ending a conversation

@@ -97,3 +97,77 @@ test "a conversation ends once, and not before it began if the clock is set back
   expect day.conversations[0].end() == at("13:00")
   expect day.end("cara", "ann", :aborted, at("13:30")) fails :no_conversation
 }
+
+// ## Interviews that were held away from the relay
+
+test "a held interview is done and is a meeting, for that candidate alone" {
+  var day = dialed_day(setup)
+  day.record_held(pairing("cara", "ann", "screen"))
+  expect day.interviews_to_start("cara").map(each => each.name) == ["code", "values"]
+  expect day.allows(pairing("cara", "bob", "code"), at("13:00"))
+  expect not day.allows(pairing("cara", "bob", "screen"), at("13:00"))
+  expect not day.allows(pairing("cara", "ann", each("screen", "code", "values")), at("13:00"))
+
+  expect day.interviews_to_start("dan").size == 3
+  expect day.allows(pairing("dan", "ann", "screen"), at("13:00"))
+}
+
+test "a held interview takes no time, so hours, breaks and other conversations don't matter" {
+  var day = listed_day("{setup}\nBREAK cara 13:00 20\nEXPECT cara 13:00 13:00")
+  for name in [Name("ann"), "dan"] { day.dial_in(name, at("14:00"), at("13:00")) }
+  expect day.start(pairing("dan", "ann", "values"), at("13:00"))
+
+  before = copy day
+  day.record_held(pairing("cara", "ann", "screen"))
+  day.record_held(pairing("dan", "bob", "screen"))
+  expect day.people == before.people and day.conversations == before.conversations
+  expect day.free_from("bob", at("13:00")) == at("13:00")
+}
+
+fn Day.refusal_of(self, record: Pairing) -> Refusal? {
+  var draft = copy self
+  draft.record_held(record) catch why {
+    expect draft == self
+    return why
+  }
+
+  none
+}
+
+test "a record gets the first refusal that applies" {
+  day = after_screen(:done, "13:30", "INTERVIEW ops intro 20 BY bob")
+  expect day.refusal_of(pairing(each("zed", "ann"), "zed", "intro")) == :no_such_candidate
+  expect day.refusal_of(pairing("cara", each("zed", "dan"), "intro")) == :no_such_interviewer
+  expect day.refusal_of(pairing("cara", "bob", "intro")) == :no_such_interview
+  expect day.refusal_of(pairing("cara", each("ann", "bob"), "screen")) == :not_owed
+  expect day.refusal_of(pairing("cara", "bob", "code")) is none
+}
+
+test "a record needs its prerequisites, and one of its own interviewers" {
+  var day = dialed_day(setup)
+  expect day.refusal_of(pairing("cara", "bob", "values")) == :not_allowed
+  expect day.refusal_of(pairing("cara", "bob", "code")) == :out_of_order
+
+  expect day.start(pairing("cara", "ann", "screen"), at("13:00"))
+  expect day.refusal_of(pairing("cara", "bob", "screen")) == :not_owed
+  expect day.refusal_of(pairing("cara", "bob", "code")) == :out_of_order
+}
+
+test "a record can't be a second meeting, however the first went" {
+  var day = dialed_day(setup)
+  first = each("held", "talking", "done", "aborted")
+  if first == "held" {
+    day.record_held(pairing("cara", "ann", "screen"))
+  } else {
+    expect day.start(pairing("cara", "ann", "screen"), at("13:00"))
+  }
+
+  if Outcome.from_name(first) is some(outcome) { day.end("cara", "ann", outcome, at("13:10")) }
+  expect day.refusal_of(pairing("cara", "ann", "values")) == :already_met
+}
+
+test "an aborted interview may be recorded as held, by somebody else" {
+  day = after_screen(:aborted, "13:05")
+  expect day.refusal_of(pairing("cara", "ann", "screen")) == :already_met
+  expect day.refusal_of(pairing("cara", "bob", "screen")) is none
+}

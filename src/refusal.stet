@@ -17,6 +17,10 @@ pub table Refusal     | explanation: Str {
   no_such_interviewer | "there is no such interviewer"
   no_such_person      | "there is nobody with that name"
   no_such_candidate   | "there is no such candidate"
+  not_owed            | "they have done that interview, or are having it now"
+  not_allowed         | "that interviewer may not conduct it, and ALLOW lets them"
+  already_met         | "those two have met, and nobody meets the same interviewer twice"
+  out_of_order        | "an interview that has to come first isn't done"
   not_unlikely        | "the plan gets them through already"
   past                | "that time has passed"
   clash               | "that overlaps another break, or a conversation"

@@ -47,6 +47,8 @@ pub State is saved_state.Stored {
     kept_conversations =
       tx.keeps_rule("a day keeps its conversations", continuity.keeps_conversations(was, day))
     proved require kept_conversations
+    kept_held = tx.keeps_rule("a day keeps its held interviews", continuity.keeps_held(was, day))
+    proved require kept_held
 
     now = day.clock.time_at(tx.now)
     started_in_order = tx.keeps_rule(

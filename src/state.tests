@@ -124,6 +124,20 @@ test "an interview can't be saved as starting at another time, or without its du
   expect continuity.starts_in_order(ended("13:00"), screened, at("13:05"))
 }
 
+test "a held interview can't be forgotten, changed or started, and it meets a prerequisite" {
+  var held = dialed_day(setup), other = dialed_day(setup)
+  held.record_held(pairing("cara", "ann", "screen"))
+  expect rule_against(other, held) is none
+  expect rule_against(held, other) == "a day keeps its held interviews"
+  other.record_held(pairing("cara", "bob", "screen"))
+  expect rule_against(held, other) == "a day keeps its held interviews"
+  expect not continuity.starts_in_order(other, talking(), at("13:00"))
+
+  var next = copy held
+  expect next.start(pairing("cara", "bob", "code"), at("13:00"))
+  expect rule_against(held, next) is none
+}
+
 test "an ending can't be saved with another time" {
   expect rule_against(talking(), ended("13:30"), each("13:29", "13:31"))
     == "a conversation ends now"
