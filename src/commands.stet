@@ -113,6 +113,7 @@ pub fn run_order(edit state: State, order: Order, moment: Moment, new_pass: Str)
     :set_expected_hours(name, arrives, leaves) => update(edit state, moment, (day, now) => {
       day.set_expected_hours(name, resolve(arrives, now), resolve(leaves, now))
     })
+    :record_held(pairing) => update(edit state, moment, (day, _) => day.record_held(pairing))
     :ask_to_stay(name, until) =>
       update(edit state, moment, (day, now) => day.ask(name, resolve(until, now), now))
     :replace_pass(name) => give_pass(edit state, name, new_pass)

@@ -1133,6 +1133,135 @@ test "HELP lists the commands for remedies and asks" {
   })
 }
 
+// ## Interviews that were held away from the relay
+
+const phone_day = """
+  DAY today +00:00 13:00
+  INTERVIEWER ann 13:00 17:00
+  INTERVIEWER founder 13:00 14:00
+  INTERVIEW dev screen 30 BY ann
+  INTERVIEW dev vision 30 BY founder AFTER screen
+  CANDIDATE cara dev 13:00 16:00
+  """
+
+fn phone_day_with_dan() -> Text {
+  "{phone_day.replace("13:00 14:00", "13:00 15:00")}\nCANDIDATE dan dev 13:00 16:00"
+}
+
+fn plan_rows() -> List<Text> { rows_in(send("recruiter", "PLAN")) }
+
+fn held_rows() -> List<Text> {
+  rows_in(send("recruiter", "STATUS")).filter(row => row.starts_with("HELD"))
+}
+
+test "a screen that was held by phone isn't planned, and no longer holds back what follows" {
+  with_listed(phone_day, _ => {
+    expect is_unlikely("cara")
+    expect send("recruiter", "HELD cara ann screen")
+      == ["OK", "* HELD cara ann screen", "* ON_TRACK cara"]
+    expect plan_rows() == ["13:00 13:30 INTERVIEW cara founder vision"]
+    expect ask("recruiter", "REMEDY cara") == "ERR not_unlikely"
+  })
+}
+
+test "guests aren't told of a held interview, and nobody rests after it" {
+  with_listed(phone_day, passes => {
+    join_as_listed(passes)
+    expect send("recruiter", "HELD cara ann screen").all(line => not line.contains("ENDED"))
+    expect receive("ann") == ["* NEXT none"]
+    expect receive("cara") == ["* NEXT founder vision about 13:00"]
+    expect receive("founder") == ["* NEXT cara vision about 13:00"]
+    expect rows_in(send("ann", "STATUS")) == ["WAITING", "NEXT none"]
+    expect rows_in(send("cara", "STATUS")) == ["WAITING", "NEXT founder vision about 13:00"]
+
+    wait(time_until("13:00") + 2s)
+    expect receive("cara") == ["* CONNECTED founder vision until 13:30", "* PARTNER founder online"]
+    expect ask("founder", "DONE cara") == "OK"
+    expect receive("cara")
+      == ["* ENDED cara founder vision done at 13:00", "* FINISHED", "* NEXT none"]
+  })
+}
+
+test "other candidates still owe an interview that one has had by phone" {
+  with_listed(phone_day_with_dan(), _ => {
+    expect ask("recruiter", "HELD cara ann screen") == "OK"
+    expect plan_rows() == [
+      "13:00 13:30 INTERVIEW cara founder vision",
+      "13:00 13:30 INTERVIEW dan ann screen",
+      "13:35 14:05 INTERVIEW dan founder vision",
+    ]
+  })
+}
+
+test "an interview can be recorded while its interviewer talks to somebody else" {
+  with_listed(phone_day_with_dan().replace("cara dev 13:00", "cara dev 13:10"), passes => {
+    for name in ["ann", "founder", "dan"] { join(passes, name, leaving_times()[name]) }
+    wait(time_until("13:10"))
+    join(passes, "cara", "16:00")
+    expect ask("recruiter", "HELD cara ann screen") == "OK"
+    expect receive("cara").has("* CONNECTED founder vision until 13:40")
+    expect has_status("ann", "CONNECTED dan screen until 13:30")
+    expect ask("dan", "SAY ann Still here") == "OK"
+    expect ask("recruiter", "HELD dan ann screen") == "ERR not_owed"
+  })
+}
+
+test "a candidate whose interviews were all held elsewhere is finished" {
+  with_listed(phone_day, _ => {
+    expect ask("recruiter", "HELD cara ann screen") == "OK"
+    expect ask("recruiter", "HELD cara founder vision") == "OK"
+    expect has_status("recruiter", "PERSON cara offline leaves 16:00 FINISHED")
+    expect plan_rows() == []
+  })
+}
+
+test "HELD is the recruiter's command, and one that's refused changes nothing" {
+  with_listed(phone_day, passes => {
+    join(passes, "ann")
+    _ = receive("recruiter")
+    before = send("recruiter", "STATUS\nPLAN")
+    for (request, refusal) in [
+      ("zed ann screen", "no_such_candidate"),
+      ("ann ann screen", "no_such_candidate"),
+      ("cara zed code", "no_such_interviewer"),
+      ("cara ann code", "no_such_interview"),
+      ("cara screen", "bad_arguments"),
+      ("cara founder screen", "not_allowed"),
+      ("cara founder vision", "out_of_order"),
+    ] {
+      expect ask("recruiter", "HELD {request}") == "ERR {refusal}"
+    }
+
+    expect ask("ann", "HELD cara ann screen") == "ERR unknown_command"
+    expect send("recruiter", "STATUS\nPLAN") == before and is_unlikely("cara")
+    expect rows_in(send("recruiter", "HELP")).has("HELD candidate interviewer interview")
+  })
+}
+
+test "a record survives a restart, and CLOSE erases it" {
+  with_listed(phone_day, _ => {
+    expect ask("recruiter", "HELD cara ann screen") == "OK"
+    restart([])
+    expect held_rows() == ["HELD cara ann screen"]
+    expect plan_rows() == ["13:00 13:30 INTERVIEW cara founder vision"]
+    expect ask("recruiter", "HELD cara ann screen") == "ERR not_owed"
+
+    expect ask("recruiter", "CLOSE") == "OK"
+    expect ask("recruiter", "HELD cara ann screen") == "ERR no_day"
+    for line in phone_day.lines() { expect ask("recruiter", line).starts_with("OK") }
+    expect held_rows() == [] and is_unlikely("cara")
+  })
+}
+
+test "whoever held the screen isn't met again, and no remedy suggests them" {
+  panel = each("founder", "founder,ann")
+  with_listed(day_a.replace("BY founder", "BY {panel}").replace("14:00", "13:20"), _ => {
+    expect ask("recruiter", "HELD cara ann screen") == "OK"
+    expect outlooks_now() == ["UNLIKELY cara vision no_interviewer"] and plan_rows() == []
+    expect remedies_for("cara") == ["STAY founder 13:35", "ALLOW dev vision bob"]
+  })
+}
+
 // ## Random afternoons
 
 // Has one of these guests do something. Their requests may name anyone in `known`.

@@ -21,7 +21,7 @@ pub fn Situation.for_recruiter(self) -> List<Text> {
     }
   }
 
-  var lines = endings_of(@day.conversations)
+  var lines = @day.held.map(each => "HELD {each.describe()}") + endings_of(@day.conversations)
   for name, person in @day.people {
     lines.push(
       "PERSON {name} {@presence_of(name)} leaves {clock.format(person.leaves)} {@status_of(name)}"

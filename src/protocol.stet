@@ -2,7 +2,7 @@
 // upper-case letters.
 import time
 import ./clock { Length, Offset, When, minute }
-import ./conversations { Outcome }
+import ./conversations { Outcome, Pairing }
 import ./passes { PassHash }
 import ./people { Name, Part, Rest }
 import ./refusal { Refusal }
@@ -22,6 +22,7 @@ pub type Order =
   | allow(role: Name, interview: Name, interviewer: Name)
   | promise_break(name: Name, start: When, length: Length)
   | set_expected_hours(name: Name, arrives: When, leaves: When)
+  | record_held(pairing: Pairing)
   | ask_to_stay(name: Name, until: When)
   | replace_pass(name: Name)
   | end_conversation(candidate: Name, interviewer: Name, outcome: Outcome)
@@ -45,6 +46,7 @@ pub const recruiter_help: List<Text> = [
   "ALLOW role interview interviewer",
   "BREAK name time minutes",
   "EXPECT name arrives leaves",
+  "HELD candidate interviewer interview",
   "REMEDY candidate",
   "ASK name time",
   "PASS name",
@@ -116,6 +118,11 @@ pub fn parse_recruiter_request(line: [u8]) -> RecruiterRequest {
       :order(:promise_break(parse_name(name), parse_when(start), parse_length(minutes)))
     ["expect", name, arrives, leaves] =>
       :order(:set_expected_hours(parse_name(name), parse_when(arrives), parse_when(leaves)))
+    ["held", candidate, interviewer, interview] => :order(:record_held(Pairing {
+      candidate: parse_name(candidate),
+      interviewer: parse_name(interviewer),
+      interview: parse_name(interview),
+    }))
     ["remedy", candidate] => :remedy(parse_name(candidate))
     ["ask", name, until] => :order(:ask_to_stay(parse_name(name), parse_when(until)))
     ["pass", name] => :order(:replace_pass(parse_name(name)))

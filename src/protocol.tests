@@ -60,6 +60,8 @@ test "names aren't mixed up" (a: Name, b: Name, c: Name) {
   expect order_in("ALLOW {a} {b} {c}") == :allow(role: a, interview: b, interviewer: c)
   expect order_in("DONE {a} {b}") == :end_conversation(candidate: a, interviewer: b, outcome: :done)
   expect order_in("ABORT {a} {b}") == :end_conversation(a, b, :aborted)
+  expect order_in("HELD {a} {b} {c}")
+    == :record_held(Pairing { candidate: a, interviewer: b, interview: c })
   expect action_in("DONE {a}") == :end_conversation(a, :done)
   expect action_in("ABORT {a}") == :end_conversation(a, :aborted)
 }
