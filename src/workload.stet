@@ -81,7 +81,10 @@ pub fn Workload.for_only(
 fn without_tasks(day: Day, attendance: Attendance, now: Time) -> Workload {
   names = day.people.keys()
   calendars = names.map(name => attendance.calendar_of(day, name, now))
-  overdue = names.map(name => is_overdue(day, name, now))
+
+  // Someone whose interviews were all held elsewhere never dials in, and has no place to give up.
+  overdue =
+    names.map(name => is_overdue(day, name, now) and not day.interviews_to_start(name).is_empty())
   Workload { now, names, calendars, is_overdue: overdue }
 }
 

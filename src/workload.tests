@@ -1,4 +1,4 @@
-import ./samples { all_online, at, dialed_day, pairing }
+import ./samples { all_online, at, dialed_day, listed_day, pairing }
 
 const setup = """
   INTERVIEWER ann 13:00 17:00
@@ -36,4 +36,14 @@ test "an interview that's going on is counted on, and is owed again if it's abor
 
   day.end("cara", "bob", :aborted, at("13:02"))
   expect describe(day, "13:02")[0] == "screen ann,cyd []"
+}
+
+test "no effort goes on the place of an overdue candidate who owes nothing" {
+  var day = listed_day(setup)
+  day.record_held(pairing("cara", "bob", "screen"))
+  day.record_held(pairing("cara", "cyd", "code"))
+  expect Workload(day, all_online(day), at("13:05")).overdue_count() == 1
+
+  day.record_held(pairing("cara", "ann", "values"))
+  expect Workload(day, all_online(day), at("13:05")).overdue_count() == 0
 }
