@@ -1262,6 +1262,44 @@ test "whoever held the screen isn't met again, and no remedy suggests them" {
   })
 }
 
+test "whatever fails, an interview whose record was confirmed isn't planned again" {
+  with_listed(phone_day, _ => {
+    reply = simulate(() => ask("recruiter", "HELD cara ann screen"))
+
+    expect ask("after", "RECRUITER {token}") == "OK recruiter"
+    is_recorded = has_status("after", "HELD cara ann screen")
+    expect is_recorded or reply != "OK"
+    expect send("after", "PLAN").any(line => line.ends_with("cara ann screen")) != is_recorded
+  })
+}
+
+// On a slow disk, the record can be saved between the making of a plan and the saving of its start.
+test "when two recruiters record an interview just as it's due, it's recorded once or it starts" {
+  with_server(() => {
+    passes = set_up(phone_day)
+    join(passes, "ann")
+    expect ask("other", "RECRUITER {token}") == "OK recruiter"
+
+    delay = each(0ms, 10ms, 21ms, 100ms)
+    scenarios.set_disk_fault(:slow(20ms))
+    (by_cara, first, second) = simulate(
+      only: [],
+      () => tasks.all(
+        () => send("cara", "JOIN {passes["cara"]} 16:00"),
+        () => send_after(delay, "recruiter", "HELD cara ann screen"),
+        () => send_after(delay, "other", "HELD cara ann screen"),
+      ),
+    )
+
+    wait(5s)
+    replies = first + second + receive("recruiter") + receive("other")
+    recorded = replies.count(line => line == "OK")
+    started = (by_cara + receive("cara")).count(line => line.starts_with("* CONNECTED ann"))
+    expect recorded + started == 1 and held_rows().size == recorded
+    expect replies.count(line => line.starts_with("ERR not_owed")) == 2 - recorded
+  })
+}
+
 // ## Random afternoons
 
 // Has one of these guests do something. Their requests may name anyone in `known`.

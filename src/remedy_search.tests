@@ -182,6 +182,23 @@ test "on small days, the rows are those that trying every change gives" {
   }
 }
 
+test "the same holds once a candidate's first interview has been held elsewhere" {
+  set_time_limit(120s)
+  var all_rows = List<Text>()
+  for seed in 0..60 {
+    var afternoon = small_afternoon(seed)
+    first = afternoon.day_after([]).interviews_to_start("x")[0]
+    afternoon.lines.push("HELD x {first.interviewers[0]} {first.name}")
+    for model in models_of(afternoon) {
+      rows = rows_found(model)
+      expect (seed, model.candidate, rows) == (seed, model.candidate, model.rows())
+      if model.candidate == "x" { all_rows += rows }
+    }
+  }
+
+  expect not all_rows.is_empty()
+}
+
 // Four interviewers and seven candidates, with about as many interviews as there's time for.
 fn crowded_afternoon(seed: Int) -> Afternoon {
   var rng = random.new(seed), lines = List<Text>()

@@ -172,9 +172,30 @@ fn Alone.true_cause(self, interview: Interview, schedules: [Schedule]) -> Cause 
   if unneeded.any(name => @here.has(name)) { :no_time } else { :interviewers_absent }
 }
 
+// The recruiter tries to record some interview, with no thought for the rules.
+fn record_at_random(edit day: Day, edit rng: random.Rng) {
+  names = day.people.keys()
+  candidates = names.filter(name => day.people[name].part is :candidate(_))
+  record = pairing(
+    candidates[rng.below(candidates.size)],
+    names[rng.below(names.size - candidates.size)],
+    Name("round{rng.below(4)}"),
+  )
+  day.record_held(record) catch _ {}
+}
+
+// Wherever they took place, no two interviews had the same two people, and none was done twice.
+fn audit_meetings(day: Day) {
+  met = day.held + day.conversations.map(each => each.pairing)
+  expect Set.of(met.map(each => (each.candidate, each.interviewer))).size == met.size
+  taken = day.held
+    + day.conversations.filter(each => each.ending?.outcome != :aborted).map(each => each.pairing)
+  expect Set.of(taken.map(each => (each.candidate, each.interview))).size == taken.size
+}
+
 // Plays a day from before it opens, with overruns, aborted interviews and people who don't come.
 // Returns the causes that were given.
-fn play_and_audit(seed: Int) -> List<Cause> {
+fn play_and_audit(seed: Int, records_per_step: Int = 0) -> List<Cause> {
   var rng = random.new(seed)
   var day = crowded_day(edit rng), latest = Forecast {}, causes = List<Cause>()
   missing = rng.sample(day.people.keys(), Size(rng.below(3)))
@@ -184,6 +205,7 @@ fn play_and_audit(seed: Int) -> List<Cause> {
       day.end(candidate, interviewer, if rng.chance(0.1) { :aborted } else { :done }, now)
     }
 
+    for _ in 0..records_per_step { record_at_random(edit day, edit rng) }
     attendance = Attendance {
       online: Set.of(day.people.keys().filter(name => not has_gone(day, missing, name, now))),
       relay_started: 0,
@@ -204,6 +226,7 @@ fn play_and_audit(seed: Int) -> List<Cause> {
     }
   }
 
+  audit_meetings(day)
   causes
 }
 
@@ -228,3 +251,11 @@ test "on crowded days, each obstacle is left out of the plan, and its cause is t
 }
 
 test "the same holds on any other such day" (seed: u32) { _ = play_and_audit(seed) }
+
+// Each interview that's due has to start, so a plan that forgets a record fails this too.
+test "the same holds while the recruiter records interviews that were held elsewhere" {
+  set_time_limit(120s)
+  var causes = Set<Cause>()
+  for seed in 0..300 { causes.extend(play_and_audit(seed, records_per_step: 4)) }
+  expect causes.size == Cause.all.size
+}

@@ -1,5 +1,5 @@
 #!/usr/bin/env python3
-"""Tries the built relay on real sockets: the largest day, a kill, no-shows, remedies and a stop.
+"""Tries the built relay on real sockets: the largest day, a kill, no-shows, remedies, HELD, a stop.
 
 The test runner sets PROGRAM and PORT.
 """
@@ -177,6 +177,22 @@ def check_remedies(recruiter):
     print(f"talked after {talked:.1f} s of a search that took {answered:.1f} s")
 
 
+def record_every_interview(recruiter):
+    """100 people and 600 interviews, which all took place elsewhere."""
+    begin_day_at_noon(recruiter)
+    interviewers, rounds = names("i", 50), names("r", 12)
+    for name in interviewers:
+        recruiter.ask(f"INTERVIEWER {name} 13:00 19:00 REST 0")
+    for index, name in enumerate(rounds):
+        after = f"AFTER {','.join(rounds[:index])}" if index else ""
+        recruiter.ask(f"INTERVIEW dev {name} 30 BY {','.join(interviewers)} {after}")
+    for name in names("c", 50):
+        recruiter.ask(f"CANDIDATE {name} dev 13:00 19:00 REST 0")
+    for interviewer, interview in zip(interviewers, rounds):
+        for name in names("c", 50):
+            recruiter.ask(f"HELD {name} {interviewer} {interview}")
+
+
 def main():
     relay = start_relay()
     try:
@@ -222,6 +238,20 @@ def main():
 
         recruiter.ask("CLOSE")
         check_remedies(recruiter)
+
+        recruiter.ask("DONE eve ann")
+        recruiter.ask("CLOSE")
+        began = time.monotonic()
+        record_every_interview(recruiter)
+        print(f"recorded 600 interviews in {time.monotonic() - began:.1f} s")
+        relay.kill()
+        relay.wait()
+        relay = start_relay()
+        recruiter = Caller(f"RECRUITER {TOKEN}")
+        rows = recruiter.ask("STATUS")[0]
+        assert sum(row[0] == "HELD" for row in rows) == 600
+        assert sum(row[-1] == "FINISHED" for row in rows) == 50
+        assert recruiter.ask("PLAN")[0] == []
 
         relay.terminate()
         assert relay.wait(10) == 0, "the relay didn't stop cleanly"
