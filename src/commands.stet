@@ -75,6 +75,11 @@ pub fn run_order(edit state: State, order: Order, moment: Moment, new_pass: Str)
       and has_ended(was, day, candidate, interviewer, outcome)
   }
 
+  // **Held interviews.** HELD records just that one, starts no rest and moves no break.
+  claim if succeeds and order is :record_held(pairing) {
+    old state.day is some(was) and state.day is some(day) and day.has_only_recorded(was, pairing)
+  }
+
   // **Leaving times.** Only EXPECT changes one, for the person it names, until they've dialed in.
   claim every name: Name {
     if succeeds and has_new_leaving_time(old state, state, name) {

@@ -27,6 +27,25 @@ pub type Day {
         or @conversations[i].pairing.interviewer != @conversations[j].pairing.interviewer
     }
   }
+  // Nor is a held interview a second meeting, or one that the candidate has twice.
+  // allow(slow-guard): as above
+  claim every i in 0..@held.size {
+    every j in 0..i {
+      @held[i].candidate != @held[j].candidate
+        or (@held[i].interviewer != @held[j].interviewer
+          and @held[i].interview != @held[j].interview)
+    }
+  }
+  // allow(slow-guard): as above
+  claim every record in @held {
+    every each in @conversations {
+      if each.pairing.candidate == record.candidate {
+        each.pairing.interviewer != record.interviewer
+          and (each.pairing.interview != record.interview
+            or (each.ending is some(ending) and ending.outcome is :aborted))
+      }
+    }
+  }
   // **Rests.** Everyone's conversation has ended, and their rest is over, before their next starts.
   // allow(slow-guard): as above
   claim every name, person in @people {
@@ -60,6 +79,8 @@ pub type Day {
   }
   // No change forgets a conversation or takes back a promise.
   claim every method { continuity.keeps_conversations(old self, self) }
+  claim every method { continuity.keeps_held(old self, self) }
+  claim every method except [record_held] { @held == old @held }
   claim every method except [promise_break] { @keeps_promises(old self) }
   // **Moving a break.** Only the end of an overrun that reached a break moves it.
   claim every method { continuity.keeps_breaks(old self, self) }
@@ -455,8 +476,31 @@ fn Day.is_free(self, name: Name, span: Span) -> Bool {
 
 // ## Interviews that were held away from the relay
 
+// Rests count from conversations, and breaks belong to people, so none of those has changed.
+pub spec fn Day.has_only_recorded(self, before: Day, pairing: Pairing) -> Bool {
+  @held == before.held + [pairing]
+    and @conversations == before.conversations
+    and identical(@people, before.people)
+}
+
 // It counts as done, and as a meeting. It's no conversation, since it took none of the day's time.
 pub fn Day.record_held(edit self, pairing: Pairing) {
+  // **Recording.** It's accepted exactly when the interview is owed, and due from that interviewer.
+  claim succeeds
+    == (old @is_interviewer(pairing.interviewer)
+      and old @owes(pairing.candidate, pairing.interview)
+      and old @interview_for(pairing) is some(interview)
+      and old @is_due(pairing, interview))
+  claim if succeeds { @has_only_recorded(old self, pairing) } else { identical(self, old self) }
+
+  // The candidate owes it no longer, and nothing else that anyone owes has changed.
+  claim every name: Name {
+    every interview: Name {
+      is_recorded = succeeds and name == pairing.candidate and interview == pairing.interview
+      @owes(name, interview) == (old @owes(name, interview) and not is_recorded)
+    }
+  }
+
   Pairing { candidate, interviewer, .. } = pairing
   if @people.get(candidate)?.part is not some(:candidate(_)) { fail Refusal.no_such_candidate }
   @check_is_interviewer(interviewer)

@@ -109,7 +109,7 @@ pub fn State.start_all(edit self, pairings: [Pairing], moment: Moment) -> Bool {
   var has_started_any = false
   for pairing in pairings {
     invariant identical(day.people, was.people) and identical(day.roles, was.roles)
-    invariant continuity.keeps_conversations(was, day)
+    invariant continuity.keeps_conversations(was, day) and day.held == was.held
     invariant every i, each in was.conversations { day.conversations[i].ending == each.ending }
     invariant continuity.starts_in_order(was, day, now)
 
