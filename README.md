@@ -35,6 +35,15 @@ A candidate who has never dialed in is *overdue* once they're 2 minutes late. Th
 Coming later doesn't win it back. To hold the place of someone who has phoned ahead, give them a
 later arrival with `EXPECT` before they lose it.
 
+### An interview that was held elsewhere
+If Cara had her screen with Ann by phone, `HELD cara ann screen` counts it as done, and the relay
+replans. It took none of the day's time, so nobody has to have dialed in, and nobody rests after it.
+Guests aren't told. A record can't be taken back, and only `CLOSE` erases it.
+
+It's still a meeting, so Ann won't conduct another of Cara's interviews. A record is refused if Cara
+has done that interview or is having it, if Ann may not conduct it, if the two have met, or if a
+prerequisite isn't done. So record several in the order that the role asks for.
+
 ### Getting someone through
 When a candidate is `UNLIKELY`, `REMEDY cara` lists changes that are each enough by themselves:
 
@@ -80,6 +89,7 @@ A time is `14:30` on the day's clock, `+90` for that many minutes from now, or `
 | `BREAK name time minutes` | promise a break |
 | `ALLOW role interview interviewer` | let one more person conduct an interview |
 | `EXPECT name arrives leaves` | change the hours of someone who hasn't dialed in |
+| `HELD candidate interviewer interview` | record an interview that took place away from the relay |
 | `REMEDY candidate` | list the changes that would get them through |
 | `ASK name time` | ask someone to stay until then, in place of any earlier ask |
 | `PASS name` | replace a pass, and disconnect the old one |
@@ -110,6 +120,7 @@ come, and `HELP`. Only the recruiter sees other people's.
 | `ASKED name 14:10 open` | the recruiter asks you to stay. It's sent again as `agreed` once your `LEAVING` or `JOIN` gives that time or a later one, as `declined`, or as `lapsed` when the time comes |
 | `BYE reason` | the relay is hanging up |
 | `PERSON name online leaves 17:00 STATUS` | for the recruiter: someone's status, as above or `EXPECTED at 14:00` |
+| `HELD candidate interviewer interview` | for the recruiter: that interview is recorded as done |
 | `ON_TRACK candidate` | for the recruiter: the plan gets them through |
 | `TIGHT candidate interview …` | it does, but that interview wouldn't fit if each took a sixth longer |
 | `UNLIKELY candidate interview cause …` | it doesn't, and that interview, which it has no place for, is the obstacle. The cause is `interviewers_busy`, `no_time`, `no_interviewer`, `interviewers_absent` or `candidate_absent` |
@@ -120,7 +131,7 @@ can take three times as long while an overdue candidate has a place and somebody
 
 ## What's proved
 **The day** (src/day.stet). The planner only proposes, and the day decides.
-- No candidate meets the same interviewer twice.
+- No candidate meets the same interviewer twice, counting the interviews that `HELD` recorded.
 - An interview starts only if its prerequisites are done, its interviewer may conduct it, and its
   planned length ends by both leaving times and clears both people's breaks.
 - Nobody is in two conversations at once, or starts one before their whole rest has passed since the
@@ -130,6 +141,9 @@ can take three times as long while an overdue candidate has a place and somebody
   then begins as soon as that's over.
 - An ask changes nothing about anyone but that person's latest ask. It's agreed only by a leaving
   time that's late enough, and it's agreed or declined only while it's open.
+- An interview is recorded as held exactly if it's owed, its prerequisites are done, and its
+  interviewer may conduct it and hasn't met the candidate. That candidate then no longer owes it and
+  never starts it, and nothing else that anyone owes has changed.
 - A proposal that keeps all of these rules is accepted, if the day has opened, both people have
   dialed in and the interview is still owed.
 
@@ -137,6 +151,8 @@ can take three times as long while an overdue candidate has a place and somebody
 requests that are accepted.
 - `INTERVIEW` records the length, every interviewer and every prerequisite. `ALLOW` adds that one
   interviewer to that one interview. Neither changes anything else in any role.
+- `HELD` adds that one record. It changes no person and no conversation, so it starts nobody's rest
+  and moves nobody's break.
 - A new person's role, hours and rest, a guest's leaving time, a break and an ending's outcome are
   recorded as they were given. A guest only ends an interview that they're conducting.
 
@@ -146,6 +162,7 @@ requests that are accepted.
 - No other change replaces the day's clock, forgets a conversation, a person or a break, or loses an
   interview, its length, a prerequisite or an interviewer.
 - Nor does one forget the earliest time that someone has declined.
+- Nor does one forget a held interview, or start it for that candidate.
 - A start or an ending is saved with the time of that change, except that an ending is never put
   before its start.
 - A listed person's leaving time changes only by a `JOIN` or a `LEAVING` with their own pass, or by
@@ -214,6 +231,9 @@ the check of the token.
   plan that it tried for each row, and starts from that if the change is made. On 150 small days,
   the rows and their order match a model that tries every change.
 - That `REMEDY` answers in time, and holds up no conversation and no notice, on a day of 100 people.
+- That the plan leaves out a held interview and doesn't reuse its interviewer, that the recruiter
+  gets the `HELD` notice, and which refusal a record gets. As after any change, `PLAN` shows the old
+  plan for the moment that replanning takes.
 - That asking changes no plan, and that an ask lapses on time.
 - What the other notices say, including `TIGHT`.
 - That an obstacle's cause is true. On 300 small crowded days, each warning is checked against every
