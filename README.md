@@ -141,9 +141,9 @@ can take three times as long while an overdue candidate has a place and somebody
   then begins as soon as that's over.
 - An ask changes nothing about anyone but that person's latest ask. It's agreed only by a leaving
   time that's late enough, and it's agreed or declined only while it's open.
-- An interview is recorded as held exactly if it's owed, its prerequisites are done, and its
-  interviewer may conduct it and hasn't met the candidate. That candidate then no longer owes it and
-  never starts it, and nothing else that anyone owes has changed.
+- An interview can be recorded as held if, and only if, it's owed, its prerequisites are done, and
+  its interviewer may conduct it and hasn't met the candidate. That candidate then no longer owes it
+  and never starts it. Nothing else that anyone owes changes.
 - A proposal that keeps all of these rules is accepted, if the day has opened, both people have
   dialed in and the interview is still owed.
 
@@ -156,13 +156,14 @@ requests that are accepted.
 - A new person's role, hours and rest, a guest's leaving time, a break and an ending's outcome are
   recorded as they were given. A guest only ends an interview that they're conducting.
 
+That `EXPECT`, `ASK`, `DECLINE` and `UNTIL` record what they were given is only tested.
+
 **The saved state** (src/state.stet and src/main.stet), for every change that the relay can make.
 - Only `CLOSE` erases the day, and only on a connection whose recruiter's token was accepted. It
   erases the passes too, and never a conversation that's going on.
-- No other change replaces the day's clock, forgets a conversation, a person or a break, or loses an
-  interview, its length, a prerequisite or an interviewer.
-- Nor does one forget the earliest time that someone has declined.
-- Nor does one forget a held interview, or start it for that candidate.
+- Until then, the day keeps its clock, its people, their breaks and conversations, and the earliest
+  time that each has declined. Every interview keeps its length, prerequisites and interviewers.
+- A held interview stays recorded until then too, and is never started for that candidate.
 - A start or an ending is saved with the time of that change, except that an ending is never put
   before its start.
 - A listed person's leaving time changes only by a `JOIN` or a `LEAVING` with their own pass, or by
@@ -170,31 +171,35 @@ requests that are accepted.
   those, and nothing else marks them as having dialed in. The recruiter gives out the passes, so
   this doesn't stop a recruiter who dials in as somebody else.
 
-All of those but who may close the day or change a leaving time are also checked before each save.
+These rules are also checked before each save, apart from who may close the day or change a leaving
+time.
 
-**Who is overdue** (src/attendance.stet). Nobody is who has ever dialed in, is an interviewer, or
-isn't yet 2 minutes past both their arrival and the day's opening. Any other candidate is, if they
-have no set break. What a break does to that, and what the plan does about it, are only tested.
+**Who is overdue** (src/attendance.stet). Only a candidate who has never dialed in can be overdue,
+and only from 2 minutes after both their arrival and the day's opening. With no set break, they're
+overdue from then on. How a break puts that off, and what the plan does about it, are only tested.
 
 **Warnings** (src/forecast.stet, src/notices.stet and src/switchboard.stet).
 - A candidate is `UNLIKELY` exactly when the plan has no place for an interview that they still owe.
   The obstacle is such an interview.
-- Every plan that's made is published. Each of its warnings is then queued for every recruiter's
-  connection, unless it has been already, the obstacle is no longer owed, or the connection is being
-  closed. One that lapses and comes back is queued again.
+- Whenever a plan is made, its warnings are queued to be sent on every recruiter's connection. One
+  is left out only if it was queued already, its obstacle is no longer owed, or the connection is
+  being closed. A warning that lapses and comes back is queued again.
 - Once its day is closed, a plan is no longer shown to anyone, and none of its warnings is queued.
   That each plan is marked with the right day is only tested.
 
 These proofs stop at the queue, and don't say when a plan is made or that it can be carried out.
 
-**Remedies** (src/trials.stet and src/advisor.stet). Each row is checked just before it's listed.
-- It has a plan with a place for every interview that the candidate owes, and likewise for everyone
-  whom the present plan gets through.
+**Remedies** (src/trials.stet and src/advisor.stet). It isn't proved that a remedy works. What's
+proved is that each change passes a check just before it's listed.
+- The relay has a trial plan for it, with a place for every interview that the candidate owes, and
+  likewise for everyone whom the present plan gets through.
 - A stay ends at most an hour after the person's leaving time, and before any time that they've
   declined. It names nobody whose leaving time has come, or who has empty hours and never dialed in.
 - `REMEDY` saves nothing.
 
-That the plan can be carried out, and that the relay's next plan does as well, are only tested.
+It's only tested that any remedy is found, that a row shows the change that was checked, that its
+trial plan can be carried out, and that the relay then does as well. For a `STAY` by two people, the
+relay sometimes doesn't: the first answer can start an interview that spoils the plan (REVIEWS.md).
 
 **What a guest learns** (src/privacy.stet and src/switchboard.stet).
 - Their notices, `STATUS` and `PLAN` depend only on the time, their own hours, breaks, asks,
@@ -204,8 +209,10 @@ That the plan can be carried out, and that the relay's next plan does as well, a
 - Speech is queued only for the partner. Naming anyone else gets `no_conversation`, whether or not
   they're listed or online.
 
-These proofs take the plan as given. A guest's own bookings are planned around everyone else, so a
-late `NEXT` can suggest that an interviewer is busy. They don't cover how long a reply takes.
+These proofs are about the lines that are worked out for a guest. That a connection gets its own
+guest's lines, and not another's or the recruiter's, is only tested. The proofs don't cover how long
+a reply takes, and they take the plan as given. A guest's bookings are planned around everyone else,
+so a late `NEXT` can suggest that an interviewer is busy.
 
 All of the proofs are about calls that return. They trust Stet's libraries, such as the store and
 the check of the token.
