@@ -1300,6 +1300,48 @@ test "when two recruiters record an interview just as it's due, it's recorded on
   })
 }
 
+// ## Keeping the only person for an interview
+
+// Bob is 20 minutes late when this is listed.
+const design_day = """
+  DAY today +00:00 13:00
+  INTERVIEWER ann 13:00 17:00
+  INTERVIEWER bob 13:00 17:00
+  INTERVIEWER cy 15:00 17:00
+  INTERVIEW dev code 30 BY ann,bob
+  INTERVIEW dev design 30 BY ann,cy
+  CANDIDATE cara dev 13:20 17:00
+  """
+
+// These people dial in, in this order, with the leaving times that the recruiter is shown.
+fn join_only(passes: Map<Text, Text>, names: [Text]) {
+  for name in names { join(passes, name, leaving_times()[name]) }
+}
+
+test "someone who has withdrawn, or only comes after the candidate has left, is no alternative" {
+  lines = each(
+    "{design_day}\nEXPECT cy 15:00 15:00",
+    design_day.replace("cy 15:00", "cy 16:00").replace("13:20 17:00", "13:20 15:30"),
+  )
+  with_server_from("13:20", () => {
+    passes = set_up(lines)
+    join_only(passes, ["ann", "cara"])
+    expect has_status("cara", "CONNECTED ann design until 13:50")
+
+    join(passes, "bob")
+    expect outlooks_now() == ["ON_TRACK cara"]
+    expect plan_rows() == ["13:55 14:25 INTERVIEW cara bob code"]
+  })
+}
+
+test "someone who comes later, but in time, is an alternative" {
+  with_server_from("13:20", () => {
+    join_only(set_up(design_day), ["ann", "cara"])
+    expect has_status("cara", "CONNECTED ann code until 13:50")
+    expect plan_rows() == ["15:00 15:30 INTERVIEW cara cy design"]
+  })
+}
+
 // ## Random afternoons
 
 // Has one of these guests do something. Their requests may name anyone in `known`.
