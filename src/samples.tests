@@ -1,9 +1,11 @@
 // Builds days for the tests, from the lines that a recruiter would send.
 import ./attendance { Attendance }
-import ./clock { Time }
+import ./clock { Time, TimeOfDay }
 import ./commands
 import ./conversations { Pairing }
 import ./day { Day }
+import ./forecast { Forecast }
+import ./offers { Offers, Terms }
 import ./people { Name }
 import ./protocol
 import ./state { State }
@@ -34,6 +36,39 @@ pub fn dialed_day(lines: Str) -> Day {
 
 pub fn all_online(day: Day) -> Attendance {
   Attendance { online: Set.of(day.people.keys()), relay_started: 0 }
+}
+
+// The relay without its sockets.
+pub data Relay {
+  day: Day,
+  attendance: Attendance,
+  latest: Forecast = Forecast {},
+  offers: Offers = Offers(),
+}
+
+pub fn Relay.dial_in(edit self, name: Name, leaves: Time, now: Time) {
+  @day.dial_in(name, TimeOfDay(leaves), now)
+  @attendance.online.add(name)
+}
+
+// Plans and connects as the dispatcher does, until nothing more starts.
+pub fn Relay.take_turns(edit self, now: Time) {
+  loop {
+    terms = Terms(@day, 0, now)
+    offered = @offers.plan_for(terms, now)
+    @offers.remove(terms, now)
+    @latest = forecast.replan(@day, @attendance, now, @latest.bookings, offered)
+
+    started_before = @day.conversations.size
+    for booking in @latest.bookings.filter(each => each.span.start <= now) {
+      Pairing { candidate, interviewer, .. } = booking.pairing
+      if @attendance.online.has(candidate) and @attendance.online.has(interviewer) {
+        expect @day.start(booking.pairing, now)
+      }
+    }
+
+    if @day.conversations.size == started_before { return }
+  }
 }
 
 // The brief's afternoon: eight candidates for two roles, and one founder who leaves early.
