@@ -38,6 +38,8 @@
 20. Once the recruiter has recorded an interview with `HELD`, that candidate is never given it
     again, even after a restart.
 21. Recording one starts nobody's rest and moves nobody's break.
+22. The only person who can still conduct one of a candidate's interviews isn't used up on another
+    that somebody else can take.
 
 ## Other rules
 - A break is either a rest after each of a person's conversations, or a break at a set time. If a
@@ -73,7 +75,8 @@
 - Being overdue costs a candidate their place only where another finishes in their stead, and coming
   later doesn't by itself win it back. A restart forgets the last plan, and so who had the place.
 - An interviewer isn't used for one of a candidate's interviews if that would leave another of them
-  with nobody, even while the alternative is late.
+  with nobody, even while the alternative is late. Someone who has withdrawn is no alternative. Nor
+  is someone who shares too little time with the candidate, after breaks and prerequisites.
 - `interviewers_busy` means that the candidate could finish if there were no other candidates.
   Conversations that have already started still take their time.
 - If they couldn't, the obstacle is an interview that couldn't join their booked ones even then,

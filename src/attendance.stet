@@ -51,6 +51,13 @@ pub fn Attendance.calendar_of(self, day: Day, name: Name, now: Time) -> Calendar
   Calendar(from, person.leaves, person.rest, likely_breaks(day, name, now).spans)
 }
 
+// The same, but someone who has been given up on is taken to come now, unless they've withdrawn.
+pub fn Attendance.hoped_for(self, day: Day, name: Name, now: Time) -> Calendar {
+  expected = @calendar_of(day, name, now)
+  if not expected.is_absent or day.people[name].has_withdrawn() { return expected }
+  Attendance { online: Set.of([name]), relay_started: @relay_started }.calendar_of(day, name, now)
+}
+
 // The times when someone who isn't connected ought to be. Each is waited for by itself, since a
 // person who dials in before their listed hours may have come early, or may be trying their pass.
 fn Attendance.times_due(self, day: Day, name: Name, rested: Time?) -> List<Time> {

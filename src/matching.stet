@@ -1,26 +1,29 @@
 // A candidate needs a different interviewer for each interview. So giving one interview to Ann can
 // leave another with nobody, however much time there is. This finds the choices that can't.
 
-// `options` lists the possible interviewers for each interview. Returns those that leave as many
-// interviews coverable as there were.
-pub fn safe_options(options: [List<Size>]) -> List<List<Size>> {
-  most = coverable(options)
-  List.filled_by(options.size, interview => options[interview].filter(interviewer => {
-    var others = options.map(list => list.filter(each => each != interviewer))
-    _ = others.remove(interview)
-    coverable(others) == most - 1
+// `options` lists the possible interviewers for each interview. Returns those of the `asked` for
+// each whom the others can do without, and still leave as many interviews coverable as there were.
+pub fn spare_among(asked: [List<Size>], options: [List<Size>]) -> List<List<Size>> {
+  used = largest_matching(options)
+  List.filled_by(options.size, interview => asked[interview].filter(interviewer => {
+    if not used.has(interviewer) { return true }
+    var reduced = options.map(list => list.filter(each => each != interviewer))
+    reduced[interview] = options[interview]
+    coverable(reduced) == used.size
   }))
 }
 
-// The size of a largest matching, found by augmenting paths.
-pub fn coverable(options: [List<Size>]) -> Int {
+pub fn coverable(options: [List<Size>]) -> Int { largest_matching(options).size }
+
+// Each interviewer's interview, found by augmenting paths.
+fn largest_matching(options: [List<Size>]) -> Map<Size, Size> {
   var interview_of = Map<Size, Size>()
   for interview in 0..options.size {
     var tried = Set<Size>()
     _ = assign(options, interview, edit interview_of, edit tried)
   }
 
-  interview_of.size
+  interview_of
 }
 
 // Finds someone for an interview, moving other interviews to other people if it has to.

@@ -1,3 +1,5 @@
+fn safe_options(options: [List<Size>]) -> List<List<Size>> { spare_among(options, options) }
+
 test "the only person for one interview is kept from the others" {
   expect safe_options([[0, 1], [0]]) == [[1], [0]]
   expect safe_options([[0, 1, 2], [0, 1], [0, 1]]) == [[2], [0, 1], [0, 1]]
@@ -22,4 +24,7 @@ test "it agrees with trying every assignment of three people" (allowed: [[Bool; 
   best = assignments.filter(chosen => chosen.count(each => each == 3) == fewest_left)
   expect safe_options(options)
     == people.map(i => people.filter(person => best.any(chosen => chosen[i] == person)))
+  expect spare_among(people.map(_ => people), options) == people.map(i => people.filter(person => {
+    best.any(chosen => chosen[i] == person or not chosen.has(person))
+  }))
 }

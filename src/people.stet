@@ -26,3 +26,6 @@ pub data Person {
   ask: Ask? = none,             // the latest
   declined: TimeOfDay? = none,  // the earliest time that they've declined to stay until
 }
+
+// Someone with empty hours who dials in anyway goes by their own leaving time.
+pub fn Person.has_withdrawn(self) -> Bool { not @has_dialed_in and @arrives == @leaves }

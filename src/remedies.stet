@@ -65,8 +65,7 @@ pub fn Change.is_needless_for(self, plan: [Booking], day: Day) -> Bool {
 }
 
 fn may_stay(person: Person, until: Time, now: Time) -> Bool {
-  has_withdrawn = not person.has_dialed_in and person.arrives == person.leaves
-  if has_withdrawn or now >= person.leaves { return false }
+  if person.has_withdrawn() or now >= person.leaves { return false }
   if person.declined is some(declined) and until >= declined { return false }
   person.leaves < until <= person.leaves + longest_stay
 }

@@ -2,7 +2,7 @@
 // it, and against every schedule that the candidate could have with nobody else waiting.
 import random
 import ./attendance { Attendance }
-import ./clock { Time }
+import ./clock { Span, Time }
 import ./conversations { Pairing }
 import ./day { Day }
 import ./forecast { Forecast }
@@ -53,21 +53,25 @@ fn includes(schedule: Schedule, interview: Name) -> Bool {
   schedule.any(each => each.interview == interview)
 }
 
-// Every sequence of interviews that the day's rules allow, once the conversations that are going on
-// have ended.
-fn Alone.schedules(self) -> List<Schedule> {
+// The day, once the conversations that are going on have ended.
+fn Alone.settled(self) -> Day {
   var day = copy @day
   for each in @day.conversations.filter(each => each.is_open()) {
     day.end(each.pairing.candidate, each.pairing.interviewer, :done, each.expected_end)
   }
 
+  day
+}
+
+// Every sequence of interviews that the day's rules then allow.
+fn Alone.schedules(self) -> List<Schedule> {
   pairings = @day.interviews_to_start(@candidate).flat_map(interview => {
     @spare_for(interview)
       .filter(name => @here.has(name))
       .map(name => pairing(@candidate, name, interview.name))
   })
 
-  schedules_from(day, pairings, @now)
+  schedules_from(@settled(), pairings, @now)
 }
 
 fn schedules_from(day: Day, pairings: [Pairing], from: Time) -> List<Schedule> {
@@ -94,19 +98,61 @@ fn Alone.eligible_for(self, interview: Interview) -> List<Name> {
   })
 }
 
-// Those of them who can conduct it without leaving one more of the other interviews with nobody.
-fn Alone.spare_for(self, interview: Interview) -> List<Name> {
-  owed = @day.interviews_to_start(@candidate)
-  others = owed.filter(each => each.name != interview.name)
-  @eligible_for(interview)
-    .filter(name => 1 + @most_staffed(others, [name]) == @most_staffed(owed, []))
+// When that person could first begin it, whether or not they're here.
+fn Alone.first_start(self, interview: Interview, name: Name) -> Time? {
+  day = @settled()
+  for start in @ready_for(interview)..day.people[name].leaves by step {
+    span = Span.lasting(start, interview.length)
+    if [name, @candidate].all(each => {
+      person = day.people[each]
+      day.free_from(each, start) == start
+        and person.breaks.avoid(span)
+        and span.end <= person.leaves
+    }) {
+      return start
+    }
+  }
+
+  none
 }
 
-fn Alone.most_staffed(self, interviews: [Interview], taken: [Name]) -> Int {
-  first = interviews.first() else return 0
-  var most = @most_staffed(interviews[1..], taken)
-  for name in @eligible_for(first).filter(name => not taken.has(name)) {
-    most = max(most, 1 + @most_staffed(interviews[1..], taken + [name]))
+// The soonest that the candidate could have had its prerequisite, of which these days have one.
+fn Alone.ready_for(self, interview: Interview) -> Time {
+  day = @settled()
+  rest = day.people[@candidate].rest
+  earlier = @day.interviews_to_start(@candidate)
+      .first_where(each => interview.prerequisites.has(each.name))
+    else return max(
+      max(@now, day.opens),
+      day.latest_conversation(@candidate).map(each => each.end() + rest) else @now,
+    )
+  starts = @eligible_for(earlier).filter_map(name => @first_start(earlier, name))
+  (starts.min() else @ready_for(earlier)) + earlier.length + rest
+}
+
+// Someone who shares too little time with the candidate is no alternative to anyone.
+fn Alone.able_for(self, interview: Interview) -> List<Name> {
+  @eligible_for(interview).filter(name => @first_start(interview, name) is not none)
+}
+
+// Those who are eligible, and can be spared without leaving one more interview with nobody.
+fn Alone.spare_for(self, interview: Interview) -> List<Name> {
+  owed = @day.interviews_to_start(@candidate)
+  panels = owed.map(each => @able_for(each))
+  @eligible_for(interview).filter(name => {
+    without = List.filled_by(
+      owed.size,
+      index => panels[index].filter(each => each != name or owed[index].name == interview.name),
+    )
+    most_staffed(without, []) == most_staffed(panels, [])
+  })
+}
+
+fn most_staffed(panels: [List<Name>], taken: [Name]) -> Int {
+  first = panels.first() else return 0
+  var most = most_staffed(panels[1..], taken)
+  for name in first.filter(name => not taken.has(name)) {
+    most = max(most, 1 + most_staffed(panels[1..], taken + [name]))
   }
 
   most

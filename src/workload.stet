@@ -4,9 +4,9 @@ import ./calendar { Calendar }
 import ./clock { Length, Span, Time }
 import ./conversations { Pairing }
 import ./day { Day }
-import ./matching
 import ./people { Name }
 import ./roles { Interview }
+import ./staffing { Staff }
 
 // One interview that a candidate has yet to start.
 pub data Task {
@@ -51,11 +51,12 @@ pub fn Workload.new(day: Day, attendance: Attendance, now: Time) -> Workload {
   claim result.is_all_of(day)
 
   names = day.people.keys()
+  staff = Staff(day, attendance, now)
   var workload = without_tasks(day, attendance, now)
   for candidate, name in names {
     invariant workload.names == names and workload.has_tasks_of_first(day, candidate)
 
-    workload.add_tasks(day, candidate, day.interviews_to_start(name))
+    workload.add_tasks(staff, candidate, day.interviews_to_start(name))
   }
 
   workload
@@ -68,10 +69,11 @@ pub fn Workload.for_only(
   attendance: Attendance,
   now: Time,
 ) -> Workload {
+  staff = Staff(day, attendance, now)
   var workload = without_tasks(day, attendance, now)
   for candidate, name in day.people.keys() {
     if candidates.has(name) {
-      workload.add_tasks(day, candidate, day.interviews_to_start(name))
+      workload.add_tasks(staff, candidate, day.interviews_to_start(name))
     }
   }
 
@@ -88,7 +90,7 @@ fn without_tasks(day: Day, attendance: Attendance, now: Time) -> Workload {
   Workload { now, names, calendars, is_overdue: overdue }
 }
 
-fn Workload.add_tasks(edit self, day: Day, candidate: Size, interviews: [Interview]) {
+fn Workload.add_tasks(edit self, staff: Staff, candidate: Size, interviews: [Interview]) {
   claim @names == old @names and @tasks.size == old @tasks.size + interviews.size
   claim every i, task in old @tasks { @tasks[i] == task }
   claim every i in old @tasks.size..@tasks.size {
@@ -98,8 +100,7 @@ fn Workload.add_tasks(edit self, day: Day, candidate: Size, interviews: [Intervi
   claim every interview in interviews { @has_task(candidate, interview.name) }
 
   first_task = @tasks.size
-  options =
-    matching.safe_options(interviews.map(each => @possible_interviewers(day, candidate, each)))
+  panels = staff.panels_for(candidate, interviews)
   for index, interview in interviews {
     // A prerequisite that isn't in the list is done or is going on.
     prerequisites = interview.prerequisites.filter_map(name => {
@@ -110,23 +111,10 @@ fn Workload.add_tasks(edit self, day: Day, candidate: Size, interviews: [Intervi
       candidate,
       interview: interview.name,
       length: interview.length,
-      interviewers: options[index],
+      interviewers: panels[index],
       prerequisites,
     })
   }
-}
-
-// Those whom the candidate hasn't met, and who aren't about to leave.
-fn Workload.possible_interviewers(
-  self,
-  day: Day,
-  candidate: Size,
-  interview: Interview,
-) -> List<Size> {
-  interview.interviewers
-    .filter(name => not day.have_met(@names[candidate], name))
-    .filter(name => max(@now, day.opens) + interview.length <= day.people[name].leaves)
-    .map(name => @names.find(name) else panic("a role only names people who are listed"))
 }
 
 pub fn Workload.pairing(self, task: Size, interviewer: Size) -> Pairing {

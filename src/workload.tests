@@ -3,7 +3,7 @@ import ./samples { all_online, at, dialed_day, listed_day, pairing }
 const setup = """
   INTERVIEWER ann 13:00 17:00
   INTERVIEWER bob 13:00 17:00
-  INTERVIEWER cyd 13:00 14:00
+  INTERVIEWER cyd 13:00 14:30
   INTERVIEW dev screen 30 BY ann,bob,cyd
   INTERVIEW dev code 45 BY ann,bob,cyd AFTER screen
   INTERVIEW dev values 30 BY ann AFTER screen,code
