@@ -1342,6 +1342,63 @@ test "someone who comes later, but in time, is an alternative" {
   })
 }
 
+const vision_day = """
+  DAY today +00:00 13:00
+  INTERVIEWER ann 13:00 17:00
+  INTERVIEWER founder 13:00 13:40
+  INTERVIEW dev screen 30 BY founder,ann
+  INTERVIEW dev vision 45 BY founder AFTER screen
+  CANDIDATE cara dev 13:00 17:00
+  """
+
+test "someone who could be asked to stay is kept for the interview that only they can conduct" {
+  with_listed(vision_day, passes => {
+    join_as_listed(passes)
+    wait(time_until("13:10"))
+    expect has_status("cara", "CONNECTED ann screen until 13:30")
+    expect ask("founder", "LEAVING 17:00") == "OK"
+    expect outlooks_now() == ["ON_TRACK cara"]
+    expect plan_rows() == ["13:35 14:20 INTERVIEW cara founder vision"]
+  })
+}
+
+test "they're kept for it while somebody else for the other interview is still to come" {
+  (arrives, ends) = each(("13:05", "13:35"), ("13:00", "13:50"))
+  with_listed(vision_day.replace("ann 13:00", "ann {arrives}"), passes => {
+    join_only(passes, ["founder", "cara"])
+    wait(time_until(ends) - 30m)
+    expect has_status("cara", "WAITING")
+    join(passes, "ann")
+    expect has_status("cara", "CONNECTED ann screen until {ends}")
+  })
+}
+
+test "they aren't kept for it if nobody else can fit the other interview in" {
+  lines = each(
+    vision_day.replace("founder,ann", "founder"),
+    vision_day.replace("ann 13:00 17:00", "ann 17:00 18:00"),
+    "{vision_day}\nEXPECT ann 15:00 15:00",
+    "{vision_day}\nBREAK ann 13:20 220",
+    "{vision_day}\nINTERVIEW ops intro 230 BY ann\nCANDIDATE dan ops 13:00 17:00",
+  )
+  with_listed(lines, passes => {
+    join_only(passes, ["founder", "cara"])
+    wait(time_until("13:01"))
+    expect has_status("cara", "CONNECTED founder screen until 13:30")
+  })
+}
+
+test "they aren't kept for it once they've declined to stay for as long as it needs" {
+  (declined, status) = each(("14:20", "CONNECTED founder screen until 13:30"), ("14:25", "WAITING"))
+  with_listed(vision_day.replace("ann 13:00", "ann 13:05"), passes => {
+    join_only(passes, ["founder", "cara"])
+    expect ask("recruiter", "ASK founder {declined}") == "OK"
+    expect ask("founder", "DECLINE") == "OK"
+    wait(time_until("13:01"))
+    expect has_status("cara", status)
+  })
+}
+
 // ## Random afternoons
 
 // Has one of these guests do something. Their requests may name anyone in `known`.
