@@ -36,7 +36,8 @@ fn list_no_alternative(name: Str, earliest: Time, length: Int, edit rng: random.
   "INTERVIEWER {name} {clock.format(arrives)} {clock.format(leaves)}"
 }
 
-fn random_listing(edit rng: random.Rng) -> Listing {
+// `standby` may conduct some of the interviews too.
+fn random_listing(edit rng: random.Rng, standby: Name? = none) -> Listing {
   var lines = regulars.map(name => "INTERVIEWER {name} 13:00 22:00"), panels = List<List<Name>>()
   var all_over = begins
   for round in 0..rng.between(2, 4) {
@@ -48,6 +49,7 @@ fn random_listing(edit rng: random.Rng) -> Listing {
     panel = rng.sample(regulars, Size(rng.between(1, 2)))
     lines.push(list_no_alternative("u{round}", earliest, minutes * minute, edit rng))
     lines.push("INTERVIEW dev r{round} {minutes} BY u{round},{panel.join(",")} {after}")
+    if standby is some(name) and rng.chance(0.7) { lines.push("ALLOW dev r{round} {name}") }
     panels.push(panel)
     all_over += (minutes + 5) * minute
   }
@@ -99,5 +101,22 @@ test "while some are late, nobody loses their finish by counting on someone who 
     relay = play_first_hour(listing.lines, regulars.filter(_ => rng.chance(0.5)))
     expect (seed, finishers_at_two(relay))
       == (seed, candidates.filter(_ => can_staff(listing.panels)))
+  }
+}
+
+test "nobody loses a finish that a stay would give them, by meeting the only person who could stay" {
+  set_time_limit(120s)
+  for seed in 0..300 {
+    var rng = random.new(seed)
+    listing = random_listing(edit rng, standby: "founder")
+    if not can_staff(listing.panels) { continue }
+
+    // The founder has time for any interview but this one.
+    lines = ["INTERVIEWER founder 13:00 14:{rng.between(10, 19)}"]
+      + listing.lines
+      + ["INTERVIEW dev vision 60 BY founder {if rng.chance(0.5) { "AFTER r0" } else { "" }}"]
+    var relay = play_first_hour(lines, regulars.filter(_ => rng.chance(0.7)) + ["founder"])
+    relay.dial_in("founder", at("22:00"), at("14:00"))
+    expect (seed, finishers_at_two(relay)) == (seed, candidates)
   }
 }
