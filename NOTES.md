@@ -77,6 +77,9 @@
 - An interviewer isn't used for one of a candidate's interviews if that would leave another of them
   with nobody, even while the alternative is late. Someone who has withdrawn is no alternative. Nor
   is someone who shares too little time with the candidate, after breaks and prerequisites.
+- Someone is also kept for an interview that only they could conduct if they, the candidate or both
+  were to stay, so long as somebody else can fit the other one in, even somebody who's late. The stay
+  may be of any length, but not until a time that was declined.
 - `interviewers_busy` means that the candidate could finish if there were no other candidates.
   Conversations that have already started still take their time.
 - If they couldn't, the obstacle is an interview that couldn't join their booked ones even then,

@@ -17,6 +17,10 @@ pub fn Calendar.new(from: Time, until: Time, rest: Int, breaks: [Span]) -> Calen
 // For someone who has left or is no longer waited for. It has room for nothing.
 pub fn Calendar.absent() -> Calendar { Calendar { ..Calendar(0, 0, 0, []), is_absent: true } }
 
+pub fn Calendar.extended_to(self, time: Time) -> Calendar {
+  Calendar { ..self, until: max(@until, time) }
+}
+
 // The rest goes on both sides, since an interview that's fitted in before this one needs it too.
 pub fn Calendar.book(edit self, span: Span) {
   widened = Span { start: span.start - @rest, end: span.end + @rest }

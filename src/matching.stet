@@ -13,6 +13,15 @@ pub fn spare_among(asked: [List<Size>], options: [List<Size>]) -> List<List<Size
   }))
 }
 
+// The interviews that some largest matching leaves with nobody.
+pub fn may_go_uncovered(options: [List<Size>]) -> List<Size> {
+  most = coverable(options)
+  if most == options.size { return [] }
+  List
+    .filled_by(options.size, interview => Size(interview))
+    .filter(interview => coverable(options[..interview] + options[interview + 1..]) == most)
+}
+
 pub fn coverable(options: [List<Size>]) -> Int { largest_matching(options).size }
 
 // Each interviewer's interview, found by augmenting paths.

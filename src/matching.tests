@@ -24,6 +24,7 @@ test "it agrees with trying every assignment of three people" (allowed: [[Bool; 
   best = assignments.filter(chosen => chosen.count(each => each == 3) == fewest_left)
   expect safe_options(options)
     == people.map(i => people.filter(person => best.any(chosen => chosen[i] == person)))
+  expect may_go_uncovered(options) == people.filter(i => best.any(chosen => chosen[i] == 3))
   expect spare_among(people.map(_ => people), options) == people.map(i => people.filter(person => {
     best.any(chosen => chosen[i] == person or not chosen.has(person))
   }))

@@ -62,9 +62,20 @@ pub fn search(workload: Workload, last_plan: [Booking]) -> Solution {
   give_way(workload, explore(workload, start.priorities, was_left_out, usual_work), was_left_out)
 }
 
+// The search isn't shown those who are kept for a stay, since it would use them just to save a
+// wait. They then get what nobody else can fit in, which changes nothing about who finishes.
+pub fn next_plan(workload: Workload, last_plan: [Booking], offered: [Booking]?) -> Solution {
+  found = search_with_offer(workload.without_kept(_ => true), last_plan, offered)
+  if workload.tasks.all(task => task.kept.is_empty()) { return found }
+
+  released = workload.without_kept(task => task.awaits_late)
+  timetable = lay_out(released, resume(released, found.bookings(workload)), :as_planned)
+  Solution { ..found, timetable }
+}
+
 // Searches from a plan that was `offered` with a remedy, if that still holds, and keeps everyone
 // whom it gets through.
-pub fn next_plan(workload: Workload, last_plan: [Booking], offered: [Booking]?) -> Solution {
+fn search_with_offer(workload: Workload, last_plan: [Booking], offered: [Booking]?) -> Solution {
   plan = offered else return search(workload, last_plan)
   followed = follow(workload, plan, last_plan) else return search(workload, last_plan)
   improved = search(workload, followed.bookings(workload))

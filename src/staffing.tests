@@ -120,3 +120,37 @@ test "nobody loses a finish that a stay would give them, by meeting the only per
     expect (seed, finishers_at_two(relay)) == (seed, candidates)
   }
 }
+
+// Returns who conducts Cara's screen from 13:20. Ann would only be free for it five minutes later.
+fn first_interviewer(founder_leaves: Str, cy_hours: Str, cara_leaves: Str) -> Name? {
+  day = listed_day("""
+    INTERVIEWER ann 13:25 17:00
+    INTERVIEWER founder 13:00 {founder_leaves}
+    INTERVIEWER cy {cy_hours}
+    INTERVIEW dev screen 30 BY founder,ann
+    INTERVIEW dev vision 45 BY founder,cy AFTER screen
+    CANDIDATE cara dev 13:00 {cara_leaves}
+    """)
+  var relay = Relay { day, attendance: Attendance { online: Set(), relay_started: 0 } }
+  for name in ["founder", "cara"] { relay.dial_in(name, day.people[name].leaves, begins) }
+  relay.take_turns(begins)
+  relay.day.conversations.first()?.pairing.interviewer
+}
+
+test "the founder is kept if one stay would do with them, and not with their colleague" {
+  (founder_leaves, cy_hours, cara_leaves) = each(
+    ("14:00", "13:00 17:00", "17:00"),  // Cy has been given up on.
+    ("14:00", "15:00 15:00", "17:00"),
+    ("14:00", "17:00 18:00", "17:00"),
+    ("17:00", "13:30 14:00", "14:30"),
+  )
+  expect first_interviewer(founder_leaves, cy_hours, cara_leaves) is none
+}
+
+test "the founder is kept if both they and the candidate would have to stay" {
+  expect first_interviewer("14:00", "15:00 15:00", "14:30") is none
+}
+
+test "the founder isn't kept if their colleague has the time, or could stay just as well" {
+  expect first_interviewer("14:00", each("15:00 17:00", "13:30 14:00"), "17:00") == "founder"
+}

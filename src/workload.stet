@@ -14,6 +14,8 @@ pub data Task {
   interview: Name,
   length: Length,
   interviewers: List<Size>,   // those worth considering, whether or not they're here
+  kept: List<Size>,           // those of them whom another task would need after a stay
+  awaits_late: Bool,          // whether one of the rest could fit it in, if only they came
   prerequisites: List<Size>,  // earlier tasks
 }
 
@@ -111,7 +113,9 @@ fn Workload.add_tasks(edit self, staff: Staff, candidate: Size, interviews: [Int
       candidate,
       interview: interview.name,
       length: interview.length,
-      interviewers: panels[index],
+      interviewers: panels[index].interviewers,
+      kept: panels[index].kept,
+      awaits_late: panels[index].awaits_late,
       prerequisites,
     })
   }
@@ -177,6 +181,15 @@ pub fn Workload.without_overdue(self) -> Workload {
 // The same day, as if this interviewer could conduct nothing.
 pub fn Workload.without(take self, interviewer: Size) -> Workload {
   for edit task in @tasks { task.interviewers.retain(each => each != interviewer) }
+  self
+}
+
+// The same day, as if those who are kept for a stay couldn't conduct these tasks.
+pub fn Workload.without_kept(take self, applies_to: fn(Task) -> Bool) -> Workload {
+  for edit task in @tasks {
+    if applies_to(task) { task.interviewers.retain(each => not task.kept.has(each)) }
+  }
+
   self
 }
 
