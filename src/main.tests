@@ -1399,6 +1399,75 @@ test "they aren't kept for it once they've declined to stay for as long as it ne
   })
 }
 
+// ## Being cut off in an interview
+
+const cut_off_day = """
+  DAY today +00:00 13:00
+  INTERVIEWER ann 13:00 17:00
+  INTERVIEWER bob 13:00 17:00
+  INTERVIEW dev code 10 BY ann
+  INTERVIEW ops intro 30 BY ann
+  CANDIDATE cara dev 13:00 17:00
+  CANDIDATE dan ops 13:00 17:00
+  """
+
+// Cara's `code` starts at 13:00, and Dan dials in at 13:01.
+fn with_cara_talking(lines: Str, scenario: fn(Map<Text, Text>)) {
+  with_listed(lines, passes => {
+    join_only(passes, ["ann", "bob", "cara"])
+    wait(time_until("13:01"))
+    expect has_status("cara", "CONNECTED ann code until 13:10")
+    join(passes, "dan")
+    scenario(passes)
+  })
+}
+
+fn outlooks_at(time: Str) -> List<Text> {
+  wait(time_until(time) + 2s)
+  outlooks_now()
+}
+
+const dan_has_nobody = "UNLIKELY dan intro interviewers_absent"
+
+test "an interviewer who's cut off in an interview is given up on, and ending it doesn't undo that" {
+  with_cara_talking(cut_off_day, passes => {
+    wait(time_until("13:02"))
+    close("ann")
+    expect outlooks_at("13:29").has("ON_TRACK dan")
+    expect outlooks_at("13:30").has(dan_has_nobody)
+
+    wait(time_until("13:40"))
+    expect remedies_for("dan") == ["ALLOW ops intro bob"]
+    expect has_status("cara", "OVERRUN ann code since 13:10")
+    wait(time_until("13:41"))
+    expect ask("recruiter", "ABORT cara ann") == "OK"
+    expect outlooks_at("13:42").has(dan_has_nobody)
+
+    wait(time_until("13:43"))
+    join(passes, "ann")
+    expect outlooks_at("13:45").has("ON_TRACK dan") and has_status("dan", "WAITING")
+    expect connections_by("13:46") == ["dan intro until 14:16"]
+  })
+}
+
+test "the wait for someone who hangs up in an overrun begins a rest after that" {
+  with_cara_talking(cut_off_day, _ => {
+    wait(time_until("13:25"))
+    close("ann")
+    expect outlooks_at("13:44").has("ON_TRACK dan")
+    expect outlooks_at("13:46").has(dan_has_nobody)
+  })
+}
+
+test "a candidate who's cut off in an interview is given up on too, counting from its UNTIL" {
+  with_cara_talking("{cut_off_day}\nINTERVIEW dev chat 10 BY bob AFTER code", _ => {
+    close("cara")
+    expect ask("ann", "UNTIL cara 13:20") == "OK"
+    expect outlooks_at("13:39").has("ON_TRACK cara")
+    expect outlooks_at("13:40").has("UNLIKELY cara chat candidate_absent")
+  })
+}
+
 // ## Random afternoons
 
 // Has one of these guests do something. Their requests may name anyone in `known`.
