@@ -35,6 +35,21 @@ pub fn likely_breaks(day: Day, name: Name, now: Time) -> Breaks {
 }
 
 pub fn Attendance.calendar_of(self, day: Day, name: Name, now: Time) -> Calendar {
+  // **Giving up.** Someone who's offline and has no set break isn't counted on once 15 minutes have
+  // passed since they were last due, whether or not their conversation has been ended.
+  claim if day.people.get(name) is some(person) and person.breaks.spans.is_empty() {
+    cut_off = @hung_up.get(name) else @relay_started
+    rested = if day.conversations_of(name).last() is some(latest) {
+      max(latest.expected_end, cut_off) + person.rest
+    } else {
+      cut_off
+    }
+
+    if not @online.has(name) and now >= max(rested, max(person.arrives, day.opens)) + 900 {
+      result.is_absent
+    }
+  }
+
   person = day.people[name]
   is_talking = @online.has(name) and day.open_conversation(name) is not none
   if now >= person.leaves and not is_talking { return Calendar.absent() }

@@ -151,3 +151,33 @@ test "for 15 minutes after a hang-up, a restart or a rest, the plan loses at mos
     }
   }
 }
+
+// Ann's interview is planned from 13:00 to 13:30. She may be cut off before, in or after it.
+test "someone who's offline is counted on until 15 minutes after their rest, and no longer" {
+  for seed in 0..300 {
+    var rng = random.new(seed)
+    rest = rng.below(20)
+    var day = dialed_day(setup.replace("14:00", "13:00").replace("17:00", "17:00 REST {rest}"))
+    expect day.start(pairing("cara", "ann", "screen"), at("13:00"))
+    until = at("13:00") + (if rng.chance(0.5) { 30 } else { rng.below(60) }) * minute
+    day.expect_end("cara", "ann", until)
+
+    name: Name = if rng.chance(0.5) { "ann" } else { "cara" }
+    cut_off = at("13:00") + rng.below(90) * minute
+    ended = at("13:00") + rng.below(150) * minute
+    attendance = if rng.chance(0.5) {
+      Attendance { ..with_online([]), hung_up: Map.of_pairs([(name, cut_off)]) }
+    } else {
+      Attendance { ..with_online([]), relay_started: cut_off }
+    }
+
+    due = max(cut_off, min(ended, max(until, cut_off)) + rest * minute)
+    for now in at("13:00")..at("16:00") by minute {
+      if now == ended { day.end("cara", "ann", :aborted, now) }
+      if now < cut_off { continue }
+      own = attendance.calendar_of(day, name, now)
+      expect (seed, own.is_absent) == (seed, now >= due + 15 * minute)
+      expect own.is_absent or own.from >= min(ended, now) + rest * minute
+    }
+  }
+}
