@@ -40,6 +40,8 @@
 21. Recording one starts nobody's rest and moves nobody's break.
 22. The only person who can still conduct one of a candidate's interviews isn't used up on another
     that somebody else can take.
+23. An open conversation never keeps the relay counting on someone who is offline, once their 15
+    minutes are up.
 
 ## Other rules
 - A break is either a rest after each of a person's conversations, or a break at a set time. If a
@@ -92,6 +94,11 @@
 - Someone who is late or cut off is expected within 2 minutes, for 15 minutes. After that, the plan
   does without them until they dial in, or until their listed hours if those are still to come.
   Hanging up for a rest or a break isn't being late. A restart cuts off all who have dialed in.
+- For someone who's offline in an interview, on either side, those 15 minutes begin after their rest.
+  That counts from the planned end or the latest `UNTIL`, or from the hang-up if that's later, or from
+  the real end if that's sooner. Ending it later doesn't begin the wait again, though the rest after
+  the real end is still kept whole. A break that such an ending moves only puts off the wait if it
+  then begins within the 15 minutes.
 - A candidate who has never dialed in is overdue once 2 of those 15 minutes have passed. That ends
   only when they dial in, or when `EXPECT` gives them an arrival that makes them not yet overdue. An
   interviewer is never overdue. The relay acts on it within a minute, with the usual warnings.

@@ -58,8 +58,7 @@ pub fn Attendance.calendar_of(self, day: Day, name: Name, now: Time) -> Calendar
   here = if @online.has(name) {
     now
   } else {
-    @times_due(day, name, rested).filter_map(due => expected_at(due, person.breaks, now)).min()
-      else return Calendar.absent()
+    @expected_back(day, name, now) else return Calendar.absent()
   }
 
   from = max(here, rested else day.opens)
@@ -73,15 +72,31 @@ pub fn Attendance.hoped_for(self, day: Day, name: Name, now: Time) -> Calendar {
   Attendance { online: Set.of([name]), relay_started: @relay_started }.calendar_of(day, name, now)
 }
 
-// The times when someone who isn't connected ought to be. Each is waited for by itself, since a
-// person who dials in before their listed hours may have come early, or may be trying their pass.
-fn Attendance.times_due(self, day: Day, name: Name, rested: Time?) -> List<Time> {
+// There can be several times when someone who isn't connected ought to be. Each is waited for by
+// itself, since a person who dials in before their listed hours may have come early, or may be
+// trying their pass.
+fn Attendance.expected_back(self, day: Day, name: Name, now: Time) -> Time? {
   person = day.people[name]
-  var times = List<Time>()
+  cut_off = @hung_up.get(name) else @relay_started
+  var times = List<Time>(), breaks = person.breaks
   if person.arrives < person.leaves { times.push(max(person.arrives, day.opens)) }
-  if person.has_dialed_in { times.push(@hung_up.get(name) else @relay_started) }
-  if rested is some(time) { times.push(time) }
-  times
+  if person.has_dialed_in { times.push(cut_off) }
+  if day.latest_conversation(name) is some(latest) {
+    left = left_at(latest, cut_off)
+    times.push(left + person.rest)
+    if latest.is_open() {
+      breaks = breaks.after_conversation(latest.planned.start, left)
+    }
+  }
+
+  times.filter_map(due => expected_at(due, breaks, now)).min()
+}
+
+// When a conversation was over for someone who's offline. It mustn't depend on the present time, or
+// on an ending that comes later, since either would begin the wait for them again.
+fn left_at(conversation: Conversation, cut_off: Time) -> Time {
+  latest = max(conversation.expected_end, cut_off)
+  min(conversation.ending?.at else latest, latest)
 }
 
 // It's none once they're no longer waited for. It's fine to stay away for a break that has begun.

@@ -57,6 +57,18 @@ test "an overrun is expected to go on, with the whole break after it" {
   expect times == ["14:50", "14:53", "15:10", "16:05"]
 }
 
+test "someone who's cut off in an interview may stay away for the whole of the break after it" {
+  var day = dialed_day("{setup}\nBREAK ann 14:30 40")
+  expect day.start(pairing("cara", "ann", "screen"), at("14:00"))
+  cut_off = Attendance { ..with_online([]), hung_up: Map.of_pairs([("ann", at("14:40"))]) }
+  expect not cut_off.calendar_of(day, "ann", at("15:34")).is_absent
+  expect cut_off.calendar_of(day, "ann", at("15:35")).is_absent
+
+  // This moves the break, but doesn't begin the wait again.
+  day.end("cara", "ann", :done, at("15:40"))
+  expect cut_off.calendar_of(day, "ann", at("15:41")).is_absent
+}
+
 // ## Being overdue
 
 fn is_overdue_from(day: Day, time: Str) -> Bool {
@@ -137,7 +149,7 @@ test "for 15 minutes after a hang-up, a restart or a rest, the plan loses at mos
       expect day.start(pairing("cara", "ann", "screen"), at("13:00"))
       ended = at("13:00") + rng.below(60) * minute
       day.end("cara", "ann", :done, ended)
-      due = max(due, ended + day.people["ann"].rest)
+      due = max(due, min(ended, max(at("13:30"), cut_off)) + day.people["ann"].rest)
     }
 
     attendance = if rng.chance(0.5) {
