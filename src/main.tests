@@ -1468,6 +1468,86 @@ test "a candidate who's cut off in an interview is given up on too, counting fro
   })
 }
 
+// ## A stay for two
+
+const founder_and_cara = """
+  DAY today +00:00 13:00
+  INTERVIEWER founder 13:00 13:30
+  INTERVIEWER bob 16:00 17:00
+  INTERVIEW dev vision 30 BY founder
+  INTERVIEW ops intro 30 BY founder
+  INTERVIEW ops shell 30 BY bob
+  CANDIDATE cara dev 13:00 13:30
+  """
+
+// He can't finish, since he leaves before Bob comes.
+const hopeless_dan = "CANDIDATE dan ops 13:00 15:00"
+
+// Lists the day half a minute after 13:05, and these people dial in.
+fn with_late_listing(lines: Str, names: [Text], scenario: fn(Map<Text, Text>)) {
+  with_server_from("13:05", () => {
+    wait(30s)
+    passes = set_up(lines)
+    join_only(passes, names)
+    scenario(passes)
+  })
+}
+
+fn agree_in_turn(names: [Text], time: Str) {
+  for name in names {
+    expect ask(name, "LEAVING {time}") == "OK"
+    wait(1s)
+  }
+}
+
+test "a stay for two leaves time for an interview that the first answer starts" {
+  names: List<Text> = each(["cara", "founder"], ["founder", "cara"])
+  with_late_listing("{founder_and_cara}\n{hopeless_dan}", ["founder", "cara", "dan"], _ => {
+    expect remedies_for("cara") == ["STAY cara,founder 14:20"]
+    agree_in_turn(names, "14:20")
+    expect not is_unlikely("cara")
+  })
+}
+
+test "a stay for two is no longer than it was if neither answer starts anything" {
+  names: List<Text> = each(["cara", "founder"], ["founder", "cara"])
+  with_late_listing(founder_and_cara, ["founder", "cara"], _ => {
+    expect remedies_for("cara") == ["STAY cara,founder 13:45"]
+    agree_in_turn(names, "13:45")
+    expect has_status("cara", "CONNECTED founder vision until 13:35")
+  })
+}
+
+test "a stay for two isn't listed if the first answer would cost somebody else their finish" {
+  lines = """
+    DAY today +00:00 13:00
+    INTERVIEWER ann 13:00 14:00 REST 0
+    INTERVIEW dev code 45 BY ann
+    CANDIDATE dan dev 13:00 14:30
+    CANDIDATE cara dev 13:00 13:45
+    """
+  with_late_listing(lines, ["ann", "cara"], _ => {
+    expect not is_unlikely("dan")
+    expect remedies_for("cara") == []
+  })
+}
+
+test "a stay for two isn't listed again once somebody has come whom the first answer would connect" {
+  with_late_listing("{founder_and_cara}\n{hopeless_dan}", ["founder", "cara", "dan"], passes => {
+    close("dan")
+    expect remedies_for("cara") == ["STAY cara,founder 13:45"]
+    join(passes, "dan", "15:00")
+    expect remedies_for("cara") == ["STAY cara,founder 14:20"]
+  })
+}
+
+test "a stay for two allows for someone who's cut off having to dial in to agree" {
+  with_late_listing("{founder_and_cara}\n{hopeless_dan}", ["founder", "cara", "dan"], _ => {
+    close("founder")
+    expect remedies_for("cara") == ["STAY cara,founder 14:20"]
+  })
+}
+
 // ## Random afternoons
 
 // Has one of these guests do something. Their requests may name anyone in `known`.
