@@ -6,7 +6,7 @@ import ./clock { Time }
 import ./day { Day }
 import ./forecast { Forecast }
 import ./offers { Offers, Terms }
-import ./samples { at, listed_day }
+import ./samples { Relay, at, listed_day }
 
 // Those in `here` have dialed in. Each of the `lines` is a command of the recruiter's.
 data Afternoon { lines: List<Text>, here: List<Name>, now: Time }
@@ -243,4 +243,98 @@ test "on crowded days, a remedy that's made some seconds later works, and costs 
   }
 
   expect made > 0
+}
+
+// ## Answering in either order
+
+// The day has begun, and many leave too soon for an interview. Most have dialed in, but a few of
+// them have been cut off.
+fn hurried_relay(seed: Int, now: Time) -> Relay {
+  var rng = random.new(seed), lines = List<Text>()
+  interviewers = List.filled_by(Size(rng.between(1, 3)), number => "i{number}")
+  for name in interviewers { lines.push("INTERVIEWER {name} {hurried_hours(edit rng)}") }
+  for role in 0..3 {
+    for round in 0..rng.between(1, 2) {
+      panel = rng.sample(interviewers, Size(rng.between(1, min(2, interviewers.size)))).join(",")
+      lines.push("INTERVIEW role{role} round{round} {rng.between(4, 9) * 5} BY {panel}")
+    }
+  }
+
+  for number in 0..rng.between(2, 5) {
+    lines.push("CANDIDATE c{number} role{rng.below(3)} {hurried_hours(edit rng)}")
+  }
+
+  day = listed_day(lines.join("\n"))
+  var relay = Relay { day, attendance: Attendance { online: Set(), relay_started: now } }
+  for name, person in day.people {
+    if rng.chance(0.85) { relay.dial_in(name, person.leaves, now) }
+    if rng.chance(0.1) { relay.attendance.online.swap_remove(name) }
+  }
+
+  relay.take_turns(now)
+  relay
+}
+
+fn hurried_hours(edit rng: random.Rng) -> Text {
+  minutes = rng.below(if rng.chance(0.7) { 30 } else { 90 })
+  "13:00 {clock.format(at("13:15") + minutes * 60)} REST {rng.below(2) * 5}"
+}
+
+// Finds and confirms remedies as the advisor does, and keeps their offers.
+fn list_remedies(edit relay: Relay, candidate: Name, now: Time) -> List<Change> {
+  Relay { day, attendance, latest, offers } = copy relay
+  var snapshot = Snapshot { day, day_number: 0, attendance, now, plan: latest.bookings, offers }
+  :remedies(found) = find(snapshot, candidate) else return []
+  var listed = List<Change>()
+  for remedy in found {
+    for offer in remedy.backing { snapshot.offers.add(offer) }
+    for offer in snapshot.confirm(remedy.change, candidate) else continue {
+      relay.offers.add(offer)
+    }
+
+    listed.push(remedy.change)
+  }
+
+  listed
+}
+
+// The answers come a second apart. The recruiter answers for someone who has never dialed in.
+fn finishers_after(take relay: Relay, names: [Name], until: Time, asked: Time) -> Set<Name> {
+  for index, name in names {
+    now = asked + 1 + index
+    person = relay.day.people[name]
+    if person.has_dialed_in {
+      relay.dial_in(name, until, now)
+    } else {
+      relay.day.set_expected_hours(name, person.arrives, until)
+    }
+
+    relay.take_turns(now)
+  }
+
+  finishers(relay.latest)
+}
+
+test "on hurried days, each listed stay works in whichever order its people answer" {
+  set_time_limit(120s)
+  now = at("13:05") + 30
+  var pairs = 0
+  for seed in 0..300 {
+    before = hurried_relay(seed, now)
+    had_places = finishers(before.latest)
+    for candidate in before.latest.outlooks.keys().filter(name => not had_places.has(name)) {
+      var relay = copy before
+      for change in list_remedies(edit relay, candidate, now) {
+        :stay(names, until) = change else continue
+        if names.size == 2 { pairs += 1 }
+        for order in [names, names.reversed()] {
+          after = finishers_after(relay, order, until, now)
+          lost = (had_places.keys() + [candidate]).filter(name => not after.has(name))
+          expect (seed, order, lost) == (seed, order, [])
+        }
+      }
+    }
+  }
+
+  expect pairs > 100
 }
