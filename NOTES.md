@@ -30,8 +30,8 @@
 16. A listed person's leaving time changes only by their own `JOIN` or `LEAVING`, or by the
     recruiter's `EXPECT` for them before they've dialed in. So once I've dialed in, nobody but me
     can change it.
-17. Every remedy that's listed works: made at once, it gets that candidate through and costs nobody
-    else their finish.
+17. Every remedy that's listed works, in whichever order its people answer: made at once, it gets
+    that candidate through and costs nobody else their finish.
 18. Being asked to stay commits me to nothing, and tells me nothing about anyone else.
 19. Once someone has declined a time, no remedy has them stay until then or later, for the rest of
     the day.
@@ -110,7 +110,8 @@
   through everyone whom the present plan does. A plan uses a `STAY` if each person who's named has
   an interview that ends after their old leaving time.
 - Two people can't answer at the same instant. So a `STAY` for both isn't listed at a time when the
-  first answer alone would give the room to somebody else.
+  first answer alone would give the room to somebody else, or start an interview that spoils it. A
+  later time may be listed instead. Someone who's cut off is taken to dial in when they answer.
 - A `STAY` never names someone whose leaving time has come, or whose listed hours are empty. Someone
   with empty hours who dials in anyway goes by their own leaving time, and may be named.
 - `REMEDY` changes nothing, unless it finds a way through that needs no change. The relay then takes

@@ -63,7 +63,9 @@ fn confirmed_rows(found: [Remedy], candidate: Name, day_number: Int) -> List<Tex
   if latest.day_number != day_number or is_through(latest.plan, latest.day, candidate) { return [] }
 
   var confirmed = List<Change>()
-  for remedy in found {
+
+  // A stay for two takes far the longest to confirm, and mustn't use up the others' time.
+  for remedy in found.sorted_by(each => each.change is :stay([_, _], _)) {
     for offer in remedy.backing { latest.offers.add(offer) }
     result = cores.compute(() => latest.confirm(remedy.change, candidate)) else break
     backing = result else continue

@@ -27,7 +27,14 @@ pub fn Terms.new(day: Day, day_number: Int, now: Time) -> Terms {
   }
 }
 
-pub data Offer { terms: Terms, plan: List<Booking>, made: Time }
+// How a stay for two goes on, once one of them has agreed.
+pub data Halfway {
+  terms: Terms,
+  plan: List<Booking>,
+  once_both_agree: List<Booking>,  // This allows for whatever `plan` has started by then.
+}
+
+pub data Offer { terms: Terms, plan: List<Booking>, made: Time, halfway: List<Halfway> = [] }
 
 pub type Offers { kept: List<Frozen<Offer>> = [] }
 
@@ -39,12 +46,33 @@ pub fn Offers.add(edit self, take offer: Offer) {
 }
 
 pub fn Offers.plan_for(self, terms: Terms, now: Time) -> List<Booking>? {
-  @kept.first_where(offer => offer.terms == terms and offer.is_fresh(now))?.plan
+  fresh = @kept.filter(offer => offer.is_fresh(now))
+  fresh.first_where(offer => offer.terms == terms)?.plan
+    else fresh.filter_map(offer => offer.halfway_at(terms)?.plan).first()
+}
+
+// An offer is for one plan. Later ones are searched for as usual.
+pub fn Offers.use_up(edit self, terms: Terms, now: Time) -> List<Booking>? {
+  plan = @plan_for(terms, now)
+  @remove(terms, now)
+  for edit offer in @kept {
+    rest = offer.halfway_at(terms)?.once_both_agree else continue
+    offer.edit_value(each => {
+      each.plan = rest
+      each.halfway.clear()
+    })
+  }
+
+  plan
 }
 
 // Any that are stale go too.
-pub fn Offers.remove(edit self, terms: Terms, now: Time) {
+fn Offers.remove(edit self, terms: Terms, now: Time) {
   @kept.retain(offer => offer.terms != terms and offer.is_fresh(now))
 }
 
 fn Offer.is_fresh(self, now: Time) -> Bool { now <= @made + shelf_life }
+
+fn Offer.halfway_at(self, terms: Terms) -> read Halfway? {
+  @halfway.first_where(each => each.terms == terms)
+}

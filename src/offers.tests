@@ -30,3 +30,30 @@ test "an offer is only for the day that was tried, and only for five minutes" {
   )
   expect offers.plan_for(other, at("13:02")) is none
 }
+
+fn plan_from(start: Str) -> List<Booking> {
+  [Booking { pairing: pairing("cara", "ann", "code"), span: Span.lasting(at(start), 1800) }]
+}
+
+test "an offer for two has a plan for after the first answer, and then one that follows on from it" {
+  one = terms_of("{setup}\nEXPECT ann 13:00 17:00")
+  both = terms_of("{setup}\nEXPECT ann 13:00 17:00\nEXPECT cara 13:00 17:00")
+  now = at("12:59")
+  var offers = Offers()
+  offers.add(Offer {
+    terms: both,
+    plan: plan_from("13:00"),
+    made: now,
+    halfway: [
+      Halfway { terms: one, plan: plan_from("13:10"), once_both_agree: plan_from("13:20") },
+    ],
+  })
+
+  expect offers.plan_for(both, now) == plan_from("13:00")
+  expect offers.plan_for(one, at("13:05")) is none
+
+  expect offers.use_up(one, now) == plan_from("13:10")
+  expect offers.use_up(one, now) is none
+  expect offers.use_up(both, now) == plan_from("13:20")
+  expect offers.use_up(both, now) is none
+}

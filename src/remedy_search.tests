@@ -50,6 +50,26 @@ fn Model.stay_works(self, names: [Name], time: Time) -> Bool {
     and (commands.size == 1 or commands.all(first => {
       finishers(next).has_all(finishers(@afternoon.plan_after([first], @present)))
     }))
+    and (names.size == 1
+      or [copy names, names.reversed()].all(order => @works_in_turn(order, time)))
+}
+
+fn Model.works_in_turn(self, names: [Name], time: Time) -> Bool {
+  var relay = Relay { day: @day, attendance: @afternoon.attendance(), latest: @present }
+  for name in names { agree(edit relay, name, time, @afternoon.now) }
+  @helps(relay.latest)
+}
+
+// The recruiter answers for someone who has never dialed in.
+fn agree(edit relay: Relay, name: Name, until: Time, now: Time) {
+  person = relay.day.people[name]
+  if person.has_dialed_in {
+    relay.dial_in(name, until, now)
+  } else {
+    relay.day.set_expected_hours(name, person.arrives, until)
+  }
+
+  relay.take_turns(now)
 }
 
 // The row, after its extra minutes.
@@ -298,20 +318,9 @@ fn list_remedies(edit relay: Relay, candidate: Name, now: Time) -> List<Change> 
   listed
 }
 
-// The answers come a second apart. The recruiter answers for someone who has never dialed in.
+// The answers come a second apart.
 fn finishers_after(take relay: Relay, names: [Name], until: Time, asked: Time) -> Set<Name> {
-  for index, name in names {
-    now = asked + 1 + index
-    person = relay.day.people[name]
-    if person.has_dialed_in {
-      relay.dial_in(name, until, now)
-    } else {
-      relay.day.set_expected_hours(name, person.arrives, until)
-    }
-
-    relay.take_turns(now)
-  }
-
+  for index, name in names { agree(edit relay, name, until, asked + 1 + index) }
   finishers(relay.latest)
 }
 
@@ -319,7 +328,9 @@ test "on hurried days, each listed stay works in whichever order its people answ
   set_time_limit(120s)
   now = at("13:05") + 30
   var pairs = 0
-  for seed in 0..300 {
+
+  // On the last of these days, the plan between the answers has two equally good starts.
+  for seed in List.filled_by(300, number => number) + [5389] {
     before = hurried_relay(seed, now)
     had_places = finishers(before.latest)
     for candidate in before.latest.outlooks.keys().filter(name => not had_places.has(name)) {

@@ -54,9 +54,7 @@ pub fn Relay.dial_in(edit self, name: Name, leaves: Time, now: Time) {
 // Plans and connects as the dispatcher does, until nothing more starts.
 pub fn Relay.take_turns(edit self, now: Time) {
   loop {
-    terms = Terms(@day, 0, now)
-    offered = @offers.plan_for(terms, now)
-    @offers.remove(terms, now)
+    offered = @offers.use_up(Terms(@day, 0, now), now)
     @latest = forecast.replan(@day, @attendance, now, @latest.bookings, offered)
 
     started_before = @day.conversations.size

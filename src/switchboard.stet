@@ -356,13 +356,8 @@ pub fn last_plan(day_number: Int) -> List<Booking> {
   shared_state.read(Switchboard, board => board.forecast_for(day_number).bookings)
 }
 
-// An offer is for one plan. Later ones are searched for as usual.
 pub fn take_offer(terms: Terms, now: Time) -> List<Booking>? {
-  shared_state.change(Switchboard, (board, _) => {
-    plan = board.offers.plan_for(terms, now)
-    board.offers.remove(terms, now)
-    plan
-  })
+  shared_state.change(Switchboard, (board, _) => board.offers.use_up(terms, now))
 }
 
 // Tells everyone what's new for them, now that there's a new plan.

@@ -1,9 +1,10 @@
 // Tries a change on a copy of the day, with the relay's own planner, to see whether it works.
 import ./attendance { Attendance }
-import ./clock { Time }
+import ./clock { Time, TimeOfDay }
+import ./conversations { Pairing }
 import ./day { Day }
 import ./forecast { gets_through, is_through }
-import ./offers { Offer, Offers, Terms }
+import ./offers { Halfway, Offer, Offers, Terms }
 import ./people { Name }
 import ./planner { Booking }
 import ./remedies { Change }
@@ -34,7 +35,20 @@ spec fn Snapshot.helps(self, plan: [Booking], candidate: Name) -> Bool {
 pub fn Snapshot.try_out(self, change: Change, candidate: Name) -> Verdict {
   claim if result is :works(offer) { @helps(offer.plan, candidate) }
 
-  (workload, terms) = @after(change)
+  verdict = @try_at_once(change, candidate)
+  :works(offer) = verdict else return verdict
+  :stay([a, b], until) = change else return verdict
+  a_first = @try_in_turn(a, b, until, offer.plan, candidate) else return :no_good
+  b_first = @try_in_turn(b, a, until, offer.plan, candidate) else return :no_good
+  :works(Offer { ..offer, halfway: [a_first, b_first] })
+}
+
+fn Snapshot.try_at_once(self, change: Change, candidate: Name) -> Verdict {
+  claim if result is :works(offer) { @helps(offer.plan, candidate) }
+
+  day = change.made_in(@day, @now)
+  workload = Workload(day, @attendance, @now)
+  terms = Terms(day, @day_number, @now)
   offered = @offers.plan_for(terms, @now)
 
   // The next plan keeps everyone whom an offer gets through, so one that holds saves the search.
@@ -45,8 +59,7 @@ pub fn Snapshot.try_out(self, change: Change, candidate: Name) -> Verdict {
   }
 
   plan = planner.next_plan(workload, @plan, offered).bookings(workload)
-  verdict = @judge(change, Offer { terms, plan, made: @now }, candidate)
-  if verdict is :works(_) and not @waits_for_both(change, plan) { :no_good } else { verdict }
+  @judge(change, Offer { terms, plan, made: @now }, candidate)
 }
 
 // Whether there would be room for everyone in a circle, if nobody else wanted any. It's quicker
@@ -97,26 +110,10 @@ pub fn Snapshot.confirm(self, remedy: Change, candidate: Name) -> List<Offer>? {
   backing
 }
 
-fn Snapshot.after(self, change: Change) -> (Workload, Terms) {
-  day = change.made_in(@day, @now)
-  (Workload(day, @attendance, @now), Terms(day, @day_number, @now))
-}
-
 fn Snapshot.judge(self, change: Change, take offer: Offer, candidate: Name) -> Verdict {
   if not @is_gain(offer.plan, candidate) { return :no_good }
   if change.is_used_by(offer.plan, @day) { return :works(offer) }
   if change.is_needless_for(offer.plan, @day) { :needless(offer.plan) } else { :no_good }
-}
-
-// Two people answer one after the other, and the relay plans in between. That plan mustn't give the
-// room to someone for whom this one has no place.
-fn Snapshot.waits_for_both(self, change: Change, plan: [Booking]) -> Bool {
-  :stay(names, until) = change else return true
-  names.size == 1 or names.all(first => {
-    (workload, terms) = @after(:stay([first], until))
-    between = planner.next_plan(workload, @plan, @offers.plan_for(terms, @now))
-    keeps_finishers(@day, between.bookings(workload), plan)
-  })
 }
 
 // Whether a plan gets the candidate through, and everyone whom the present plan does.
@@ -126,4 +123,76 @@ fn Snapshot.is_gain(self, plan: [Booking], candidate: Name) -> Bool {
 
 fn keeps_finishers(day: Day, before: [Booking], after: [Booking]) -> Bool {
   day.people.keys().all(name => is_through(after, day, name) or not is_through(before, day, name))
+}
+
+// ## A stay for two
+
+// Two people answer one after the other, and in between the relay plans, and starts what's due.
+// `together` is the plan if they could answer at once. It's none if the stay then doesn't work.
+fn Snapshot.try_in_turn(
+  self,
+  first: Name,
+  second: Name,
+  until: TimeOfDay,
+  together: [Booking],
+  candidate: Name,
+) -> Halfway? {
+  var later = copy self
+  later.agree(first, until)
+  var started = List<Booking>()
+  loop {
+    later.replan()
+    due = later.start_due()
+    if due.is_empty() { break }
+    started += due
+  }
+
+  terms = later.terms()
+  plan = started + later.plan
+  later.agree(second, until)
+  workload = later.workload()
+  if planner.follow(workload, together, later.plan) is some(followed) {
+    later.plan = followed.bookings(workload)
+  } else {
+    later.replan()
+  }
+
+  once_both_agree = started + later.plan
+  if not @is_gain(once_both_agree, candidate) { return none }
+
+  // The first answer mustn't give the room to someone for whom the stay has no place.
+  if not keeps_finishers(@day, plan, once_both_agree)
+      and not keeps_finishers(@day, plan, together) {
+    return none
+  }
+
+  Halfway { terms, plan, once_both_agree }
+}
+
+// Someone who has been cut off can only agree by dialing back in.
+fn Snapshot.agree(edit self, name: Name, until: TimeOfDay) {
+  @day = Change.stay([name], until).made_in(@day, @now)
+  if @day.people[name].has_dialed_in { @attendance.online.add(name) }
+}
+
+fn Snapshot.terms(self) -> Terms { Terms(@day, @day_number, @now) }
+
+fn Snapshot.workload(self) -> Workload { Workload(@day, @attendance, @now) }
+
+fn Snapshot.replan(edit self) {
+  workload = @workload()
+  offered = @offers.use_up(@terms(), @now)
+  @plan = planner.next_plan(workload, @plan, offered).bookings(workload)
+}
+
+// Returns the bookings that started.
+fn Snapshot.start_due(edit self) -> List<Booking> {
+  var started = List<Booking>()
+  for booking in @plan.filter(each => each.span.start <= @now) {
+    Pairing { candidate, interviewer, .. } = booking.pairing
+    are_here = @attendance.online.has(candidate) and @attendance.online.has(interviewer)
+    if are_here and @day.start(booking.pairing, @now) { started.push(booking) }
+  }
+
+  started
 }
