@@ -1548,6 +1548,53 @@ test "a stay for two allows for someone who's cut off having to dial in to agree
   })
 }
 
+// ## Staying tight
+
+const tight_day = """
+  DAY today +00:00 13:00
+  INTERVIEWER ann 13:00 17:00
+  INTERVIEWER founder 13:00 14:42
+  INTERVIEW dev screen 60 BY ann
+  INTERVIEW dev vision 30 BY founder AFTER screen
+  CANDIDATE cara dev 13:00 17:00
+  """
+
+// The outlooks that the recruiter has been sent by then, and hadn't yet read.
+fn outlooks_sent_by(time: Str) -> List<Text> {
+  wait(time_until(time))
+  outlooks_in(receive("recruiter"), "*")
+}
+
+test "a candidate stays tight while an interview is going on, until it ends or is to end sooner" {
+  (time, request) = each(("14:00", "DONE cara"), ("13:20", "UNTIL cara 13:50"))
+  with_listed(tight_day, passes => {
+    join_as_listed(passes)
+    expect outlooks_now() == ["TIGHT cara vision"]
+    expect outlooks_sent_by(time) == []
+    expect plan_rows() == ["14:05 14:35 INTERVIEW cara founder vision"]
+    expect ask("ann", request) == "OK"
+    expect outlooks_in(receive("recruiter"), "*") == ["ON_TRACK cara"]
+  })
+}
+
+test "a candidate who has room for that interview to take a sixth longer stays on track" {
+  with_listed(tight_day.replace("14:42", "14:55"), passes => {
+    join_as_listed(passes)
+    expect outlooks_now() == ["ON_TRACK cara"]
+    expect outlooks_sent_by("14:00") == []
+    expect ask("ann", "DONE cara") == "OK"
+    expect outlooks_sent_by("14:10") == []
+  })
+}
+
+test "an UNTIL for the end that was shown doesn't bring it forward" {
+  with_late_listing(tight_day.replace("14:42", "14:47"), ["ann", "founder", "cara"], _ => {
+    expect has_status("ann", "CONNECTED cara screen until 14:05")
+    expect ask("ann", "UNTIL cara 14:05") == "OK"
+    expect outlooks_now() == ["TIGHT cara vision"]
+  })
+}
+
 // ## Random afternoons
 
 // Has one of these guests do something. Their requests may name anyone in `known`.
