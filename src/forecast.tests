@@ -1,4 +1,6 @@
-import ./samples { all_online, at, dialed_day, listed_day }
+import random
+import ./clock { minute }
+import ./samples { all_online, at, dialed_day, listed_day, pairing }
 
 fn outlooks(setup: Str) -> List<Outlook> {
   day = dialed_day(setup)
@@ -117,4 +119,42 @@ test "an interview that can't be had is named even if its prerequisite has lost 
     CANDIDATE dan ops 13:00 17:00
     """
   expect outlooks(setup) == [:unlikely("vision", :no_time), :on_track]
+}
+
+// Cara's screen is from 13:00 to 14:00, and she or Ann has one more interview after it. At a slow
+// pace, that takes 35 minutes.
+test "while an interview goes on, someone is tight just if a slow pace would cost them the finish" {
+  for seed in 0..300 {
+    var rng = random.new(seed)
+    leaves = at("14:35") + rng.below(60) * minute
+    (next, rests, waiting) = if rng.chance(0.5) {
+      ("dev vision 30 BY founder AFTER screen", "cara", "cara")
+    } else {
+      ("ops intro 30 BY ann\nCANDIDATE dan ops 13:00 17:00", "ann", "dan")
+    }
+
+    // A break that's longer than the rest takes its place, wherever the screen ends.
+    break_minutes = if rng.chance(0.5) { 0 } else { rng.between(5, 15) }
+    var day = dialed_day(
+      """
+        INTERVIEWER ann 13:00 17:00
+        INTERVIEWER founder 13:00 17:00
+        INTERVIEW dev screen 60 BY ann
+        CANDIDATE cara dev 13:00 17:00
+        INTERVIEW {next}
+        """
+        + if break_minutes > 0 { "\nBREAK {rests} 14:00 {break_minutes}" } else { "" }
+    )
+    day.dial_in(waiting, leaves, at("13:00"))
+    expect day.start(pairing("cara", "ann", "screen"), at("13:00"))
+    until = at("14:00") + (if rng.chance(0.5) { 0 } else { rng.between(-20, 20) }) * minute
+    day.expect_end("cara", "ann", until)
+
+    break_end = if break_minutes > 0 { at("14:00") + break_minutes * minute } else { 0 }
+    slow_end = if until < at("14:00") { until } else { max(until, at("14:10")) }
+    slow_start = max(slow_end + max(5, break_minutes) * minute, break_end)
+    outlook =
+      replan(day, all_online(day), at("13:00") + rng.below(40) * minute, []).outlooks[waiting]
+    expect (seed, outlook is :on_track) == (seed, slow_start + 35 * minute <= leaves)
+  }
 }
