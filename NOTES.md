@@ -106,6 +106,9 @@
   that begins before they're up puts them off until it ends. One that begins later doesn't stop
   someone from being overdue.
 - An overrun is expected to last as long again as it has so far, between 2 and 15 minutes.
+- For `TIGHT`, and so for a plan's room to overrun, an interview that's going on takes a sixth longer
+  than planned, or as long as it's now expected to if that's more. If `UNTIL` has brought its end
+  forward to an earlier minute, that end is taken as it is.
 - A change works if, made now, the next plan uses it, gets the candidate through, and still gets
   through everyone whom the present plan does. A plan uses a `STAY` if each person who's named has
   an interview that ends after their old leaving time.

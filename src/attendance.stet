@@ -5,6 +5,7 @@ import ./calendar { Calendar }
 import ./clock { Time, minute }
 import ./conversations { Conversation }
 import ./day { Day }
+import ./pace { Pace }
 import ./people { Name }
 
 // Someone who should be here and isn't is expected `any_moment`, until `patience` runs out.
@@ -20,21 +21,37 @@ pub data Attendance {
   relay_started: Time,               // A restart cuts everybody off.
 }
 
-// An overrun is expected to go on for as long again as it has already, within limits.
-fn likely_end(conversation: Conversation, now: Time) -> Time {
+fn likely_end(conversation: Conversation, now: Time, pace: Pace) -> Time {
   if conversation.ending is some(ending) { return ending.at }
-  if now <= conversation.expected_end { return conversation.expected_end }
-  now + (now - conversation.expected_end).clamp(any_moment, patience)
+
+  // An overrun is expected to go on for as long again as it has already, within limits.
+  Conversation { planned, expected_end, .. } = conversation
+  end = if now <= expected_end {
+    expected_end
+  } else {
+    now + (now - expected_end).clamp(any_moment, patience)
+  }
+
+  // The planned end is shown to the minute, so giving that time doesn't bring it forward.
+  is_brought_forward = expected_end / minute < planned.end / minute
+  if pace is :as_planned or is_brought_forward { return end }
+  max(end, planned.start + pace.length_of(planned.end - planned.start))
 }
 
 // A person's breaks, as they'll be once any conversation that they're in has ended.
-pub fn likely_breaks(day: Day, name: Name, now: Time) -> Breaks {
+pub fn likely_breaks(day: Day, name: Name, now: Time, pace: Pace = :as_planned) -> Breaks {
   breaks = day.people[name].breaks
   current = day.open_conversation(name) else return breaks
-  breaks.after_conversation(current.planned.start, likely_end(current, now))
+  breaks.after_conversation(current.planned.start, likely_end(current, now, pace))
 }
 
-pub fn Attendance.calendar_of(self, day: Day, name: Name, now: Time) -> Calendar {
+pub fn Attendance.calendar_of(
+  self,
+  day: Day,
+  name: Name,
+  now: Time,
+  pace: Pace = :as_planned,
+) -> Calendar {
   // **Giving up.** Someone who's offline and has no set break isn't counted on once 15 minutes have
   // passed since they were last due, whether or not their conversation has been ended.
   claim if day.people.get(name) is some(person) and person.breaks.spans.is_empty() {
@@ -54,7 +71,7 @@ pub fn Attendance.calendar_of(self, day: Day, name: Name, now: Time) -> Calendar
   is_talking = @online.has(name) and day.open_conversation(name) is not none
   if now >= person.leaves and not is_talking { return Calendar.absent() }
 
-  rested = day.latest_conversation(name).map(latest => likely_end(latest, now) + person.rest)
+  rested = day.latest_conversation(name).map(latest => likely_end(latest, now, pace) + person.rest)
   here = if @online.has(name) {
     now
   } else {
@@ -62,7 +79,7 @@ pub fn Attendance.calendar_of(self, day: Day, name: Name, now: Time) -> Calendar
   }
 
   from = max(here, rested else day.opens)
-  Calendar(from, person.leaves, person.rest, likely_breaks(day, name, now).spans)
+  Calendar(from, person.leaves, person.rest, likely_breaks(day, name, now, pace).spans)
 }
 
 // The same, but someone who has been given up on is taken to come now, unless they've withdrawn.

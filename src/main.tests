@@ -251,7 +251,7 @@ test "the recruiter is warned during an overrun, and the break after it stays wh
   with_server(() => {
     passes = set_up("{small_day}\nBREAK cara 13:31 15")
     for name in ["ann", "bob"] { join(passes, name) }
-    join(passes, "cara", "14:42")
+    join(passes, "cara", "14:43")
     expect has_status("recruiter", "ON_TRACK cara")
 
     wait(time_until("13:39"))

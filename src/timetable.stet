@@ -2,6 +2,7 @@
 // ones before it have left, so nobody waits unless it's for the sake of a task with more priority.
 import ./calendar { Calendar }
 import ./clock { Span, Time }
+import ./pace { Pace }
 import ./workload { Task, Workload }
 
 pub data Priorities {
@@ -14,17 +15,6 @@ pub data Slot { interviewer: Size, span: Span }
 // Each task's slot, or none if it doesn't fit.
 pub type Timetable = List<Slot?>
 
-// How long interviews are supposed to take.
-pub type Pace = as_planned | slow
-
-// A slow half hour takes 35 minutes.
-fn Pace.length_of(self, task: Task) -> Int {
-  match self {
-    :as_planned => task.length
-    :slow => task.length + task.length / 6
-  }
-}
-
 type Draft {
   pace: Pace,
   calendars: List<Calendar>,
@@ -36,7 +26,7 @@ type Draft {
 pub fn lay_out(workload: Workload, priorities: Priorities, pace: Pace) -> Timetable {
   var draft = Draft {
     pace,
-    calendars: workload.calendars,
+    calendars: if pace is :slow { workload.slow_calendars } else { workload.calendars },
     slots: List.filled(workload.tasks.size, none),
     was_tried: List.filled(workload.tasks.size, false),
     will_meet: List.filled(workload.names.size * workload.names.size, false),
@@ -84,7 +74,7 @@ fn Draft.choose_slot(self, task: Task, preferred: Size?, earliest: Time) -> Slot
 
 fn Draft.slot_with(self, task: Task, interviewer: Size, earliest: Time) -> Slot? {
   if @will_meet[@pair_index(task.candidate, interviewer)] { return none }
-  length = @pace.length_of(task)
+  length = @pace.length_of(task.length)
   start = try calendar.first_shared_start(
     @calendars[task.candidate],
     @calendars[interviewer],

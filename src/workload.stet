@@ -19,12 +19,13 @@ pub data Task {
   prerequisites: List<Size>,  // earlier tasks
 }
 
-// People are numbered by their place in `names`, `calendars` and `is_overdue`. Each candidate's
+// People are numbered by their place in `names`, the calendars and `is_overdue`. Each candidate's
 // tasks are together.
 pub data Workload {
   now: Time,
   names: List<Name>,
   calendars: List<Calendar>,
+  slow_calendars: List<Calendar>,  // if the interviews that are going on are slow too
   is_overdue: List<Bool>,
   tasks: List<Task> = [],
 }
@@ -85,11 +86,12 @@ pub fn Workload.for_only(
 fn without_tasks(day: Day, attendance: Attendance, now: Time) -> Workload {
   names = day.people.keys()
   calendars = names.map(name => attendance.calendar_of(day, name, now))
+  slow_calendars = names.map(name => attendance.calendar_of(day, name, now, :slow))
 
   // Someone whose interviews were all held elsewhere never dials in, and has no place to give up.
   overdue =
     names.map(name => is_overdue(day, name, now) and not day.interviews_to_start(name).is_empty())
-  Workload { now, names, calendars, is_overdue: overdue }
+  Workload { now, names, calendars, slow_calendars, is_overdue: overdue }
 }
 
 fn Workload.add_tasks(edit self, staff: Staff, candidate: Size, interviews: [Interview]) {
@@ -196,6 +198,9 @@ pub fn Workload.without_kept(take self, applies_to: fn(Task) -> Bool) -> Workloa
 // Takes a span out of both people's time, so that tasks have to fit around it.
 pub fn Workload.book(edit self, pairing: Pairing, span: Span) {
   for person, name in @names {
-    if pairing.involves(name) { @calendars[person].book(span) }
+    if pairing.involves(name) {
+      @calendars[person].book(span)
+      @slow_calendars[person].book(span)
+    }
   }
 }
