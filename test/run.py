@@ -177,6 +177,29 @@ def check_remedies(recruiter):
     print(f"talked after {talked:.1f} s of a search that took {answered:.1f} s")
 
 
+def check_stay_for_two(recruiter):
+    """100 people. Cara and the founder both leave too soon, and agree to stay in turn."""
+    begin_day_at_noon(recruiter)
+    interviewers = names("i", 49)
+    for name in interviewers:
+        recruiter.ask(f"INTERVIEWER {name} 13:00 23:00 REST 0")
+    for name in names("r", 12):
+        recruiter.ask(f"INTERVIEW dev {name} 30 BY {','.join(interviewers)}")
+    for name in names("c", 49):
+        recruiter.ask(f"CANDIDATE {name} dev 13:00 23:00 REST 0")
+    founder_pass = recruiter.ask("INTERVIEWER founder now 12:25")[1][0]
+    recruiter.ask("INTERVIEW lead vision 30 BY founder")
+    cara_pass = recruiter.ask("CANDIDATE cara lead now 12:25")[1][0]
+    founder, cara = Caller(f"JOIN {founder_pass} 12:25"), Caller(f"JOIN {cara_pass} 12:25")
+
+    [row] = remedies_for(recruiter, "cara")
+    assert row.startswith("STAY cara,founder "), row
+    for guest in (founder, cara):
+        guest.ask(f"LEAVING {row.split()[2]}")
+    cara.wait_for("CONNECTED")
+    finishers_once(recruiter, lambda finishers: len(finishers) == 50)
+
+
 def record_every_interview(recruiter):
     """100 people and 600 interviews, which all took place elsewhere."""
     begin_day_at_noon(recruiter)
@@ -240,6 +263,10 @@ def main():
         check_remedies(recruiter)
 
         recruiter.ask("DONE eve ann")
+        recruiter.ask("CLOSE")
+        check_stay_for_two(recruiter)
+
+        recruiter.ask("DONE cara founder")
         recruiter.ask("CLOSE")
         began = time.monotonic()
         record_every_interview(recruiter)
