@@ -1,10 +1,7 @@
 # Notes
 
 ## Open questions
-- Should `HELD` record an interview that broke rule 1 or 2? The ticket lists four refusals and
-  doesn't mention those rules, so they stand, and such a record is refused (see below). That
-  includes a phone screen by someone who isn't listed for it, until `ALLOW` lists them for the whole
-  role, and an aborted interview that the same two people then finished by phone.
+None.
 
 ## Rules that must always hold
 1. No candidate meets the same interviewer twice. An interview that `HELD` records is a meeting.
@@ -80,8 +77,8 @@
   with nobody, even while the alternative is late. Someone who has withdrawn is no alternative. Nor
   is someone who shares too little time with the candidate, after breaks and prerequisites.
 - Someone is also kept for an interview that only they could conduct if they, the candidate or both
-  were to stay, so long as somebody else can fit the other one in, even somebody who's late. The stay
-  may be of any length, but not until a time that was declined.
+  were to stay, so long as somebody else can fit the other one in, even somebody who's late. The
+  stay may be of any length, but not until a time that was declined.
 - `interviewers_busy` means that the candidate could finish if there were no other candidates.
   Conversations that have already started still take their time.
 - If they couldn't, the obstacle is an interview that couldn't join their booked ones even then,
@@ -94,11 +91,11 @@
 - Someone who is late or cut off is expected within 2 minutes, for 15 minutes. After that, the plan
   does without them until they dial in, or until their listed hours if those are still to come.
   Hanging up for a rest or a break isn't being late. A restart cuts off all who have dialed in.
-- For someone who's offline in an interview, on either side, those 15 minutes begin after their rest.
-  That counts from the planned end or the latest `UNTIL`, or from the hang-up if that's later, or from
-  the real end if that's sooner. Ending it later doesn't begin the wait again, though the rest after
-  the real end is still kept whole. A break that such an ending moves only puts off the wait if it
-  then begins within the 15 minutes.
+- For someone who's offline in an interview, on either side, those 15 minutes begin after their
+  rest. That counts from the planned end or the latest `UNTIL`, or from the hang-up if that's later,
+  or from the real end if that's sooner. Ending it later doesn't begin the wait again, though the
+  rest after the real end is still kept whole. A break that such an ending moves only puts off the
+  wait if it then begins within the 15 minutes.
 - A candidate who has never dialed in is overdue once 2 of those 15 minutes have passed. That ends
   only when they dial in, or when `EXPECT` gives them an arrival that makes them not yet overdue. An
   interviewer is never overdue. The relay acts on it within a minute, with the usual warnings.
@@ -106,9 +103,9 @@
   that begins before they're up puts them off until it ends. One that begins later doesn't stop
   someone from being overdue.
 - An overrun is expected to last as long again as it has so far, between 2 and 15 minutes.
-- For `TIGHT`, and so for a plan's room to overrun, an interview that's going on takes a sixth longer
-  than planned, or as long as it's now expected to if that's more. If `UNTIL` has brought its end
-  forward to an earlier minute, that end is taken as it is.
+- For `TIGHT`, and so for a plan's room to overrun, an interview that's going on takes a sixth
+  longer than planned, or as long as it's now expected to if that's more. If `UNTIL` has brought its
+  end forward to an earlier minute, that end is taken as it is.
 - A change works if, made now, the next plan uses it, gets the candidate through, and still gets
   through everyone whom the present plan does. A plan uses a `STAY` if each person who's named has
   an interview that ends after their old leaving time.
@@ -118,7 +115,7 @@
 - A `STAY` never names someone whose leaving time has come, or whose listed hours are empty. Someone
   with empty hours who dials in anyway goes by their own leaving time, and may be named.
 - `REMEDY` changes nothing, unless it finds a way through that needs no change. The relay then takes
-  that plan, and lists nothing.
+  that plan, and lists nothing. It doesn't say if it ran out of time.
 - If a remedy is made as listed within 5 minutes, the next plan keeps everyone whom its trial got
   through, so long as that still fits and drops nobody. That lapses at a restart, or if a leaving
   time, a role, who's listed or who's overdue has changed otherwise. Later plans go by the usual
