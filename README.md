@@ -35,6 +35,19 @@ A candidate who has never dialed in is *overdue* once they're 2 minutes late. Th
 Coming later doesn't win it back. To hold the place of someone who has phoned ahead, give them a
 later arrival with `EXPECT` before they lose it.
 
+### Keeping the only person for an interview
+A candidate meets each interviewer once. So if only the founder can conduct `vision`, they aren't
+given the screen while Ann could take it, even if she's late or comes later. That holds too if the
+founder or the candidate would first have to stay longer, unless they've declined to. Someone who
+has withdrawn, or shares too little time with the candidate, is no alternative to the founder.
+
+**This looks only so far ahead.** An alternative is judged one interview at a time, by the two
+people's hours, breaks and present conversations, and by the soonest that its prerequisites could be
+over. So the founder can still be used up if their alternative turns out to be needed by other
+candidates, or only has a time that another of this candidate's interviews needs. Where the founder
+is only kept for a stay, they do get the screen if the plan has no room for it with anybody else,
+and nobody who's late could take it.
+
 ### An interview that was held elsewhere
 If Cara had her screen with Ann by phone, `HELD cara ann screen` counts it as done, and the relay
 replans. It took none of the day's time, so nobody has to have dialed in, and nobody rests after it.
@@ -56,6 +69,10 @@ stay is until the earliest multiple of five minutes that has five to spare, at m
 the person's leaving time. The shortest stays come first. The listing may be empty, and it is if the
 relay finds a way through that needs no change. It then takes that plan.
 
+A stay for two works whichever of them answers first. The relay tries both orders, with any
+interview that the first answer would start. **It looks no further than that,** so the stay can
+still be spoiled by an interview that only falls due while the second answer is awaited.
+
 `ASK founder 14:10` asks someone who has dialed in to stay, and only they and the recruiter hear of
 it. It changes nothing until they send `LEAVING 14:10`. If they send `DECLINE`, no remedy has them
 stay until then or later. For someone who hasn't dialed in, use `EXPECT`.
@@ -76,8 +93,8 @@ It tries the candidate's own interviews first, so it then mostly misses changes 
 Each request gets `OK …` or `ERR code explanation`. A listing's rows come before its `OK`, and begin
 with `- `. Notices begin with `* `, and can come at any time between replies.
 
-A time is `14:30` on the day's clock, `+90` for that many minutes from now, or `now`. A name is up to
-32 letters, digits and hyphens. Case only matters in the token and in what's said.
+A time is `14:30` on the day's clock, `+90` for that many minutes from now, or `now`. A name is up
+to 32 letters, digits and hyphens. Case only matters in the token and in what's said.
 
 | The recruiter sends | To |
 |-|-|
@@ -122,7 +139,7 @@ come, and `HELP`. Only the recruiter sees other people's.
 | `PERSON name online leaves 17:00 STATUS` | for the recruiter: someone's status, as above or `EXPECTED at 14:00` |
 | `HELD candidate interviewer interview` | for the recruiter: that interview is recorded as done |
 | `ON_TRACK candidate` | for the recruiter: the plan gets them through |
-| `TIGHT candidate interview …` | it does, but that interview wouldn't fit if each took a sixth longer |
+| `TIGHT candidate interview …` | it does, but that interview wouldn't fit if each took a sixth longer, including any that's going on |
 | `UNLIKELY candidate interview cause …` | it doesn't, and that interview, which it has no place for, is the obstacle. The cause is `interviewers_busy`, `no_time`, `no_interviewer`, `interviewers_absent` or `candidate_absent` |
 
 A day has room for 100 people with 20 breaks each, and 50 roles of 12 interviews. A line may have
@@ -178,6 +195,12 @@ time.
 and only from 2 minutes after both their arrival and the day's opening. With no set break, they're
 overdue from then on. How a break puts that off, and what the plan does about it, are only tested.
 
+**Who is given up on** (src/attendance.stet). Someone who's offline and has no set break is taken to
+be absent once 15 minutes have passed since their listed arrival, the day's opening and their
+hang-up, and also since their rest. That rest counts from their last interview's expected end, or
+from the hang-up if that's later, whether or not the interview has been ended. How long they're
+waited for before that, what a break does, and that the plan does without them, are only tested.
+
 **Warnings** (src/forecast.stet, src/notices.stet and src/switchboard.stet).
 - A candidate is `UNLIKELY` exactly when the plan has no place for an interview that they still owe.
   The obstacle is such an interview.
@@ -198,8 +221,8 @@ proved is that each change passes a check just before it's listed.
 - `REMEDY` saves nothing.
 
 It's only tested that any remedy is found, that a row shows the change that was checked, that its
-trial plan can be carried out, and that the relay then does as well. For a `STAY` by two people, the
-relay sometimes doesn't: the first answer can start an interview that spoils the plan (REVIEWS.md).
+trial plan can be carried out, and that the relay then does as well, in whichever order two people
+answer.
 
 **What a guest learns** (src/privacy.stet and src/switchboard.stet).
 - Their notices, `STATUS` and `PLAN` depend only on the time, their own hours, breaks, asks,
@@ -228,6 +251,9 @@ the check of the token.
   proofs would allow an empty plan, or one that's never carried out.
 - When someone who's late or cut off is expected. On random days, being offline costs them at most 2
   minutes of the plan until they're given up on.
+- That the only person for an interview isn't used up on another. On random days with people who are
+  late, have withdrawn, have too little time or later agree to stay, the plan gets through everyone
+  who could finish.
 - That the relay replans promptly after each change. On random afternoons with a power failure, a
   recruiter who only listens has been warned of just those whom the plan doesn't get through.
 - That an overdue candidate gives way, within a minute, and only to someone who finishes in their
@@ -236,7 +262,8 @@ the check of the token.
   that needs others to move too, or whose interviews only just fit.
 - That a remedy works once it's made. The planner's search is partly random, so the relay keeps the
   plan that it tried for each row, and starts from that if the change is made. On 150 small days,
-  the rows and their order match a model that tries every change.
+  the rows and their order match a model that tries every change. On 300 hurried days, each listed
+  stay works with its answers a second apart, in either order.
 - That `REMEDY` answers in time, and holds up no conversation and no notice, on a day of 100 people.
 - That the plan leaves out a held interview and doesn't reuse its interviewer, that the recruiter
   gets the `HELD` notice, and which refusal a record gets. As after any change, `PLAN` shows the old
