@@ -85,25 +85,32 @@ fn Staff.not_kept_for_a_stay(
   unmet: Choices,
   usable: Choices,
 ) -> Choices {
-  present = usable.map(people => people.filter(person => not @is_absent[person]))
-  at_risk = matching.may_go_uncovered(present)
+  short = matching.may_go_uncovered(usable)
+  deserted = List
+    .filled_by(owed.size, at => Size(at))
+    .filter(at => usable[at].all(person => @is_absent[person]))
   var not_kept = copy usable
-  if at_risk.is_empty() { return not_kept }
+  if short.is_empty() and deserted.is_empty() { return not_kept }
 
   as_it_is = with_time(owed, unmet, @calendars[candidate], @calendars)
-  for with_stay in [
+  with_stays = [
     with_time(owed, unmet, @calendars[candidate], @if_staying),
     with_time(owed, unmet, @if_staying[candidate], @calendars),
     with_time(owed, unmet, @if_staying[candidate], @if_staying),
-  ] {
-    var options = copy not_kept
-    for at in at_risk {
-      // If all who have time for it are absent, it's as much in need of a stay as if none had.
-      if present[at].is_empty() { options[at].clear() }
-      options[at] += with_stay[at].filter(person => not as_it_is[at].has(person))
-    }
+  ]
 
-    not_kept = matching.spare_among(not_kept, options)
+  // First suppose that the absent come, and then that a stay has to make up for them.
+  for without_absent in [List<Size>(), deserted] {
+    in_need = Set.of(short).union(Set.of(without_absent))
+    for with_stay in with_stays {
+      var options = copy not_kept
+      for at in without_absent { options[at].clear() }
+      for at in in_need {
+        options[at] += with_stay[at].filter(person => not as_it_is[at].has(person))
+      }
+
+      not_kept = matching.spare_among(not_kept, options)
+    }
   }
 
   not_kept

@@ -106,7 +106,9 @@ test "while some are late, nobody loses their finish by counting on someone who 
 
 test "nobody loses a finish that a stay would give them, by meeting the only person who could stay" {
   set_time_limit(120s)
-  for seed in 0..300 {
+
+  // On the last two of these days, it's somebody other than the founder who has to be kept.
+  for seed in List.filled_by(300, number => number) + [1697, 3350] {
     var rng = random.new(seed)
     listing = random_listing(edit rng, standby: "founder")
     if not can_staff(listing.panels) { continue }
