@@ -1595,6 +1595,132 @@ test "an UNTIL for the end that was shown doesn't bring it forward" {
   })
 }
 
+// ## Answers that the tidying has to keep
+
+test "someone who's kept for a stay gets the screen only while nobody else can fit it in" {
+  with_listed("{vision_day}\nINTERVIEWER bob 13:00 17:00", _ => {
+    warning = "UNLIKELY cara vision no_interviewer"
+    expect plan_rows() == ["13:00 13:30 INTERVIEW cara ann screen"]
+    expect outlooks_now() == [warning]
+
+    expect ask("recruiter", "INTERVIEW ops intro 230 BY ann") == "OK"
+    expect ask("recruiter", "CANDIDATE dan ops 13:00 17:00").starts_with("OK")
+    expect plan_rows()
+      == ["13:00 13:30 INTERVIEW cara founder screen", "13:00 16:50 INTERVIEW dan ann intro"]
+    expect outlooks_now() == ["TIGHT dan intro", warning]
+
+    expect ask("recruiter", "ALLOW ops intro bob") == "OK"
+    expect plan_rows()
+      == ["13:00 13:30 INTERVIEW cara ann screen", "13:00 16:50 INTERVIEW dan bob intro"]
+    expect outlooks_now() == ["TIGHT dan intro", warning]
+  })
+}
+
+fn screen_then_vision(founder_leaves: Str = "17:00", cara_leaves: Str = "17:00") -> Text {
+  """
+    DAY today +00:00 13:00
+    INTERVIEWER ann 13:00 17:00
+    INTERVIEWER founder 13:00 {founder_leaves}
+    INTERVIEW dev screen 30 BY ann
+    INTERVIEW dev vision 30 BY founder AFTER screen
+    CANDIDATE cara dev 13:00 {cara_leaves}
+    """
+}
+
+test "the recruiter can answer a stay for two for someone who hasn't dialed in, first or second" {
+  by_cara = ("cara", "LEAVING 14:10")
+  for_founder = ("recruiter", "EXPECT founder 13:00 14:10")
+  (first, second) = each((by_cara, for_founder), (for_founder, by_cara))
+  with_listed(screen_then_vision(founder_leaves: "14:00", cara_leaves: "14:00"), passes => {
+    join_only(passes, ["cara"])
+    expect remedies_for("cara") == ["STAY cara,founder 14:10"]
+    expect ask(first.0, first.1) == "OK"
+    expect outlooks_now() == ["UNLIKELY cara vision no_time"]
+    expect ask(second.0, second.1) == "OK"
+    expect outlooks_now() == ["TIGHT cara vision"]
+    expect plan_rows()
+      == ["13:00 13:30 INTERVIEW cara ann screen", "13:35 14:05 INTERVIEW cara founder vision"]
+  })
+}
+
+test "a time that was declined can be asked for again and agreed to, but is no remedy" {
+  with_listed(screen_then_vision(cara_leaves: "14:00"), passes => {
+    join_only(passes, ["cara"])
+    expect remedies_for("cara") == ["STAY cara 14:10"]
+    expect ask("recruiter", "ASK cara 14:10") == "OK"
+    expect ask("cara", "DECLINE") == "OK"
+    expect remedies_for("cara") == []
+
+    expect send("recruiter", "ASK cara 14:10") == ["OK", "* ASKED cara 14:10 open"]
+    expect receive("cara") == ["* ASKED cara 14:10 open"]
+    expect remedies_for("cara") == []
+
+    expect asks_in(send("cara", "LEAVING 14:10")) == ["* ASKED cara 14:10 agreed"]
+    heard = receive("recruiter")
+    expect asks_in(heard) == ["* ASKED cara 14:10 agreed"]
+    expect outlooks_in(heard, "*") == ["TIGHT cara vision"]
+  })
+}
+
+test "someone who has left is in no plan and no remedy, until they give a later time" {
+  with_listed(screen_then_vision(), passes => {
+    join_only(passes, ["founder"])
+    expect ask("founder", "LEAVING now") == "OK"
+    expect rows_in(send("founder", "STATUS")) == ["LEFT", "NEXT none"]
+    expect outlooks_now() == ["UNLIKELY cara vision no_interviewer"]
+    expect remedies_for("cara") == []
+    expect plan_rows() == ["13:00 13:30 INTERVIEW cara ann screen"]
+
+    expect ask("founder", "LEAVING 17:00") == "OK"
+    expect outlooks_now() == ["ON_TRACK cara"]
+  })
+}
+
+test "the breaks that an estimate pushes back return to their times if it's taken back" {
+  with_server(() => {
+    join_all(set_up("{screen_then_vision()}\nBREAK cara 13:35 10\nBREAK cara 13:50 10"))
+    expect has_status("cara", "CONNECTED ann screen until 13:30")
+    expect ask("ann", "UNTIL cara 13:47") == "OK"
+    expect rows_in(send("cara", "PLAN")) == [
+      "13:47 13:57 BREAK cara",
+      "13:57 14:07 BREAK cara",
+      "14:07 14:37 INTERVIEW cara founder vision",
+    ]
+
+    expect ask("ann", "UNTIL cara 13:30") == "OK"
+    expect rows_in(send("cara", "PLAN")) == [
+      "13:35 13:45 BREAK cara",
+      "13:50 14:00 BREAK cara",
+      "14:00 14:30 INTERVIEW cara founder vision",
+    ]
+  })
+}
+
+test "a day can run past midnight, up to the end of the next" {
+  with_server(() => {
+    sign_in_recruiter()
+    expect ask("recruiter", "DAY 2030-03-01 -08:00 23:30") == "OK 2030-03-01 opens 23:30"
+    expect ask("recruiter", "INTERVIEWER ann 23:30 26:00").starts_with("OK")
+    expect ask("recruiter", "INTERVIEW dev code 45 BY ann") == "OK"
+    expect ask("recruiter", "CANDIDATE cara dev 23:45 25:00").starts_with("OK")
+    expect plan_rows() == ["23:45 24:30 INTERVIEW cara ann code"]
+    expect ask("recruiter", "EXPECT cara 23:45 48:00") == "ERR bad_time"
+  })
+}
+
+test "a blank line gets no reply, and one that's too long closes just that connection" {
+  with_server(() => {
+    sign_in_recruiter()
+    expect ask("other", "RECRUITER {token}") == "OK recruiter"
+    for blank in ["", "   "] { expect send("recruiter", blank) == [] }
+    expect ask("recruiter", "x".repeat(4_096)) == "ERR unknown_command"
+
+    reply = write_bytes("recruiter", "{"x".repeat(4_097)}\n", 1s)
+    expect reply.bytes() == "* BYE that line is too long\n" and reply.is_closed()
+    expect ask("other", "STATUS") == "OK"
+  })
+}
+
 // ## Random afternoons
 
 // Has one of these guests do something. Their requests may name anyone in `known`.
