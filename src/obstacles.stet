@@ -22,7 +22,7 @@ pub fn in_order_of_blame(workload: Workload, tasks: [Size]) -> List<Size> {
   loop {
     next = rest
         .filter(task => not workload.tasks[task].prerequisites.any(earlier => rest.has(earlier)))
-        .min_by(task => workload.tasks[task].interviewers.size)
+        .min_by(task => workload.tasks[task].panel.interviewers.size)
       else return ordered + rest  // Only a cycle could leave any, and it mustn't silence a warning.
     ordered.push(next)
     rest.retain(task => task != next)
@@ -83,7 +83,7 @@ fn Inquiry.why_not(self, task: Size, kept: [Size]) -> Cause? {
 
 // Why a task can't be added to others that fit.
 fn Inquiry.cause_of(self, task: Size, others: [Size]) -> Cause {
-  interviewers = @workload.tasks[task].interviewers
+  interviewers = @workload.tasks[task].panel.interviewers
   present = interviewers.filter(each => not @workload.calendars[each].is_absent)
   if present.any(each => @can_spare(each, others)) { return :no_time }
   if present.size < interviewers.size { :interviewers_absent } else { :no_interviewer }

@@ -65,10 +65,10 @@ pub fn search(workload: Workload, last_plan: [Booking]) -> Solution {
 // The search isn't shown those who are kept for a stay, since it would use them just to save a
 // wait. They then get what nobody else can fit in, which changes nothing about who finishes.
 pub fn next_plan(workload: Workload, last_plan: [Booking], offered: [Booking]?) -> Solution {
-  found = search_with_offer(workload.without_kept(_ => true), last_plan, offered)
-  if workload.tasks.all(task => task.kept.is_empty()) { return found }
+  found = search_with_offer(workload.without_kept(), last_plan, offered)
+  if workload.tasks.all(task => task.panel.kept.is_empty()) { return found }
 
-  released = workload.without_kept(task => task.awaits_late)
+  released = workload.with_last_resorts()
   timetable = lay_out(released, resume(released, found.bookings(workload)), :as_planned)
   Solution { ..found, timetable }
 }
@@ -143,7 +143,7 @@ fn is_hopeless(workload: Workload) -> Bool {
   needed = workload.tasks.sum(task => Int(task.length) + own.rest) - own.rest
   if needed > own.until - own.from { return true }
 
-  options = workload.tasks.map(task => task.interviewers.filter(each => {
+  options = workload.tasks.map(task => task.panel.interviewers.filter(each => {
     calendar.first_shared_start(own, workload.calendars[each], own.from, task.length) is not none
   }))
 
@@ -205,7 +205,7 @@ fn polish(
 
 fn try_count(workload: Workload, max_work: Int) -> Int {
   tasks = workload.tasks
-  work_per_try = 1 + workload.names.size + tasks.sum(task => task.interviewers.size + 4)
+  work_per_try = 1 + workload.names.size + tasks.sum(task => task.panel.interviewers.size + 4)
   min(tries_per_task * tasks.size, max_work / work_per_try)
 }
 
@@ -299,8 +299,11 @@ fn most_urgent_first(workload: Workload) -> Priorities {
   order = List.filled_by(workload.tasks.size, index => Size(index)).sorted_by(index => {
     task = workload.tasks[index]
     last_interviewer_leaves =
-      task.interviewers.map(each => workload.calendars[each].until).max() else 0
-    (min(workload.calendars[task.candidate].until, last_interviewer_leaves), task.interviewers.size)
+      task.panel.interviewers.map(each => workload.calendars[each].until).max() else 0
+    (
+      min(workload.calendars[task.candidate].until, last_interviewer_leaves),
+      task.panel.interviewers.size,
+    )
   })
 
   Priorities { order, preferred: no_preferences(workload) }
@@ -320,7 +323,7 @@ fn resume(workload: Workload, last_plan: [Booking]) -> Priorities {
   for booking in last_plan {
     index = workload.tasks.find_where(task => workload.is_for(task, booking.pairing)) else continue
     order.push(index)
-    preferred[index] = workload.tasks[index].interviewers.first_where(
+    preferred[index] = workload.tasks[index].panel.interviewers.first_where(
       each => workload.names[each] == booking.pairing.interviewer
     )
   }
@@ -387,7 +390,7 @@ fn vary(workload: Workload, priorities: Priorities, edit rng: random.Rng) -> Pri
       is_first = rng.chance(0.5)
       varied.order.sort_by(each => (workload.tasks[each].candidate == task.candidate) != is_first)
     }
-    1 | 2 => varied.preferred[index] = rng.choice(task.interviewers)
+    1 | 2 => varied.preferred[index] = rng.choice(task.panel.interviewers)
     else => {
       _ = varied.order.remove(position)
       varied.order.insert(rng.below(size), index)

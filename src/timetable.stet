@@ -63,7 +63,7 @@ fn Draft.choose_slot(self, task: Task, preferred: Size?, earliest: Time) -> Slot
   }
 
   var best: Slot? = none
-  for interviewer in task.interviewers {
+  for interviewer in task.panel.interviewers {
     slot = @slot_with(task, interviewer, earliest) else continue
     if best is some(other) and other.span.start <= slot.span.start { continue }
     best = slot

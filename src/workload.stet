@@ -6,16 +6,14 @@ import ./conversations { Pairing }
 import ./day { Day }
 import ./people { Name }
 import ./roles { Interview }
-import ./staffing { Staff }
+import ./staffing { Panel, Staff }
 
 // One interview that a candidate has yet to start.
 pub data Task {
   candidate: Size,
   interview: Name,
   length: Length,
-  interviewers: List<Size>,   // those worth considering, whether or not they're here
-  kept: List<Size>,           // those of them whom another task would need after a stay
-  awaits_late: Bool,          // whether one of the rest could fit it in, if only they came
+  panel: Panel,
   prerequisites: List<Size>,  // earlier tasks
 }
 
@@ -24,7 +22,7 @@ pub data Task {
 pub data Workload {
   now: Time,
   names: List<Name>,
-  calendars: List<Calendar>,
+  calendars: List<Calendar>,       // Someone who has been given up on has no time in these.
   slow_calendars: List<Calendar>,  // if the interviews that are going on are slow too
   is_overdue: List<Bool>,
   tasks: List<Task> = [],
@@ -115,9 +113,7 @@ fn Workload.add_tasks(edit self, staff: Staff, candidate: Size, interviews: [Int
       candidate,
       interview: interview.name,
       length: interview.length,
-      interviewers: panels[index].interviewers,
-      kept: panels[index].kept,
-      awaits_late: panels[index].awaits_late,
+      panel: panels[index],
       prerequisites,
     })
   }
@@ -182,14 +178,20 @@ pub fn Workload.without_overdue(self) -> Workload {
 
 // The same day, as if this interviewer could conduct nothing.
 pub fn Workload.without(take self, interviewer: Size) -> Workload {
-  for edit task in @tasks { task.interviewers.retain(each => each != interviewer) }
+  for edit task in @tasks { task.panel.interviewers.retain(each => each != interviewer) }
   self
 }
 
-// The same day, as if those who are kept for a stay couldn't conduct these tasks.
-pub fn Workload.without_kept(take self, applies_to: fn(Task) -> Bool) -> Workload {
+// The same day, as if nobody could conduct an interview that they're kept from.
+pub fn Workload.without_kept(take self) -> Workload {
+  for edit task in @tasks { task.panel.leave_out_kept() }
+  self
+}
+
+// The same, but only for interviews that somebody who's late could take.
+pub fn Workload.with_last_resorts(take self) -> Workload {
   for edit task in @tasks {
-    if applies_to(task) { task.interviewers.retain(each => not task.kept.has(each)) }
+    if task.panel.awaits_late { task.panel.leave_out_kept() }
   }
 
   self

@@ -14,7 +14,7 @@ const setup = """
 fn describe(day: Day, now: Str) -> List<Text> {
   workload = Workload(day, all_online(day), at(now))
   workload.tasks.map(task => {
-    interviewers = task.interviewers.map(each => workload.names[each]).join(",")
+    interviewers = task.panel.interviewers.map(each => workload.names[each]).join(",")
     "{task.interview} {interviewers} {task.prerequisites}"
   })
 }
