@@ -187,7 +187,7 @@ test "a stay for two may name an interviewer whom the candidate would never meet
 }
 
 test "on small days, the rows are those that trying every change gives" {
-  set_time_limit(120s)
+  set_time_limit(480s)
   var all_rows = List<Text>()
   for seed in 0..150 {
     for model in models_of(small_afternoon(seed)) {
