@@ -4,7 +4,7 @@ import ./clock { Time }
 import ./day { Day }
 import ./obstacles { Cause, Inquiry }
 import ./people { Name }
-import ./planner { Booking, Solution }
+import ./planner { Booking, Plan }
 import ./workload { Workload }
 
 pub type Outlook =
@@ -75,47 +75,48 @@ pub fn replan(
   }
 
   workload = Workload(day, attendance, now)
-  solution = planner.next_plan(workload, last_plan, offered)
-  bookings = solution.bookings(workload)
+  plan = planner.next_plan(workload, last_plan, offered)
   var outlooks = Map<Name, Outlook>()
   for person, name in workload.names {
     invariant every candidate, outlook in outlooks {
       day.people.get(candidate)?.part is some(:candidate(_))
-        and is_truthful(outlook, bookings, day, candidate)
+        and is_truthful(outlook, plan.bookings, day, candidate)
     }
 
     if day.people[name].part is :candidate(_) {
-      outlooks[name] = outlook_of(workload, solution, bookings, person)
+      outlooks[name] = outlook_of(workload, plan, person)
     }
   }
 
   free = Set.of(workload.names.filter(name => day.open_conversation(name) is none))
-  Forecast { bookings, outlooks, free }
+  Forecast { bookings: plan.bookings, outlooks, free }
 }
 
-fn outlook_of(workload: Workload, solution: Solution, plan: [Booking], candidate: Size) -> Outlook {
+fn outlook_of(workload: Workload, plan: Plan, candidate: Size) -> Outlook {
   claim if result is :unlikely(obstacle, _) {
-    workload.has_task(candidate, obstacle) and leaves_out(plan, workload.names[candidate], obstacle)
+    workload.has_task(candidate, obstacle)
+      and leaves_out(plan.bookings, workload.names[candidate], obstacle)
   } else {
     every task in workload.tasks {
-      task.candidate != candidate or not leaves_out(plan, workload.names[candidate], task.interview)
+      task.candidate != candidate
+        or not leaves_out(plan.bookings, workload.names[candidate], task.interview)
     }
   }
 
   name = workload.names[candidate]
-  booked = plan.filter(booking => booking.pairing.candidate == name)
+  booked = plan.bookings.filter(booking => booking.pairing.candidate == name)
   left_out = obstacles.in_order_of_blame(workload, workload.tasks_of(candidate).filter(task => {
     booked.all(booking => booking.pairing.interview != workload.tasks[task].interview)
   }))
 
   if not left_out.is_empty() {
     // The candidates who won't finish share the effort of a search.
-    max_work = planner.usual_work / solution.cost.unfinished
+    max_work = planner.usual_work / plan.unfinished.size
     (task, cause) = Inquiry { workload, candidate, booked, max_work }.diagnose(left_out)
     return :unlikely(workload.tasks[task].interview, cause)
   }
 
-  too_slow = workload.tasks_of(candidate).filter(task => solution.slow_timetable[task] is none)
+  too_slow = plan.tight.filter(task => workload.tasks[task].candidate == candidate)
   task = obstacles.in_order_of_blame(workload, too_slow).first() else return :on_track
   :tight(workload.tasks[task].interview)
 }

@@ -37,15 +37,25 @@ pub data Solution {
   cost: Cost,
 }
 
-// Returns the interviews in the order of their starts.
 pub fn Solution.bookings(self, workload: Workload) -> List<Booking> {
+  bookings_in(workload, @timetable)
+}
+
+// Returns the interviews in the order of their starts.
+fn bookings_in(workload: Workload, timetable: Timetable) -> List<Booking> {
   var bookings = List<Booking>()
-  for task, found in @timetable {
+  for task, found in timetable {
     slot = found else continue
     bookings.push(Booking { pairing: workload.pairing(task, slot.interviewer), span: slot.span })
   }
 
   bookings.sorted_by(booking => booking.span.start)
+}
+
+pub data Plan {
+  bookings: List<Booking>,  // in the order of their starts
+  unfinished: List<Size>,   // the candidates who won't finish
+  tight: List<Size>,        // the other candidates' tasks that wouldn't fit at a slow pace
 }
 
 // `last_plan` is in the order of its starts.
@@ -63,14 +73,25 @@ pub fn search(workload: Workload, last_plan: [Booking]) -> Solution {
 }
 
 // The search isn't shown those who are kept for a stay, since it would use them just to save a
-// wait. They then get what nobody else can fit in, which changes nothing about who finishes.
-pub fn next_plan(workload: Workload, last_plan: [Booking], offered: [Booking]?) -> Solution {
+// wait. They're only a last resort.
+pub fn next_plan(workload: Workload, last_plan: [Booking], offered: [Booking]?) -> Plan {
   found = search_with_offer(workload.without_kept(), last_plan, offered)
-  if workload.tasks.all(task => task.panel.kept.is_empty()) { return found }
+  timetable = add_last_resorts(workload, found)
+  unfinished = unfinished_candidates(workload, timetable)
+  tight = List.filled_by(workload.tasks.size, task => Size(task)).filter(task => {
+    found.slow_timetable[task] is none and not unfinished.has(workload.tasks[task].candidate)
+  })
 
-  released = workload.with_last_resorts()
-  timetable = lay_out(released, resume(released, found.bookings(workload)), :as_planned)
-  Solution { ..found, timetable }
+  Plan { bookings: bookings_in(workload, timetable), unfinished, tight }
+}
+
+// Gives those who are kept what nobody else could fit in. That only fills gaps, for candidates who
+// can't finish, so it changes neither who finishes nor who is tight.
+fn add_last_resorts(workload: Workload, found: Solution) -> Timetable {
+  if workload.tasks.all(task => task.panel.kept.is_empty()) { return found.timetable }
+
+  widened = workload.with_last_resorts()
+  lay_out(widened, resume(widened, found.bookings(workload)), :as_planned)
 }
 
 // Searches from a plan that was `offered` with a remedy, if that still holds, and keeps everyone

@@ -236,7 +236,7 @@ test "an offered plan is kept to, unless it no longer fits or drops someone who 
   (now, last_plan, finisher) =
     each(("13:00", List<Booking>(), "dan"), ("13:00", for_cara, "cara"), ("13:06", [], "cara"))
   workload = Workload(day, all_online(day), at(now))
-  expect who_finishes(day, next_plan(workload, last_plan, for_dan).bookings(workload)) == [finisher]
+  expect who_finishes(day, next_plan(workload, last_plan, for_dan).bookings) == [finisher]
 }
 
 // ## Overdue candidates

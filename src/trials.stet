@@ -58,7 +58,7 @@ fn Snapshot.try_at_once(self, change: Change, candidate: Name) -> Verdict {
     if verdict is :works(_) { return verdict }
   }
 
-  plan = planner.next_plan(workload, @plan, offered).bookings(workload)
+  plan = planner.next_plan(workload, @plan, offered).bookings
   @judge(change, Offer { terms, plan, made: @now }, candidate)
 }
 
@@ -182,7 +182,7 @@ fn Snapshot.workload(self) -> Workload { Workload(@day, @attendance, @now) }
 fn Snapshot.replan(edit self) {
   workload = @workload()
   offered = @offers.use_up(@terms(), @now)
-  @plan = planner.next_plan(workload, @plan, offered).bookings(workload)
+  @plan = planner.next_plan(workload, @plan, offered).bookings
 }
 
 // Returns the bookings that started.
