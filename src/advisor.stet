@@ -3,15 +3,14 @@ import cores
 import tasks
 import server/saved_state
 import ./forecast { is_through }
-import ./offers { Offer, Terms }
+import ./offers { Offer }
 import ./people { Name }
 import ./planner { Booking }
 import ./refusal { Refusal }
 import ./remedies { Change }
 import ./remedy_search { Findings, Remedy }
-import ./state { database }
 import ./switchboard
-import ./trials { Snapshot }
+import ./turn { Snapshot }
 
 // An answer may take 10 seconds. What the search leaves is for confirming what it found.
 const answer_time = 9s
@@ -78,8 +77,7 @@ fn confirmed_rows(found: [Remedy], candidate: Name, day_number: Int) -> List<Tex
 
 // Only the dispatcher publishes plans, so that one of its own can't overwrite this.
 fn adopt(take plan: List<Booking>, snapshot: Snapshot) {
-  terms = Terms(snapshot.day, snapshot.day_number, snapshot.now)
-  switchboard.keep_offer(Offer { terms, plan, made: snapshot.now })
+  switchboard.keep_offer(Offer { terms: snapshot.terms(), plan, made: snapshot.now })
   switchboard.announce()
   switchboard.wait_for_plan(forever)
 }
@@ -87,14 +85,5 @@ fn adopt(take plan: List<Booking>, snapshot: Snapshot) {
 // The request may be right behind a change that the plan doesn't know of yet.
 fn take_snapshot() -> Snapshot? {
   switchboard.wait_for_plan(plan_wait)
-  state = database.state()
-  day = try state.day
-  Snapshot {
-    day,
-    day_number: state.day_number,
-    attendance: switchboard.current_attendance(day.clock),
-    now: day.clock.time_at(Clock.now()),
-    plan: switchboard.last_plan(state.day_number),
-    offers: switchboard.current_offers(),
-  }
+  switchboard.snapshot()
 }

@@ -6,7 +6,7 @@ import ./conversations { Pairing }
 import ./day { Day }
 import ./forecast { Forecast }
 import ./people { Name }
-import ./samples { all_online, at, dialed_day }
+import ./samples { all_online, at, dialed_day, replan }
 
 // The relay's way, or connecting any two people who may talk, earliest leaver first.
 type Policy = look_ahead | first_come
@@ -54,7 +54,7 @@ fn play(policy: Policy, seed: Int, worst_overrun: Int) -> Afternoon {
       or not ending.is_empty()
       or latest.bookings.any(booking => booking.span.start <= now)
     if policy is :look_ahead and is_due {
-      latest = forecast.replan(day, all_online(day), now, latest.bookings)
+      latest = replan(day, all_online(day), now, latest.bookings)
     }
 
     for name, outlook in latest.outlooks {

@@ -1,16 +1,20 @@
 // The one task that plans and connects. It takes a turn whenever anything changes, whenever the
 // plan has something due, and at least once a minute.
+//
+// A trial of a remedy foretells these turns, and the remedy only works if it's right. So what a
+// turn decides is in turn.stet, which both use, and this only adds the waiting, the saving and the
+// news.
 import cores
 import tasks
 import server/rules
 import ./clock { Time, minute }
-import ./conversations { Pairing }
 import ./day { Day }
 import ./forecast { Forecast }
-import ./offers { Terms }
 import ./people { Name }
+import ./planner { Booking }
 import ./state { database }
 import ./switchboard
+import ./turn { Snapshot }
 
 const retry_delay = 5s
 
@@ -30,15 +34,16 @@ pub fn run() {
 // Returns how long the next turn can wait, if nothing changes.
 fn take_turn() -> Duration {
   // Every plan that's made is published, even if its starts can't be saved.
-  claim after make_plan(_, _, _) returned some(made) {
+  claim after make_plan(_) returned some(made) {
     any switchboard.publish(published, _) returned _ { identical(published, made) }
   }
 
-  (day, day_number) = current_day() else return forever
-  now = day.clock.time_at(Clock.now())
-  latest = make_plan(day, day_number, now) else return retry_delay
+  snapshot = switchboard.snapshot() else return forever
+  Snapshot { day, day_number, now, .. } = snapshot
+  switchboard.advance_offers(snapshot.terms(), now)
+  latest = make_plan(snapshot) else return retry_delay
 
-  due = latest.bookings.filter(booking => booking.span.start <= now).map(booking => booking.pairing)
+  due = turn.due_by(now, latest.bookings)
   next = if due.is_empty() {
     day.clock.moment_at(next_turn(day, latest, now))
   } else {
@@ -49,28 +54,22 @@ fn take_turn() -> Duration {
   next - Clock.now()
 }
 
-fn current_day() -> (Day, Int)? {
-  state = database.state()
-  (try state.day, state.day_number)
-}
-
-fn make_plan(day: Day, day_number: Int, now: Time) -> Forecast? {
-  attendance = switchboard.current_attendance(day.clock)
-  last_plan = switchboard.last_plan(day_number)
-  offered = switchboard.take_offer(Terms(day, day_number, now), now)
-  cores.compute(() => forecast.replan(day, attendance, now, last_plan, offered))
+fn make_plan(snapshot: Snapshot) -> Forecast? {
+  cores.compute(() => {
+    workload = snapshot.workload()
+    Forecast(snapshot.day, workload, snapshot.next_plan(workload))
+  })
 }
 
 // Time has passed since the plan was begun, so each start is judged again as it's saved. Returns
 // how long to wait before planning again.
-fn connect(due: [Pairing], day_number: Int) -> Duration {
+fn connect(due: [Booking], day_number: Int) -> Duration {
   claim before state.note_erasure() { false }
   claim before state.note_change(was, saved) {
     every name: Name { not state.has_new_leaving_time(was, saved, name) }
   }
 
-  online = switchboard.online()
-  present = due.filter(pairing => online.has(pairing.candidate) and online.has(pairing.interviewer))
+  present = turn.with_both_online(due, switchboard.online()).map(booking => booking.pairing)
   has_started = database.change(
     rules.no_caller(),
     (state, tx) => state.day_number == day_number and state.start_all(present, tx.now),

@@ -1,6 +1,4 @@
 // The plan for the rest of the day, and what it means for each candidate.
-import ./attendance { Attendance }
-import ./clock { Time }
 import ./day { Day }
 import ./obstacles { Cause, Inquiry }
 import ./people { Name }
@@ -52,13 +50,10 @@ spec fn is_truthful(outlook: Outlook, plan: [Booking], day: Day, candidate: Name
   }
 }
 
-pub fn replan(
-  day: Day,
-  attendance: Attendance,
-  now: Time,
-  last_plan: [Booking],
-  offered: [Booking]? = none,
-) -> Forecast {
+// `plan` is one that was made for `workload`.
+pub fn Forecast.new(day: Day, workload: Workload, plan: Plan) -> Forecast {
+  proved require workload.is_all_of(day)
+
   // **Obstacles.** A warning never blames an interview that the same plan has a place for.
   claim every candidate, outlook in result.outlooks {
     if outlook is :unlikely(obstacle, _) { leaves_out(result.bookings, candidate, obstacle) }
@@ -74,8 +69,6 @@ pub fn replan(
     is_truthful(outlook, result.bookings, day, candidate)
   }
 
-  workload = Workload(day, attendance, now)
-  plan = planner.next_plan(workload, last_plan, offered)
   var outlooks = Map<Name, Outlook>()
   for person, name in workload.names {
     invariant every candidate, outlook in outlooks {

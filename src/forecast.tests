@@ -1,6 +1,7 @@
 import random
+import ./attendance { Attendance }
 import ./clock { minute }
-import ./samples { all_online, at, dialed_day, listed_day, pairing }
+import ./samples { all_online, at, dialed_day, listed_day, pairing, replan }
 
 fn outlooks(setup: Str) -> List<Outlook> {
   day = dialed_day(setup)

@@ -51,19 +51,15 @@ pub fn Offers.plan_for(self, terms: Terms, now: Time) -> List<Booking>? {
     else fresh.filter_map(offer => offer.halfway_at(terms)?.plan).first()
 }
 
-// An offer is for one plan. Later ones are searched for as usual.
-pub fn Offers.use_up(edit self, terms: Terms, now: Time) -> List<Booking>? {
-  plan = @plan_for(terms, now)
+// Call this when a plan is made on these terms. An offer is for one plan, so theirs is used up, and
+// later plans are searched for as usual. Any stay for two that has just had its first answer goes
+// on to wait for the second.
+pub fn Offers.advance(edit self, terms: Terms, now: Time) {
   @remove(terms, now)
   for edit offer in @kept {
     rest = offer.halfway_at(terms)?.once_both_agree else continue
-    offer.edit_value(each => {
-      each.plan = rest
-      each.halfway.clear()
-    })
+    offer.edit_value(each => each.await_second_answer(rest))
   }
-
-  plan
 }
 
 // Any that are stale go too.
@@ -72,6 +68,11 @@ fn Offers.remove(edit self, terms: Terms, now: Time) {
 }
 
 fn Offer.is_fresh(self, now: Time) -> Bool { now <= @made + shelf_life }
+
+fn Offer.await_second_answer(edit self, once_both_agree: [Booking]) {
+  @plan = once_both_agree
+  @halfway.clear()
+}
 
 fn Offer.halfway_at(self, terms: Terms) -> read Halfway? {
   @halfway.first_where(each => each.terms == terms)

@@ -52,8 +52,9 @@ test "an offer for two has a plan for after the first answer, and then one that 
   expect offers.plan_for(both, now) == plan_from("13:00")
   expect offers.plan_for(one, at("13:05")) is none
 
-  expect offers.use_up(one, now) == plan_from("13:10")
-  expect offers.use_up(one, now) is none
-  expect offers.use_up(both, now) == plan_from("13:20")
-  expect offers.use_up(both, now) is none
+  for (terms, start) in [(one, "13:10"), (both, "13:20")] {
+    expect offers.plan_for(terms, now) == plan_from(start)
+    offers.advance(terms, now)
+    expect offers.plan_for(terms, now) is none
+  }
 }

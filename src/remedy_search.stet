@@ -6,7 +6,7 @@ import ./offers { Offer }
 import ./people { Name }
 import ./planner { Booking }
 import ./remedies { Change }
-import ./trials { Snapshot }
+import ./turn { Snapshot }
 
 pub data Remedy { change: Change, backing: List<Offer> }
 

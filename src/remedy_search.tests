@@ -6,7 +6,7 @@ import ./clock { Time }
 import ./day { Day }
 import ./forecast { Forecast }
 import ./offers { Offers, Terms }
-import ./samples { Relay, at, listed_day }
+import ./samples { Relay, at, listed_day, replan }
 
 // Those in `here` have dialed in. Each of the `lines` is a command of the recruiter's.
 data Afternoon { lines: List<Text>, here: List<Name>, now: Time }
@@ -22,7 +22,7 @@ fn Afternoon.attendance(self) -> Attendance {
 }
 
 fn Afternoon.plan_after(self, commands: [Text], last: Forecast) -> Forecast {
-  forecast.replan(@day_after(commands), @attendance(), @now, last.bookings)
+  replan(@day_after(commands), @attendance(), @now, last.bookings)
 }
 
 fn finishers(plan: Forecast) -> Set<Name> {
@@ -255,8 +255,7 @@ test "on crowded days, a remedy that's made some seconds later works, and costs 
         now = model.afternoon.now + made
         day = change.made_in(model.day, now)
         offered = offers.plan_for(Terms(day, 0, now), now)
-        next =
-          forecast.replan(day, model.afternoon.attendance(), now, model.present.bookings, offered)
+        next = replan(day, model.afternoon.attendance(), now, model.present.bookings, offered)
         expect model.helps(next)
       }
     }

@@ -7,8 +7,10 @@ import ./day { Day }
 import ./forecast { Forecast }
 import ./offers { Offers, Terms }
 import ./people { Name }
+import ./planner { Booking }
 import ./protocol
 import ./state { State }
+import ./workload { Workload }
 
 pub fn at(word: Str) -> Time { clock.parse_when(word)?.resolve(0) else panic("not a time") }
 
@@ -38,7 +40,18 @@ pub fn all_online(day: Day) -> Attendance {
   Attendance { online: Set.of(day.people.keys()), relay_started: 0 }
 }
 
-// The relay without its sockets.
+pub fn replan(
+  day: Day,
+  attendance: Attendance,
+  now: Time,
+  last_plan: [Booking],
+  offered: [Booking]? = none,
+) -> Forecast {
+  workload = Workload(day, attendance, now)
+  Forecast(day, workload, planner.next_plan(workload, last_plan, offered))
+}
+
+// The relay without its sockets. It checks turn.stet, so it uses none of that.
 pub data Relay {
   day: Day,
   attendance: Attendance,
@@ -54,8 +67,10 @@ pub fn Relay.dial_in(edit self, name: Name, leaves: Time, now: Time) {
 // Plans and connects as the dispatcher does, until nothing more starts.
 pub fn Relay.take_turns(edit self, now: Time) {
   loop {
-    offered = @offers.use_up(Terms(@day, 0, now), now)
-    @latest = forecast.replan(@day, @attendance, now, @latest.bookings, offered)
+    terms = Terms(@day, 0, now)
+    offered = @offers.plan_for(terms, now)
+    @offers.advance(terms, now)
+    @latest = replan(@day, @attendance, now, @latest.bookings, offered)
 
     started_before = @day.conversations.size
     for booking in @latest.bookings.filter(each => each.span.start <= now) {

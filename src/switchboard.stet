@@ -9,9 +9,9 @@ import ./notices { Situation }
 import ./offers { Offer, Offers, Terms }
 import ./passes { PassHash }
 import ./people { Name }
-import ./planner { Booking }
 import ./refusal { Refusal }
 import ./state { database, State }
+import ./turn { Snapshot }
 
 const max_outbox_size = 1 << 20  // A client that falls further behind than this is disconnected.
 const output_added = tasks.Notify.new()
@@ -344,20 +344,31 @@ pub fn catch_up_to(planned: Int) {
 
 pub fn online() -> Set<Name> { shared_state.read(Switchboard, board => board.online()) }
 
-pub fn current_attendance(day_clock: DayClock) -> Attendance {
-  shared_state.read(Switchboard, board => Attendance {
-    online: board.online(),
-    hung_up: Map.of(board.hung_up.keys(), name => (name, day_clock.time_at(board.hung_up[name]))),
-    relay_started: day_clock.time_at(board.started),
+// The advisor takes these too. It's none if there's no day.
+pub fn snapshot() -> Snapshot? {
+  state = database.state()
+  day = try state.day
+  now = day.clock.time_at(Clock.now())
+  shared_state.read(Switchboard, board => Snapshot {
+    day,
+    day_number: state.day_number,
+    attendance: board.attendance(day.clock),
+    now,
+    plan: board.forecast_for(state.day_number).bookings,
+    offers: board.offers,
   })
 }
 
-pub fn last_plan(day_number: Int) -> List<Booking> {
-  shared_state.read(Switchboard, board => board.forecast_for(day_number).bookings)
+fn Board.attendance(self, day_clock: DayClock) -> Attendance {
+  Attendance {
+    online: @online(),
+    hung_up: Map.of(@hung_up.keys(), name => (name, day_clock.time_at(@hung_up[name]))),
+    relay_started: day_clock.time_at(@started),
+  }
 }
 
-pub fn take_offer(terms: Terms, now: Time) -> List<Booking>? {
-  shared_state.change(Switchboard, (board, _) => board.offers.use_up(terms, now))
+pub fn advance_offers(terms: Terms, now: Time) {
+  shared_state.change(Switchboard, (board, _) => board.offers.advance(terms, now))
 }
 
 // Tells everyone what's new for them, now that there's a new plan.
@@ -384,8 +395,6 @@ pub fn wait_for_plan(timeout: Duration) {
     shared_state.read(Switchboard, board => board.planned_revision >= wanted)
   })
 }
-
-pub fn current_offers() -> Offers { shared_state.read(Switchboard, board => board.offers) }
 
 pub fn keep_offer(offer: Offer) {
   shared_state.change(Switchboard, (board, _) => board.offers.add(offer))

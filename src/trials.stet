@@ -1,24 +1,10 @@
 // Tries a change on a copy of the day, with the relay's own planner, to see whether it works.
-import ./attendance { Attendance }
-import ./clock { Time, TimeOfDay }
-import ./conversations { Pairing }
-import ./day { Day }
-import ./forecast { gets_through, is_through }
-import ./offers { Halfway, Offer, Offers, Terms }
-import ./people { Name }
-import ./planner { Booking }
-import ./remedies { Change }
-import ./workload { Workload }
+part of turn
 
-// All that the next plan depends on.
-pub data Snapshot {
-  day: Day,
-  day_number: Int,
-  attendance: Attendance,
-  now: Time,
-  plan: List<Booking>,  // the present one
-  offers: Offers,
-}
+import ./clock { TimeOfDay }
+import ./forecast { gets_through, is_through }
+import ./offers { Halfway, Offer }
+import ./remedies { Change }
 
 pub type Verdict =
   | works(Offer)
@@ -46,20 +32,19 @@ pub fn Snapshot.try_out(self, change: Change, candidate: Name) -> Verdict {
 fn Snapshot.try_at_once(self, change: Change, candidate: Name) -> Verdict {
   claim if result is :works(offer) { @helps(offer.plan, candidate) }
 
-  day = change.made_in(@day, @now)
-  workload = Workload(day, @attendance, @now)
-  terms = Terms(day, @day_number, @now)
-  offered = @offers.plan_for(terms, @now)
+  changed = Snapshot { ..self, day: change.made_in(@day, @now) }
+  workload = changed.workload()
+  terms = changed.terms()
 
   // The next plan keeps everyone whom an offer gets through, so one that holds saves the search.
-  if offered is some(earlier) and planner.follow(workload, earlier, @plan) is some(followed) {
+  if changed.offered() is some(earlier)
+      and planner.follow(workload, earlier, @plan) is some(followed) {
     verdict =
       @judge(change, Offer { terms, plan: followed.bookings(workload), made: @now }, candidate)
     if verdict is :works(_) { return verdict }
   }
 
-  plan = planner.next_plan(workload, @plan, offered).bookings
-  @judge(change, Offer { terms, plan, made: @now }, candidate)
+  @judge(change, Offer { terms, plan: changed.next_plan(workload).bookings, made: @now }, candidate)
 }
 
 // Whether there would be room for everyone in a circle, if nobody else wanted any. It's quicker
@@ -175,23 +160,16 @@ fn Snapshot.agree(edit self, name: Name, until: TimeOfDay) {
   if @day.people[name].has_dialed_in { @attendance.online.add(name) }
 }
 
-fn Snapshot.terms(self) -> Terms { Terms(@day, @day_number, @now) }
-
-fn Snapshot.workload(self) -> Workload { Workload(@day, @attendance, @now) }
-
 fn Snapshot.replan(edit self) {
-  workload = @workload()
-  offered = @offers.use_up(@terms(), @now)
-  @plan = planner.next_plan(workload, @plan, offered).bookings
+  @plan = @next_plan(@workload()).bookings
+  @offers.advance(@terms(), @now)
 }
 
 // Returns the bookings that started.
 fn Snapshot.start_due(edit self) -> List<Booking> {
   var started = List<Booking>()
-  for booking in @plan.filter(each => each.span.start <= @now) {
-    Pairing { candidate, interviewer, .. } = booking.pairing
-    are_here = @attendance.online.has(candidate) and @attendance.online.has(interviewer)
-    if are_here and @day.start(booking.pairing, @now) { started.push(booking) }
+  for booking in with_both_online(due_by(@now, @plan), @attendance.online) {
+    if @day.start(booking.pairing, @now) { started.push(booking) }
   }
 
   started

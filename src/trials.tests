@@ -1,10 +1,10 @@
 import ./clock { Span }
-import ./samples { at, listed_day, pairing }
+import ./samples { at, listed_day, pairing, replan }
 
 fn snapshot_of(lines: Str) -> Snapshot {
   day = listed_day(lines)
   attendance = Attendance { online: Set(), relay_started: 0 }
-  plan = forecast.replan(day, attendance, at("12:55"), []).bookings
+  plan = replan(day, attendance, at("12:55"), []).bookings
   Snapshot { day, day_number: 0, attendance, now: at("12:55"), plan, offers: Offers() }
 }
 

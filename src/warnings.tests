@@ -9,7 +9,7 @@ import ./forecast { Forecast }
 import ./obstacles { Cause }
 import ./people { Name }
 import ./roles { Interview }
-import ./samples { at, dialed_day, pairing }
+import ./samples { at, dialed_day, pairing, replan }
 
 // All of these days' times are multiples of this.
 const step = 600
@@ -257,7 +257,7 @@ fn play_and_audit(seed: Int, records_per_step: Int = 0) -> List<Cause> {
       relay_started: 0,
     }
 
-    latest = forecast.replan(day, attendance, now, latest.bookings)
+    latest = replan(day, attendance, now, latest.bookings)
     here = Set.of(attendance.online.keys().filter(name => not has_left(day, name, now)))
     for candidate, outlook in latest.outlooks {
       :unlikely(obstacle, cause) = outlook else continue
