@@ -6,64 +6,19 @@ import server/scenarios {
 }
 import ./samples { at }
 import ./clock
+import ./scenes/steps {
+  Guests, anns_connections_by, ask, asks_in, catch_up, has_status, is_unlikely, join, join_until,
+  leaving_times, list_day, outlooks_in, outlooks_now, plan_rows, planned, receive, remedies_for,
+  restart, rows_in, send, send_after, sign_in_recruiter, time_until, token, wait_past, with_day,
+  with_server,
+}
 
 with scenarios
 
-const midnight_ms = 1_799_366_400_000
-const token = "a-token-for-the-tests"
-
-fn time_until(time: Str) -> Duration {
-  Duration.from_ms(midnight_ms + at(time) * 1000 - checkpoint().at)
-}
-
-// Starts the server at that time, in UTC on 2027-01-08, and runs `scenario` against it.
-fn with_server_from(time: Str, scenario: fn()) {
-  scenarios.run(main, settings: ["--listen", "127.0.0.1:8090", "RECRUITER_TOKEN={token}"], () => {
-    move_clock(time_until(time))
-    scenario()
-  })
-}
-
-fn with_server(scenario: fn()) { with_server_from("13:00", scenario) }
-
-// Sends a line on the named connection, which stays open, and returns the lines that come back.
-fn send(connection: Str, line: Str) -> List<Text> {
-  write_bytes(connection, "{line}\n", 10s).bytes().utf8_lossy().lines().map(each => copy each)
-}
-
-// Returns the lines that have arrived on a connection since it was last read.
-fn receive(connection: Str) -> List<Text> {
-  write_bytes(connection, "", 200ms).bytes().utf8_lossy().lines().map(each => copy each)
-}
-
-// Returns the reply to a request. Of a refusal, that's just the first two words.
-fn ask(connection: Str, request: Str) -> Text {
-  reply = send(connection, request)
-      .first_where(line => line.starts_with("OK") or line.starts_with("ERR"))
-    else return ""
-  if reply.starts_with("ERR") { reply.words().list()[..2].join(" ") } else { reply }
-}
-
-fn sign_in_recruiter() {
-  expect ask("recruiter", "RECRUITER {token}") == "OK recruiter"
-}
-
-// Sends the recruiter's lines, and returns the passes that they gave out.
-fn set_up(lines: Str) -> Map<Text, Text> {
-  sign_in_recruiter()
-  var passes = Map<Text, Text>()
-  for line in lines.lines() {
-    reply = ask("recruiter", line)
-    expect reply.starts_with("OK")
-    if line.words().list() is ["INTERVIEWER" | "CANDIDATE", name, ..] { passes[name] = reply[3..] }
-  }
-
-  passes
-}
-
-// Dials in on a connection that's named after the guest.
-fn join(passes: Map<Text, Text>, name: Str, leaves: Str = "17:00") {
-  expect ask(name, "JOIN {passes[name]} {leaves}") == "OK {name}"
+// Only this file can name `main`, so every scene starts it through here.
+pub fn run_relay(recruiter_token: Str, scene: fn()) {
+  settings: List<Text> = ["--listen", "127.0.0.1:8090", "RECRUITER_TOKEN={recruiter_token}"]
+  scenarios.run(main, settings: settings, scene)
 }
 
 const small_day = """
@@ -76,27 +31,27 @@ const small_day = """
   """
 
 test "the recruiter begins a day, which survives a power failure" {
-  with_server(() => {
+  with_server("13:00", () => {
     sign_in_recruiter()
     expect ask("recruiter", "DAY today +01:00 +30") == "OK 2027-01-08 opens 14:30"
 
     power_loss()
     start([])
-    expect ask("again", "RECRUITER {token}") == "OK recruiter"
+    sign_in_recruiter("again")
     expect ask("again", "DAY 2027-01-09 +01:00 13:00") == "ERR day_exists"
   })
 }
 
 test "the recruiter can sign in with a token of several words" {
   phrase = "correct horse battery staple"
-  scenarios.run(main, settings: ["--listen", "127.0.0.1:8090", "RECRUITER_TOKEN={phrase}"], () => {
+  run_relay(phrase, () => {
     expect ask("recruiter", "RECRUITER {phrase}") == "OK recruiter"
     expect ask("stranger", "RECRUITER correct") == "ERR denied"
   })
 }
 
 test "a stranger is disconnected, and the lines that follow aren't run" {
-  with_server(() => {
+  with_server("13:00", () => {
     greeting = each("RECRUITER wrong", "JOIN {token} 17:00", "DAY today +00:00 now", "")
     reply = write_bytes("stranger", "{greeting}\nDAY today +00:00 now\n", 1s)
     expect reply.bytes().starts_with("ERR ") and reply.is_closed()
@@ -107,7 +62,7 @@ test "a stranger is disconnected, and the lines that follow aren't run" {
 }
 
 test "a typing mistake doesn't disconnect someone who has signed in" {
-  with_server(() => {
+  with_server("13:00", () => {
     sign_in_recruiter()
     expect ask("recruiter", "DYA") == "ERR unknown_command"
     expect ask("recruiter", "DAY today") == "ERR bad_arguments"
@@ -118,7 +73,7 @@ test "a typing mistake doesn't disconnect someone who has signed in" {
 }
 
 test "a shutdown doesn't wait for an idle client" {
-  with_server(() => {
+  with_server("13:00", () => {
     sign_in_recruiter()
     since = checkpoint()
     send_sigterm()
@@ -128,11 +83,10 @@ test "a shutdown doesn't wait for an idle client" {
 }
 
 test "a guest dials in with a leaving time, which only they can change" {
-  with_server(() => {
-    passes = set_up(small_day)
+  with_day(small_day, "13:00", guests => {
     expect ask("recruiter", "EXPECT cara 14:00 18:00") == "OK"
-    expect ask("early", "JOIN {passes["cara"]} 12:59") == "ERR past"
-    join(passes, "cara")
+    expect ask("early", "JOIN {guests["cara"].pass} 12:59") == "ERR past"
+    join(guests, ["cara"])
     expect ask("recruiter", "EXPECT cara 14:00 19:00") == "ERR dialed_in"
     expect ask("cara", "LEAVING +90") == "OK"
     expect ask("cara", "BREAK 14:00 10") == "OK"
@@ -140,51 +94,52 @@ test "a guest dials in with a leaving time, which only they can change" {
 }
 
 test "an interviewer's estimate doesn't move the candidate's leaving time" {
-  with_server_from("12:50", () => {
-    passes =
-      set_up(small_day.replace("code 45", "code 60").replace("dev 13:00 17:00", "dev 13:00 13:45"))
-    wait(time_until("12:55"))
-    for name in ["ann", "bob"] { join(passes, name) }
-    join(passes, "cara", "13:45")
-    wait(time_until("13:10"))
-    expect ask("ann", "UNTIL cara 15:00") == "OK"
-    wait(time_until("13:30"))
-    expect ask("ann", "DONE cara") == "OK"
+  with_day(
+    small_day.replace("code 45", "code 60").replace("dev 13:00 17:00", "dev 13:00 13:45"),
+    "12:50",
+    guests => {
+      wait(time_until("12:55"))
+      join(guests, ["ann", "bob"])
+      join_until(guests, "cara", "13:45")
+      wait(time_until("13:10"))
+      expect ask("ann", "UNTIL cara 15:00") == "OK"
+      wait(time_until("13:30"))
+      expect ask("ann", "DONE cara") == "OK"
 
-    wait(time_until("13:40"))
-    expect has_status("recruiter", "PERSON cara online leaves 13:45 WAITING")
-    expect outlooks_now() == ["UNLIKELY cara code no_time"]
-    wait(time_until("17:00"))
-    expect receive("bob").filter(line => line.contains("CONNECTED")) == []
-  })
+      wait(time_until("13:40"))
+      expect has_status("recruiter", "PERSON cara online leaves 13:45 WAITING")
+      expect outlooks_now() == ["UNLIKELY cara code no_time"]
+      wait(time_until("17:00"))
+      expect receive("bob").filter(line => line.contains("CONNECTED")) == []
+    },
+  )
 }
 
 test "a guest can't give the recruiter's orders" {
-  with_server(() => {
-    join(set_up(small_day), "cara")
+  with_day(small_day, "13:00", guests => {
+    join(guests, ["cara"])
     expect ask("cara", each("CLOSE", "PASS ann", "ALLOW dev code ann")) == "ERR unknown_command"
     expect ask("cara", "BREAK ann 14:00 10") == "ERR bad_arguments"
   })
 }
 
 test "a pass stops working once it's replaced or its day is closed" {
-  with_server(() => {
-    passes = set_up(small_day)
-    join(passes, "cara")
+  with_day(small_day, "13:00", guests => {
+    join(guests, ["cara"])
     new_pass = ask("recruiter", "PASS cara")[3..]
     expect receive("cara") == ["* BYE your pass is no longer valid"]
-    expect ask("old", "JOIN {passes["cara"]} 17:00") == "ERR denied"
+    expect ask("old", "JOIN {guests["cara"].pass} 17:00") == "ERR denied"
     expect ask("new", "JOIN {new_pass} 17:00") == "OK cara"
 
     expect ask("recruiter", "CLOSE") == "OK"
-    for line in small_day.lines() { expect ask("recruiter", line).starts_with("OK") }
+    _ = list_day(small_day)
     expect ask("next-day", "JOIN {new_pass} 17:00") == "ERR denied"
   })
 }
 
 test "the recruiter hears of people as they come, take a break and go" {
-  with_server(() => {
-    join(set_up(small_day), "cara", "16:00")
+  with_day(small_day, "13:00", guests => {
+    join_until(guests, "cara", "16:00")
     expect receive("recruiter").has("* PERSON cara online leaves 16:00 WAITING")
     expect send("cara", "BREAK now 10").has("* BREAK until 13:10")
     expect receive("recruiter").has("* PERSON cara online leaves 16:00 BREAK until 13:10")
@@ -196,24 +151,17 @@ test "the recruiter hears of people as they come, take a break and go" {
 }
 
 test "dialing in again takes over from the earlier connection" {
-  with_server(() => {
-    passes = set_up(small_day)
-    join(passes, "cara")
-    expect send("phone", "JOIN {passes["cara"]} 17:00").starts_with(["OK cara", "* WAITING"])
+  with_day(small_day, "13:00", guests => {
+    join(guests, ["cara"])
+    expect send("phone", "JOIN {guests["cara"].pass} 17:00").starts_with(["OK cara", "* WAITING"])
     expect receive("cara") == ["* BYE you have dialed in somewhere else"]
     expect send("recruiter", "STATUS").has("- PERSON cara online leaves 17:00 WAITING")
   })
 }
 
-fn join_all(passes: Map<Text, Text>) {
-  for name in passes.keys() { join(passes, name) }
-}
-
-fn has_status(connection: Str, notice: Str) -> Bool { send(connection, "STATUS").has("- {notice}") }
-
 test "a candidate is passed from one interview to the next, after their rest" {
-  with_server(() => {
-    join_all(set_up(small_day))
+  with_day(small_day, "13:00", guests => {
+    join(guests, guests.keys())
     expect receive("ann").has("* CONNECTED cara screen until 13:30")
     expect receive("bob").has("* NEXT cara code about 13:35")
 
@@ -238,20 +186,18 @@ test "a candidate is passed from one interview to the next, after their rest" {
 }
 
 test "an interview that fits exactly is started, though the relay wakes a moment late" {
-  with_server(() => {
-    passes = set_up("{small_day}\nBREAK ann 13:01 9")
-    join(passes, "ann", "13:40")
-    join(passes, "cara")
+  with_day("{small_day}\nBREAK ann 13:01 9", "13:00", guests => {
+    join_until(guests, "ann", "13:40")
+    join(guests, ["cara"])
     wait(time_until("13:11"))
     expect receive("cara").has("* CONNECTED ann screen until 13:40")
   })
 }
 
 test "the recruiter is warned during an overrun, and the break after it stays whole" {
-  with_server(() => {
-    passes = set_up("{small_day}\nBREAK cara 13:31 15")
-    for name in ["ann", "bob"] { join(passes, name) }
-    join(passes, "cara", "14:43")
+  with_day("{small_day}\nBREAK cara 13:31 15", "13:00", guests => {
+    join(guests, ["ann", "bob"])
+    join_until(guests, "cara", "14:43")
     expect has_status("recruiter", "ON_TRACK cara")
 
     wait(time_until("13:39"))
@@ -268,10 +214,9 @@ test "the recruiter is warned during an overrun, and the break after it stays wh
 }
 
 test "a candidate who's still talking at their leaving time isn't called absent" {
-  with_server(() => {
-    passes = set_up(small_day)
-    for name in ["ann", "bob"] { join(passes, name) }
-    join(passes, "cara", "13:35")
+  with_day(small_day, "13:00", guests => {
+    join(guests, ["ann", "bob"])
+    join_until(guests, "cara", "13:35")
     wait(time_until("13:36"))
     expect has_status("recruiter", "PERSON cara online leaves 13:35 OVERRUN ann screen since 13:30")
     expect outlooks_now() == ["UNLIKELY cara code no_time"]
@@ -282,8 +227,8 @@ test "a candidate who's still talking at their leaving time isn't called absent"
 }
 
 test "an aborted interview goes to somebody new, once the recruiter allows one" {
-  with_server(() => {
-    join_all(set_up("{small_day}\nINTERVIEWER cyd 13:00 17:00"))
+  with_day("{small_day}\nINTERVIEWER cyd 13:00 17:00", "13:00", guests => {
+    join(guests, guests.keys())
     expect ask("ann", "ABORT cara") == "OK"
     expect receive("recruiter")
       .any(line => line.starts_with("* UNLIKELY cara screen no_interviewer"))
@@ -295,50 +240,48 @@ test "an aborted interview goes to somebody new, once the recruiter allows one" 
 }
 
 test "nobody is connected to someone who has hung up" {
-  with_server(() => {
-    passes = set_up(small_day)
-    join(passes, "ann")
+  with_day(small_day, "13:00", guests => {
+    join(guests, ["ann"])
     close("ann")
-    join(passes, "cara")
+    join(guests, ["cara"])
     wait(16m)
     expect has_status("cara", "WAITING")
     expect receive("recruiter")
       .any(line => line.starts_with("* UNLIKELY cara screen interviewers_absent"))
 
-    join(passes, "ann")
+    join(guests, ["ann"])
     expect receive("cara").has("* CONNECTED ann screen until 13:46")
   })
 }
 
 test "someone who came early keeps their place while they hang up for a rest" {
-  with_server(() => {
-    passes = set_up("""
-      DAY today +00:00 13:00
-      INTERVIEWER ann 13:00 17:00
-      INTERVIEWER founder 13:00 17:00
-      INTERVIEW dev screen 20 BY ann
-      INTERVIEW dev vision 30 BY founder AFTER screen
-      INTERVIEW ops intro 45 BY founder
-      CANDIDATE cara dev 15:00 17:00
-      CANDIDATE dan ops 13:00 17:00
-      """)
-    join(passes, "cara", "14:00")
-    for name in ["ann", "founder", "dan"] { join(passes, name) }
+  lines = """
+    DAY today +00:00 13:00
+    INTERVIEWER ann 13:00 17:00
+    INTERVIEWER founder 13:00 17:00
+    INTERVIEW dev screen 20 BY ann
+    INTERVIEW dev vision 30 BY founder AFTER screen
+    INTERVIEW ops intro 45 BY founder
+    CANDIDATE cara dev 15:00 17:00
+    CANDIDATE dan ops 13:00 17:00
+    """
+  with_day(lines, "13:00", guests => {
+    join_until(guests, "cara", "14:00")
+    join(guests, ["ann", "founder", "dan"])
     wait(time_until("13:20"))
     expect ask("ann", "DONE cara") == "OK"
 
     close("cara")
     wait(time_until("13:24"))
-    join(passes, "cara", "14:00")
+    join_until(guests, "cara", "14:00")
     wait(time_until("13:26"))
     expect receive("cara").has("* CONNECTED founder vision until 13:55")
   })
 }
 
 test "when several dial in at once, the interviewer gets exactly one of them" {
-  with_server(() => {
-    passes = set_up("{small_day}\nCANDIDATE dan dev 13:00 17:00")
-    simulate(only: [], () => { _ = tasks.map(passes.keys(), name => join(passes, name)) })
+  with_day("{small_day}\nCANDIDATE dan dev 13:00 17:00", "13:00", guests => {
+    simulate(only: [], () => { _ = tasks.map(guests.keys(), name => join(guests, [name])) })
     expect send("recruiter", "STATUS")
         .count(line => line.starts_with("- ") and line.contains("CONNECTED"))
       == 2
@@ -346,8 +289,8 @@ test "when several dial in at once, the interviewer gets exactly one of them" {
 }
 
 test "when two people end a conversation at once, only one of them does" {
-  with_server(() => {
-    join_all(set_up(small_day))
+  with_day(small_day, "13:00", guests => {
+    join(guests, guests.keys())
     (done, aborted) = simulate(
       only: [],
       () => tasks.all(() => ask("ann", "DONE cara"), () => ask("recruiter", "ABORT cara ann")),
@@ -362,12 +305,11 @@ test "when two people end a conversation at once, only one of them does" {
 
 // This runs many times, with a crash, a power loss or a bad disk at each write and sync in turn.
 test "whatever fails, a conversation isn't forgotten, and nor is an ending that was confirmed" {
-  with_server(() => {
-    passes = set_up(small_day)
-    join_all(passes)
+  with_day(small_day, "13:00", guests => {
+    join(guests, guests.keys())
     reply = simulate(() => ask("ann", "DONE cara"))
 
-    expect ask("after", "RECRUITER {token}") == "OK recruiter"
+    sign_in_recruiter("after")
     status = send("after", "STATUS")
     has_ended = status.any(line => line.starts_with("- ENDED cara ann screen done"))
     is_going_on = status.any(line => line.ends_with("CONNECTED ann screen until 13:30"))
@@ -377,11 +319,11 @@ test "whatever fails, a conversation isn't forgotten, and nor is an ending that 
 }
 
 test "whatever fails, no break is forgotten that was confirmed, and the roles are kept" {
-  with_server(() => {
-    join(set_up("{small_day}\nBREAK cara 15:00 20"), "cara")
+  with_day("{small_day}\nBREAK cara 15:00 20", "13:00", guests => {
+    join(guests, ["cara"])
     reply = simulate(() => ask("cara", "BREAK 16:00 15"))
 
-    expect ask("after", "RECRUITER {token}") == "OK recruiter"
+    sign_in_recruiter("after")
     plan = send("after", "PLAN")
     expect plan.has("- 15:00 15:20 BREAK cara")
     expect plan.has("- 16:00 16:15 BREAK cara") or reply != "OK"
@@ -393,10 +335,9 @@ test "whatever fails, no break is forgotten that was confirmed, and the roles ar
 }
 
 test "what's said reaches the partner, and nobody else" {
-  with_server(() => {
-    passes = set_up(small_day)
-    join_all(passes)
-    for name in ["recruiter", "ann", "bob", "cara"] { _ = receive(name) }
+  with_day(small_day, "13:00", guests => {
+    join(guests, guests.keys())
+    catch_up(guests)
 
     expect ask("ann", "say  Cara  Hello,  Cara! Ça va?") == "OK"
     expect receive("cara") == ["* FROM ann Hello,  Cara! Ça va?"]
@@ -412,8 +353,8 @@ test "what's said reaches the partner, and nobody else" {
 }
 
 test "speech can't pass for a notice" {
-  with_server(() => {
-    join_all(set_up(small_day))
+  with_day(small_day, "13:00", guests => {
+    join(guests, guests.keys())
     expect ask("cara", "SAY ann a{each("\r", "\u{1b}[2K", "\u{85}")}* FINISHED") == "ERR bad_text"
     expect write_bytes("cara", concat(["SAY ann ", [255, 10]]), 1s)
       .bytes()
@@ -422,25 +363,25 @@ test "speech can't pass for a notice" {
 }
 
 test "a conversation carries on after a dropped call, or a restart" {
-  with_server(() => {
-    passes = set_up(small_day)
-    join_all(passes)
+  with_day(small_day, "13:00", guests => {
+    join(guests, guests.keys())
     close("cara")
     expect receive("ann").has("* PARTNER cara offline")
     expect ask("ann", "SAY cara Hello?") == "ERR not_heard"
 
     power_loss()
     start([])
-    expect send("cara-2", "JOIN {passes["cara"]} 17:00").has("* CONNECTED ann screen until 13:30")
-    expect ask("ann-2", "JOIN {passes["ann"]} 17:00") == "OK ann"
+    expect send("cara-2", "JOIN {guests["cara"].pass} 17:00")
+      .has("* CONNECTED ann screen until 13:30")
+    expect ask("ann-2", "JOIN {guests["ann"].pass} 17:00") == "OK ann"
     expect ask("ann-2", "SAY cara Hello?") == "OK"
     expect receive("cara-2") == ["* PARTNER ann online", "* FROM ann Hello?"]
   })
 }
 
 test "a flood is refused, and doesn't disconnect a partner who reads slowly" {
-  with_server(() => {
-    join_all(set_up(small_day))
+  with_day(small_day, "13:00", guests => {
+    join(guests, guests.keys())
     replies = send("cara", List.filled(300, "SAY ann {"x".repeat(4_000)}").join("\n"))
     expect replies.has("OK") and replies.last()?.starts_with("ERR not_heard") == true
     expect has_status("cara", "PARTNER ann online")
@@ -448,9 +389,8 @@ test "a flood is refused, and doesn't disconnect a partner who reads slowly" {
 }
 
 test "an interviewer's estimate moves the plan, and warns the recruiter before the overrun" {
-  with_server(() => {
-    passes = set_up("{small_day}\nBREAK ann 13:40 15")
-    join_all(passes)
+  with_day("{small_day}\nBREAK ann 13:40 15", "13:00", guests => {
+    join(guests, guests.keys())
     expect ask("cara", "LEAVING 14:30") == "OK"
     expect send("recruiter", "PLAN")
       .ends_with(["- 13:35 14:20 INTERVIEW cara bob code", "- 13:40 13:55 BREAK ann", "OK"])
@@ -466,112 +406,83 @@ test "an interviewer's estimate moves the plan, and warns the recruiter before t
   })
 }
 
-// Lists a day for tomorrow, so that nobody is late for it.
-fn set_up_tomorrow(lines: Str) { _ = set_up("DAY 2027-01-09 +00:00 13:00\n{lines}") }
-
-// The outlooks among the notices ("*") or a listing's rows ("-"), without their explanations.
-fn outlooks_in(lines: [Text], mark: Str) -> List<Text> {
-  lines
-    .filter(line => line.starts_with(mark))
-    .filter_map(line => {
-      words = line.words().list()
-      match words[1] {
-        "ON_TRACK" => words[1..3].join(" ")
-        "TIGHT" => words[1..4].join(" ")
-        "UNLIKELY" => words[1..5].join(" ")
-        else => none
-      }
-    })
-    .sorted()
-}
-
-fn outlooks_after(order: Str) -> List<Text> { outlooks_in(send("recruiter", order), "*") }
-
-fn outlooks_now() -> List<Text> { outlooks_in(send("recruiter", "STATUS"), "-") }
-
-// Each interview in the plan, after its candidate's name.
-fn planned() -> List<Text> {
-  send("recruiter", "PLAN")
-    .filter_map(line => {
-      ["-", _, _, "INTERVIEW", candidate, _, interview] = line.words().list() else return none
-      "{candidate} {interview}"
-    })
-    .sorted()
-}
-
 test "of two interviews that don't both fit, the warning names the one that the plan leaves out" {
-  with_server(() => {
-    cara = "CANDIDATE cara dev 13:00 14:30"
-    dan = "CANDIDATE dan dev 13:00 14:40"
-    set_up_tomorrow("""
-      INTERVIEWER ann 13:00 17:00
-      INTERVIEWER founder 13:00 17:00
-      INTERVIEW dev code 60 BY ann
-      INTERVIEW dev values 30 BY founder
-      {each("{cara}\n{dan}", "{dan}\n{cara}")}
-      """)
+  cara = "CANDIDATE cara dev 13:00 14:30"
+  dan = "CANDIDATE dan dev 13:00 14:40"
+  lines = """
+    DAY 2027-01-09 +00:00 13:00
+    INTERVIEWER ann 13:00 17:00
+    INTERVIEWER founder 13:00 17:00
+    INTERVIEW dev code 60 BY ann
+    INTERVIEW dev values 30 BY founder
+    {each("{cara}\n{dan}", "{dan}\n{cara}")}
+    """
+  with_day(lines, "13:00", _ => {
     expect planned() == ["cara values", "dan code", "dan values"]
     expect outlooks_now().has("UNLIKELY cara code no_time")
-    expect outlooks_after("EXPECT cara 13:00 17:00").has("ON_TRACK cara")
+    expect outlooks_in(send("recruiter", "EXPECT cara 13:00 17:00")).has("ON_TRACK cara")
   })
 }
 
 test "finding somebody for the interview that the warning names gets the candidate through" {
-  with_server(() => {
-    set_up_tomorrow("""
-      INTERVIEWER ann 13:00 14:00
-      INTERVIEW dev code 40 BY ann
-      INTERVIEW dev chat 20 BY ann
-      INTERVIEW ops intro 30 BY ann
-      CANDIDATE cara dev 13:00 17:00
-      """)
-    expect outlooks_after("CANDIDATE dan ops 13:00 17:00")
+  lines = """
+    DAY 2027-01-09 +00:00 13:00
+    INTERVIEWER ann 13:00 14:00
+    INTERVIEW dev code 40 BY ann
+    INTERVIEW dev chat 20 BY ann
+    INTERVIEW ops intro 30 BY ann
+    CANDIDATE cara dev 13:00 17:00
+    """
+  with_day(lines, "13:00", _ => {
+    expect outlooks_in(send("recruiter", "CANDIDATE dan ops 13:00 17:00"))
       == ["ON_TRACK dan", "UNLIKELY cara code no_interviewer"]
     expect planned() == ["cara chat", "dan intro"]
     expect outlooks_now() == ["ON_TRACK dan", "UNLIKELY cara code no_interviewer"]
 
-    expect outlooks_after("INTERVIEWER bob 13:00 17:00") == []
-    expect outlooks_after("ALLOW dev code bob").all(line => not line.starts_with("UNLIKELY"))
+    expect outlooks_in(send("recruiter", "INTERVIEWER bob 13:00 17:00")) == []
+    expect outlooks_in(send("recruiter", "ALLOW dev code bob"))
+      .all(line => not line.starts_with("UNLIKELY"))
     expect planned() == ["cara chat", "cara code", "dan intro"]
     expect outlooks_now().all(line => not line.starts_with("UNLIKELY"))
   })
 }
 
 test "the interviewers are called busy if the candidate could finish alone" {
-  with_server(() => {
-    set_up_tomorrow("""
-      INTERVIEWER ann 13:00 14:00
-      INTERVIEW dev code 40 BY ann
-      CANDIDATE cara dev 13:00 17:00
-      CANDIDATE dan dev 13:00 17:00
-      """)
+  lines = """
+    DAY 2027-01-09 +00:00 13:00
+    INTERVIEWER ann 13:00 14:00
+    INTERVIEW dev code 40 BY ann
+    CANDIDATE cara dev 13:00 17:00
+    CANDIDATE dan dev 13:00 17:00
+    """
+  with_day(lines, "13:00", _ => {
     expect outlooks_now() == ["ON_TRACK cara", "UNLIKELY dan code interviewers_busy"]
   })
 }
 
 test "an interview can be planned between someone's arrival and their first break" {
-  with_server(() => {
-    set_up_tomorrow("""
-      INTERVIEWER founder 13:00 14:00
-      BREAK founder 13:14 46
-      INTERVIEW dev hello 10 BY founder
-      CANDIDATE cara dev 13:00 17:00
-      """)
-    expect outlooks_now() == ["ON_TRACK cara"]
-  })
+  lines = """
+    DAY 2027-01-09 +00:00 13:00
+    INTERVIEWER founder 13:00 14:00
+    BREAK founder 13:14 46
+    INTERVIEW dev hello 10 BY founder
+    CANDIDATE cara dev 13:00 17:00
+    """
+  with_day(lines, "13:00", _ => { expect outlooks_now() == ["ON_TRACK cara"] })
 }
 
 test "an interview that can't be had anyway is named ahead of a prerequisite that's crowded out" {
-  with_server(() => {
-    set_up_tomorrow("""
-      INTERVIEWER ann 13:00 13:30
-      INTERVIEWER founder 13:00 13:50
-      INTERVIEW dev screen 30 BY ann
-      INTERVIEW dev vision 30 BY founder AFTER screen
-      INTERVIEW ops intro 30 BY ann
-      CANDIDATE cara dev 13:00 17:00
-      CANDIDATE dan ops 13:00 17:00
-      """)
+  lines = """
+    DAY 2027-01-09 +00:00 13:00
+    INTERVIEWER ann 13:00 13:30
+    INTERVIEWER founder 13:00 13:50
+    INTERVIEW dev screen 30 BY ann
+    INTERVIEW dev vision 30 BY founder AFTER screen
+    INTERVIEW ops intro 30 BY ann
+    CANDIDATE cara dev 13:00 17:00
+    CANDIDATE dan ops 13:00 17:00
+    """
+  with_day(lines, "13:00", _ => {
     expect planned() == ["dan intro"]
     expect outlooks_now().has("UNLIKELY cara vision no_time")
   })
@@ -580,15 +491,8 @@ test "an interview that can't be had anyway is named ahead of a prerequisite tha
 // The recruiter ends each conversation at the first look after its planned end, so most run over.
 test "eight candidates get through a whole afternoon" {
   set_time_limit(120s)
-  with_server(() => {
-    passes = set_up("DAY today +00:00 13:05\n{samples.startup}")
-    for line in samples.startup.lines() {
-      words = line.words().list()
-      if words is ["INTERVIEWER" | "CANDIDATE", name, ..] {
-        join(passes, name, words[words.size - 1])
-      }
-    }
-
+  with_day("DAY today +00:00 13:05\n{samples.startup}", "13:00", guests => {
+    join(guests, guests.keys())
     while time_until("18:00") > 0s {
       wait(3m)
       for line in send("recruiter", "STATUS") {
@@ -616,15 +520,15 @@ fn watch_until_connected() -> List<Text> {
 
 // On a slow disk, the recruiter's changes are saved together with the start of the conversation.
 test "a warning doesn't outlive the start of its obstacle" {
-  with_server(() => {
-    passes = set_up(small_day)
-    for name in ["cara", "bob"] { join(passes, name) }
+  with_day(small_day, "13:00", guests => {
+    join(guests, ["cara", "bob"])
     wait(16m)
     expect outlooks_now() == ["UNLIKELY cara screen interviewers_absent"]
 
     scenarios.set_disk_fault(:slow(20ms))
     simulate(only: [], () => {
-      (heard, _) = tasks.all(watch_until_connected, () => send("ann", "JOIN {passes["ann"]} 17:00"))
+      (heard, _) =
+        tasks.all(watch_until_connected, () => send("ann", "JOIN {guests["ann"].pass} 17:00"))
 
       wait(1s)
       rows = (heard + receive("recruiter")).filter(line => not line.starts_with("*"))
@@ -635,17 +539,11 @@ test "a warning doesn't outlive the start of its obstacle" {
   })
 }
 
-fn send_after(delay: Duration, connection: Str, lines: Str) -> List<Text> {
-  _ = tasks.sleep(delay)
-  send(connection, lines)
-}
-
 // On a slow disk, the next day can begin while the relay is still acting on its plan for the last.
 test "the plan for a day that has been closed isn't shown in the next" {
-  with_server(() => {
-    passes = set_up(small_day)
-    join(passes, "ann")
-    expect ask("other", "RECRUITER {token}") == "OK recruiter"
+  with_day(small_day, "13:00", guests => {
+    join(guests, ["ann"])
+    sign_in_recruiter("other")
 
     next_day = "DAY today +00:00 13:00\nSTATUS\nPLAN"
     delay = each(10ms, 21ms)
@@ -653,7 +551,7 @@ test "the plan for a day that has been closed isn't shown in the next" {
     (_, by_recruiter, by_other) = simulate(
       only: [],
       () => tasks.all(
-        () => send("cara", "JOIN {passes["cara"]} 17:00"),
+        () => send("cara", "JOIN {guests["cara"].pass} 17:00"),
         () => send_after(10ms, "recruiter", "CLOSE\n{next_day}"),
         () => send_after(delay, "other", next_day),
       ),
@@ -669,11 +567,11 @@ test "the plan for a day that has been closed isn't shown in the next" {
 }
 
 test "the day after one that was closed gets its own plan and warnings" {
-  with_server(() => {
-    _ = set_up(small_day)
+  with_day(small_day, "13:00", _ => {
     expect ask("recruiter", "CLOSE") == "OK"
-    for line in small_day.lines() { expect ask("recruiter", line).starts_with("OK") }
-    expect outlooks_after("EXPECT cara 13:00 14:00") == ["UNLIKELY cara code no_time"]
+    _ = list_day(small_day)
+    expect outlooks_in(send("recruiter", "EXPECT cara 13:00 14:00"))
+      == ["UNLIKELY cara code no_time"]
     expect planned() == ["cara screen"]
   })
 }
@@ -689,108 +587,99 @@ const room_for_one = """
   CANDIDATE dan ops 13:00 16:00
   """
 
-// Lists the day at 12:50. Dan dials in at 12:55, and so does Ann if she has a leaving time here.
-fn with_dan_waiting(lines: Str, ann_leaves: Str?, scenario: fn(Map<Text, Text>)) {
-  with_server_from("12:50", () => {
-    passes = set_up(lines)
-    wait(time_until("12:55"))
-    if ann_leaves is some(leaves) { join(passes, "ann", leaves) }
-    join(passes, "dan", "16:00")
-    scenario(passes)
-  })
-}
-
-// Waits until a moment after that time, and returns the conversations that Ann has been put in.
-fn connections_by(time: Str) -> List<Text> {
-  wait(time_until(time) + 2s)
-  receive("ann").filter_map(line => copy (try line.strip_prefix("* CONNECTED ")))
-}
-
 test "a candidate who never comes gives way after 2 minutes" {
-  with_dan_waiting(room_for_one, "13:50", _ => {
+  with_day(room_for_one, "12:50", guests => {
+    join(guests, ["ann", "dan"])
     expect planned() == ["cara code"]
-    expect connections_by("13:01") == []
+    expect anns_connections_by("13:01") == []
     wait(time_until("13:02") - 1s)
-    expect outlooks_in(receive("recruiter"), "*") == [] and planned() == ["cara code"]
-    expect connections_by("13:02") == ["dan intro until 13:47"]
+    expect outlooks_in(receive("recruiter")) == [] and planned() == ["cara code"]
+    expect anns_connections_by("13:02") == ["dan intro until 13:47"]
     expect receive("recruiter").any(line => line.starts_with("* UNLIKELY cara code "))
   })
 }
 
 test "a candidate who's a minute late keeps their place" {
-  with_dan_waiting(room_for_one, "13:50", passes => {
-    expect connections_by("13:01") == []
-    join(passes, "cara", "16:00")
-    expect connections_by("13:02") == ["cara code until 13:31"]
+  with_day(room_for_one, "12:50", guests => {
+    join(guests, ["ann", "dan"])
+    expect anns_connections_by("13:01") == []
+    join(guests, ["cara"])
+    expect anns_connections_by("13:02") == ["cara code until 13:31"]
   })
 }
 
 test "a candidate who has dialed in once keeps their place while they're cut off" {
-  with_dan_waiting(room_for_one, "13:50", passes => {
+  with_day(room_for_one, "12:50", guests => {
+    join(guests, ["ann", "dan"])
     wait(time_until("12:58"))
-    join(passes, "cara", "16:00")
+    join(guests, ["cara"])
     wait(time_until("12:59"))
     close("cara")
-    expect connections_by("13:04") == []
-    join(passes, "cara", "16:00")
-    expect connections_by("13:05") == ["cara code until 13:34"]
+    expect anns_connections_by("13:04") == []
+    join(guests, ["cara"])
+    expect anns_connections_by("13:05") == ["cara code until 13:34"]
   })
 }
 
 test "a candidate keeps their place if the recruiter expects them later" {
-  with_dan_waiting(room_for_one, "13:50", passes => {
+  with_day(room_for_one, "12:50", guests => {
+    join(guests, ["ann", "dan"])
     wait(time_until("13:01"))
     expect ask("recruiter", "EXPECT cara 13:10 16:00") == "OK"
-    expect connections_by("13:10") == []
-    join(passes, "cara", "16:00")
-    expect connections_by("13:11") == ["cara code until 13:40"]
+    expect anns_connections_by("13:10") == []
+    join(guests, ["cara"])
+    expect anns_connections_by("13:11") == ["cara code until 13:40"]
   })
 }
 
 test "coming later, or being expected later, doesn't win a place back" {
-  with_dan_waiting(room_for_one.replace("13:00 13:50", "13:10 14:00"), none, passes => {
+  with_day(room_for_one.replace("13:00 13:50", "13:10 14:00"), "12:50", guests => {
+    join(guests, ["dan"])
     wait(time_until("13:02") - 1s)
     expect planned() == ["cara code"]
     wait(3s)
-    expect outlooks_in(receive("recruiter"), "*").has("UNLIKELY cara code interviewers_busy")
+    expect outlooks_in(receive("recruiter")).has("UNLIKELY cara code interviewers_busy")
     expect planned() == ["dan intro"]
 
     wait(time_until("13:05"))
     if each(true, false) {
-      join(passes, "cara", "16:00")
+      join(guests, ["cara"])
     } else {
       expect ask("recruiter", "EXPECT cara 13:10 16:00") == "OK"
     }
 
     wait(time_until("13:10"))
     expect planned() == ["dan intro"]
-    expect send("ann", "JOIN {passes["ann"]} 14:00").has("* CONNECTED dan intro until 13:55")
+    expect send("ann", "JOIN {guests["ann"].pass} 14:00").has("* CONNECTED dan intro until 13:55")
   })
 }
 
 test "two overdue candidates are waited for while both could finish" {
   lines = "{room_for_one.replace("code 30", "code 20")}\nCANDIDATE eve dev 13:00 16:00"
-  with_dan_waiting(lines, "13:50", _ => {
-    expect connections_by("13:02") == []
+  with_day(lines, "12:50", guests => {
+    join(guests, ["ann", "dan"])
+    expect anns_connections_by("13:02") == []
     expect planned() == ["cara code", "eve code"]
-    expect connections_by("13:04") is ["dan intro until 13:48" | "dan intro until 13:49"]
+    expect anns_connections_by("13:04") is ["dan intro until 13:48" | "dan intro until 13:49"]
   })
 }
 
 test "an overdue candidate keeps a place that costs nobody their finish" {
   lines = room_for_one.replace("13:50", "17:00").replace("dev 13:00 16:00", "dev 13:00 13:40")
-  with_dan_waiting(lines, "17:00", passes => {
-    expect connections_by("13:05") == []
-    join(passes, "cara", "13:40")
-    expect connections_by("13:35") == ["cara code until 13:35"]
+  with_day(lines, "12:50", guests => {
+    join(guests, ["ann", "dan"])
+    expect anns_connections_by("13:05") == []
+    join(guests, ["cara"])
+    expect anns_connections_by("13:35") == ["cara code until 13:35"]
     expect ask("ann", "DONE cara") == "OK"
-    expect connections_by("13:40") == ["dan intro until 14:25"]
+    expect anns_connections_by("13:40") == ["dan intro until 14:25"]
     expect receive("recruiter").filter(line => line.contains("UNLIKELY")) == []
   })
 }
 
 test "someone who becomes overdue partway through a minute gives way within a minute" {
-  with_dan_waiting(room_for_one, "13:50", _ => {
+  with_day(room_for_one, "12:50", guests => {
+    join(guests, ["ann", "dan"])
     wait(time_until("13:00") + each(1s, 30s, 58s))
     expect ask("recruiter", "EXPECT cara now 16:00") == "OK"
     wait(2m - 2s)
@@ -812,34 +701,11 @@ const day_a = """
   CANDIDATE cara dev 13:00 16:00
   """
 
-fn with_listed(lines: Str, scenario: fn(Map<Text, Text>)) {
-  with_server_from("12:50", () => scenario(set_up(lines)))
-}
-
-// Everyone dials in with the leaving time that the recruiter is shown, and all catch up.
-fn join_as_listed(passes: Map<Text, Text>) {
-  for name, leaves in leaving_times() { join(passes, name, leaves) }
-  for name in passes.keys() + ["recruiter"] { _ = receive(name) }
-}
-
-fn asks_in(lines: [Text]) -> List<Text> { lines.filter(line => line.contains("ASKED")) }
-
-fn is_unlikely(candidate: Str) -> Bool {
-  outlooks_now().any(line => line.starts_with("UNLIKELY {candidate} "))
-}
-
-// After this, only the recruiter is connected.
-fn restart(guests: [Text]) {
-  power_loss()
-  for name in guests + ["recruiter"] { close(name) }
-  start([])
-  sign_in_recruiter()
-}
-
 test "an ask is open until the person gives that time, and nobody else hears of it" {
-  with_listed(day_a, passes => {
+  with_day(day_a, "12:50", guests => {
     expect ask("recruiter", "ASK founder 14:10") == "ERR not_dialed_in"
-    join_as_listed(passes)
+    join(guests, guests.keys())
+    catch_up(guests)
     expect ask("recruiter", "ASK zed 14:10") == "ERR no_such_person"
     expect ask("recruiter", "ASK founder 12:49") == "ERR past"
     expect ask("recruiter", "ASK founder 14:00") == "ERR not_later"
@@ -866,30 +732,32 @@ test "an ask is open until the person gives that time, and nobody else hears of 
 }
 
 test "asks and answers survive a restart, a new ask replaces the last, and CLOSE erases them" {
-  with_listed(day_a, passes => {
-    join_as_listed(passes)
+  with_day(day_a, "12:50", guests => {
+    join(guests, guests.keys())
+    catch_up(guests)
     close("founder")
     expect ask("recruiter", "ASK founder 14:10") == "OK"
     restart(["ann", "bob", "cara"])
-    for name in ["ann", "bob", "cara"] { join(passes, name, leaving_times()[name]) }
-    expect send("founder", "JOIN {passes["founder"]} 14:00").has("* ASKED founder 14:10 open")
+    join(guests, ["ann", "bob", "cara"])
+    expect send("founder", "JOIN {guests["founder"].pass} 14:00").has("* ASKED founder 14:10 open")
     expect send("founder", "DECLINE") == ["OK", "* ASKED founder 14:10 declined"]
     expect asks_in(receive("recruiter")) == ["* ASKED founder 14:10 declined"]
 
-    restart(passes.keys())
+    restart(guests.keys())
     expect has_status("recruiter", "ASKED founder 14:10 declined")
     expect ask("recruiter", "ASK founder 14:30") == "OK"
     expect asks_in(send("recruiter", "STATUS")) == ["- ASKED founder 14:30 open"]
 
     expect ask("recruiter", "CLOSE") == "OK"
-    for line in day_a.lines() { expect ask("recruiter", line).starts_with("OK") }
+    _ = list_day(day_a)
     expect asks_in(send("recruiter", "STATUS")) == []
   })
 }
 
 test "an ask that gets no answer commits the person to nothing, and lapses" {
-  with_listed(day_a.replace("INTERVIEWER bob 13:00 17:00\n", ""), passes => {
-    join_as_listed(passes)
+  with_day(day_a.replace("INTERVIEWER bob 13:00 17:00\n", ""), "12:50", guests => {
+    join(guests, guests.keys())
+    catch_up(guests)
     expect ask("recruiter", "ASK founder 14:10") == "OK"
     wait(time_until("13:30"))
     expect ask("ann", "DONE cara") == "OK"
@@ -907,12 +775,13 @@ test "an ask that gets no answer commits the person to nothing, and lapses" {
 }
 
 test "dialing back in with the time that was shown, or a later one, agrees for good" {
-  with_listed(day_a, passes => {
-    join_as_listed(passes)
+  with_day(day_a, "12:50", guests => {
+    join(guests, guests.keys())
+    catch_up(guests)
     close("founder")
     wait(time_until("12:55") + 30s)
     expect asks_in(send("recruiter", "ASK founder +75")) == ["* ASKED founder 14:10 open"]
-    expect asks_in(send("founder", "JOIN {passes["founder"]} {each("14:10", "15:00")}"))
+    expect asks_in(send("founder", "JOIN {guests["founder"].pass} {each("14:10", "15:00")}"))
       == ["* ASKED founder 14:10 agreed"]
     expect ask("founder", "LEAVING 14:00") == "OK"
     expect has_status("recruiter", "ASKED founder 14:10 agreed")
@@ -920,8 +789,9 @@ test "dialing back in with the time that was shown, or a later one, agrees for g
 }
 
 test "asking again for the same time sends the notice again" {
-  with_listed(day_a, passes => {
-    join_as_listed(passes)
+  with_day(day_a, "12:50", guests => {
+    join(guests, guests.keys())
+    catch_up(guests)
     for _ in 0..2 {
       expect send("recruiter", "ASK cara 16:30") == ["OK", "* ASKED cara 16:30 open"]
       expect receive("cara") == ["* ASKED cara 16:30 open"]
@@ -932,21 +802,22 @@ test "asking again for the same time sends the notice again" {
 // This day's first plans are still being bettered, so each new search would be likely to show.
 test "asking changes no plan" {
   set_time_limit(120s)
-  with_listed("DAY today +00:00 13:00\n{samples.startup}", passes => {
-    join(passes, "founder", "15:00")
-    before = rows_in(send("recruiter", "PLAN"))
+  with_day("DAY today +00:00 13:00\n{samples.startup}", "12:50", guests => {
+    join_until(guests, "founder", "15:00")
+    before = plan_rows()
     for minutes in 10..25 {
       wait(1s)
       expect ask("recruiter", "ASK founder 15:{minutes}") == "OK"
     }
 
-    expect rows_in(send("recruiter", "PLAN")) == before
+    expect plan_rows() == before
   })
 }
 
 test "when someone declines just as they're asked again, the answer goes to one of the two asks" {
-  with_listed(day_a, passes => {
-    join_as_listed(passes)
+  with_day(day_a, "12:50", guests => {
+    join(guests, guests.keys())
+    catch_up(guests)
     expect ask("recruiter", "ASK founder 14:10") == "OK"
     (by_founder, by_recruiter) = simulate(
       only: [],
@@ -964,18 +835,8 @@ test "when someone declines just as they're asked again, the answer goes to one 
 
 // ## Remedies
 
-fn rows_in(lines: [Text]) -> List<Text> {
-  lines.filter_map(line => copy (try line.strip_prefix("- ")))
-}
-
-fn remedies_for(candidate: Str) -> List<Text> {
-  reply = send("recruiter", "REMEDY {candidate}")
-  expect reply.has("OK")
-  rows_in(reply)
-}
-
 test "a remedy is a later leaving time or one more interviewer, and either gets the candidate through" {
-  with_listed(day_a, _ => {
+  with_day(day_a, "12:50", _ => {
     before = send("recruiter", "STATUS\nPLAN")
     expect send("recruiter", "REMEDY cara")
       == ["- STAY founder 14:10", "- ALLOW dev vision bob", "OK"]
@@ -989,23 +850,23 @@ test "a remedy is a later leaving time or one more interviewer, and either gets 
 }
 
 test "two people are named if neither is enough alone" {
-  with_listed(day_a.replace("dev 13:00 16:00", "dev 13:00 14:00"), _ => {
+  with_day(day_a.replace("dev 13:00 16:00", "dev 13:00 14:00"), "12:50", _ => {
     expect remedies_for("cara") == ["STAY cara,founder 14:10"]
   })
 }
 
 test "nobody is to stay for over an hour" {
-  with_listed("{day_a}\nBREAK founder 13:45 40", _ => {
+  with_day("{day_a}\nBREAK founder 13:45 40", "12:50", _ => {
     expect remedies_for("cara") == ["STAY founder 15:00", "ALLOW dev vision bob"]
   })
 
-  with_listed("{day_a}\nBREAK founder 13:45 45", _ => {
+  with_day("{day_a}\nBREAK founder 13:45 45", "12:50", _ => {
     expect remedies_for("cara") == ["ALLOW dev vision bob"]
   })
 }
 
 test "a remedy may be for another role, and only a candidate who's unlikely has any" {
-  with_listed("{room_for_one}\nINTERVIEWER bob 13:00 13:40", _ => {
+  with_day("{room_for_one}\nINTERVIEWER bob 13:00 13:40", "12:50", _ => {
     expect planned() == ["cara code"]
     expect remedies_for("dan") == ["STAY ann 14:25", "ALLOW dev code bob"]
     expect ask("recruiter", "REMEDY cara") == "ERR not_unlikely"
@@ -1019,7 +880,7 @@ test "a remedy may be for another role, and only a candidate who's unlikely has 
 }
 
 test "a stay has to be long enough that the place doesn't go to another" {
-  with_listed(room_for_one.replace("13:50", "13:25"), _ => {
+  with_day(room_for_one.replace("13:50", "13:25"), "12:50", _ => {
     expect is_unlikely("cara") and is_unlikely("dan")
     expect remedies_for("cara") == ["STAY ann 13:35"]
     expect remedies_for("dan") == ["STAY ann 14:25"]
@@ -1027,9 +888,9 @@ test "a stay has to be long enough that the place doesn't go to another" {
 }
 
 test "a remedy allows for an overrun" {
-  with_listed(day_a.replace("13:00 14:00", "13:00 14:15"), passes => {
+  with_day(day_a.replace("13:00 14:00", "13:00 14:15"), "12:50", guests => {
     wait(time_until("12:55"))
-    join_as_listed(passes)
+    join(guests, guests.keys())
     wait(time_until("13:20"))
     expect not is_unlikely("cara")
     expect ask("ann", "UNTIL cara 13:50") == "OK"
@@ -1039,13 +900,13 @@ test "a remedy allows for an overrun" {
 }
 
 test "no remedy asks again for a time that was declined, even after a restart or a new ask" {
-  with_listed(day_a, passes => {
-    join_as_listed(passes)
+  with_day(day_a, "12:50", guests => {
+    join(guests, guests.keys())
     expect ask("recruiter", "ASK founder 14:10") == "OK"
     expect remedies_for("cara") == ["STAY founder 14:10", "ALLOW dev vision bob"]
     expect ask("founder", "DECLINE") == "OK"
     expect remedies_for("cara") == ["ALLOW dev vision bob"]
-    restart(passes.keys())
+    restart(guests.keys())
     expect remedies_for("cara") == ["ALLOW dev vision bob"]
     expect ask("recruiter", "ASK founder 14:30") == "OK"
     expect remedies_for("cara") == ["ALLOW dev vision bob"]
@@ -1053,8 +914,8 @@ test "no remedy asks again for a time that was declined, even after a restart or
 }
 
 test "no remedy names someone whose leaving time has come" {
-  with_listed(day_a.replace("INTERVIEWER bob 13:00 17:00\n", ""), passes => {
-    join_as_listed(passes)
+  with_day(day_a.replace("INTERVIEWER bob 13:00 17:00\n", ""), "12:50", guests => {
+    join(guests, guests.keys())
     expect ask("recruiter", "ASK founder 14:10") == "OK"
     wait(time_until("13:30"))
     expect ask("ann", "DONE cara") == "OK"
@@ -1087,8 +948,7 @@ test "if a harder search finds a way through that needs no change, the relay tak
   var rescued = 0
   for seed in 0..12 {
     var rng = random.new(seed)
-    with_server_from("11:00", () => {
-      _ = set_up(packed_day(edit rng))
+    with_day(packed_day(edit rng), "11:00", _ => {
       if is_unlikely("cara") {
         reply = send("recruiter", "REMEDY cara\nPLAN")
         rows = rows_in(reply)
@@ -1104,8 +964,8 @@ test "if a harder search finds a way through that needs no change, the relay tak
 }
 
 test "two recruiters who ask for remedies while one is being made get all of the rows or none" {
-  with_listed(day_a, _ => {
-    for name in ["second", "third"] { expect ask(name, "RECRUITER {token}") == "OK recruiter" }
+  with_day(day_a, "12:50", _ => {
+    for name in ["second", "third"] { sign_in_recruiter(name) }
     (first, second, made) = simulate(
       only: [],
       () => tasks.all(
@@ -1125,8 +985,8 @@ test "two recruiters who ask for remedies while one is being made get all of the
 }
 
 test "HELP lists the commands for remedies and asks" {
-  with_listed(day_a, passes => {
-    join_as_listed(passes)
+  with_day(day_a, "12:50", guests => {
+    join(guests, guests.keys())
     expect Set.of(rows_in(send("recruiter", "HELP")))
       .has_all(Set.of(["REMEDY candidate", "ASK name time"]))
     expect rows_in(send("cara", "HELP")).has("DECLINE")
@@ -1148,14 +1008,12 @@ fn phone_day_with_dan() -> Text {
   "{phone_day.replace("13:00 14:00", "13:00 15:00")}\nCANDIDATE dan dev 13:00 16:00"
 }
 
-fn plan_rows() -> List<Text> { rows_in(send("recruiter", "PLAN")) }
-
 fn held_rows() -> List<Text> {
   rows_in(send("recruiter", "STATUS")).filter(row => row.starts_with("HELD"))
 }
 
 test "a screen that was held by phone isn't planned, and no longer holds back what follows" {
-  with_listed(phone_day, _ => {
+  with_day(phone_day, "12:50", _ => {
     expect is_unlikely("cara")
     expect send("recruiter", "HELD cara ann screen")
       == ["OK", "* HELD cara ann screen", "* ON_TRACK cara"]
@@ -1165,8 +1023,9 @@ test "a screen that was held by phone isn't planned, and no longer holds back wh
 }
 
 test "guests aren't told of a held interview, and nobody rests after it" {
-  with_listed(phone_day, passes => {
-    join_as_listed(passes)
+  with_day(phone_day, "12:50", guests => {
+    join(guests, guests.keys())
+    catch_up(guests)
     expect send("recruiter", "HELD cara ann screen").all(line => not line.contains("ENDED"))
     expect receive("ann") == ["* NEXT none"]
     expect receive("cara") == ["* NEXT founder vision about 13:00"]
@@ -1174,7 +1033,7 @@ test "guests aren't told of a held interview, and nobody rests after it" {
     expect rows_in(send("ann", "STATUS")) == ["WAITING", "NEXT none"]
     expect rows_in(send("cara", "STATUS")) == ["WAITING", "NEXT founder vision about 13:00"]
 
-    wait(time_until("13:00") + 2s)
+    wait_past("13:00")
     expect receive("cara") == ["* CONNECTED founder vision until 13:30", "* PARTNER founder online"]
     expect ask("founder", "DONE cara") == "OK"
     expect receive("cara")
@@ -1183,7 +1042,7 @@ test "guests aren't told of a held interview, and nobody rests after it" {
 }
 
 test "other candidates still owe an interview that one has had by phone" {
-  with_listed(phone_day_with_dan(), _ => {
+  with_day(phone_day_with_dan(), "12:50", _ => {
     expect ask("recruiter", "HELD cara ann screen") == "OK"
     expect plan_rows() == [
       "13:00 13:30 INTERVIEW cara founder vision",
@@ -1194,10 +1053,10 @@ test "other candidates still owe an interview that one has had by phone" {
 }
 
 test "an interview can be recorded while its interviewer talks to somebody else" {
-  with_listed(phone_day_with_dan().replace("cara dev 13:00", "cara dev 13:10"), passes => {
-    for name in ["ann", "founder", "dan"] { join(passes, name, leaving_times()[name]) }
+  with_day(phone_day_with_dan().replace("cara dev 13:00", "cara dev 13:10"), "12:50", guests => {
+    join(guests, ["ann", "founder", "dan"])
     wait(time_until("13:10"))
-    join(passes, "cara", "16:00")
+    join(guests, ["cara"])
     expect ask("recruiter", "HELD cara ann screen") == "OK"
     expect receive("cara").has("* CONNECTED founder vision until 13:40")
     expect has_status("ann", "CONNECTED dan screen until 13:30")
@@ -1207,7 +1066,7 @@ test "an interview can be recorded while its interviewer talks to somebody else"
 }
 
 test "a candidate whose interviews were all held elsewhere is finished" {
-  with_listed(phone_day, _ => {
+  with_day(phone_day, "12:50", _ => {
     expect ask("recruiter", "HELD cara ann screen") == "OK"
     expect ask("recruiter", "HELD cara founder vision") == "OK"
     expect has_status("recruiter", "PERSON cara offline leaves 16:00 FINISHED")
@@ -1216,8 +1075,8 @@ test "a candidate whose interviews were all held elsewhere is finished" {
 }
 
 test "HELD is the recruiter's command, and one that's refused changes nothing" {
-  with_listed(phone_day, passes => {
-    join(passes, "ann")
+  with_day(phone_day, "12:50", guests => {
+    join(guests, ["ann"])
     _ = receive("recruiter")
     before = send("recruiter", "STATUS\nPLAN")
     for (request, refusal) in [
@@ -1239,7 +1098,7 @@ test "HELD is the recruiter's command, and one that's refused changes nothing" {
 }
 
 test "a record survives a restart, and CLOSE erases it" {
-  with_listed(phone_day, _ => {
+  with_day(phone_day, "12:50", _ => {
     expect ask("recruiter", "HELD cara ann screen") == "OK"
     restart([])
     expect held_rows() == ["HELD cara ann screen"]
@@ -1248,14 +1107,14 @@ test "a record survives a restart, and CLOSE erases it" {
 
     expect ask("recruiter", "CLOSE") == "OK"
     expect ask("recruiter", "HELD cara ann screen") == "ERR no_day"
-    for line in phone_day.lines() { expect ask("recruiter", line).starts_with("OK") }
+    _ = list_day(phone_day)
     expect held_rows() == [] and is_unlikely("cara")
   })
 }
 
 test "whoever held the screen isn't met again, and no remedy suggests them" {
   panel = each("founder", "founder,ann")
-  with_listed(day_a.replace("BY founder", "BY {panel}").replace("14:00", "13:20"), _ => {
+  with_day(day_a.replace("BY founder", "BY {panel}").replace("14:00", "13:20"), "12:50", _ => {
     expect ask("recruiter", "HELD cara ann screen") == "OK"
     expect outlooks_now() == ["UNLIKELY cara vision no_interviewer"] and plan_rows() == []
     expect remedies_for("cara") == ["STAY founder 13:35", "ALLOW dev vision bob"]
@@ -1263,10 +1122,10 @@ test "whoever held the screen isn't met again, and no remedy suggests them" {
 }
 
 test "whatever fails, an interview whose record was confirmed isn't planned again" {
-  with_listed(phone_day, _ => {
+  with_day(phone_day, "12:50", _ => {
     reply = simulate(() => ask("recruiter", "HELD cara ann screen"))
 
-    expect ask("after", "RECRUITER {token}") == "OK recruiter"
+    sign_in_recruiter("after")
     is_recorded = has_status("after", "HELD cara ann screen")
     expect is_recorded or reply != "OK"
     expect send("after", "PLAN").any(line => line.ends_with("cara ann screen")) != is_recorded
@@ -1275,17 +1134,16 @@ test "whatever fails, an interview whose record was confirmed isn't planned agai
 
 // On a slow disk, the record can be saved between the making of a plan and the saving of its start.
 test "when two recruiters record an interview just as it's due, it's recorded once or it starts" {
-  with_server(() => {
-    passes = set_up(phone_day)
-    join(passes, "ann")
-    expect ask("other", "RECRUITER {token}") == "OK recruiter"
+  with_day(phone_day, "13:00", guests => {
+    join(guests, ["ann"])
+    sign_in_recruiter("other")
 
     delay = each(0ms, 10ms, 21ms, 100ms)
     scenarios.set_disk_fault(:slow(20ms))
     (by_cara, first, second) = simulate(
       only: [],
       () => tasks.all(
-        () => send("cara", "JOIN {passes["cara"]} 16:00"),
+        () => send("cara", "JOIN {guests["cara"].pass} 16:00"),
         () => send_after(delay, "recruiter", "HELD cara ann screen"),
         () => send_after(delay, "other", "HELD cara ann screen"),
       ),
@@ -1313,30 +1171,24 @@ const design_day = """
   CANDIDATE cara dev 13:20 17:00
   """
 
-// These people dial in, in this order, with the leaving times that the recruiter is shown.
-fn join_only(passes: Map<Text, Text>, names: [Text]) {
-  for name in names { join(passes, name, leaving_times()[name]) }
-}
-
 test "someone who has withdrawn, or only comes after the candidate has left, is no alternative" {
   lines = each(
     "{design_day}\nEXPECT cy 15:00 15:00",
     design_day.replace("cy 15:00", "cy 16:00").replace("13:20 17:00", "13:20 15:30"),
   )
-  with_server_from("13:20", () => {
-    passes = set_up(lines)
-    join_only(passes, ["ann", "cara"])
+  with_day(lines, "13:20", guests => {
+    join(guests, ["ann", "cara"])
     expect has_status("cara", "CONNECTED ann design until 13:50")
 
-    join(passes, "bob")
+    join(guests, ["bob"])
     expect outlooks_now() == ["ON_TRACK cara"]
     expect plan_rows() == ["13:55 14:25 INTERVIEW cara bob code"]
   })
 }
 
 test "someone who comes later, but in time, is an alternative" {
-  with_server_from("13:20", () => {
-    join_only(set_up(design_day), ["ann", "cara"])
+  with_day(design_day, "13:20", guests => {
+    join(guests, ["ann", "cara"])
     expect has_status("cara", "CONNECTED ann code until 13:50")
     expect plan_rows() == ["15:00 15:30 INTERVIEW cara cy design"]
   })
@@ -1352,8 +1204,8 @@ const vision_day = """
   """
 
 test "someone who could be asked to stay is kept for the interview that only they can conduct" {
-  with_listed(vision_day, passes => {
-    join_as_listed(passes)
+  with_day(vision_day, "12:50", guests => {
+    join(guests, guests.keys())
     wait(time_until("13:10"))
     expect has_status("cara", "CONNECTED ann screen until 13:30")
     expect ask("founder", "LEAVING 17:00") == "OK"
@@ -1364,11 +1216,11 @@ test "someone who could be asked to stay is kept for the interview that only the
 
 test "they're kept for it while somebody else for the other interview is still to come" {
   (arrives, ends) = each(("13:05", "13:35"), ("13:00", "13:50"))
-  with_listed(vision_day.replace("ann 13:00", "ann {arrives}"), passes => {
-    join_only(passes, ["founder", "cara"])
+  with_day(vision_day.replace("ann 13:00", "ann {arrives}"), "12:50", guests => {
+    join(guests, ["founder", "cara"])
     wait(time_until(ends) - 30m)
     expect has_status("cara", "WAITING")
-    join(passes, "ann")
+    join(guests, ["ann"])
     expect has_status("cara", "CONNECTED ann screen until {ends}")
   })
 }
@@ -1381,8 +1233,8 @@ test "they aren't kept for it if nobody else can fit the other interview in" {
     "{vision_day}\nBREAK ann 13:20 220",
     "{vision_day}\nINTERVIEW ops intro 230 BY ann\nCANDIDATE dan ops 13:00 17:00",
   )
-  with_listed(lines, passes => {
-    join_only(passes, ["founder", "cara"])
+  with_day(lines, "12:50", guests => {
+    join(guests, ["founder", "cara"])
     wait(time_until("13:01"))
     expect has_status("cara", "CONNECTED founder screen until 13:30")
   })
@@ -1390,8 +1242,8 @@ test "they aren't kept for it if nobody else can fit the other interview in" {
 
 test "they aren't kept for it once they've declined to stay for as long as it needs" {
   (declined, status) = each(("14:20", "CONNECTED founder screen until 13:30"), ("14:25", "WAITING"))
-  with_listed(vision_day.replace("ann 13:00", "ann 13:05"), passes => {
-    join_only(passes, ["founder", "cara"])
+  with_day(vision_day.replace("ann 13:00", "ann 13:05"), "12:50", guests => {
+    join(guests, ["founder", "cara"])
     expect ask("recruiter", "ASK founder {declined}") == "OK"
     expect ask("founder", "DECLINE") == "OK"
     wait(time_until("13:01"))
@@ -1411,60 +1263,63 @@ const cut_off_day = """
   CANDIDATE dan ops 13:00 17:00
   """
 
-// Cara's `code` starts at 13:00, and Dan dials in at 13:01.
-fn with_cara_talking(lines: Str, scenario: fn(Map<Text, Text>)) {
-  with_listed(lines, passes => {
-    join_only(passes, ["ann", "bob", "cara"])
-    wait(time_until("13:01"))
-    expect has_status("cara", "CONNECTED ann code until 13:10")
-    join(passes, "dan")
-    scenario(passes)
-  })
-}
-
-fn outlooks_at(time: Str) -> List<Text> {
-  wait(time_until(time) + 2s)
-  outlooks_now()
+// It starts at 13:00, and Dan dials in at 13:01.
+fn start_caras_code(guests: Guests) {
+  join(guests, ["ann", "bob", "cara"])
+  wait(time_until("13:01"))
+  expect has_status("cara", "CONNECTED ann code until 13:10")
+  join(guests, ["dan"])
 }
 
 const dan_has_nobody = "UNLIKELY dan intro interviewers_absent"
 
 test "an interviewer who's cut off in an interview is given up on, and ending it doesn't undo that" {
-  with_cara_talking(cut_off_day, passes => {
+  with_day(cut_off_day, "12:50", guests => {
+    start_caras_code(guests)
     wait(time_until("13:02"))
     close("ann")
-    expect outlooks_at("13:29").has("ON_TRACK dan")
-    expect outlooks_at("13:30").has(dan_has_nobody)
+    wait_past("13:29")
+    expect outlooks_now().has("ON_TRACK dan")
+    wait_past("13:30")
+    expect outlooks_now().has(dan_has_nobody)
 
     wait(time_until("13:40"))
     expect remedies_for("dan") == ["ALLOW ops intro bob"]
     expect has_status("cara", "OVERRUN ann code since 13:10")
     wait(time_until("13:41"))
     expect ask("recruiter", "ABORT cara ann") == "OK"
-    expect outlooks_at("13:42").has(dan_has_nobody)
+    wait_past("13:42")
+    expect outlooks_now().has(dan_has_nobody)
 
     wait(time_until("13:43"))
-    join(passes, "ann")
-    expect outlooks_at("13:45").has("ON_TRACK dan") and has_status("dan", "WAITING")
-    expect connections_by("13:46") == ["dan intro until 14:16"]
+    join(guests, ["ann"])
+    wait_past("13:45")
+    expect outlooks_now().has("ON_TRACK dan") and has_status("dan", "WAITING")
+    expect anns_connections_by("13:46") == ["dan intro until 14:16"]
   })
 }
 
 test "the wait for someone who hangs up in an overrun begins a rest after that" {
-  with_cara_talking(cut_off_day, _ => {
+  with_day(cut_off_day, "12:50", guests => {
+    start_caras_code(guests)
     wait(time_until("13:25"))
     close("ann")
-    expect outlooks_at("13:44").has("ON_TRACK dan")
-    expect outlooks_at("13:46").has(dan_has_nobody)
+    wait_past("13:44")
+    expect outlooks_now().has("ON_TRACK dan")
+    wait_past("13:46")
+    expect outlooks_now().has(dan_has_nobody)
   })
 }
 
 test "a candidate who's cut off in an interview is given up on too, counting from its UNTIL" {
-  with_cara_talking("{cut_off_day}\nINTERVIEW dev chat 10 BY bob AFTER code", _ => {
+  with_day("{cut_off_day}\nINTERVIEW dev chat 10 BY bob AFTER code", "12:50", guests => {
+    start_caras_code(guests)
     close("cara")
     expect ask("ann", "UNTIL cara 13:20") == "OK"
-    expect outlooks_at("13:39").has("ON_TRACK cara")
-    expect outlooks_at("13:40").has("UNLIKELY cara chat candidate_absent")
+    wait_past("13:39")
+    expect outlooks_now().has("ON_TRACK cara")
+    wait_past("13:40")
+    expect outlooks_now().has("UNLIKELY cara chat candidate_absent")
   })
 }
 
@@ -1483,16 +1338,6 @@ const founder_and_cara = """
 // He can't finish, since he leaves before Bob comes.
 const hopeless_dan = "CANDIDATE dan ops 13:00 15:00"
 
-// Lists the day half a minute after 13:05, and these people dial in.
-fn with_late_listing(lines: Str, names: [Text], scenario: fn(Map<Text, Text>)) {
-  with_server_from("13:05", () => {
-    wait(30s)
-    passes = set_up(lines)
-    join_only(passes, names)
-    scenario(passes)
-  })
-}
-
 fn agree_in_turn(names: [Text], time: Str) {
   for name in names {
     expect ask(name, "LEAVING {time}") == "OK"
@@ -1502,7 +1347,8 @@ fn agree_in_turn(names: [Text], time: Str) {
 
 test "a stay for two leaves time for an interview that the first answer starts" {
   names: List<Text> = each(["cara", "founder"], ["founder", "cara"])
-  with_late_listing("{founder_and_cara}\n{hopeless_dan}", ["founder", "cara", "dan"], _ => {
+  with_day("{founder_and_cara}\n{hopeless_dan}", "13:05:30", guests => {
+    join(guests, ["founder", "cara", "dan"])
     expect remedies_for("cara") == ["STAY cara,founder 14:20"]
     agree_in_turn(names, "14:20")
     expect not is_unlikely("cara")
@@ -1511,7 +1357,8 @@ test "a stay for two leaves time for an interview that the first answer starts" 
 
 test "a stay for two is no longer than it was if neither answer starts anything" {
   names: List<Text> = each(["cara", "founder"], ["founder", "cara"])
-  with_late_listing(founder_and_cara, ["founder", "cara"], _ => {
+  with_day(founder_and_cara, "13:05:30", guests => {
+    join(guests, ["founder", "cara"])
     expect remedies_for("cara") == ["STAY cara,founder 13:45"]
     agree_in_turn(names, "13:45")
     expect has_status("cara", "CONNECTED founder vision until 13:35")
@@ -1526,23 +1373,26 @@ test "a stay for two isn't listed if the first answer would cost somebody else t
     CANDIDATE dan dev 13:00 14:30
     CANDIDATE cara dev 13:00 13:45
     """
-  with_late_listing(lines, ["ann", "cara"], _ => {
+  with_day(lines, "13:05:30", guests => {
+    join(guests, ["ann", "cara"])
     expect not is_unlikely("dan")
     expect remedies_for("cara") == []
   })
 }
 
 test "a stay for two isn't listed again once somebody has come whom the first answer would connect" {
-  with_late_listing("{founder_and_cara}\n{hopeless_dan}", ["founder", "cara", "dan"], passes => {
+  with_day("{founder_and_cara}\n{hopeless_dan}", "13:05:30", guests => {
+    join(guests, ["founder", "cara", "dan"])
     close("dan")
     expect remedies_for("cara") == ["STAY cara,founder 13:45"]
-    join(passes, "dan", "15:00")
+    join_until(guests, "dan", "15:00")
     expect remedies_for("cara") == ["STAY cara,founder 14:20"]
   })
 }
 
 test "a stay for two allows for someone who's cut off having to dial in to agree" {
-  with_late_listing("{founder_and_cara}\n{hopeless_dan}", ["founder", "cara", "dan"], _ => {
+  with_day("{founder_and_cara}\n{hopeless_dan}", "13:05:30", guests => {
+    join(guests, ["founder", "cara", "dan"])
     close("founder")
     expect remedies_for("cara") == ["STAY cara,founder 14:20"]
   })
@@ -1559,36 +1409,36 @@ const tight_day = """
   CANDIDATE cara dev 13:00 17:00
   """
 
-// The outlooks that the recruiter has been sent by then, and hadn't yet read.
-fn outlooks_sent_by(time: Str) -> List<Text> {
-  wait(time_until(time))
-  outlooks_in(receive("recruiter"), "*")
-}
-
 test "a candidate stays tight while an interview is going on, until it ends or is to end sooner" {
   (time, request) = each(("14:00", "DONE cara"), ("13:20", "UNTIL cara 13:50"))
-  with_listed(tight_day, passes => {
-    join_as_listed(passes)
+  with_day(tight_day, "12:50", guests => {
+    join(guests, guests.keys())
+    catch_up(guests)
     expect outlooks_now() == ["TIGHT cara vision"]
-    expect outlooks_sent_by(time) == []
+    wait(time_until(time))
+    expect outlooks_in(receive("recruiter")) == []
     expect plan_rows() == ["14:05 14:35 INTERVIEW cara founder vision"]
     expect ask("ann", request) == "OK"
-    expect outlooks_in(receive("recruiter"), "*") == ["ON_TRACK cara"]
+    expect outlooks_in(receive("recruiter")) == ["ON_TRACK cara"]
   })
 }
 
 test "a candidate who has room for that interview to take a sixth longer stays on track" {
-  with_listed(tight_day.replace("14:42", "14:55"), passes => {
-    join_as_listed(passes)
+  with_day(tight_day.replace("14:42", "14:55"), "12:50", guests => {
+    join(guests, guests.keys())
+    catch_up(guests)
     expect outlooks_now() == ["ON_TRACK cara"]
-    expect outlooks_sent_by("14:00") == []
+    wait(time_until("14:00"))
+    expect outlooks_in(receive("recruiter")) == []
     expect ask("ann", "DONE cara") == "OK"
-    expect outlooks_sent_by("14:10") == []
+    wait(time_until("14:10"))
+    expect outlooks_in(receive("recruiter")) == []
   })
 }
 
 test "an UNTIL for the end that was shown doesn't bring it forward" {
-  with_late_listing(tight_day.replace("14:42", "14:47"), ["ann", "founder", "cara"], _ => {
+  with_day(tight_day.replace("14:42", "14:47"), "13:05:30", guests => {
+    join(guests, ["ann", "founder", "cara"])
     expect has_status("ann", "CONNECTED cara screen until 14:05")
     expect ask("ann", "UNTIL cara 14:05") == "OK"
     expect outlooks_now() == ["TIGHT cara vision"]
@@ -1598,7 +1448,7 @@ test "an UNTIL for the end that was shown doesn't bring it forward" {
 // ## Answers that the tidying has to keep
 
 test "someone who's kept for a stay gets the screen only while nobody else can fit it in" {
-  with_listed("{vision_day}\nINTERVIEWER bob 13:00 17:00", _ => {
+  with_day("{vision_day}\nINTERVIEWER bob 13:00 17:00", "12:50", _ => {
     warning = "UNLIKELY cara vision no_interviewer"
     expect plan_rows() == ["13:00 13:30 INTERVIEW cara ann screen"]
     expect outlooks_now() == [warning]
@@ -1631,8 +1481,8 @@ test "the recruiter can answer a stay for two for someone who hasn't dialed in, 
   by_cara = ("cara", "LEAVING 14:10")
   for_founder = ("recruiter", "EXPECT founder 13:00 14:10")
   (first, second) = each((by_cara, for_founder), (for_founder, by_cara))
-  with_listed(screen_then_vision(founder_leaves: "14:00", cara_leaves: "14:00"), passes => {
-    join_only(passes, ["cara"])
+  with_day(screen_then_vision(founder_leaves: "14:00", cara_leaves: "14:00"), "12:50", guests => {
+    join(guests, ["cara"])
     expect remedies_for("cara") == ["STAY cara,founder 14:10"]
     expect ask(first.0, first.1) == "OK"
     expect outlooks_now() == ["UNLIKELY cara vision no_time"]
@@ -1644,8 +1494,8 @@ test "the recruiter can answer a stay for two for someone who hasn't dialed in, 
 }
 
 test "a time that was declined can be asked for again and agreed to, but is no remedy" {
-  with_listed(screen_then_vision(cara_leaves: "14:00"), passes => {
-    join_only(passes, ["cara"])
+  with_day(screen_then_vision(cara_leaves: "14:00"), "12:50", guests => {
+    join(guests, ["cara"])
     expect remedies_for("cara") == ["STAY cara 14:10"]
     expect ask("recruiter", "ASK cara 14:10") == "OK"
     expect ask("cara", "DECLINE") == "OK"
@@ -1658,13 +1508,13 @@ test "a time that was declined can be asked for again and agreed to, but is no r
     expect asks_in(send("cara", "LEAVING 14:10")) == ["* ASKED cara 14:10 agreed"]
     heard = receive("recruiter")
     expect asks_in(heard) == ["* ASKED cara 14:10 agreed"]
-    expect outlooks_in(heard, "*") == ["TIGHT cara vision"]
+    expect outlooks_in(heard) == ["TIGHT cara vision"]
   })
 }
 
 test "someone who has left is in no plan and no remedy, until they give a later time" {
-  with_listed(screen_then_vision(), passes => {
-    join_only(passes, ["founder"])
+  with_day(screen_then_vision(), "12:50", guests => {
+    join(guests, ["founder"])
     expect ask("founder", "LEAVING now") == "OK"
     expect rows_in(send("founder", "STATUS")) == ["LEFT", "NEXT none"]
     expect outlooks_now() == ["UNLIKELY cara vision no_interviewer"]
@@ -1677,8 +1527,8 @@ test "someone who has left is in no plan and no remedy, until they give a later 
 }
 
 test "the breaks that an estimate pushes back return to their times if it's taken back" {
-  with_server(() => {
-    join_all(set_up("{screen_then_vision()}\nBREAK cara 13:35 10\nBREAK cara 13:50 10"))
+  with_day("{screen_then_vision()}\nBREAK cara 13:35 10\nBREAK cara 13:50 10", "13:00", guests => {
+    join(guests, guests.keys())
     expect has_status("cara", "CONNECTED ann screen until 13:30")
     expect ask("ann", "UNTIL cara 13:47") == "OK"
     expect rows_in(send("cara", "PLAN")) == [
@@ -1697,7 +1547,7 @@ test "the breaks that an estimate pushes back return to their times if it's take
 }
 
 test "a day can run past midnight, up to the end of the next" {
-  with_server(() => {
+  with_server("13:00", () => {
     sign_in_recruiter()
     expect ask("recruiter", "DAY 2030-03-01 -08:00 23:30") == "OK 2030-03-01 opens 23:30"
     expect ask("recruiter", "INTERVIEWER ann 23:30 26:00").starts_with("OK")
@@ -1709,9 +1559,9 @@ test "a day can run past midnight, up to the end of the next" {
 }
 
 test "a blank line gets no reply, and one that's too long closes just that connection" {
-  with_server(() => {
+  with_server("13:00", () => {
     sign_in_recruiter()
-    expect ask("other", "RECRUITER {token}") == "OK recruiter"
+    sign_in_recruiter("other")
     for blank in ["", "   "] { expect send("recruiter", blank) == [] }
     expect ask("recruiter", "x".repeat(4_096)) == "ERR unknown_command"
 
@@ -1723,18 +1573,18 @@ test "a blank line gets no reply, and one that's too long closes just that conne
 
 // ## Random afternoons
 
-// Has one of these guests do something. Their requests may name anyone in `known`.
+// Has one of the `actors` do something. Their requests may name anyone in `known`.
 fn act_at_random(
-  passes: Map<Text, Text>,
-  guests: [Text],
+  guests: Guests,
+  actors: [Text],
   known: [Text],
   edit online: Set<Text>,
   edit rng: random.Rng,
 ) -> List<Text> {
-  name = guests[rng.below(guests.size)]
+  name = actors[rng.below(actors.size)]
   other = known[rng.below(known.size)]
   leaves = "+{rng.between(2, 16)}0"
-  if online.add(name) { return send(name, "JOIN {passes[name]} {leaves}") }
+  if online.add(name) { return send(name, "JOIN {guests[name].pass} {leaves}") }
   match rng.below(12) {
     0 => {
       close(name)
@@ -1770,29 +1620,32 @@ fn overheard(seed: Int, has_strangers: Bool) -> (List<Text>, List<Text>) {
   strangers: List<Text> = ["vic", "wes", "yan", "zoe"]
   everyone = friends + strangers
   var heard = List<Text>(), strangers_heard = List<Text>()
-  with_server(() => {
-    passes = set_up(if has_strangers { "{small_day}\n{strangers_day}" } else { small_day })
-    var online = Set<Text>()
-    var rng = random.new(seed), strangers_rng = random.stream(seed, 1)
-    for step in 1..30 {
-      wait_for_step(step)
-      heard += act_at_random(passes, friends, everyone, edit online, edit rng)
-      wait(time_until("13:00") + step * 2m + 5s)
-      if has_strangers {
-        strangers_heard += act_at_random(
-          passes,
-          strangers,
-          everyone,
-          edit online,
-          edit strangers_rng,
-        )
-      }
+  with_day(
+    if has_strangers { "{small_day}\n{strangers_day}" } else { small_day },
+    "13:00",
+    guests => {
+      var online = Set<Text>()
+      var rng = random.new(seed), strangers_rng = random.stream(seed, 1)
+      for step in 1..30 {
+        wait_for_step(step)
+        heard += act_at_random(guests, friends, everyone, edit online, edit rng)
+        wait(time_until("13:00") + step * 2m + 5s)
+        if has_strangers {
+          strangers_heard += act_at_random(
+            guests,
+            strangers,
+            everyone,
+            edit online,
+            edit strangers_rng,
+          )
+        }
 
-      for name in friends.filter(name => online.has(name)) {
-        heard += send(name, "STATUS\nPLAN").map(line => "{name}: {line}")
+        for name in friends.filter(name => online.has(name)) {
+          heard += send(name, "STATUS\nPLAN").map(line => "{name}: {line}")
+        }
       }
-    }
-  })
+    },
+  )
 
   (heard, strangers_heard)
 }
@@ -1839,9 +1692,8 @@ fn left_out_of(rows: [Text], candidate: Str) -> List<Text> {
 // back in the same words.
 fn listen_for_warnings(seed: Int) -> Int {
   var returned = 0
-  with_server(() => {
-    passes = set_up(crowded_day)
-    names = passes.keys()
+  with_day(crowded_day, "13:00", guests => {
+    names = guests.keys()
     var rng = random.new(seed), online = Set<Text>(), obstacles = Map<Text, Text>()
     var heard = send("listener", "RECRUITER {token}")
     var warnings = Set<Text>()
@@ -1849,17 +1701,14 @@ fn listen_for_warnings(seed: Int) -> Int {
     for step in 1..40 {
       wait_for_step(step)
       if step == failure_step {
-        power_loss()
-        for name in online.keys() + ["recruiter", "listener"] { close(name) }
+        restart(online.keys() + ["listener"])
         online.clear()
         obstacles.clear()
         warnings.clear()
-        start([])
-        sign_in_recruiter()
         heard = send("listener", "RECRUITER {token}")
       }
 
-      _ = act_at_random(passes, names, names, edit online, edit rng)
+      _ = act_at_random(guests, names, names, edit online, edit rng)
       wait(20s)
       for line in replace(edit heard, []) + receive("listener") {
         match line.words().list() {
@@ -1894,22 +1743,11 @@ test "a recruiter who only listens has been warned of just those whom the plan d
   expect returned > 0
 }
 
-// Each person's leaving time, as the recruiter is shown it.
-fn leaving_times() -> Map<Text, Text> {
-  var times = Map<Text, Text>()
-  for line in send("recruiter", "STATUS") {
-    if line.words().list() is ["-", "PERSON", name, _, "leaves", time, ..] { times[name] = time }
-  }
-
-  times
-}
-
 test "on random afternoons, a leaving time only changes when the one who may change it says so" {
   set_time_limit(120s)
   seed = each(0..6)
-  with_server(() => {
-    passes = set_up(crowded_day)
-    names = passes.keys()
+  with_day(crowded_day, "13:00", guests => {
+    names = guests.keys()
     var rng = random.new(seed), dialed_in = Set<Text>(), expected = leaving_times()
     for step in 1..60 {
       wait_for_step(step)
@@ -1921,7 +1759,7 @@ test "on random afternoons, a leaving time only changes when the one who may cha
           expected[name] = time
         }
       } else if dialed_in.add(name) {
-        join(passes, name, time)
+        join_until(guests, name, time)
         expected[name] = time
       } else if rng.chance(0.2) {
         expect ask(name, "LEAVING {time}") == "OK"
