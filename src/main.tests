@@ -6,6 +6,9 @@ import server/scenarios {
 }
 import ./samples { at }
 import ./clock
+import ./scenes/days {
+  founder_leaves_early, room_for_one, screen_then_vision, small_day, with_spare_bob,
+}
 import ./scenes/steps {
   Guests, anns_connections_by, ask, asks_in, catch_up, has_status, is_unlikely, join, join_until,
   leaving_times, list_day, outlooks_in, outlooks_now, plan_rows, planned, receive, remedies_for,
@@ -20,15 +23,6 @@ pub fn run_relay(recruiter_token: Str, scene: fn()) {
   settings: List<Text> = ["--listen", "127.0.0.1:8090", "RECRUITER_TOKEN={recruiter_token}"]
   scenarios.run(main, settings: settings, scene)
 }
-
-const small_day = """
-  DAY today +00:00 13:00
-  INTERVIEWER ann 13:00 17:00
-  INTERVIEWER bob 13:00 17:00
-  INTERVIEW dev screen 30 BY ann
-  INTERVIEW dev code 45 BY bob AFTER screen
-  CANDIDATE cara dev 13:00 17:00
-  """
 
 test "the recruiter begins a day, which survives a power failure" {
   with_server("13:00", () => {
@@ -94,25 +88,28 @@ test "a guest dials in with a leaving time, which only they can change" {
 }
 
 test "an interviewer's estimate doesn't move the candidate's leaving time" {
-  with_day(
-    small_day.replace("code 45", "code 60").replace("dev 13:00 17:00", "dev 13:00 13:45"),
-    "12:50",
-    guests => {
-      wait(time_until("12:55"))
-      join(guests, ["ann", "bob"])
-      join_until(guests, "cara", "13:45")
-      wait(time_until("13:10"))
-      expect ask("ann", "UNTIL cara 15:00") == "OK"
-      wait(time_until("13:30"))
-      expect ask("ann", "DONE cara") == "OK"
+  lines = """
+    DAY today +00:00 13:00
+    INTERVIEWER ann 13:00 17:00
+    INTERVIEWER bob 13:00 17:00
+    INTERVIEW dev screen 30 BY ann
+    INTERVIEW dev code 60 BY bob AFTER screen
+    CANDIDATE cara dev 13:00 13:45
+    """
+  with_day(lines, "12:50", guests => {
+    wait(time_until("12:55"))
+    join(guests, guests.keys())
+    wait(time_until("13:10"))
+    expect ask("ann", "UNTIL cara 15:00") == "OK"
+    wait(time_until("13:30"))
+    expect ask("ann", "DONE cara") == "OK"
 
-      wait(time_until("13:40"))
-      expect has_status("recruiter", "PERSON cara online leaves 13:45 WAITING")
-      expect outlooks_now() == ["UNLIKELY cara code no_time"]
-      wait(time_until("17:00"))
-      expect receive("bob").filter(line => line.contains("CONNECTED")) == []
-    },
-  )
+    wait(time_until("13:40"))
+    expect has_status("recruiter", "PERSON cara online leaves 13:45 WAITING")
+    expect outlooks_now() == ["UNLIKELY cara code no_time"]
+    wait(time_until("17:00"))
+    expect receive("bob").filter(line => line.contains("CONNECTED")) == []
+  })
 }
 
 test "a guest can't give the recruiter's orders" {
@@ -578,17 +575,8 @@ test "the day after one that was closed gets its own plan and warnings" {
 
 // ## Candidates who haven't turned up
 
-const room_for_one = """
-  DAY today +00:00 13:00
-  INTERVIEWER ann 13:00 13:50
-  INTERVIEW dev code 30 BY ann
-  INTERVIEW ops intro 45 BY ann
-  CANDIDATE cara dev 13:00 16:00
-  CANDIDATE dan ops 13:00 16:00
-  """
-
 test "a candidate who never comes gives way after 2 minutes" {
-  with_day(room_for_one, "12:50", guests => {
+  with_day(room_for_one(), "12:50", guests => {
     join(guests, ["ann", "dan"])
     expect planned() == ["cara code"]
     expect anns_connections_by("13:01") == []
@@ -600,7 +588,7 @@ test "a candidate who never comes gives way after 2 minutes" {
 }
 
 test "a candidate who's a minute late keeps their place" {
-  with_day(room_for_one, "12:50", guests => {
+  with_day(room_for_one(), "12:50", guests => {
     join(guests, ["ann", "dan"])
     expect anns_connections_by("13:01") == []
     join(guests, ["cara"])
@@ -609,7 +597,7 @@ test "a candidate who's a minute late keeps their place" {
 }
 
 test "a candidate who has dialed in once keeps their place while they're cut off" {
-  with_day(room_for_one, "12:50", guests => {
+  with_day(room_for_one(), "12:50", guests => {
     join(guests, ["ann", "dan"])
     wait(time_until("12:58"))
     join(guests, ["cara"])
@@ -622,7 +610,7 @@ test "a candidate who has dialed in once keeps their place while they're cut off
 }
 
 test "a candidate keeps their place if the recruiter expects them later" {
-  with_day(room_for_one, "12:50", guests => {
+  with_day(room_for_one(), "12:50", guests => {
     join(guests, ["ann", "dan"])
     wait(time_until("13:01"))
     expect ask("recruiter", "EXPECT cara 13:10 16:00") == "OK"
@@ -633,7 +621,7 @@ test "a candidate keeps their place if the recruiter expects them later" {
 }
 
 test "coming later, or being expected later, doesn't win a place back" {
-  with_day(room_for_one.replace("13:00 13:50", "13:10 14:00"), "12:50", guests => {
+  with_day(room_for_one(ann_arrives: "13:10", ann_leaves: "14:00"), "12:50", guests => {
     join(guests, ["dan"])
     wait(time_until("13:02") - 1s)
     expect planned() == ["cara code"]
@@ -655,7 +643,7 @@ test "coming later, or being expected later, doesn't win a place back" {
 }
 
 test "two overdue candidates are waited for while both could finish" {
-  lines = "{room_for_one.replace("code 30", "code 20")}\nCANDIDATE eve dev 13:00 16:00"
+  lines = "{room_for_one(code_minutes: 20)}\nCANDIDATE eve dev 13:00 16:00"
   with_day(lines, "12:50", guests => {
     join(guests, ["ann", "dan"])
     expect anns_connections_by("13:02") == []
@@ -665,7 +653,7 @@ test "two overdue candidates are waited for while both could finish" {
 }
 
 test "an overdue candidate keeps a place that costs nobody their finish" {
-  lines = room_for_one.replace("13:50", "17:00").replace("dev 13:00 16:00", "dev 13:00 13:40")
+  lines = room_for_one(ann_leaves: "17:00", cara_leaves: "13:40")
   with_day(lines, "12:50", guests => {
     join(guests, ["ann", "dan"])
     expect anns_connections_by("13:05") == []
@@ -678,7 +666,7 @@ test "an overdue candidate keeps a place that costs nobody their finish" {
 }
 
 test "someone who becomes overdue partway through a minute gives way within a minute" {
-  with_day(room_for_one, "12:50", guests => {
+  with_day(room_for_one(), "12:50", guests => {
     join(guests, ["ann", "dan"])
     wait(time_until("13:00") + each(1s, 30s, 58s))
     expect ask("recruiter", "EXPECT cara now 16:00") == "OK"
@@ -691,18 +679,8 @@ test "someone who becomes overdue partway through a minute gives way within a mi
 
 // ## Asking someone to stay
 
-const day_a = """
-  DAY today +00:00 13:00
-  INTERVIEWER ann 13:00 17:00
-  INTERVIEWER bob 13:00 17:00
-  INTERVIEWER founder 13:00 14:00
-  INTERVIEW dev screen 30 BY ann
-  INTERVIEW dev vision 30 BY founder AFTER screen
-  CANDIDATE cara dev 13:00 16:00
-  """
-
 test "an ask is open until the person gives that time, and nobody else hears of it" {
-  with_day(day_a, "12:50", guests => {
+  with_day(with_spare_bob(founder_leaves_early), "12:50", guests => {
     expect ask("recruiter", "ASK founder 14:10") == "ERR not_dialed_in"
     join(guests, guests.keys())
     catch_up(guests)
@@ -732,7 +710,7 @@ test "an ask is open until the person gives that time, and nobody else hears of 
 }
 
 test "asks and answers survive a restart, a new ask replaces the last, and CLOSE erases them" {
-  with_day(day_a, "12:50", guests => {
+  with_day(with_spare_bob(founder_leaves_early), "12:50", guests => {
     join(guests, guests.keys())
     catch_up(guests)
     close("founder")
@@ -749,13 +727,13 @@ test "asks and answers survive a restart, a new ask replaces the last, and CLOSE
     expect asks_in(send("recruiter", "STATUS")) == ["- ASKED founder 14:30 open"]
 
     expect ask("recruiter", "CLOSE") == "OK"
-    _ = list_day(day_a)
+    _ = list_day(with_spare_bob(founder_leaves_early))
     expect asks_in(send("recruiter", "STATUS")) == []
   })
 }
 
 test "an ask that gets no answer commits the person to nothing, and lapses" {
-  with_day(day_a.replace("INTERVIEWER bob 13:00 17:00\n", ""), "12:50", guests => {
+  with_day(founder_leaves_early, "12:50", guests => {
     join(guests, guests.keys())
     catch_up(guests)
     expect ask("recruiter", "ASK founder 14:10") == "OK"
@@ -775,7 +753,7 @@ test "an ask that gets no answer commits the person to nothing, and lapses" {
 }
 
 test "dialing back in with the time that was shown, or a later one, agrees for good" {
-  with_day(day_a, "12:50", guests => {
+  with_day(with_spare_bob(founder_leaves_early), "12:50", guests => {
     join(guests, guests.keys())
     catch_up(guests)
     close("founder")
@@ -789,7 +767,7 @@ test "dialing back in with the time that was shown, or a later one, agrees for g
 }
 
 test "asking again for the same time sends the notice again" {
-  with_day(day_a, "12:50", guests => {
+  with_day(with_spare_bob(founder_leaves_early), "12:50", guests => {
     join(guests, guests.keys())
     catch_up(guests)
     for _ in 0..2 {
@@ -815,7 +793,7 @@ test "asking changes no plan" {
 }
 
 test "when someone declines just as they're asked again, the answer goes to one of the two asks" {
-  with_day(day_a, "12:50", guests => {
+  with_day(with_spare_bob(founder_leaves_early), "12:50", guests => {
     join(guests, guests.keys())
     catch_up(guests)
     expect ask("recruiter", "ASK founder 14:10") == "OK"
@@ -836,7 +814,7 @@ test "when someone declines just as they're asked again, the answer goes to one 
 // ## Remedies
 
 test "a remedy is a later leaving time or one more interviewer, and either gets the candidate through" {
-  with_day(day_a, "12:50", _ => {
+  with_day(with_spare_bob(founder_leaves_early), "12:50", _ => {
     before = send("recruiter", "STATUS\nPLAN")
     expect send("recruiter", "REMEDY cara")
       == ["- STAY founder 14:10", "- ALLOW dev vision bob", "OK"]
@@ -850,23 +828,22 @@ test "a remedy is a later leaving time or one more interviewer, and either gets 
 }
 
 test "two people are named if neither is enough alone" {
-  with_day(day_a.replace("dev 13:00 16:00", "dev 13:00 14:00"), "12:50", _ => {
-    expect remedies_for("cara") == ["STAY cara,founder 14:10"]
-  })
+  lines = with_spare_bob(screen_then_vision(founder_leaves: "14:00", cara_leaves: "14:00"))
+  with_day(lines, "12:50", _ => { expect remedies_for("cara") == ["STAY cara,founder 14:10"] })
 }
 
 test "nobody is to stay for over an hour" {
-  with_day("{day_a}\nBREAK founder 13:45 40", "12:50", _ => {
+  with_day("{with_spare_bob(founder_leaves_early)}\nBREAK founder 13:45 40", "12:50", _ => {
     expect remedies_for("cara") == ["STAY founder 15:00", "ALLOW dev vision bob"]
   })
 
-  with_day("{day_a}\nBREAK founder 13:45 45", "12:50", _ => {
+  with_day("{with_spare_bob(founder_leaves_early)}\nBREAK founder 13:45 45", "12:50", _ => {
     expect remedies_for("cara") == ["ALLOW dev vision bob"]
   })
 }
 
 test "a remedy may be for another role, and only a candidate who's unlikely has any" {
-  with_day("{room_for_one}\nINTERVIEWER bob 13:00 13:40", "12:50", _ => {
+  with_day("{room_for_one()}\nINTERVIEWER bob 13:00 13:40", "12:50", _ => {
     expect planned() == ["cara code"]
     expect remedies_for("dan") == ["STAY ann 14:25", "ALLOW dev code bob"]
     expect ask("recruiter", "REMEDY cara") == "ERR not_unlikely"
@@ -880,7 +857,7 @@ test "a remedy may be for another role, and only a candidate who's unlikely has 
 }
 
 test "a stay has to be long enough that the place doesn't go to another" {
-  with_day(room_for_one.replace("13:50", "13:25"), "12:50", _ => {
+  with_day(room_for_one(ann_leaves: "13:25"), "12:50", _ => {
     expect is_unlikely("cara") and is_unlikely("dan")
     expect remedies_for("cara") == ["STAY ann 13:35"]
     expect remedies_for("dan") == ["STAY ann 14:25"]
@@ -888,7 +865,8 @@ test "a stay has to be long enough that the place doesn't go to another" {
 }
 
 test "a remedy allows for an overrun" {
-  with_day(day_a.replace("13:00 14:00", "13:00 14:15"), "12:50", guests => {
+  lines = with_spare_bob(screen_then_vision(founder_leaves: "14:15", cara_leaves: "16:00"))
+  with_day(lines, "12:50", guests => {
     wait(time_until("12:55"))
     join(guests, guests.keys())
     wait(time_until("13:20"))
@@ -900,7 +878,7 @@ test "a remedy allows for an overrun" {
 }
 
 test "no remedy asks again for a time that was declined, even after a restart or a new ask" {
-  with_day(day_a, "12:50", guests => {
+  with_day(with_spare_bob(founder_leaves_early), "12:50", guests => {
     join(guests, guests.keys())
     expect ask("recruiter", "ASK founder 14:10") == "OK"
     expect remedies_for("cara") == ["STAY founder 14:10", "ALLOW dev vision bob"]
@@ -914,7 +892,7 @@ test "no remedy asks again for a time that was declined, even after a restart or
 }
 
 test "no remedy names someone whose leaving time has come" {
-  with_day(day_a.replace("INTERVIEWER bob 13:00 17:00\n", ""), "12:50", guests => {
+  with_day(founder_leaves_early, "12:50", guests => {
     join(guests, guests.keys())
     expect ask("recruiter", "ASK founder 14:10") == "OK"
     wait(time_until("13:30"))
@@ -964,7 +942,7 @@ test "if a harder search finds a way through that needs no change, the relay tak
 }
 
 test "two recruiters who ask for remedies while one is being made get all of the rows or none" {
-  with_day(day_a, "12:50", _ => {
+  with_day(with_spare_bob(founder_leaves_early), "12:50", _ => {
     for name in ["second", "third"] { sign_in_recruiter(name) }
     (first, second, made) = simulate(
       only: [],
@@ -985,7 +963,7 @@ test "two recruiters who ask for remedies while one is being made get all of the
 }
 
 test "HELP lists the commands for remedies and asks" {
-  with_day(day_a, "12:50", guests => {
+  with_day(with_spare_bob(founder_leaves_early), "12:50", guests => {
     join(guests, guests.keys())
     expect Set.of(rows_in(send("recruiter", "HELP")))
       .has_all(Set.of(["REMEDY candidate", "ASK name time"]))
@@ -995,17 +973,10 @@ test "HELP lists the commands for remedies and asks" {
 
 // ## Interviews that were held away from the relay
 
-const phone_day = """
-  DAY today +00:00 13:00
-  INTERVIEWER ann 13:00 17:00
-  INTERVIEWER founder 13:00 14:00
-  INTERVIEW dev screen 30 BY ann
-  INTERVIEW dev vision 30 BY founder AFTER screen
-  CANDIDATE cara dev 13:00 16:00
-  """
-
-fn phone_day_with_dan() -> Text {
-  "{phone_day.replace("13:00 14:00", "13:00 15:00")}\nCANDIDATE dan dev 13:00 16:00"
+fn cara_and_dan(cara_arrives: Str = "13:00") -> Text {
+  lines =
+    screen_then_vision(founder_leaves: "15:00", cara_arrives: cara_arrives, cara_leaves: "16:00")
+  "{lines}\nCANDIDATE dan dev 13:00 16:00"
 }
 
 fn held_rows() -> List<Text> {
@@ -1013,7 +984,7 @@ fn held_rows() -> List<Text> {
 }
 
 test "a screen that was held by phone isn't planned, and no longer holds back what follows" {
-  with_day(phone_day, "12:50", _ => {
+  with_day(founder_leaves_early, "12:50", _ => {
     expect is_unlikely("cara")
     expect send("recruiter", "HELD cara ann screen")
       == ["OK", "* HELD cara ann screen", "* ON_TRACK cara"]
@@ -1023,7 +994,7 @@ test "a screen that was held by phone isn't planned, and no longer holds back wh
 }
 
 test "guests aren't told of a held interview, and nobody rests after it" {
-  with_day(phone_day, "12:50", guests => {
+  with_day(founder_leaves_early, "12:50", guests => {
     join(guests, guests.keys())
     catch_up(guests)
     expect send("recruiter", "HELD cara ann screen").all(line => not line.contains("ENDED"))
@@ -1042,7 +1013,7 @@ test "guests aren't told of a held interview, and nobody rests after it" {
 }
 
 test "other candidates still owe an interview that one has had by phone" {
-  with_day(phone_day_with_dan(), "12:50", _ => {
+  with_day(cara_and_dan(), "12:50", _ => {
     expect ask("recruiter", "HELD cara ann screen") == "OK"
     expect plan_rows() == [
       "13:00 13:30 INTERVIEW cara founder vision",
@@ -1053,7 +1024,7 @@ test "other candidates still owe an interview that one has had by phone" {
 }
 
 test "an interview can be recorded while its interviewer talks to somebody else" {
-  with_day(phone_day_with_dan().replace("cara dev 13:00", "cara dev 13:10"), "12:50", guests => {
+  with_day(cara_and_dan(cara_arrives: "13:10"), "12:50", guests => {
     join(guests, ["ann", "founder", "dan"])
     wait(time_until("13:10"))
     join(guests, ["cara"])
@@ -1066,7 +1037,7 @@ test "an interview can be recorded while its interviewer talks to somebody else"
 }
 
 test "a candidate whose interviews were all held elsewhere is finished" {
-  with_day(phone_day, "12:50", _ => {
+  with_day(founder_leaves_early, "12:50", _ => {
     expect ask("recruiter", "HELD cara ann screen") == "OK"
     expect ask("recruiter", "HELD cara founder vision") == "OK"
     expect has_status("recruiter", "PERSON cara offline leaves 16:00 FINISHED")
@@ -1075,7 +1046,7 @@ test "a candidate whose interviews were all held elsewhere is finished" {
 }
 
 test "HELD is the recruiter's command, and one that's refused changes nothing" {
-  with_day(phone_day, "12:50", guests => {
+  with_day(founder_leaves_early, "12:50", guests => {
     join(guests, ["ann"])
     _ = receive("recruiter")
     before = send("recruiter", "STATUS\nPLAN")
@@ -1098,7 +1069,7 @@ test "HELD is the recruiter's command, and one that's refused changes nothing" {
 }
 
 test "a record survives a restart, and CLOSE erases it" {
-  with_day(phone_day, "12:50", _ => {
+  with_day(founder_leaves_early, "12:50", _ => {
     expect ask("recruiter", "HELD cara ann screen") == "OK"
     restart([])
     expect held_rows() == ["HELD cara ann screen"]
@@ -1107,14 +1078,15 @@ test "a record survives a restart, and CLOSE erases it" {
 
     expect ask("recruiter", "CLOSE") == "OK"
     expect ask("recruiter", "HELD cara ann screen") == "ERR no_day"
-    _ = list_day(phone_day)
+    _ = list_day(founder_leaves_early)
     expect held_rows() == [] and is_unlikely("cara")
   })
 }
 
 test "whoever held the screen isn't met again, and no remedy suggests them" {
   panel = each("founder", "founder,ann")
-  with_day(day_a.replace("BY founder", "BY {panel}").replace("14:00", "13:20"), "12:50", _ => {
+  lines = screen_then_vision(founder_leaves: "13:20", cara_leaves: "16:00", vision_by: panel)
+  with_day(with_spare_bob(lines), "12:50", _ => {
     expect ask("recruiter", "HELD cara ann screen") == "OK"
     expect outlooks_now() == ["UNLIKELY cara vision no_interviewer"] and plan_rows() == []
     expect remedies_for("cara") == ["STAY founder 13:35", "ALLOW dev vision bob"]
@@ -1122,7 +1094,7 @@ test "whoever held the screen isn't met again, and no remedy suggests them" {
 }
 
 test "whatever fails, an interview whose record was confirmed isn't planned again" {
-  with_day(phone_day, "12:50", _ => {
+  with_day(founder_leaves_early, "12:50", _ => {
     reply = simulate(() => ask("recruiter", "HELD cara ann screen"))
 
     sign_in_recruiter("after")
@@ -1134,7 +1106,7 @@ test "whatever fails, an interview whose record was confirmed isn't planned agai
 
 // On a slow disk, the record can be saved between the making of a plan and the saving of its start.
 test "when two recruiters record an interview just as it's due, it's recorded once or it starts" {
-  with_day(phone_day, "13:00", guests => {
+  with_day(founder_leaves_early, "13:00", guests => {
     join(guests, ["ann"])
     sign_in_recruiter("other")
 
@@ -1161,20 +1133,22 @@ test "when two recruiters record an interview just as it's due, it's recorded on
 // ## Keeping the only person for an interview
 
 // Bob is 20 minutes late when this is listed.
-const design_day = """
-  DAY today +00:00 13:00
-  INTERVIEWER ann 13:00 17:00
-  INTERVIEWER bob 13:00 17:00
-  INTERVIEWER cy 15:00 17:00
-  INTERVIEW dev code 30 BY ann,bob
-  INTERVIEW dev design 30 BY ann,cy
-  CANDIDATE cara dev 13:20 17:00
+fn design_day(cy_arrives: Str = "15:00", cara_leaves: Str = "17:00") -> Text {
   """
+    DAY today +00:00 13:00
+    INTERVIEWER ann 13:00 17:00
+    INTERVIEWER bob 13:00 17:00
+    INTERVIEWER cy {cy_arrives} 17:00
+    INTERVIEW dev code 30 BY ann,bob
+    INTERVIEW dev design 30 BY ann,cy
+    CANDIDATE cara dev 13:20 {cara_leaves}
+    """
+}
 
 test "someone who has withdrawn, or only comes after the candidate has left, is no alternative" {
   lines = each(
-    "{design_day}\nEXPECT cy 15:00 15:00",
-    design_day.replace("cy 15:00", "cy 16:00").replace("13:20 17:00", "13:20 15:30"),
+    "{design_day()}\nEXPECT cy 15:00 15:00",
+    design_day(cy_arrives: "16:00", cara_leaves: "15:30"),
   )
   with_day(lines, "13:20", guests => {
     join(guests, ["ann", "cara"])
@@ -1187,24 +1161,31 @@ test "someone who has withdrawn, or only comes after the candidate has left, is 
 }
 
 test "someone who comes later, but in time, is an alternative" {
-  with_day(design_day, "13:20", guests => {
+  with_day(design_day(), "13:20", guests => {
     join(guests, ["ann", "cara"])
     expect has_status("cara", "CONNECTED ann code until 13:50")
     expect plan_rows() == ["15:00 15:30 INTERVIEW cara cy design"]
   })
 }
 
-const vision_day = """
-  DAY today +00:00 13:00
-  INTERVIEWER ann 13:00 17:00
-  INTERVIEWER founder 13:00 13:40
-  INTERVIEW dev screen 30 BY founder,ann
-  INTERVIEW dev vision 45 BY founder AFTER screen
-  CANDIDATE cara dev 13:00 17:00
+// The founder has time for Cara's screen, but would have to stay for `vision`.
+fn founder_may_screen(
+  ann_arrives: Str = "13:00",
+  ann_leaves: Str = "17:00",
+  screen_by: Str = "founder,ann",
+) -> Text {
   """
+    DAY today +00:00 13:00
+    INTERVIEWER ann {ann_arrives} {ann_leaves}
+    INTERVIEWER founder 13:00 13:40
+    INTERVIEW dev screen 30 BY {screen_by}
+    INTERVIEW dev vision 45 BY founder AFTER screen
+    CANDIDATE cara dev 13:00 17:00
+    """
+}
 
 test "someone who could be asked to stay is kept for the interview that only they can conduct" {
-  with_day(vision_day, "12:50", guests => {
+  with_day(founder_may_screen(), "12:50", guests => {
     join(guests, guests.keys())
     wait(time_until("13:10"))
     expect has_status("cara", "CONNECTED ann screen until 13:30")
@@ -1216,7 +1197,7 @@ test "someone who could be asked to stay is kept for the interview that only the
 
 test "they're kept for it while somebody else for the other interview is still to come" {
   (arrives, ends) = each(("13:05", "13:35"), ("13:00", "13:50"))
-  with_day(vision_day.replace("ann 13:00", "ann {arrives}"), "12:50", guests => {
+  with_day(founder_may_screen(ann_arrives: arrives), "12:50", guests => {
     join(guests, ["founder", "cara"])
     wait(time_until(ends) - 30m)
     expect has_status("cara", "WAITING")
@@ -1227,11 +1208,11 @@ test "they're kept for it while somebody else for the other interview is still t
 
 test "they aren't kept for it if nobody else can fit the other interview in" {
   lines = each(
-    vision_day.replace("founder,ann", "founder"),
-    vision_day.replace("ann 13:00 17:00", "ann 17:00 18:00"),
-    "{vision_day}\nEXPECT ann 15:00 15:00",
-    "{vision_day}\nBREAK ann 13:20 220",
-    "{vision_day}\nINTERVIEW ops intro 230 BY ann\nCANDIDATE dan ops 13:00 17:00",
+    founder_may_screen(screen_by: "founder"),
+    founder_may_screen(ann_arrives: "17:00", ann_leaves: "18:00"),
+    "{founder_may_screen()}\nEXPECT ann 15:00 15:00",
+    "{founder_may_screen()}\nBREAK ann 13:20 220",
+    "{founder_may_screen()}\nINTERVIEW ops intro 230 BY ann\nCANDIDATE dan ops 13:00 17:00",
   )
   with_day(lines, "12:50", guests => {
     join(guests, ["founder", "cara"])
@@ -1242,7 +1223,7 @@ test "they aren't kept for it if nobody else can fit the other interview in" {
 
 test "they aren't kept for it once they've declined to stay for as long as it needs" {
   (declined, status) = each(("14:20", "CONNECTED founder screen until 13:30"), ("14:25", "WAITING"))
-  with_day(vision_day.replace("ann 13:00", "ann 13:05"), "12:50", guests => {
+  with_day(founder_may_screen(ann_arrives: "13:05"), "12:50", guests => {
     join(guests, ["founder", "cara"])
     expect ask("recruiter", "ASK founder {declined}") == "OK"
     expect ask("founder", "DECLINE") == "OK"
@@ -1400,18 +1381,9 @@ test "a stay for two allows for someone who's cut off having to dial in to agree
 
 // ## Staying tight
 
-const tight_day = """
-  DAY today +00:00 13:00
-  INTERVIEWER ann 13:00 17:00
-  INTERVIEWER founder 13:00 14:42
-  INTERVIEW dev screen 60 BY ann
-  INTERVIEW dev vision 30 BY founder AFTER screen
-  CANDIDATE cara dev 13:00 17:00
-  """
-
 test "a candidate stays tight while an interview is going on, until it ends or is to end sooner" {
   (time, request) = each(("14:00", "DONE cara"), ("13:20", "UNTIL cara 13:50"))
-  with_day(tight_day, "12:50", guests => {
+  with_day(screen_then_vision(founder_leaves: "14:42", screen_minutes: 60), "12:50", guests => {
     join(guests, guests.keys())
     catch_up(guests)
     expect outlooks_now() == ["TIGHT cara vision"]
@@ -1424,7 +1396,7 @@ test "a candidate stays tight while an interview is going on, until it ends or i
 }
 
 test "a candidate who has room for that interview to take a sixth longer stays on track" {
-  with_day(tight_day.replace("14:42", "14:55"), "12:50", guests => {
+  with_day(screen_then_vision(founder_leaves: "14:55", screen_minutes: 60), "12:50", guests => {
     join(guests, guests.keys())
     catch_up(guests)
     expect outlooks_now() == ["ON_TRACK cara"]
@@ -1437,7 +1409,7 @@ test "a candidate who has room for that interview to take a sixth longer stays o
 }
 
 test "an UNTIL for the end that was shown doesn't bring it forward" {
-  with_day(tight_day.replace("14:42", "14:47"), "13:05:30", guests => {
+  with_day(screen_then_vision(founder_leaves: "14:47", screen_minutes: 60), "13:05:30", guests => {
     join(guests, ["ann", "founder", "cara"])
     expect has_status("ann", "CONNECTED cara screen until 14:05")
     expect ask("ann", "UNTIL cara 14:05") == "OK"
@@ -1448,7 +1420,7 @@ test "an UNTIL for the end that was shown doesn't bring it forward" {
 // ## Answers that the tidying has to keep
 
 test "someone who's kept for a stay gets the screen only while nobody else can fit it in" {
-  with_day("{vision_day}\nINTERVIEWER bob 13:00 17:00", "12:50", _ => {
+  with_day(with_spare_bob(founder_may_screen()), "12:50", _ => {
     warning = "UNLIKELY cara vision no_interviewer"
     expect plan_rows() == ["13:00 13:30 INTERVIEW cara ann screen"]
     expect outlooks_now() == [warning]
@@ -1464,17 +1436,6 @@ test "someone who's kept for a stay gets the screen only while nobody else can f
       == ["13:00 13:30 INTERVIEW cara ann screen", "13:00 16:50 INTERVIEW dan bob intro"]
     expect outlooks_now() == ["TIGHT dan intro", warning]
   })
-}
-
-fn screen_then_vision(founder_leaves: Str = "17:00", cara_leaves: Str = "17:00") -> Text {
-  """
-    DAY today +00:00 13:00
-    INTERVIEWER ann 13:00 17:00
-    INTERVIEWER founder 13:00 {founder_leaves}
-    INTERVIEW dev screen 30 BY ann
-    INTERVIEW dev vision 30 BY founder AFTER screen
-    CANDIDATE cara dev 13:00 {cara_leaves}
-    """
 }
 
 test "the recruiter can answer a stay for two for someone who hasn't dialed in, first or second" {
