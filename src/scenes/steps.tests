@@ -76,8 +76,8 @@ pub fn list_day(lines: Str) -> Guests {
   for line in lines.lines() {
     reply = ask("recruiter", line)
     expect reply.starts_with("OK")
-    if line.words().list()
-        is ["INTERVIEWER", name, _, leaves, ..] | ["CANDIDATE", name, _, _, leaves, ..] {
+    if line.words().list() is ["INTERVIEWER", name, _, leaves, ..]
+        | ["CANDIDATE", name, _, _, leaves, ..] {
       guests[name] = Guest { pass: reply[3..], leaves }
     }
   }
