@@ -12,14 +12,25 @@ PORT = int(os.environ["PORT"])
 TOKEN = "a-token-for-the-script"
 
 
-def start_relay():
-    relay = subprocess.Popen(
-        [os.environ["PROGRAM"], "--listen", f"127.0.0.1:{PORT}"],
-        env={**os.environ, "RECRUITER_TOKEN": TOKEN},
-        stdout=subprocess.PIPE,
-    )
-    assert relay.stdout.readline().startswith(b"listening"), "the relay didn't start"
-    return relay
+class Relay:
+    """The built program, and a recruiter who has signed in to it."""
+
+    def start(self):
+        self.process = subprocess.Popen(
+            [os.environ["PROGRAM"], "--listen", f"127.0.0.1:{PORT}"],
+            env={**os.environ, "RECRUITER_TOKEN": TOKEN},
+            stdout=subprocess.PIPE,
+        )
+        assert self.process.stdout.readline().startswith(b"listening"), "the relay didn't start"
+        self.recruiter = Caller(f"RECRUITER {TOKEN}")
+
+    def kill(self):
+        self.process.kill()
+        self.process.wait()
+
+    def stop(self):
+        self.process.terminate()
+        assert self.process.wait(10) == 0, "the relay didn't stop cleanly"
 
 
 class Caller:
@@ -63,6 +74,32 @@ def names(prefix, count):
     return [f"{prefix}{number}".ljust(32, "x") for number in range(count)]
 
 
+def finishers_once(recruiter, is_settled):
+    """Waits for a plan that `is_settled` accepts, and returns those whom it gets through."""
+    deadline = time.monotonic() + 60
+    while True:
+        rows = recruiter.ask("STATUS")[0]
+        outlooks = {row[1]: row[0] for row in rows if row[0] in ("ON_TRACK", "TIGHT", "UNLIKELY")}
+        finishers = {name for name, outlook in outlooks.items() if outlook != "UNLIKELY"}
+        if len(outlooks) == 50 and is_settled(finishers):
+            return finishers
+        assert time.monotonic() < deadline, f"the plan still gets through {sorted(finishers)}"
+        time.sleep(0.05)
+
+
+def begin_day_at_noon(recruiter):
+    to_noon = 12 * 60 - int(time.time()) // 60 % (24 * 60)
+    offset = f"{'-' if to_noon < 0 else '+'}{abs(to_noon) // 60:02}:{abs(to_noon) % 60:02}"
+    recruiter.ask(f"DAY today {offset} 11:55")
+
+
+def remedies_for(recruiter, candidate):
+    began = time.monotonic()
+    rows = recruiter.ask(f"REMEDY {candidate}")[0]
+    assert time.monotonic() - began < 10, "REMEDY took too long"
+    return [" ".join(row) for row in rows]
+
+
 def list_largest_day(recruiter):
     """100 people with 20 breaks each, and 50 roles of 12 interviews that anyone may conduct."""
     interviewers, candidates, rounds = names("i", 50), names("c", 50), names("r", 12)
@@ -89,27 +126,51 @@ def list_largest_day(recruiter):
     return interviewers, passes
 
 
-def finishers_once(recruiter, is_settled):
-    """Waits for a plan that `is_settled` accepts, and returns those whom it gets through."""
-    deadline = time.monotonic() + 60
-    while True:
-        rows = recruiter.ask("STATUS")[0]
-        outlooks = {row[1]: row[0] for row in rows if row[0] in ("ON_TRACK", "TIGHT", "UNLIKELY")}
-        finishers = {name for name, outlook in outlooks.items() if outlook != "UNLIKELY"}
-        if len(outlooks) == 50 and is_settled(finishers):
-            return finishers
-        assert time.monotonic() < deadline, f"the plan still gets through {sorted(finishers)}"
+def hold_every_interview(recruiter, interviewers, guests, deadline):
+    """Each interviewer says hello and ends the conversation, until all 600 have taken place."""
+    ended = []
+    while len(ended) < 600:
+        for row in recruiter.ask("STATUS")[0]:
+            if row[0] == "PERSON" and row[1] in interviewers and row[5] == "CONNECTED":
+                interviewer, candidate = row[1], row[6]
+                guests[interviewer].ask(f"SAY {candidate} Hello")
+                assert guests[candidate].wait_for("FROM") == [interviewer, "Hello"]
+                guests[interviewer].ask(f"DONE {candidate}")
+                ended.append((candidate, interviewer))
+        assert time.monotonic() < deadline, f"only {len(ended)} interviews took place"
         time.sleep(0.05)
+    assert len(set(ended)) == 600, "two people met twice"
 
 
-def begin_day_at_noon(recruiter):
-    to_noon = 12 * 60 - int(time.time()) // 60 % (24 * 60)
-    offset = f"{'-' if to_noon < 0 else '+'}{abs(to_noon) // 60:02}:{abs(to_noon) % 60:02}"
-    recruiter.ask(f"DAY today {offset} 11:55")
+def check_largest_day(relay):
+    """The largest day is listed and played to its end, and survives a kill."""
+    began = time.monotonic()
+    recruiter = relay.recruiter
+    interviewers, passes = list_largest_day(recruiter)
+    print(f"listed the day after {time.monotonic() - began:.1f} s")
+
+    hurried = names("c", 1)[0]
+    recruiter.ask(f"EXPECT {hurried} now +330")
+    remedies_for(recruiter, hurried)
+    print(f"looked for remedies after {time.monotonic() - began:.1f} s")
+
+    guests = {name: Caller(f"JOIN {key} +600") for name, key in passes.items()}
+    print(f"dialed in after {time.monotonic() - began:.1f} s")
+
+    hold_every_interview(recruiter, interviewers, guests, deadline=began + 300)
+    print(f"held 600 interviews after {time.monotonic() - began:.1f} s")
+
+    relay.kill()
+    relay.start()
+    rows = relay.recruiter.ask("STATUS")[0]
+    assert sum(row[0] == "ENDED" for row in rows) == 600
+    assert sum(row[-1] == "FINISHED" for row in rows) == 50
+    relay.recruiter.ask("CLOSE")
 
 
-def check_no_shows(recruiter):
+def check_no_shows(relay):
     """100 people and 600 interviews, with room for about half. Ten who have places don't come."""
+    recruiter = relay.recruiter
     begin_day_at_noon(recruiter)
     interviewers = names("i", 50)
     for name in interviewers:
@@ -125,17 +186,12 @@ def check_no_shows(recruiter):
         recruiter.ask(f"EXPECT {name} 11:55 19:00")
     finishers = finishers_once(recruiter, lambda finishers: not finishers & no_shows)
     assert len(finishers) >= len(had_places), "a place was given up to nobody"
+    recruiter.ask("CLOSE")
 
 
-def remedies_for(recruiter, candidate):
-    began = time.monotonic()
-    rows = recruiter.ask(f"REMEDY {candidate}")[0]
-    assert time.monotonic() - began < 10, "REMEDY took too long"
-    return [" ".join(row) for row in rows]
-
-
-def check_remedies(recruiter):
+def check_remedies(relay):
     """100 people. Cara's remedy is plain, and Dan's search has more leads than there's time for."""
+    recruiter = relay.recruiter
     begin_day_at_noon(recruiter)
     interviewers, rounds = names("i", 48), names("r", 12)
     for name in interviewers:
@@ -175,10 +231,13 @@ def check_remedies(recruiter):
     recruiter.ask("EXPECT founder 13:00 13:35")
     assert finishers_once(recruiter, lambda finishers: "cara" in finishers) > had_places
     print(f"talked after {talked:.1f} s of a search that took {answered:.1f} s")
+    recruiter.ask("DONE eve ann")
+    recruiter.ask("CLOSE")
 
 
-def check_stay_for_two(recruiter):
+def check_stay_for_two(relay):
     """100 people. Cara and the founder both leave too soon, and agree to stay in turn."""
+    recruiter = relay.recruiter
     begin_day_at_noon(recruiter)
     interviewers = names("i", 49)
     for name in interviewers:
@@ -198,10 +257,13 @@ def check_stay_for_two(recruiter):
         guest.ask(f"LEAVING {row.split()[2]}")
     cara.wait_for("CONNECTED")
     finishers_once(recruiter, lambda finishers: len(finishers) == 50)
+    recruiter.ask("DONE cara founder")
+    recruiter.ask("CLOSE")
 
 
-def record_every_interview(recruiter):
-    """100 people and 600 interviews, which all took place elsewhere."""
+def check_records_and_stop(relay):
+    """100 people and 600 interviews, which all took place elsewhere. Then a kill, and a stop."""
+    recruiter = relay.recruiter
     begin_day_at_noon(recruiter)
     interviewers, rounds = names("i", 50), names("r", 12)
     for name in interviewers:
@@ -215,73 +277,30 @@ def record_every_interview(recruiter):
         for name in names("c", 50):
             recruiter.ask(f"HELD {name} {interviewer} {interview}")
 
+    relay.kill()
+    relay.start()
+    rows = relay.recruiter.ask("STATUS")[0]
+    assert sum(row[0] == "HELD" for row in rows) == 600
+    assert sum(row[-1] == "FINISHED" for row in rows) == 50
+    assert relay.recruiter.ask("PLAN")[0] == []
+    relay.stop()
+
 
 def main():
-    relay = start_relay()
+    """Each check lists its own day and closes it, apart from the last, which stops the relay."""
+    relay = Relay()
     try:
-        began = time.monotonic()
-        recruiter = Caller(f"RECRUITER {TOKEN}")
-        interviewers, passes = list_largest_day(recruiter)
-        print(f"listed the day after {time.monotonic() - began:.1f} s")
-
-        hurried = names("c", 1)[0]
-        recruiter.ask(f"EXPECT {hurried} now +330")
-        remedies_for(recruiter, hurried)
-        print(f"looked for remedies after {time.monotonic() - began:.1f} s")
-
-        guests = {name: Caller(f"JOIN {key} +600") for name, key in passes.items()}
-        print(f"dialed in after {time.monotonic() - began:.1f} s")
-
-        ended = []
-        while len(ended) < 600:
-            for row in recruiter.ask("STATUS")[0]:
-                if row[0] == "PERSON" and row[1] in interviewers and row[5] == "CONNECTED":
-                    interviewer, candidate = row[1], row[6]
-                    guests[interviewer].ask(f"SAY {candidate} Hello")
-                    assert guests[candidate].wait_for("FROM") == [interviewer, "Hello"]
-                    guests[interviewer].ask(f"DONE {candidate}")
-                    ended.append((candidate, interviewer))
-            assert time.monotonic() - began < 300, f"only {len(ended)} interviews took place"
-            time.sleep(0.05)
-        assert len(set(ended)) == 600, "two people met twice"
-        print(f"held 600 interviews after {time.monotonic() - began:.1f} s")
-
-        relay.kill()
-        relay.wait()
-        relay = start_relay()
-        recruiter = Caller(f"RECRUITER {TOKEN}")
-        rows = recruiter.ask("STATUS")[0]
-        assert sum(row[0] == "ENDED" for row in rows) == 600
-        assert sum(row[-1] == "FINISHED" for row in rows) == 50
-        print(f"restarted after {time.monotonic() - began:.1f} s")
-
-        recruiter.ask("CLOSE")
-        check_no_shows(recruiter)
-        print(f"replaced the no-shows after {time.monotonic() - began:.1f} s")
-
-        recruiter.ask("CLOSE")
-        check_remedies(recruiter)
-
-        recruiter.ask("DONE eve ann")
-        recruiter.ask("CLOSE")
-        check_stay_for_two(recruiter)
-
-        recruiter.ask("DONE cara founder")
-        recruiter.ask("CLOSE")
-        began = time.monotonic()
-        record_every_interview(recruiter)
-        print(f"recorded 600 interviews in {time.monotonic() - began:.1f} s")
-        relay.kill()
-        relay.wait()
-        relay = start_relay()
-        recruiter = Caller(f"RECRUITER {TOKEN}")
-        rows = recruiter.ask("STATUS")[0]
-        assert sum(row[0] == "HELD" for row in rows) == 600
-        assert sum(row[-1] == "FINISHED" for row in rows) == 50
-        assert recruiter.ask("PLAN")[0] == []
-
-        relay.terminate()
-        assert relay.wait(10) == 0, "the relay didn't stop cleanly"
+        relay.start()
+        for check in (
+            check_largest_day,
+            check_no_shows,
+            check_remedies,
+            check_stay_for_two,
+            check_records_and_stop,
+        ):
+            began = time.monotonic()
+            check(relay)
+            print(f"{check.__name__} took {time.monotonic() - began:.1f} s")
     finally:
         relay.kill()
 
