@@ -2,7 +2,7 @@
 import ./day { Day }
 import ./obstacles { Cause, Inquiry }
 import ./people { Name }
-import ./planner { Booking, Plan }
+import ./planner { Booking, Effort, Plan }
 import ./workload { Workload }
 
 pub type Outlook =
@@ -104,8 +104,8 @@ fn outlook_of(workload: Workload, plan: Plan, candidate: Size) -> Outlook {
 
   if not left_out.is_empty() {
     // The candidates who won't finish share the effort of a search.
-    max_work = planner.usual_work / plan.unfinished.size
-    (task, cause) = Inquiry { workload, candidate, booked, max_work }.diagnose(left_out)
+    effort = Effort.divided(plan.unfinished.size)
+    (task, cause) = Inquiry { workload, candidate, booked, effort }.diagnose(left_out)
     return :unlikely(workload.tasks[task].interview, cause)
   }
 

@@ -1,7 +1,7 @@
 // Which of the interviews that a plan leaves out is to blame, and why. This asks what could fit
 // with nobody else waiting, and never what one such plan happens to choose, since the real plan may
 // have chosen otherwise.
-import ./planner { Booking }
+import ./planner { Booking, Effort }
 import ./workload { Workload }
 
 pub table Cause       | explanation: Str {
@@ -34,7 +34,7 @@ pub data Inquiry {
   workload: read Workload,
   candidate: Size,
   booked: [Booking],  // their part of the plan
-  max_work: Int,      // for each search
+  effort: Effort,     // for each search
 }
 
 // `left_out` has the candidate's tasks that aren't booked, in order of blame.
@@ -90,9 +90,10 @@ fn Inquiry.cause_of(self, task: Size, others: [Size]) -> Cause {
 }
 
 fn Inquiry.can_fit(self, tasks: [Size]) -> Bool {
-  planner.can_fit_all(@workload.with_only(tasks), @booked, @max_work)
+  planner.room_for_one(@workload.with_only(tasks), @booked, @effort) is not none
 }
 
 fn Inquiry.can_spare(self, interviewer: Size, tasks: [Size]) -> Bool {
-  planner.can_fit_all(@workload.with_only(tasks).without(interviewer), @booked, @max_work)
+  planner.room_for_one(@workload.with_only(tasks).without(interviewer), @booked, @effort)
+    is not none
 }

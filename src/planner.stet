@@ -11,9 +11,26 @@ import ./workload { Workload }
 // The effort is counted in tries and not in time, so that a plan can be repeated. A large day gets
 // fewer, to keep the slots that they consider near a limit.
 const tries_per_task = 100
-pub const usual_work = 1_000_000
+const max_work = 1_000_000
 
-// How likely `fit_more` is to keep a try that's worse by one.
+// How hard a search tries.
+pub type Effort =
+  | usual                // as for a plan
+  | divided(among: Int)  // This many searches share the limit on one's work.
+  | thorough             // five times the usual
+
+fn Effort.tries(self, workload: Workload) -> Int {
+  tasks = workload.tasks
+  work_per_try = 1 + workload.names.size + tasks.sum(task => task.panel.interviewers.size + 4)
+  wanted = tries_per_task * tasks.size
+  match self {
+    :usual => min(wanted, max_work / work_per_try)
+    :divided(among) => min(wanted, max_work / among / work_per_try)
+    :thorough => 5 * min(wanted, max_work / work_per_try)
+  }
+}
+
+// How likely `get_more_through` is to keep a try that's worse by one.
 const step_back_chance = 0.1
 
 pub data Booking { pairing: Pairing, span: Span }
@@ -58,24 +75,31 @@ pub data Plan {
   tight: List<Size>,        // the other candidates' tasks that wouldn't fit at a slow pace
 }
 
+// What a search goes by. `was_left_out` has whether the last plan lacked one of each person's
+// tasks.
+data Search { workload: read Workload, was_left_out: List<Bool> }
+
+fn Search.new(workload: Workload, last_plan: [Booking]) -> Search {
+  Search { workload, was_left_out: left_out_of(workload, last_plan) }
+}
+
+// The solution that keeps to a plan's order and its interviewers.
+fn Search.resume(self, plan: [Booking]) -> Solution { @evaluate(priorities_of(@workload, plan)) }
+
 // `last_plan` is in the order of its starts.
-pub fn search(workload: Workload, last_plan: [Booking]) -> Solution {
-  was_left_out = left_out_of(workload, last_plan)
-  resumed = evaluate(workload, resume(workload, last_plan), was_left_out)
+fn improve(workload: Workload, last_plan: [Booking]) -> Solution {
+  search = Search(workload, last_plan)
 
   // Giving way first leaves everyone else their place. Exploring may then make room for more of it.
-  var start = give_way(workload, resumed, was_left_out)
-  if without_overdue(workload, start, was_left_out) is some(other) and other.cost < start.cost {
-    start = other
-  }
-
-  give_way(workload, explore(workload, start.priorities, was_left_out, usual_work), was_left_out)
+  var start = give_way(search, search.resume(last_plan))
+  if without_overdue(search, start) is some(other) and other.cost < start.cost { start = other }
+  give_way(search, search.explore(start.priorities, :usual))
 }
 
 // The search isn't shown those who are kept for a stay, since it would use them just to save a
 // wait. They're only a last resort.
 pub fn next_plan(workload: Workload, last_plan: [Booking], offered: [Booking]?) -> Plan {
-  found = search_with_offer(workload.without_kept(), last_plan, offered)
+  found = improve_with_offer(workload.without_kept(), last_plan, offered)
   timetable = add_last_resorts(workload, found)
   unfinished = unfinished_candidates(workload, timetable)
   tight = List.filled_by(workload.tasks.size, task => Size(task)).filter(task => {
@@ -91,15 +115,15 @@ fn add_last_resorts(workload: Workload, found: Solution) -> Timetable {
   if workload.tasks.all(task => task.panel.kept.is_empty()) { return found.timetable }
 
   widened = workload.with_last_resorts()
-  lay_out(widened, resume(widened, found.bookings(workload)), :as_planned)
+  lay_out(widened, priorities_of(widened, found.bookings(workload)), :as_planned)
 }
 
 // Searches from a plan that was `offered` with a remedy, if that still holds, and keeps everyone
 // whom it gets through.
-fn search_with_offer(workload: Workload, last_plan: [Booking], offered: [Booking]?) -> Solution {
-  plan = offered else return search(workload, last_plan)
-  followed = follow(workload, plan, last_plan) else return search(workload, last_plan)
-  improved = search(workload, followed.bookings(workload))
+fn improve_with_offer(workload: Workload, last_plan: [Booking], offered: [Booking]?) -> Solution {
+  plan = offered else return improve(workload, last_plan)
+  followed = follow(workload, plan, last_plan) else return improve(workload, last_plan)
+  improved = improve(workload, followed.bookings(workload))
   if improved.cost.let_down == 0 { improved } else { followed }
 }
 
@@ -108,51 +132,38 @@ pub fn follow(workload: Workload, plan: [Booking], last_plan: [Booking]) -> Solu
   by_this = left_out_of(workload, plan)
   by_last = left_out_of(workload, last_plan)
   by_both = List.filled_by(by_this.size, person => by_this[person] and by_last[person])
-  followed = evaluate(workload, resume(workload, plan), by_both)
+  followed = Search { workload, was_left_out: by_both }.resume(plan)
   if followed.cost.let_down == 0 { followed } else { none }
 }
 
 // Takes the best of a few starts, and tries random changes to it.
-fn explore(
-  workload: Workload,
-  take resumed: Priorities,
-  was_left_out: [Bool],
-  max_work: Int,
-) -> Solution {
-  first = best_start(workload, resumed, was_left_out)
-  var rng = random.new(workload.now)
-  tries = try_count(workload, max_work)
-  fitted = fit_more(workload, first, was_left_out, 2 * tries, edit rng)
-  polish(workload, fitted, was_left_out, tries, edit rng)
+fn Search.explore(self, take resumed: Priorities, effort: Effort) -> Solution {
+  first = @best_start(resumed)
+  var rng = random.new(@workload.now)
+  tries = effort.tries(@workload)
+  @polish(@get_more_through(first, 2 * tries, edit rng), tries, edit rng)
 }
 
-// Looks for room for every task, whatever else that costs. With an `effort` of 1, it tries as long
-// as a plan's search does.
-pub fn fit_everyone(workload: Workload, booked: [Booking], effort: Int) -> Solution? {
-  was_left_out = left_out_of(workload, booked)
-  start = best_start(workload, resume(workload, booked), was_left_out)
+// Looks for room for every task of several candidates, whatever else that costs.
+pub fn room_for_group(workload: Workload, booked: [Booking], effort: Effort) -> Solution? {
+  search = Search(workload, booked)
+  start = search.best_start(priorities_of(workload, booked))
   var rng = random.new(workload.now)
-  tries = 2 * effort * try_count(workload, usual_work)
-  fitted = fit_more(workload, start, was_left_out, tries, edit rng)
+  fitted = search.get_more_through(start, 2 * effort.tries(workload), edit rng)
   if fitted.cost.unfinished == 0 { fitted } else { none }
-}
-
-pub fn can_fit_all(workload: Workload, booked: [Booking], max_work: Int) -> Bool {
-  fit_all(workload, booked, max_work) is not none
 }
 
 // Looks for room for every task, in a workload of one candidate. It builds on their bookings, and
 // then starts afresh, since those may be what's in the way.
-fn fit_all(workload: Workload, booked: [Booking], max_work: Int) -> Solution? {
+pub fn room_for_one(workload: Workload, booked: [Booking], effort: Effort) -> Solution? {
   if is_hopeless(workload) { return none }
 
-  was_left_out = left_out_of(workload, booked)
-  start = evaluate(workload, resume(workload, booked), was_left_out)
+  search = Search(workload, booked)
   var rng = random.new(workload.now)
-  fitted = fit_more(workload, start, was_left_out, try_count(workload, max_work), edit rng)
+  fitted = search.get_more_through(search.resume(booked), effort.tries(workload), edit rng)
   if fitted.cost.unfinished == 0 { return fitted }
 
-  afresh = explore(workload, resume(workload, []), left_out_of(workload, []), max_work)
+  afresh = Search(workload, []).explore(priorities_of(workload, []), effort)
   if afresh.cost.unfinished == 0 { afresh } else { none }
 }
 
@@ -174,10 +185,9 @@ fn is_hopeless(workload: Workload) -> Bool {
 // Tries to get more candidates through, or else more who aren't overdue, with no thought for
 // waiting or slack. It sometimes takes a step back, since one candidate's place can be in the way
 // of two others.
-fn fit_more(
-  workload: Workload,
+fn Search.get_more_through(
+  self,
   take start: Solution,
-  was_left_out: [Bool],
   tries: Int,
   edit rng: random.Rng,
 ) -> Solution {
@@ -186,12 +196,12 @@ fn fit_more(
   var shortfall = best.cost.unfinished + best.cost.left_out
   for _ in 0..tries {
     if best.cost.unfinished == 0 { break }
-    tried = vary(workload, current, edit rng)
-    timetable = lay_out(workload, tried, :as_planned)
-    unfinished = unfinished_candidates(workload, timetable)
-    not_overdue = unfinished.count(candidate => not workload.is_overdue[candidate])
+    tried = vary(@workload, current, edit rng)
+    timetable = lay_out(@workload, tried, :as_planned)
+    unfinished = unfinished_candidates(@workload, timetable)
+    not_overdue = unfinished.count(candidate => not @workload.is_overdue[candidate])
     if (unfinished.size, not_overdue) < (best.cost.unfinished, best.cost.not_overdue) {
-      best = evaluate(workload, tried, was_left_out)
+      best = @evaluate(tried)
     }
 
     tried_shortfall = unfinished.size + timetable.count(slot => slot is none)
@@ -207,16 +217,10 @@ fn fit_more(
 
 // Lowers the whole cost. It moves freely among solutions that cost the same, but only returns one
 // that's better than the start.
-fn polish(
-  workload: Workload,
-  take start: Solution,
-  was_left_out: [Bool],
-  tries: Int,
-  edit rng: random.Rng,
-) -> Solution {
+fn Search.polish(self, take start: Solution, tries: Int, edit rng: random.Rng) -> Solution {
   var best = start, current = copy best.priorities
   for _ in 0..tries {
-    tried = evaluate(workload, vary(workload, current, edit rng), was_left_out)
+    tried = @evaluate(vary(@workload, current, edit rng))
     if tried.cost <= best.cost { current = tried.priorities }
     if tried.cost < best.cost { best = tried }
   }
@@ -224,24 +228,16 @@ fn polish(
   best
 }
 
-fn try_count(workload: Workload, max_work: Int) -> Int {
-  tasks = workload.tasks
-  work_per_try = 1 + workload.names.size + tasks.sum(task => task.panel.interviewers.size + 4)
-  min(tries_per_task * tasks.size, max_work / work_per_try)
-}
-
 // ## Giving way
 
 // Hands over overdue candidates' places, until none is left that anyone else is found to fit. A
 // large day has too few random tries to come upon such trades.
-fn give_way(workload: Workload, take start: Solution, was_left_out: [Bool]) -> Solution {
+fn give_way(search: Search, take start: Solution) -> Solution {
   var best = start
   loop {
     cost_before = best.cost
-    for giver, is_overdue in workload.is_overdue {
-      if is_overdue
-          and hand_over(workload, best, giver, was_left_out) is some(traded)
-          and traded.cost < best.cost {
+    for giver, is_overdue in search.workload.is_overdue {
+      if is_overdue and hand_over(search, best, giver) is some(traded) and traded.cost < best.cost {
         best = traded
       }
     }
@@ -252,12 +248,8 @@ fn give_way(workload: Workload, take start: Solution, was_left_out: [Bool]) -> S
 
 // Looks for someone who isn't overdue and could finish if the giver made way, at no cost to anyone
 // else who finishes.
-fn hand_over(
-  workload: Workload,
-  solution: Solution,
-  giver: Size,
-  was_left_out: [Bool],
-) -> Solution? {
+fn hand_over(search: Search, solution: Solution, giver: Size) -> Solution? {
+  workload = search.workload
   unfinished = unfinished_candidates(workload, solution.timetable)
   takers = unfinished.filter(each => not workload.is_overdue[each])
   if unfinished.has(giver) or takers.is_empty() { return none }
@@ -270,19 +262,19 @@ fn hand_over(
   for booking in kept { room.book(booking.pairing, booking.span) }
 
   // Every giver and taker share the effort of one search.
-  max_work = usual_work / (takers.size * workload.overdue_count())
-  for taker in takers.sorted_by(each => was_left_out[each]) {
+  effort = Effort.divided(takers.size * workload.overdue_count())
+  for taker in takers.sorted_by(each => search.was_left_out[each]) {
     alone = room.with_only(room.tasks_of(taker))
     offered = place.map(booking => Booking {
       ..booking,
       pairing: Pairing { ..booking.pairing, candidate: workload.names[taker] },
     })
 
-    fitted = fit_all(alone, offered, max_work) else continue
+    fitted = room_for_one(alone, offered, effort) else continue
     traded = (kept + fitted.bookings(alone)).sorted_by(booking => booking.span.start)
 
     // The giver comes next, in case there's still room for them too.
-    return evaluate(workload, resume(workload, traded + place), was_left_out)
+    return search.resume(traded + place)
   }
 
   none
@@ -290,26 +282,30 @@ fn hand_over(
 
 // Someone may only fit in an overdue candidate's place if others move too. So this plans as if the
 // overdue weren't listed, and gives them what's left. It's none if they're in nobody's way.
-fn without_overdue(workload: Workload, solution: Solution, was_left_out: [Bool]) -> Solution? {
+fn without_overdue(search: Search, solution: Solution) -> Solution? {
+  workload = search.workload
   Cost { unfinished, not_overdue, .. } = solution.cost
   overdue_finishers = workload.overdue_count() - (unfinished - not_overdue)
   if overdue_finishers == 0 or not_overdue == 0 { return none }
 
   rest = workload.without_overdue()
-  found = explore(rest, resume(rest, solution.bookings(workload)), was_left_out, usual_work)
-  evaluate(workload, resume(workload, found.bookings(rest)), was_left_out)
+  found = Search { ..search, workload: rest }.explore(
+    priorities_of(rest, solution.bookings(workload)),
+    :usual,
+  )
+  search.resume(found.bookings(rest))
 }
 
 // ## Where a search starts
 
-fn best_start(workload: Workload, take resumed: Priorities, was_left_out: [Bool]) -> Solution {
+fn Search.best_start(self, take resumed: Priorities) -> Solution {
   starts = [
     resumed,
-    Priorities { order: resumed.order, preferred: no_preferences(workload) },
-    most_urgent_first(workload),
-    one_candidate_at_a_time(workload),
+    Priorities { order: resumed.order, preferred: no_preferences(@workload) },
+    most_urgent_first(@workload),
+    one_candidate_at_a_time(@workload),
   ]
-  starts.map(start => evaluate(workload, start, was_left_out)).min_by(each => each.cost)
+  starts.map(start => @evaluate(start)).min_by(each => each.cost)
     else panic("there are four starts")
 }
 
@@ -339,7 +335,7 @@ fn one_candidate_at_a_time(workload: Workload) -> Priorities {
 
 // If nothing has gone wrong since the last plan, these give each of its tasks a start that's no
 // later.
-fn resume(workload: Workload, last_plan: [Booking]) -> Priorities {
+fn priorities_of(workload: Workload, last_plan: [Booking]) -> Priorities {
   var order = List<Size>(), preferred = no_preferences(workload)
   for booking in last_plan {
     index = workload.tasks.find_where(task => workload.is_for(task, booking.pairing)) else continue
@@ -367,18 +363,18 @@ fn left_out_of(workload: Workload, plan: [Booking]) -> List<Bool> {
 
 // ## One try
 
-fn evaluate(workload: Workload, take priorities: Priorities, was_left_out: [Bool]) -> Solution {
-  timetable = lay_out(workload, priorities, :as_planned)
-  slow_timetable = lay_out(workload, priorities, :slow)
-  unfinished = unfinished_candidates(workload, timetable)
+fn Search.evaluate(self, take priorities: Priorities) -> Solution {
+  timetable = lay_out(@workload, priorities, :as_planned)
+  slow_timetable = lay_out(@workload, priorities, :slow)
+  unfinished = unfinished_candidates(@workload, timetable)
   cost = Cost {
     unfinished: unfinished.size,
-    not_overdue: unfinished.count(candidate => not workload.is_overdue[candidate]),
-    let_down: unfinished.count(candidate => not was_left_out[candidate]),
-    tight: unfinished_candidates(workload, slow_timetable).size,
+    not_overdue: unfinished.count(candidate => not @workload.is_overdue[candidate]),
+    let_down: unfinished.count(candidate => not @was_left_out[candidate]),
+    tight: unfinished_candidates(@workload, slow_timetable).size,
     left_out: timetable.count(slot => slot is none),
     waiting: timetable.sum(slot => if slot is some(found) {
-      found.span.start - workload.now
+      found.span.start - @workload.now
     } else {
       0
     }),

@@ -7,7 +7,7 @@ import ./samples { all_online, at, dialed_day, pairing }
 fn plan_for(day: Day, last_plan: [Booking] = [], overdue: [Name] = []) -> List<Booking> {
   var workload = Workload(day, all_online(day), at("13:00"))
   workload.is_overdue = workload.names.map(name => overdue.has(name))
-  search(workload, last_plan).bookings(workload)
+  improve(workload, last_plan).bookings(workload)
 }
 
 fn finishers(day: Day, plan: [Booking]) -> Int { who_finishes(day, plan).size }

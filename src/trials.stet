@@ -4,6 +4,7 @@ part of turn
 import ./clock { TimeOfDay }
 import ./forecast { gets_through, is_through }
 import ./offers { Halfway, Offer }
+import ./planner { Effort }
 import ./remedies { Change }
 
 pub type Verdict =
@@ -51,12 +52,12 @@ fn Snapshot.try_at_once(self, change: Change, candidate: Name) -> Verdict {
 // than a trial, and a change can't work without it.
 pub fn Snapshot.has_room(self, change: Change, circle: [Name]) -> Bool {
   day = change.made_in(@day, @now)
-  @fits_alone(day, circle[0]) and (circle.size == 1 or @fit(day, circle, 1) is not none)
+  @fits_alone(day, circle[0]) and (circle.size == 1 or @room_for(circle, day, :usual) is not none)
 }
 
 // Looks for a plan that fits a whole circle in with no change, and searches harder than usual.
 pub fn Snapshot.way_through(self, circle: [Name]) -> List<Booking>? {
-  moved = try @fit(@day, circle, 5)
+  moved = try @room_for(circle, @day, :thorough)
   others = Set.of(
     @day.people.keys().filter(name => not circle.has(name) and is_through(@plan, @day, name))
   )
@@ -67,12 +68,12 @@ pub fn Snapshot.way_through(self, circle: [Name]) -> List<Booking>? {
 
 pub fn Snapshot.fits_alone(self, day: Day, candidate: Name) -> Bool {
   alone = Workload.for_only([candidate], day, @attendance, @now)
-  planner.can_fit_all(alone, @plan, planner.usual_work)
+  planner.room_for_one(alone, @plan, :usual) is not none
 }
 
-fn Snapshot.fit(self, day: Day, circle: [Name], effort: Int) -> List<Booking>? {
+fn Snapshot.room_for(self, circle: [Name], day: Day, effort: Effort) -> List<Booking>? {
   workload = Workload.for_only(circle, day, @attendance, @now)
-  planner.fit_everyone(workload, @plan, effort)?.bookings(workload)
+  planner.room_for_group(workload, @plan, effort)?.bookings(workload)
 }
 
 // Tries a remedy again, since the day may have moved on while it was being found. If it may still
