@@ -2,10 +2,10 @@
 import cores
 import tasks
 import server/saved_state
+import ./bookings { Booking }
 import ./forecast { is_through }
 import ./offers { Offer }
 import ./people { Name }
-import ./planner { Booking }
 import ./refusal { Refusal }
 import ./remedies { Change }
 import ./remedy_search { Findings, Remedy }

@@ -7,11 +7,11 @@
 import cores
 import tasks
 import server/rules
+import ./bookings { Booking }
 import ./clock { Time, minute }
 import ./day { Day }
 import ./forecast { Forecast }
 import ./people { Name }
-import ./planner { Booking }
 import ./state { database }
 import ./switchboard
 import ./turn { Snapshot }

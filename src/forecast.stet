@@ -1,8 +1,10 @@
 // The plan for the rest of the day, and what it means for each candidate.
+import ./bookings { Booking }
 import ./day { Day }
 import ./obstacles { Cause, Inquiry }
 import ./people { Name }
-import ./planner { Booking, Effort, Plan }
+import ./planner { Plan }
+import ./searching { Effort }
 import ./workload { Workload }
 
 pub type Outlook =

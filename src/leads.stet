@@ -1,8 +1,8 @@
 // Where to look for a remedy, with the likeliest places first, since time may run out.
+import ./bookings { Booking }
 import ./day { Day }
 import ./forecast { is_through }
 import ./people { Name }
-import ./planner { Booking }
 import ./roles { Interview }
 
 // A change, apart from how long a stay would be.

@@ -3,13 +3,13 @@
 part privacy
 
 import ./attendance
+import ./bookings { Booking }
 import ./breaks { Breaks }
 import ./clock { Span, Time }
 import ./conversations { Conversation, Pairing }
 import ./day { Day }
 import ./forecast { Forecast, Outlook }
 import ./people { Name }
-import ./planner { Booking }
 
 pub data Situation { day: read Day, online: Set<Name>, forecast: read Forecast, now: Time }
 

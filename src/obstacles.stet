@@ -1,7 +1,9 @@
 // Which of the interviews that a plan leaves out is to blame, and why. This asks what could fit
 // with nobody else waiting, and never what one such plan happens to choose, since the real plan may
 // have chosen otherwise.
-import ./planner { Booking, Effort }
+import ./bookings { Booking }
+import ./fitting
+import ./searching { Effort }
 import ./workload { Workload }
 
 pub table Cause       | explanation: Str {
@@ -90,10 +92,10 @@ fn Inquiry.cause_of(self, task: Size, others: [Size]) -> Cause {
 }
 
 fn Inquiry.can_fit(self, tasks: [Size]) -> Bool {
-  planner.room_for_one(@workload.with_only(tasks), @booked, @effort) is not none
+  fitting.room_for_one(@workload.with_only(tasks), @booked, @effort) is not none
 }
 
 fn Inquiry.can_spare(self, interviewer: Size, tasks: [Size]) -> Bool {
-  planner.room_for_one(@workload.with_only(tasks).without(interviewer), @booked, @effort)
+  fitting.room_for_one(@workload.with_only(tasks).without(interviewer), @booked, @effort)
     is not none
 }

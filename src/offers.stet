@@ -1,9 +1,9 @@
 // The planner's search is partly random, and comes out differently a second later. So the plan that
 // showed a remedy to work is kept for a while, for the dispatcher to start from if it's made.
 import ./attendance { is_overdue }
+import ./bookings { Booking }
 import ./clock { Time, TimeOfDay, minute }
 import ./day { Day }
-import ./planner { Booking }
 import ./roles { Roles }
 
 const shelf_life = 5 * minute

@@ -1,4 +1,5 @@
-import ./clock { Time }
+import random
+import ./clock { Span, Time }
 import ./day { Day }
 import ./people { Name }
 import ./samples { all_online, at, dialed_day, pairing }

@@ -1,8 +1,8 @@
 // The changes that might get a candidate through, and which of them may be suggested.
+import ./bookings { Booking }
 import ./clock { Time, TimeOfDay, hour, minute }
 import ./day { Day }
 import ./people { Name, Person }
-import ./planner { Booking }
 
 // A stay is until a multiple of this, and has this much to spare, since answers take time.
 const margin = 5 * minute

@@ -1,10 +1,10 @@
 // Follows each lead in turn, until the caller's deadline. Each trial is a step of its own on a
 // helper thread, so the dispatcher's plans don't wait behind a whole search.
 import cores
+import ./bookings { Booking }
 import ./leads { Lead }
 import ./offers { Offer }
 import ./people { Name }
-import ./planner { Booking }
 import ./remedies { Change }
 import ./turn { Snapshot }
 

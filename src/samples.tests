@@ -1,5 +1,6 @@
 // Builds days for the tests, from the lines that a recruiter would send.
 import ./attendance { Attendance }
+import ./bookings { Booking }
 import ./clock { Time, TimeOfDay }
 import ./commands
 import ./conversations { Pairing }
@@ -7,7 +8,7 @@ import ./day { Day }
 import ./forecast { Forecast }
 import ./offers { Offers, Terms }
 import ./people { Name }
-import ./planner { Booking }
+import ./planner
 import ./protocol
 import ./state { State }
 import ./workload { Workload }

@@ -2,10 +2,11 @@
 part of turn
 
 import ./clock { TimeOfDay }
+import ./fitting
 import ./forecast { gets_through, is_through }
 import ./offers { Halfway, Offer }
-import ./planner { Effort }
 import ./remedies { Change }
+import ./searching { Effort }
 
 pub type Verdict =
   | works(Offer)
@@ -68,12 +69,12 @@ pub fn Snapshot.way_through(self, circle: [Name]) -> List<Booking>? {
 
 pub fn Snapshot.fits_alone(self, day: Day, candidate: Name) -> Bool {
   alone = Workload.for_only([candidate], day, @attendance, @now)
-  planner.room_for_one(alone, @plan, :usual) is not none
+  fitting.room_for_one(alone, @plan, :usual) is not none
 }
 
 fn Snapshot.room_for(self, circle: [Name], day: Day, effort: Effort) -> List<Booking>? {
   workload = Workload.for_only(circle, day, @attendance, @now)
-  planner.room_for_group(workload, @plan, effort)?.bookings(workload)
+  fitting.room_for_group(workload, @plan, effort)?.bookings(workload)
 }
 
 // Tries a remedy again, since the day may have moved on while it was being found. If it may still

@@ -4,11 +4,12 @@
 part trials
 
 import ./attendance { Attendance }
+import ./bookings { Booking }
 import ./clock { Time }
 import ./day { Day }
 import ./offers { Offers, Terms }
 import ./people { Name }
-import ./planner { Booking, Plan }
+import ./planner { Plan }
 import ./workload { Workload }
 
 // All that the next plan depends on.

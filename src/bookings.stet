@@ -1,0 +1,5 @@
+// One interview in a plan.
+import ./clock { Span }
+import ./conversations { Pairing }
+
+pub data Booking { pairing: Pairing, span: Span }
