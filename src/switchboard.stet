@@ -9,6 +9,7 @@ import ./notices { Situation }
 import ./offers { Offer, Offers, Terms }
 import ./passes { PassHash }
 import ./people { Name }
+import ./protocol { Order }
 import ./refusal { Refusal }
 import ./state { database, State }
 import ./turn { Snapshot }
@@ -142,28 +143,45 @@ pub fn announce() {
   })
 }
 
-// Tells of a new ask, even if it reads the same as the notice that it `replaced`. This asks for no
-// new plan, since a search at another time could come out differently.
-pub fn announce_ask(replaced: Text?) {
-  state = database.state()
-  shared_state.change(Switchboard, (board, tx) => {
-    if replaced is some(notice) {
-      for id in board.lines.keys_where((_, line) => line.told.has(notice)) {
-        board.lines.at_to_edit(id).told.edit_value(told => { _ = told.swap_remove(notice) })
-      }
-    }
+// Has `carry_out` save one of the recruiter's orders, and announces that. Returns its reply.
+pub fn announce_order(order: Order, carry_out: fn() -> Text fails Refusal) -> Text {
+  if order is :ask_to_stay(name, _) { return announce_ask(name, carry_out) }
 
-    board.announce(edit tx, state, Clock.now())
-  })
+  reply = carry_out()
+  announce()
+  reply
 }
 
-pub fn current_ask(name: Name) -> Text? {
+// An ask differs from other changes in two ways.
+// - It's news even if it reads the same as the ask that it replaces, so everyone counts as not yet
+//   told of that one. The old one is looked up before the save, since anything may announce the new
+//   one after it, and that mustn't be sent twice.
+// - It calls for no new plan, since a search at another time could come out differently.
+fn announce_ask(name: Name, save_ask: fn() -> Text fails Refusal) -> Text {
+  replaced = current_ask(name)
+  reply = save_ask()
+  state = database.state()
+  shared_state.change(Switchboard, (board, tx) => {
+    if replaced is some(notice) { board.mark_untold(notice) }
+    board.announce(edit tx, state, Clock.now())
+  })
+
+  reply
+}
+
+fn current_ask(name: Name) -> Text? {
   state = database.state()
   moment = Clock.now()
   shared_state.read(
     Switchboard,
     board => board.situation_for(:recruiter, state, moment)?.ask_of(name),
   )
+}
+
+fn Board.mark_untold(edit self, notice: Text) {
+  for id in @lines.keys_where((_, line) => line.told.has(notice)) {
+    @lines.at_to_edit(id).told.edit_value(told => { _ = told.swap_remove(notice) })
+  }
 }
 
 // All the notices that hold for a caller now.

@@ -83,13 +83,7 @@ fn answer(caller: Caller, line: [u8], edit connection: listener.Connection, plug
 
   match caller {
     :recruiter => match protocol.parse_recruiter_request(line) {
-      :order(order) if order is :ask_to_stay(name, _) => {
-        replaced = switchboard.current_ask(name)
-        reply = carry_out(order)
-        switchboard.announce_ask(replaced)
-        reply
-      }
-      :order(order) => announced(carry_out(order))
+      :order(order) => switchboard.announce_order(order, () => carry_out(order))
       :remedy(candidate) => advise(candidate, edit connection, plug)
       :query(query) => listing(look_up(caller, query))
     }
@@ -98,7 +92,11 @@ fn answer(caller: Caller, line: [u8], edit connection: listener.Connection, plug
         switchboard.say(pass, receiver, words)
         "OK"
       }
-      :action(action) => announced(act(pass, action))
+      :action(action) => {
+        reply = act(pass, action)
+        switchboard.announce()
+        reply
+      }
       :query(query) => listing(look_up(caller, query))
     }
   }
@@ -124,11 +122,6 @@ fn forward_notices(edit connection: listener.Connection, plug: Plug) {
 
     if output.is_last or not plug.wake_key().wait_until(forever, () => plug.has_output()) { return }
   }
-}
-
-fn announced(take reply: Text) -> Text {
-  switchboard.announce()
-  reply
 }
 
 fn look_up(caller: Caller, query: Query) -> List<Text> {
