@@ -45,7 +45,7 @@ test "an early comer who's gone for 15 minutes is expected at their listed hours
   times = ["13:24", "13:25", "14:14", "14:15"].map(now => gone.next_for_ann(day, now))
   expect times == ["13:26", "14:00", "14:16", "never"]
 
-  day.dial_in("ann", TimeOfDay(at("13:50")), at("13:00"))
+  day.set_leaving_time_and_answer_ask("ann", TimeOfDay(at("13:50")), at("13:00"))
   expect gone.calendar_of(day, "ann", at("13:25")).is_absent
 }
 
@@ -140,7 +140,11 @@ test "for 15 minutes after a hang-up, a restart or a rest, the plan loses at mos
     var rng = random.new(seed)
     var day = random_day(edit rng)
     for name in day.people.keys() {
-      day.dial_in(name, TimeOfDay(at("14:00") + rng.below(4) * hour), at("13:00"))
+      day.set_leaving_time_and_answer_ask(
+        name,
+        TimeOfDay(at("14:00") + rng.below(4) * hour),
+        at("13:00"),
+      )
     }
 
     cut_off = at("13:00") + rng.below(60) * minute

@@ -167,7 +167,8 @@ pub fn run_action(edit state: State, pass: PassHash, action: Action, moment: Mom
 
   name = state.holder_of(pass) else fail Refusal.denied
   update(edit state, moment, (day, now) => match action {
-    :set_leaving_time(leaves) => day.dial_in(name, resolve_future(leaves, now), now)
+    :set_leaving_time(leaves) =>
+      day.set_leaving_time_and_answer_ask(name, resolve_future(leaves, now), now)
     :decline => day.decline(name, now)
     :expect_end(candidate, end) => day.expect_end(candidate, name, resolve_future(end, now))
     :take_break(start, length) =>

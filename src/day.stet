@@ -96,7 +96,7 @@ pub type Day {
     add_person,
     promise_break,
     set_expected_hours,
-    dial_in,
+    set_leaving_time_and_answer_ask,
     ask,
     decline,
     end,
@@ -229,8 +229,9 @@ pub fn Day.set_expected_hours(edit self, name: Name, arrives: TimeOfDay, leaves:
   person.leaves = leaves
 }
 
-// Records the leaving time that a person gives, when they dial in or later.
-pub fn Day.dial_in(edit self, name: Name, leaves: TimeOfDay, now: Time) {
+// Records the leaving time that a person gives with JOIN or LEAVING, so they count as having dialed
+// in. If it's as late as an open ask, that's how they agree to it.
+pub fn Day.set_leaving_time_and_answer_ask(edit self, name: Name, leaves: TimeOfDay, now: Time) {
   claim succeeds == old @people.has(name)
   claim @has_same_people_but(old self, name)
   claim if old @people.get(name) is some(was) {

@@ -29,7 +29,7 @@ test "nothing starts before the day opens, or before both have dialed in" {
   expect not dialed_day(setup).allows(screen, at("13:00") - 1)
 
   var day = listed_day(setup)
-  day.dial_in(each("cara", "ann"), at("17:00"), at("13:00"))
+  day.set_leaving_time_and_answer_ask(each("cara", "ann"), at("17:00"), at("13:00"))
   expect not day.allows(screen, at("13:00"))
 }
 
@@ -114,7 +114,10 @@ test "a held interview is done and is a meeting, for that candidate alone" {
 
 test "a held interview takes no time, so hours, breaks and other conversations don't matter" {
   var day = listed_day("{setup}\nBREAK cara 13:00 20\nEXPECT cara 13:00 13:00")
-  for name in [Name("ann"), "dan"] { day.dial_in(name, at("14:00"), at("13:00")) }
+  for name in [Name("ann"), "dan"] {
+    day.set_leaving_time_and_answer_ask(name, at("14:00"), at("13:00"))
+  }
+
   expect day.start(pairing("dan", "ann", "values"), at("13:00"))
 
   before = copy day

@@ -146,7 +146,7 @@ test "while an interview goes on, someone is tight just if a slow pace would cos
         """
         + if break_minutes > 0 { "\nBREAK {rests} 14:00 {break_minutes}" } else { "" }
     )
-    day.dial_in(waiting, leaves, at("13:00"))
+    day.set_leaving_time_and_answer_ask(waiting, leaves, at("13:00"))
     expect day.start(pairing("cara", "ann", "screen"), at("13:00"))
     until = at("14:00") + (if rng.chance(0.5) { 0 } else { rng.between(-20, 20) }) * minute
     day.expect_end("cara", "ann", until)

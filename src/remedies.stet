@@ -35,7 +35,7 @@ fn stay(edit day: Day, name: Name, until: TimeOfDay, now: Time) {
   person = day.people[name]
   {
     if person.has_dialed_in {
-      day.dial_in(name, until, now)
+      day.set_leaving_time_and_answer_ask(name, until, now)
     } else {
       day.set_expected_hours(name, person.arrives, until)
     }

@@ -34,7 +34,7 @@ test "the earliest time that someone has declined stands, whatever they're asked
   }
 
   day.ask("ann", at("14:04"), at("13:00"))
-  day.dial_in("ann", at("14:04"), at("13:00"))
+  day.set_leaving_time_and_answer_ask("ann", at("14:04"), at("13:00"))
   expect times_for(day, ["ann"]) == ["14:05", "14:10"]
 }
 

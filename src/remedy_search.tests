@@ -13,7 +13,10 @@ data Afternoon { lines: List<Text>, here: List<Name>, now: Time }
 
 fn Afternoon.day_after(self, commands: [Text]) -> Day {
   var day = listed_day((@lines + commands).join("\n"))
-  for name in @here { day.dial_in(name, day.people[name].leaves, @now) }
+  for name in @here {
+    day.set_leaving_time_and_answer_ask(name, day.people[name].leaves, @now)
+  }
+
   day
 }
 

@@ -33,7 +33,10 @@ pub fn listed_day(lines: Str) -> Day {
 // The same, but everyone has dialed in with the leaving time that was expected.
 pub fn dialed_day(lines: Str) -> Day {
   var day = listed_day(lines)
-  for entry in day.people.entry_list() { day.dial_in(entry.key, entry.value.leaves, at("13:00")) }
+  for entry in day.people.entry_list() {
+    day.set_leaving_time_and_answer_ask(entry.key, entry.value.leaves, at("13:00"))
+  }
+
   day
 }
 
@@ -61,7 +64,7 @@ pub data Relay {
 }
 
 pub fn Relay.dial_in(edit self, name: Name, leaves: Time, now: Time) {
-  @day.dial_in(name, TimeOfDay(leaves), now)
+  @day.set_leaving_time_and_answer_ask(name, TimeOfDay(leaves), now)
   @attendance.online.add(name)
 }
 

@@ -114,7 +114,7 @@ test "an interview can't be saved as starting at another time, or without its du
 
   // It was started on a day that asked less.
   var short = dialed_day(setup)
-  short.dial_in(each("cara", "ann"), at("13:30") - 1, at("13:00"))
+  short.set_leaving_time_and_answer_ask(each("cara", "ann"), at("13:30") - 1, at("13:00"))
   expect rule_against(short, talking()) == rule
 
   unscreened = ended("13:00", :aborted)

@@ -76,9 +76,9 @@ test "a remedy isn't confirmed if it went stale, or was declined, while it was b
   match each("time", "break", "leaving", "declined") {
     "time" => snapshot.now = at("13:00")
     "break" => snapshot.day.promise_break("cara", Span.lasting(at("13:00"), 60), snapshot.now)
-    "leaving" => snapshot.day.dial_in("cara", at("13:29"), snapshot.now)
+    "leaving" => snapshot.day.set_leaving_time_and_answer_ask("cara", at("13:29"), snapshot.now)
     else => {
-      snapshot.day.dial_in("ann", at("13:25"), snapshot.now)
+      snapshot.day.set_leaving_time_and_answer_ask("ann", at("13:25"), snapshot.now)
       snapshot.day.ask("ann", at("13:35"), snapshot.now)
       snapshot.day.decline("ann", snapshot.now)
     }
