@@ -1,5 +1,6 @@
-// When each person can next be counted on. These are the planner's guesses about people who are
-// late, cut off or overrunning, and no rule depends on them.
+// When each person can next be counted on, if they're late, cut off or overrunning. No guess here
+// can start an interview that the day forbids. But two rules rest on this file: when a candidate is
+// overdue and so gives way, and when someone who's offline is given up on.
 import ./breaks { Breaks }
 import ./calendar { Calendar }
 import ./clock { Time, minute }
@@ -15,6 +16,10 @@ const patience = 15 * minute
 // How much of that `patience` passes before a candidate who has never dialed in is overdue.
 const grace = 2 * minute
 
+// An overrun is expected to go on for as long again as it has already, within these limits.
+const least_further_overrun = 2 * minute
+const most_further_overrun = 15 * minute
+
 pub data Attendance {
   online: Set<Name>,
   hung_up: Map<Name, Time> = Map(),  // when each guest's last connection ended
@@ -24,12 +29,11 @@ pub data Attendance {
 fn likely_end(conversation: Conversation, now: Time, pace: Pace) -> Time {
   if conversation.ending is some(ending) { return ending.at }
 
-  // An overrun is expected to go on for as long again as it has already, within limits.
   Conversation { planned, expected_end, .. } = conversation
   end = if now <= expected_end {
     expected_end
   } else {
-    now + (now - expected_end).clamp(any_moment, patience)
+    now + (now - expected_end).clamp(least_further_overrun, most_further_overrun)
   }
 
   // The planned end is shown to the minute, so giving that time doesn't bring it forward.
@@ -67,26 +71,31 @@ pub fn Attendance.calendar_of(
     }
   }
 
-  person = day.people[name]
-  is_talking = @online.has(name) and day.open_conversation(name) is not none
-  if now >= person.leaves and not is_talking { return Calendar.absent() }
-
-  rested = day.latest_conversation(name).map(latest => likely_end(latest, now, pace) + person.rest)
-  here = if @online.has(name) {
-    now
-  } else {
-    @expected_back(day, name, now) else return Calendar.absent()
-  }
-
-  from = max(here, rested else day.opens)
-  Calendar(from, person.leaves, person.rest, likely_breaks(day, name, now, pace).spans)
+  if @online.has(name) { return calendar_if_online(day, name, now, pace) }
+  if now >= day.people[name].leaves { return Calendar.absent() }
+  back = @expected_back(day, name, now) else return Calendar.absent()
+  calendar_from(back, day, name, now, pace)
 }
 
 // The same, but someone who has been given up on is taken to come now, unless they've withdrawn.
 pub fn Attendance.hoped_for(self, day: Day, name: Name, now: Time) -> Calendar {
   expected = @calendar_of(day, name, now)
   if not expected.is_absent or day.people[name].has_withdrawn() { return expected }
-  Attendance { online: Set.of([name]), relay_started: @relay_started }.calendar_of(day, name, now)
+  calendar_if_online(day, name, now, :as_planned)
+}
+
+// Someone who's still talking at their leaving time hasn't left.
+fn calendar_if_online(day: Day, name: Name, now: Time, pace: Pace) -> Calendar {
+  has_left = now >= day.people[name].leaves and day.open_conversation(name) is none
+  if has_left { Calendar.absent() } else { calendar_from(now, day, name, now, pace) }
+}
+
+// For someone who's `here` from that time on.
+fn calendar_from(here: Time, day: Day, name: Name, now: Time, pace: Pace) -> Calendar {
+  person = day.people[name]
+  rested = day.latest_conversation(name).map(latest => likely_end(latest, now, pace) + person.rest)
+  from = max(here, rested else day.opens)
+  Calendar(from, person.leaves, person.rest, likely_breaks(day, name, now, pace).spans)
 }
 
 // There can be several times when someone who isn't connected ought to be. Each is waited for by
