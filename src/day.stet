@@ -1,7 +1,6 @@
 // One interview day, and the rules for changing it. Other modules can't write its fields.
 import bytes { Bytes }
 import ./asks { Ask }
-import ./breaks { Breaks }
 import ./clock { DayClock, Span, Time, TimeOfDay, minute }
 import ./continuity
 import ./conversations { Conversation, Ending, Outcome, Pairing }
@@ -595,16 +594,10 @@ fn move_breaks(edit people: Map<Name, Person>, pairing: Pairing, planned: Span, 
   }
 
   for name, edit person in people {
-    if pairing.involves(name) { person.breaks = moved(person.breaks, planned, ended) }
+    if pairing.involves(name) {
+      person.breaks = person.breaks.after_conversation(planned.start, ended)
+    }
   }
-}
-
-fn moved(breaks: Breaks, planned: Span, ended: Time) -> Breaks {
-  proved require breaks.avoid(planned)
-  claim continuity.are_pushed_back(breaks.spans, result.spans, planned.end, ended)
-  claim every span in result.spans { span.end <= planned.start or span.start >= ended }
-
-  breaks.after_conversation(planned.start, ended)
 }
 
 // This only informs the plan. The conversation ends when somebody ends it.

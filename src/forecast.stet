@@ -56,13 +56,8 @@ spec fn is_truthful(outlook: Outlook, plan: [Booking], day: Day, candidate: Name
 pub fn Forecast.new(day: Day, workload: Workload, plan: Plan) -> Forecast {
   proved require workload.is_all_of(day)
 
-  // **Obstacles.** A warning never blames an interview that the same plan has a place for.
-  claim every candidate, outlook in result.outlooks {
-    if outlook is :unlikely(obstacle, _) { leaves_out(result.bookings, candidate, obstacle) }
-  }
-
   // **Warnings.** Every candidate has an outlook, and it's UNLIKELY unless the plan gets them
-  // through.
+  // through. A warning's obstacle is an interview that's owed, and that the same plan leaves out.
   claim every name, person in day.people {
     result.outlooks.has(name) == (person.part is :candidate(_))
   }

@@ -36,8 +36,8 @@ pub fn Situation.for_recruiter(self) -> List<Text> {
   lines
 }
 
-// The day can be a moment ahead of the forecast. An obstacle may have started since, or belong to a
-// day that has been closed.
+// The day can be a moment ahead of the forecast, so an obstacle may have started since, or have
+// been recorded as held.
 fn Situation.is_outdated(self, candidate: Name, outlook: Outlook) -> Bool {
   claim result == (outlook is :unlikely(obstacle, _) and not @day.owes(candidate, obstacle))
 

@@ -27,7 +27,7 @@ test "a guest hears of their own conversation, its overrun, its end and their br
   expect told(day, "dan", "13:40") == ["WAITING"]
 }
 
-// The day may have moved on since the forecast was made, or have been closed and listed again.
+// The day may have moved on since the forecast was made. This tries names that it never had, too.
 test "however old the forecast, a warning is given just while its obstacle has yet to start" {
   var day = dialed_day(setup)
   progress = each("waiting", "talking", "done", "aborted")
